@@ -1,0 +1,32 @@
+// What a plan yields: floor area in square meters, and an estimate of apartments.
+import ./grid { Cell, Stories, cell_area, max_stories }
+import ./plan { Plan, Use }
+
+// An average apartment's floor area, with its share of the stairs, corridors and walls.
+pub const apartment_area = 85
+
+pub fn floor_area_of(plan: Plan, use: Use) -> Int {
+  plan.stacks.sum(stack => stack.stories_of(use)) * cell_area
+}
+
+pub fn floor_area(plan: Plan) -> Int {
+  // Floor area is exactly the sum of painted stories times the area of a 6 m cell.
+  claim result == plan.stacks.sum(stack => stack.shops + stack.offices + stack.homes) * 36
+
+  floor_area_of(plan, :shops) + floor_area_of(plan, :offices) + floor_area_of(plan, :homes)
+}
+
+pub fn site_area(plan: Plan) -> Int { plan.site.cells().size * cell_area }
+
+pub fn apartments(plan: Plan) -> Int {
+  // The estimate is as many apartments as the homes' floors have room for, and no more.
+  claim result * 85 <= plan.stacks.sum(stack => stack.homes) * 36 < (result + 1) * 85
+
+  floor_area_of(plan, :homes) / apartment_area
+}
+
+// No painted story goes uncounted, and none is counted twice.
+pub proof fn each_story_adds_one_cell(plan: Plan, cell: Cell, use: Use, stories: Stories) {
+  require plan.can_build_on(cell) and plan.height(cell) + stories <= max_stories
+  claim floor_area(plan.raised(cell, use, stories)) == floor_area(plan) + stories * cell_area
+}
