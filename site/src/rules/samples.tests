@@ -13,3 +13,9 @@ pub fn build(edit plan: Plan, from: Str, to: Str, stories: Stories, use: Use = :
 pub fn lay(edit plan: Plan, from: Str, to: Str, ground: Ground) {
   for cell in between(from, to).cells() { plan.lay(cell, ground) }
 }
+
+pub const march_20 = 79
+pub const june_21 = 172
+pub const december_21 = 355
+
+pub type Degrees = Int where -90 <= it <= 90
