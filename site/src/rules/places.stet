@@ -44,8 +44,15 @@ pub fn places_of(ground: [Ground], minimums: Minimums) -> List<Place> {
     })
 }
 
+// Whether so many rays, over all of its cells, give the place its minimum on average.
+pub spec fn Place.is_enough(self, total_rays: Int) -> Bool {
+  total_rays * 10 >= @minimum * @cells.size
+}
+
 // The place's average sun. It's rounded down, so a place that's short never seems to have enough.
 pub fn Place.minutes_of_sun(self, heights: Heights, rays: [Ray]) -> Int {
+  claim (result >= @minimum) == @is_enough(total_sun(heights, @cells, rays))
+
   total_sun(heights, @cells, rays) * minutes_per_ray / @cells.size
 }
 

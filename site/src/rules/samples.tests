@@ -19,3 +19,17 @@ pub const june_21 = 172
 pub const december_21 = 355
 
 pub type Degrees = Int where -90 <= it <= 90
+
+// Generated plans keep to 12 by 10 cells in a corner, so that things get in each other's light.
+pub type Column = Int where 0 <= it < 12
+pub type Row = Int where 0 <= it < 10
+pub data Spot { column: Column, row: Row }
+
+pub fn Spot.cell(self) -> Cell { @row * grid.columns + @column }
+
+pub fn scattered(towers: [(Spot, Stories)], parks: [Spot]) -> Plan {
+  var plan = Plan(grid.whole_grid)
+  for (spot, stories) in towers { plan.raise(spot.cell(), :homes, stories) }
+  for spot in parks { plan.lay(spot.cell(), :park) }
+  plan
+}

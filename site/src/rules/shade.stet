@@ -3,9 +3,11 @@
 import ./grid { Cell, Heights, Stories, all_cells, cell_count, moved }
 import ./plan { Plan, Use }
 
+pub type Offset = Int where -grid.columns < it < grid.columns
+
 // A cell that a ray passes over, counted from where the ray lands. `clearance` is the most stories
 // that can stand there without stopping the ray.
-pub data Step { east: Int, south: Int, clearance: Stories }
+pub data Step { east: Offset, south: Offset, clearance: Stories }
 
 // The path from the middle of any cell toward the sun, at one minute of the day.
 pub type Ray { pub readonly minute: Int, pub readonly steps: List<Step> }
@@ -38,7 +40,14 @@ pub fn sun_on(heights: Heights, cell: Cell, rays: [Ray]) -> Int {
   rays.count(ray => is_sunlit(heights, cell, ray))
 }
 
+// The total as a claim sees it, where a sum can't overflow.
+pub spec fn exact_total_sun(heights: Heights, cells: [Cell], rays: [Ray]) -> Int {
+  cells.sum(cell => sun_on(heights, cell, rays))
+}
+
 pub fn total_sun(heights: Heights, cells: [Cell], rays: [Ray]) -> Int {
+  claim result == exact_total_sun(heights, cells, rays)
+
   cells.sum(cell => sun_on(heights, cell, rays))
 }
 
