@@ -1,0 +1,38 @@
+// A study is the document that's edited and saved: a plan, where and when it's lit, and its brief.
+import json { Json }
+import ./grid { Cell, all_cells }
+import ./places { Minimums }
+import ./plan { Plan }
+import ./sun { Day, Latitude }
+
+// `names` has a name for each cell that has one, so a name survives when a part is torn down.
+// `target` is the floor area that's asked for, or 0 if there's none.
+pub data Study is Json {
+  title: Text,
+  plan: Plan,
+  latitude: Latitude,
+  day: Day = 79,
+  minimums: Minimums = Minimums {},
+  target: Target = 0,
+  names: Map<Cell, Text> = Map(),
+}
+
+pub type Target = Int where 0 <= it <= 1_000_000, "Enter an area from 0 to 1,000,000."
+
+// Takes a changed plan. A cell that has become something else loses its name.
+pub fn Study.replan(edit self, take plan: Plan) {
+  for cell in all_cells {
+    is_alike = plan.ground[cell] == @plan.ground[cell]
+      and (plan.height(cell) > 0) == (@plan.height(cell) > 0)
+    if not is_alike { _ = @names.swap_remove(cell) }
+  }
+
+  @plan = plan
+}
+
+// A blank name takes the old one away.
+pub fn Study.rename(edit self, cells: [Cell], name: Str) {
+  for cell in cells {
+    if name.is_blank() { _ = @names.swap_remove(cell) } else { @names[cell] = name.trim() }
+  }
+}
