@@ -1,0 +1,34 @@
+import ../rules/grid { Stories, all_cells }
+import ../rules/samples { Degrees, Spot, scattered }
+import ../rules/shade { is_sunlit }
+import ../rules/sun { Day, rays_of, sun_at }
+import ./space { blocks_of, middle_of }
+
+// The two share no geometry, so each is a check on the other.
+test "the shadows that are drawn are the ones that are counted" (
+  towers: [(Spot, Stories); 8],
+  degrees: Degrees,
+  day: Day,
+  pick: u8,
+) {
+  heights = scattered(towers, []).heights()
+  rays = rays_of(F64(degrees), day)
+  if rays.is_empty() { return }
+  ray = rays[Int(pick) % rays.size]
+  sun = sun_at(F64(degrees), day, ray.minute)
+  light = Point { x: sun.east, y: sun.south, z: sun.up }
+  shadows = blocks_of(heights).map(block => Shadow(block, light))
+  for cell in all_cells {
+    expect shadows.any(shadow => shadow.has(middle_of(cell, 0))) != is_sunlit(heights, cell, ray)
+  }
+}
+
+test "a shadow is cut to its length, and stays off its own roof" {
+  tower = Block { west: 4.0, east: 5.0, north: 6.0, south: 7.0, top: 2.0 }
+  ground = Block { west: 0.0, east: 9.0, north: 0.0, south: 9.0, top: 0.0 }
+  shadows = [Shadow(tower, Point { x: 0.0, y: 0.8, z: 0.4 })]
+  corners =
+    shaded_parts(ground.roof(), shadows)[0].map(it => "{it.x.to_fixed(2)} {it.y.to_fixed(2)}")
+  expect corners.has(each("4.00 2.00", "5.00 2.00", "4.00 7.00", "5.00 7.00"))
+  expect shaded_parts(tower.roof(), shadows).is_empty()
+}
