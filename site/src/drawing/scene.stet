@@ -1,0 +1,144 @@
+// Turns a plan into flat shapes, in the order that they're painted, from the back to the front.
+import ../rules/grid { Cell, all_cells, moved }
+import ../rules/plan { Plan, Use }
+import ../rules/sun { Sun }
+import ./camera { Camera, Dot, board, board_thickness }
+import ./colors {
+  Color, board_color, color_of_use, neighbor_color, outside_color, site_color, street_color,
+}
+import ./shadows { Shadow, shaded_parts }
+import ./space { Point, block_on, blocks_of, level_of }
+import ./walls { Side, Wall, wall_of }
+
+const shade = "rgb(30 36 88 / 0.3)"
+const glass = "rgb(40 48 80 / 0.24)"
+const site_line = "rgb(150 84 30)"
+
+// Where the outlines overlap, they're painted once.
+pub data Shape {
+  outlines: List<List<Dot>>,
+  fill: Text? = none,
+  edge: Text? = none,
+  edge_width: F64 = 0.7,
+}
+
+// A cell's tint takes the place of its ground's or its roof's own color.
+pub data Scene { plan: Plan, tints: List<Color?>, camera: Camera, sun: Sun }
+
+type Painter { scene: Scene, light: Point, shadows: List<Shadow>, shapes: List<Shape> = [] }
+
+pub fn shapes_of(take scene: Scene) -> List<Shape> {
+  light = Point { x: scene.sun.east, y: scene.sun.south, z: scene.sun.up }
+  shadows = blocks_of(scene.plan.heights()).map(block => Shadow(block, light))
+  built = all_cells
+    .filter(cell => scene.plan.height(cell) > 0)
+    .sorted_by(cell => scene.camera.nearness(cell))
+
+  var painter = Painter { scene, light, shadows }
+  painter.add_board()
+  painter.add_ground()
+  for cell in built {
+    for side in Side.all { painter.add_wall(cell, side) }
+    painter.add_roof(cell)
+  }
+
+  painter.shapes
+}
+
+fn Painter.add_board(edit self) {
+  for side in Side.all {
+    if not side.faces(@scene.camera.eye) { continue }
+    rim = wall_of(board, side).face(-board_thickness, 0.0)
+    @add_solid([rim], board_color.darker(if side.faces(@light) { 12 } else { 28 }))
+  }
+
+  @add_solid([board.roof()], board_color)
+}
+
+fn Painter.add_ground(edit self) {
+  var tiles = Map<Color, List<List<Point>>>()
+  for cell in all_cells {
+    color = @scene.tints[cell] else ground_color(@scene.plan, cell)
+    tiles.get_or_insert(color, []).push(block_on(cell, 0).roof())
+  }
+
+  for color, faces in tiles { @add_solid(faces, color) }
+  site = block_on(@scene.plan.site.from, 0).joined(block_on(@scene.plan.site.to, 0))
+  @shapes.push(Shape { outlines: @flatten([site.roof()]), edge: site_line, edge_width: 1.4 })
+  @add_shadows(board.roof())
+}
+
+fn ground_color(plan: Plan, cell: Cell) -> Color {
+  if plan.ground[cell] == :street { return street_color }
+  if plan.site.has(cell) { site_color } else { outside_color }
+}
+
+fn Painter.add_roof(edit self, cell: Cell) {
+  roof = block_on(cell, @scene.plan.height(cell)).roof()
+  bands = @bands(cell)
+  @add_solid([roof], @scene.tints[cell] else bands[bands.size - 1].color)
+  @add_shadows(roof)
+}
+
+// Draws the part of a wall that rises above the cell beside it, if it's turned to the viewer.
+fn Painter.add_wall(edit self, cell: Cell, side: Side) {
+  top = @scene.plan.height(cell)
+  bottom =
+    moved(cell, side.eastward, side.southward).map(beside => @scene.plan.height(beside)) else 0
+  if bottom >= top or not side.faces(@scene.camera.eye) { return }
+
+  wall = wall_of(block_on(cell, top), side)
+  for band in @bands(cell) {
+    if band.top <= bottom { continue }
+    strip = wall.face(level_of(max(band.bottom, bottom)), level_of(band.top))
+    @add_solid([strip], band.color.darker(if side.eastward == 0 { 6 } else { 12 }))
+  }
+
+  @add_wash(windows(wall, bottom, top), glass)
+  face = wall.face(level_of(bottom), level_of(top))
+  if side.faces(@light) { @add_shadows(face) } else { @add_wash([face], shade) }
+}
+
+fn windows(wall: Wall, bottom: Int, top: Int) -> List<List<Point>> {
+  [wall.part(0.14, 0.4), wall.part(0.6, 0.86)].flat_map(bay => {
+    List.filled_by(
+      top - bottom,
+      i => bay.face(level_of(bottom + i) + 0.14, level_of(bottom + i) + 0.42),
+    )
+  })
+}
+
+// A run of stories that are of one color.
+data Band { bottom: Int, top: Int, color: Color }
+
+fn Painter.bands(self, cell: Cell) -> List<Band> {
+  plan = @scene.plan
+  if not plan.site.has(cell) {
+    return [Band { bottom: 0, top: plan.height(cell), color: neighbor_color }]
+  }
+
+  var bands = List<Band>(), bottom = 0
+  for use in Use.all {
+    top = bottom + plan.stacks[cell].stories_of(use)
+    if top > bottom { bands.push(Band { bottom, top, color: color_of_use(use) }) }
+    bottom = top
+  }
+
+  bands
+}
+
+fn Painter.add_shadows(edit self, face: List<Point>) {
+  @add_wash(if @scene.sun.is_up() { shaded_parts(face, @shadows) } else { [face] }, shade)
+}
+
+fn Painter.add_solid(edit self, faces: [List<Point>], color: Color) {
+  @shapes.push(Shape { outlines: @flatten(faces), fill: color.css(), edge: color.darker(5).css() })
+}
+
+fn Painter.add_wash(edit self, faces: [List<Point>], fill: Str) {
+  if not faces.is_empty() { @shapes.push(Shape { outlines: @flatten(faces), fill }) }
+}
+
+fn Painter.flatten(self, faces: [List<Point>]) -> List<List<Dot>> {
+  faces.map(face => face.map(corner => @scene.camera.project(corner)))
+}
