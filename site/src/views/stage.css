@@ -1,0 +1,12 @@
+.stage { container-type: size; display: grid; height: 100%; overflow: auto }
+
+/* The frame is the largest box of the picture's shape that fits the stage. */
+.frame {
+  position: relative;
+  width: min(100cqw, 100cqh * 10 / 7 - 1px);
+  aspect-ratio: 10 / 7;
+  margin: auto;
+}
+
+.frame :global(canvas), svg { position: absolute; inset: 0; width: 100%; height: 100% }
+.frame :global(canvas) { filter: drop-shadow(0 10px 14px rgb(50 30 10 / 0.22)) }

@@ -1,0 +1,43 @@
+// What the plan yields.
+import ../drawing/colors { color_of_use }
+import ../rules/areas { apartment_area, apartments, floor_area, floor_area_of, site_area }
+import ../rules/plan { Use }
+import ../state/survey
+import ./swatch { Swatch }
+
+pub view Totals() {
+  live area = floor_area(survey.plan)
+  live ratio = F64(@area) / F64(site_area(survey.plan))
+  live full_bar = max(1, max(@area, survey.study.target))
+
+  <section class="totals" aria-label="Floor area">
+    <div class="headline">
+      <div>
+        <h2>"Floor area"</h2>
+        <p class="figure" id="floor-area">"{@area.with_commas()} m²"</p>
+        <small id="ratio">"{@ratio.to_fixed(2)} × the site's area"</small>
+      </div>
+      <div>
+        <h2>"Apartments"</h2>
+        <p class="figure" id="apartments">"≈ {apartments(survey.plan).with_commas()}"</p>
+        <small>"at {apartment_area} m² each"</small>
+      </div>
+    </div>
+    <div class="mix" aria-hidden="true">
+      for use in Use.all.reversed() {
+        <Swatch
+          color={color_of_use(use)}
+          style.width="{100.0 * F64(floor_area_of(survey.plan, use)) / F64(@full_bar)}%"
+        />
+      }
+    </div>
+    <dl class="uses">
+      for use in Use.all.reversed() {
+        <div>
+          <dt><Swatch color={color_of_use(use)}/>{use.label}</dt>
+          <dd>"{floor_area_of(survey.plan, use).with_commas()} m²"</dd>
+        </div>
+      }
+    </dl>
+  </section>
+}
