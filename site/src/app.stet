@@ -1,4 +1,5 @@
 import icons { Icon }
+import ./views/sky { Sky }
 import ./views/stage { Stage }
 import ./views/totals { Totals }
 
@@ -10,6 +11,7 @@ view Page() {
     <main>
       <Stage/>
     </main>
+    <Sky/>
     <aside class="findings" aria-label="Findings">
       <Totals/>
     </aside>

@@ -3,14 +3,12 @@ import ../drawing/camera { Camera, model_angle }
 import ../drawing/colors { color_of_sun }
 import ../drawing/scene { Scene, shapes_of }
 import ../rules/grid { all_cells }
-import ../rules/sun { sun_at }
+import ./daytime
 import ./survey
 
 pub var angle = model_angle
-pub var minute = 14 * 60 + 30
 
 pub live lens = Camera(@angle, survey.plan.site)
-pub live sun_now = sun_at(survey.latitude, survey.day, @minute)
 
 live tints = all_cells.map(cell => if survey.plan.ground[cell].is_protected {
   some(color_of_sun(survey.sun_minutes[cell]))
@@ -19,4 +17,4 @@ live tints = all_cells.map(cell => if survey.plan.ground[cell].is_protected {
 })
 
 pub live shapes =
-  shapes_of(Scene { plan: survey.plan, tints: @tints, camera: @lens, sun: @sun_now })
+  shapes_of(Scene { plan: survey.plan, tints: @tints, camera: @lens, sun: daytime.sun_now })

@@ -1,0 +1,34 @@
+// How times, dates and latitudes are written.
+import time
+import ./rules/sun { Day, Latitude }
+
+pub const months: List<Text> = [
+  "January", "February", "March", "April", "May", "June",
+  "July", "August", "September", "October", "November", "December",
+]
+
+pub fn clock_text(minute: Int) -> Text { "{minute / 60}:{(minute % 60).zero_pad(2)}" }
+
+pub fn hours_text(minutes: Int) -> Text {
+  if minutes < 60 { return "{minutes} min" }
+  if minutes % 60 == 0 { "{minutes / 60} h" } else { "{minutes / 60} h {minutes % 60} min" }
+}
+
+pub fn date_text(day: Day) -> Text {
+  // Day numbers begin in 1970, which had no February 29.
+  date = time.Date.from_day_number(day - 1)
+  "{months[date.month - 1]} {date.day}"
+}
+
+pub fn latitude_text(latitude: Latitude) -> Text {
+  "{latitude.abs().to_fixed(1)}° {if latitude < 0.0 { "S" } else { "N" }}"
+}
+
+expect clock_text(545) == "9:05"
+expect [0, 59, 60, 125].map(hours_text) == ["0 min", "59 min", "1 h", "2 h 5 min"]
+
+expect date_text(1) == "January 1"
+  and date_text(79) == "March 20"
+  and date_text(365) == "December 31"
+
+expect latitude_text(-33.9) == "33.9° S"
