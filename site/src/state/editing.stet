@@ -1,8 +1,48 @@
 // The study that's open, and the changes to it.
+import extra/undo
 import ../examples { Example }
+import ../rules/plan { Plan }
+import ../rules/study { Study }
 import ../rules/sun { Day, Latitude }
 
-pub var study = Example.foundry.study()
+// The changes that a slider makes one after another are undone together.
+type Slider = | latitude
 
-pub fn set_day(day: Day) { @study.day = day }
-pub fn set_latitude(latitude: Latitude) { @study.latitude = latitude }
+pub var study = Example.foundry.study()
+var history = undo.History<Study>.new(max_steps: 200)
+var last_slider: Slider? = none
+
+pub live can_undo = @history.can_undo()
+pub live can_redo = @history.can_redo()
+
+fn change(make_change: fn(edit Study), slider: Slider? = none) {
+  var changed = @study
+  make_change(edit changed)
+  if changed == @study { return }
+  if slider is none or slider != @last_slider { @history.record(@study) }
+  @last_slider = slider
+  keep(changed)
+}
+
+fn keep(take changed: Study) { @study = changed }
+
+pub fn set_plan(plan: Plan) { change(it => it.replan(plan)) }
+pub fn set_latitude(latitude: Latitude) { change(it => it.latitude = latitude, slider: :latitude) }
+
+// Trying another day isn't a change to the design, so Undo and Redo leave the day alone.
+pub fn set_day(day: Day) { keep(Study { ..@study, day }) }
+
+pub fn step_back() {
+  var restored = copy @study
+  if @history.undo(edit restored) { restore(restored) }
+}
+
+pub fn step_forward() {
+  var restored = copy @study
+  if @history.redo(edit restored) { restore(restored) }
+}
+
+fn restore(restored: Study) {
+  @last_slider = none
+  keep(Study { ..restored, day: @study.day })
+}

@@ -1,10 +1,14 @@
 // What's worked out from the open study. Each value names only the parts that it needs, so that
 // it isn't worked out again when another changes.
+import ../rules/brush { Stroke }
 import ../rules/shade { sun_map }
+import ../rules/study { Study }
 import ../rules/sun { minutes_per_ray, rays_of }
 import ./editing
+import ./painting
 
-pub live study = editing.study
+// The study as it would be if the stroke ended now.
+pub live study = with_stroke(editing.study, painting.stroke)
 pub live plan = @study.plan
 pub live latitude = @study.latitude
 pub live day = @study.day
@@ -12,3 +16,8 @@ pub live day = @study.day
 pub live heights = @plan.heights()
 pub live rays = rays_of(@latitude, @day)
 pub live sun_minutes = sun_map(@heights, @rays).map(count => count * minutes_per_ray)
+
+fn with_stroke(take draft: Study, stroke: Stroke?) -> Study {
+  if stroke is some(begun) { draft.replan(begun.painted_on(draft.plan)) }
+  draft
+}

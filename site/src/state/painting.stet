@@ -1,0 +1,54 @@
+// The brush, and the stroke that's under way. The study only changes when a stroke is finished.
+import widgets/toasts
+import ../rules/brush { Brush, Paint, Position, Strength, Stroke, Tip }
+import ../rules/grid { Cell, max_stories }
+import ../rules/plan { Plan }
+import ./editing
+
+// With no paint, the pointer inspects and turns the model.
+pub var paint: Paint? = :raise(:homes)
+pub var tip = Tip.box
+pub var stories: Strength = 2
+pub var stroke: Stroke? = none
+
+pub fn choose_paint(chosen: Paint?) { @paint = chosen }
+pub fn choose_tip(chosen: Tip) { @tip = chosen }
+pub fn choose_stories(chosen: Int) { @stories = chosen.clamp(1, max_stories) }
+
+pub fn begin_stroke(cell: Cell, is_reversed: Bool) {
+  chosen = @paint else return
+  loaded = if is_reversed { chosen.reversed() } else { chosen }
+  @stroke = Stroke(Brush { paint: loaded, tip: @tip, stories: @stories }, cell)
+}
+
+pub fn extend_stroke(end: Position) {
+  if @stroke?.end == end { return }
+  if edit @stroke is some(stroke) { stroke.move_to(end) }
+}
+
+pub fn cancel_stroke() { @stroke = none }
+
+pub fn finish_stroke() {
+  finished = @stroke.take() else return
+  painted = finished.painted_on(editing.study.plan)
+  if painted != editing.study.plan {
+    editing.set_plan(painted)
+  } else if why_nothing_changed(finished, painted) is some(reason) {
+    toasts.show(reason)
+  }
+}
+
+fn why_nothing_changed(finished: Stroke, plan: Plan) -> Text? {
+  cells = finished.cells()
+  if not cells.any(cell => plan.site.has(cell)) {
+    return "That's outside the site. Paint inside the brown line."
+  }
+
+  match finished.brush.paint {
+    :raise(_) if cells.any(cell => plan.can_build_on(cell)) =>
+      "Buildings stop at {max_stories} stories."
+    :raise(_) => "Clear this ground before you build on it."
+    :lower(use) => "There are no {use.name} to lower there."
+    :lay(_) => none
+  }
+}

@@ -1,0 +1,80 @@
+// What the pointer does on the model. It follows one pointer at a time.
+import ../drawing/camera { Dot, picture_height, picture_width }
+import ../drawing/space { Point, level_of, middle_of }
+import ../rules/brush { Position, position_of }
+import ../rules/grid { Cell, cell_at }
+import ./painting
+import ./survey
+import ./viewing
+
+// A stroke slides along the level where it began, so what it raises doesn't get in its way.
+// `offset` takes the pointer to the ground below that level.
+data Drag { pointer: Int, offset: Dot }
+
+var drag: Drag? = none
+pub var cursor: Cell? = none
+
+fn dot_of(event: PointerEvent) -> Dot {
+  Dot { x: event.x * picture_width / event.width, y: event.y * picture_height / event.height }
+}
+
+fn position_at(point: Point) -> Position {
+  Position {
+    column: point.x.floor().to_int_clamped(-999, 999),
+    row: point.y.floor().to_int_clamped(-999, 999),
+  }
+}
+
+// A press on a wall counts as one in the middle of its cell.
+fn offset_to_ground(dot: Dot, cell: Cell) -> Dot {
+  on_roof = viewing.lens.point_under(dot, level_of(survey.heights[cell]))
+  is_on_roof = position_at(on_roof) == position_of(cell)
+  below =
+    viewing.lens.project(if is_on_roof { Point { ..on_roof, z: 0.0 } } else { middle_of(cell, 0) })
+  Dot { x: below.x - dot.x, y: below.y - dot.y }
+}
+
+pub fn press(event: PointerEvent) {
+  if @drag is not none or event.button != 0 { return }
+  dot = dot_of(event)
+  @cursor = viewing.lens.cell_under(dot, survey.heights)
+  cell = @cursor else return
+  @drag = Drag { pointer: event.id, offset: offset_to_ground(dot, cell) }
+  painting.begin_stroke(cell, event.shift)
+}
+
+pub fn move(event: PointerEvent) {
+  dot = dot_of(event)
+  held = @drag else {
+    @cursor = viewing.lens.cell_under(dot, survey.heights)
+    return
+  }
+
+  if held.pointer != event.id { return }
+  end = position_at(
+    viewing.lens.point_under(Dot { x: dot.x + held.offset.x, y: dot.y + held.offset.y }, 0.0)
+  )
+  @cursor = cell_at(end.column, end.row)
+  painting.extend_stroke(end)
+}
+
+pub fn release(event: PointerEvent) {
+  if @drag?.pointer != event.id { return }
+  @drag = none
+  painting.finish_stroke()
+}
+
+pub fn leave() { @cursor = none }
+
+pub fn cancel() {
+  @drag = none
+  painting.cancel_stroke()
+}
+
+// A button that's let go in another window may never be reported.
+task cancel_when_away {
+  loop {
+    await Window.wait_for(["blur"])
+    cancel()
+  }
+}

@@ -1,0 +1,72 @@
+// The paints, and the brush's settings.
+import icons { Icon }
+import ../drawing/colors { color_of_use }
+import ../rules/brush { Paint, Tip }
+import ../rules/grid { max_stories }
+import ../rules/plan { Use }
+import ../state/painting
+import ./swatch { Swatch }
+
+pub view Toolbox() {
+  <section class="toolbox" aria-label="Tools">
+    <div class="group">
+      <h2>"Raise or lower"</h2>
+      for use in Use.all.reversed() {
+        <div class="pair">
+          <Tool paint={:raise(use)} aria-label="Raise {use.name}">
+            <Swatch color={color_of_use(use)}/><span>{use.label}</span><Icon name={icons.arrow_up}/>
+          </Tool>
+          <Tool paint={:lower(use)} aria-label="Lower {use.name}" data-tip="Lower {use.name}">
+            <Icon name={icons.arrow_down}/>
+          </Tool>
+        </div>
+      }
+    </div>
+    <BrushSettings/>
+    <div class="group grounds">
+      <h2>"Lay ground"</h2>
+      <Tool paint={:lay(:park)}><Icon name={icons.trees}/>"Park"</Tool>
+      <Tool paint={:lay(:playground)}><Icon name={icons.volleyball}/>"Playground"</Tool>
+      <Tool paint={:lay(:yard)}><Icon name={icons.fence}/>"Yard"</Tool>
+      <Tool paint={:lay(:street)}><Icon name={icons.car}/>"Street"</Tool>
+      <Tool paint={:lay(:open)}><Icon name={icons.eraser}/>"Clear"</Tool>
+    </div>
+  </section>
+}
+
+view Tool(paint: Paint?, children: view(), ...button) {
+  <button
+    class="plain tool"
+    aria-pressed={painting.paint == paint}
+    on.click={painting.choose_paint(paint)}
+    ...
+  >
+    children()
+  </button>
+}
+
+view BrushSettings() {
+  <div class="group">
+    <h2>"Brush"</h2>
+    <div class="segmented" role="group" aria-label="Brush">
+      for tip in Tip.all {
+        <button
+          class="small"
+          aria-pressed={painting.tip == tip}
+          on.click={painting.choose_tip(tip)}
+        >
+          {tip.label}
+        </button>
+      }
+    </div>
+    <p><output>{painting.stories.with_noun("story", "stories")}</output>" a stroke"</p>
+    <input
+      type="range"
+      aria-label="Stories a stroke"
+      min="1"
+      max={max_stories}
+      value={painting.stories}
+      on.input={painting.choose_stories(value)}
+    />
+  </div>
+}
