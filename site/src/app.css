@@ -22,9 +22,13 @@ h1 :global(svg) { color: var(--sun) }
 
 main {
   grid-area: model;
-  min-width: 0;
+  display: grid;
+  grid-template: auto minmax(0, 1fr) auto / minmax(0, 1fr);
   background: linear-gradient(light-dark(#dce8f0, #1b2233), light-dark(#f7efe0, #2a2622) 75%);
 }
+
+.bar { display: flex; flex-wrap: wrap; align-items: center; justify-content: space-between; gap: 0.3rem 1rem; padding: 0.5rem 1rem }
+.model { position: relative; margin: 0; padding: 0 }
 
 .findings { grid-area: findings; overflow-y: auto; border-left: 1px solid var(--border); position: relative }
 .findings > :global(section) { padding: 0.9rem 1rem }
@@ -32,5 +36,6 @@ main {
 
 @media (max-width: 1050px) {
   .app { grid-template: "header" "model" "tools" "sky" "findings" / minmax(0, 1fr); height: auto }
+  .model { height: min(76vw, 70vh) }
   .findings { border-left: 0; border-top: 1px solid var(--border) }
 }

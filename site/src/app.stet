@@ -6,6 +6,7 @@ import ./views/stage { Stage }
 import ./views/toolbox { Toolbox }
 import ./views/top_bar { History }
 import ./views/totals { Totals }
+import ./views/view_controls { Compass, ViewControls }
 
 view Page() {
   <div class="app">
@@ -15,7 +16,8 @@ view Page() {
     </header>
     <Toolbox/>
     <main>
-      <Stage/>
+      <div class="bar"><ViewControls/></div>
+      <div class="model"><Stage/><Compass/></div>
     </main>
     <Sky/>
     <aside class="findings" aria-label="Findings">

@@ -7,9 +7,13 @@ import ./painting
 import ./survey
 import ./viewing
 
-// A stroke slides along the level where it began, so what it raises doesn't get in its way.
-// `offset` takes the pointer to the ground below that level.
-data Drag { pointer: Int, offset: Dot }
+type Gesture =
+  // A stroke slides along the level where it began, so what it raises doesn't get in its way.
+  // The offset takes the pointer to the ground below that level.
+  | stroke(offset: Dot)
+  | turn
+
+data Drag { pointer: Int, gesture: Gesture }
 
 var drag: Drag? = none
 pub var cursor: Cell? = none
@@ -35,12 +39,15 @@ fn offset_to_ground(dot: Dot, cell: Cell) -> Dot {
 }
 
 pub fn press(event: PointerEvent) {
-  if @drag is not none or event.button != 0 { return }
+  if @drag is not none { return }
   dot = dot_of(event)
   @cursor = viewing.lens.cell_under(dot, survey.heights)
-  cell = @cursor else return
-  @drag = Drag { pointer: event.id, offset: offset_to_ground(dot, cell) }
-  painting.begin_stroke(cell, event.shift)
+  if @cursor is some(cell) and event.button == 0 and painting.paint is not none {
+    @drag = Drag { pointer: event.id, gesture: :stroke(offset_to_ground(dot, cell)) }
+    painting.begin_stroke(cell, event.shift)
+  } else {
+    @drag = Drag { pointer: event.id, gesture: :turn }
+  }
 }
 
 pub fn move(event: PointerEvent) {
@@ -51,9 +58,14 @@ pub fn move(event: PointerEvent) {
   }
 
   if held.pointer != event.id { return }
-  end = position_at(
-    viewing.lens.point_under(Dot { x: dot.x + held.offset.x, y: dot.y + held.offset.y }, 0.0)
-  )
+  match held.gesture {
+    :stroke(offset) => slide_to(Dot { x: dot.x + offset.x, y: dot.y + offset.y })
+    :turn => viewing.push(event.dx, event.dy)
+  }
+}
+
+fn slide_to(ground: Dot) {
+  end = position_at(viewing.lens.point_under(ground, 0.0))
   @cursor = cell_at(end.column, end.row)
   painting.extend_stroke(end)
 }

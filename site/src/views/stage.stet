@@ -1,13 +1,33 @@
 // The model, with a clear sheet over it that holds its words and takes the pointer.
+import browser
 import ../drawing/camera { picture_height, picture_width }
+import ../state/layers
+import ../state/painting
 import ../state/pointing
 import ../state/viewing
 import ./picture { Picture }
 
 pub view Stage() {
-  <div class="stage">
+  task center_the_zoom {
+    run while viewing.is_zoomed
+
+    await next_draw()
+    scroller = document.element("div#stage")
+    Window.scroll(
+      "stage",
+      scroller.scroll_width / 2 - scroller.client_width / 2,
+      scroller.scroll_height * 3 / 5 - scroller.client_height / 2,
+    )
+  }
+
+  <div
+    id="stage"
+    class="stage"
+    class.zoomed={viewing.is_zoomed}
+    class.inspecting={painting.paint is none}
+  >
     <div class="frame">
-      <Picture shapes={viewing.shapes}/>
+      <Picture shapes={layers.shapes}/>
       <svg
         id="model"
         viewBox="0 0 {picture_width} {picture_height}"
@@ -17,6 +37,7 @@ pub view Stage() {
         on.pointermove={pointing.move(event)}
         on.pointerup={pointing.release(event)}
         on.pointercancel={pointing.cancel()}
+        on.contextmenu={event.prevent_default()}
         on.pointerleave={pointing.leave()}
       ></svg>
     </div>

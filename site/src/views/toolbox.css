@@ -32,6 +32,7 @@
 
 @media (max-width: 1050px) {
   .toolbox { grid-template-columns: 1fr 1fr; gap: 0.8rem 1rem; padding-inline: 1rem; border-right: 0 }
+  .toolbox > .tool { grid-column: 1 / -1 }
   .grounds { grid-column: 1 / -1; display: flex; flex-wrap: wrap }
   .grounds h2 { width: 100% }
 }

@@ -9,6 +9,7 @@ import ./swatch { Swatch }
 
 pub view Toolbox() {
   <section class="toolbox" aria-label="Tools">
+    <Tool paint={none}><Icon name={icons.mouse_pointer_2}/>"Inspect and turn"</Tool>
     <div class="group">
       <h2>"Raise or lower"</h2>
       for use in Use.all.reversed() {
