@@ -1,6 +1,9 @@
 import icons { Icon }
+import widgets/tabs
 import widgets/toasts
 import widgets/tooltips
+import ./state/layers
+import ./views/legend { Legend }
 import ./views/sky { Sky }
 import ./views/stage { Stage }
 import ./views/toolbox { Toolbox }
@@ -16,8 +19,20 @@ view Page() {
     </header>
     <Toolbox/>
     <main>
-      <div class="bar"><ViewControls/></div>
-      <div class="model"><Stage/><Compass/></div>
+      <div class="bar">
+        <tabs.Tabs
+          id="layers"
+          aria-label="Layers"
+          items={layers.Layer.all}
+          selected={layers.layer}
+          on.select={layers.choose(value)}
+        >
+          view label(layer) { {layer.label} }
+        </tabs.Tabs>
+        <ViewControls/>
+      </div>
+      <tabs.Panel id="layers" class="model"><Stage/><Compass/></tabs.Panel>
+      <Legend/>
     </main>
     <Sky/>
     <aside class="findings" aria-label="Findings">

@@ -21,13 +21,13 @@ pub fn Example.study(self) -> Study {
 }
 
 fn foundry() -> Study {
-  minimums = Minimums { park: 450, playground: 480, yard: 300 }
+  minimums = Minimums { park: 490, playground: 520, yard: 330 }
   var study = Study {
     title: "Foundry Block",
     plan: city_block(),
     latitude: 40.7,
     minimums,
-    target: 28_000,
+    target: 25_000,
   }
 
   add_neighbor(edit study, "A7 C15", "Alder Row", 3)
@@ -57,13 +57,13 @@ fn foundry() -> Study {
 }
 
 fn courtyard() -> Study {
-  minimums = Minimums { park: 420, playground: 360, yard: 480 }
+  minimums = Minimums { park: 460, playground: 420, yard: 660 }
   var study = Study {
     title: "Ropewalk Court",
     plan: city_block(),
     latitude: 55.7,
     minimums,
-    target: 20_000,
+    target: 18_000,
   }
 
   add_neighbor(edit study, "A7 B17", "Skipper Houses", 3)
@@ -85,13 +85,13 @@ fn courtyard() -> Study {
 }
 
 fn wharf() -> Study {
-  minimums = Minimums { park: 480, playground: 540, yard: 600 }
+  minimums = Minimums { park: 600, playground: 630, yard: 660 }
   var study = Study {
     title: "Wattle Wharf",
     plan: city_block(),
     latitude: -33.9,
     minimums,
-    target: 26_000,
+    target: 21_000,
   }
 
   add_neighbor(edit study, "A8 D14", "Wool Exchange", 7)

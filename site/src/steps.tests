@@ -1,6 +1,7 @@
 // Steps that the page tests share.
 import test_tabs { BrowserTab, css, wait }
 import ./drawing/camera { Angle, Camera, Dot, model_angle, plan_angle }
+import ./drawing/colors { Color }
 import ./drawing/space { middle_of }
 import ./rules/samples { at, between }
 
@@ -32,4 +33,30 @@ pub fn click(tab: BrowserTab, dot: Dot) { drag(tab, dot, dot) }
 pub fn stories_added(tab: BrowserTab) -> F64 {
   shown = tab.texts(css("#floor-area"))[0].replace(",", "").replace(" m²", "")
   ((shown.to_float() else panic("the floor area isn't a number")) - 19_152.0) / 36.0
+}
+
+pub fn color_at(tab: BrowserTab, dot: Dot) -> Color {
+  scale = tab.bounding_box(css("#model")).width / camera.picture_width
+  pixel = tab.color_at(css("#picture"), dot.x * scale, dot.y * scale)
+  Color { red: pixel.r, green: pixel.g, blue: pixel.b }
+}
+
+pub fn number_on(tab: BrowserTab, address: Str) -> Text {
+  tab.texts(css(".numbers [data-cell={address}]")).join("")
+}
+
+// Leaves a case that can be worked by hand. At the equator in March, the sun goes straight over
+// row O, which has no neighbors to the east. There, a park at O12 is 33 m from a wall of 33 m, and
+// so is shaded until 9:00. Union Hall is 51 m to the west and 9.9 m high, and takes the last 44
+// minutes, which is four rays. That leaves 8 h 20 min.
+pub fn set_up_wall_and_park(tab: BrowserTab) {
+  show_plan(tab)
+  tab.type("Latitude", "0")
+  tab.click("Clear")
+  drag(tab, plan_dot("H7"), plan_dot("S26"))
+  tab.click("Park")
+  click(tab, plan_dot("O12"))
+  tab.click("Raise offices")
+  tab.type("Stories a stroke", "10")
+  drag(tab, plan_dot("O18"), plan_dot("Q18"))
 }

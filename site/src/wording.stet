@@ -14,6 +14,8 @@ pub fn hours_text(minutes: Int) -> Text {
   if minutes % 60 == 0 { "{minutes / 60} h" } else { "{minutes / 60} h {minutes % 60} min" }
 }
 
+pub fn stories_text(stories: Int) -> Text { stories.with_noun("story", "stories") }
+
 pub fn date_text(day: Day) -> Text {
   // Day numbers begin in 1970, which had no February 29.
   date = time.Date.from_day_number(day - 1)

@@ -9,6 +9,8 @@ pub fn Color.new(hex: Int) -> Color {
 
 pub fn Color.css(self) -> Text { "rgb({@red} {@green} {@blue})" }
 
+pub fn Color.is_dark(self) -> Bool { 3 * @red + 6 * @green + @blue < 1300 }
+
 pub fn Color.darker(self, percent: Int) -> Color {
   kept = 100 - percent
   Color { red: @red * kept / 100, green: @green * kept / 100, blue: @blue * kept / 100 }
@@ -18,7 +20,7 @@ pub const board_color = Color(0xe4d5b7)
 pub const site_color = Color(0xfbf6ea)
 pub const outside_color = Color(0xebe6da)
 pub const street_color = Color(0xd3d0ca)
-pub const neighbor_color = Color(0xfafaf7)
+pub const plaster_color = Color(0xfafaf7)
 
 pub table color_of_use(use: Use) -> Color {
   :shops   => Color(0xe0627a)
@@ -33,3 +35,16 @@ pub const sun_colors: List<Color> = [
 ].map(hex => Color(hex))
 
 pub fn color_of_sun(minutes: Int) -> Color { sun_colors[min(minutes / 60, sun_colors.size - 1)] }
+
+pub table HeadroomBand | least: Int | label: Str | hex: Int {
+  full                 | 0          | "0"        | 0xd8493c
+  tight                | 1          | "1–2"      | 0xf39a76
+  some_room            | 3          | "3–5"      | 0xfbd6bf
+  roomy                | 6          | "6–10"     | 0xe6def5
+  ample                | 11         | "11–20"    | 0xc6b7ec
+  free                 | 21         | "21+"      | 0xa18bde
+}
+
+pub fn color_of_headroom(stories: Int) -> Color {
+  Color((HeadroomBand.all.last_where(band => band.least <= stories) else HeadroomBand.full).hex)
+}

@@ -4,7 +4,7 @@ import ../rules/plan { Plan, Use }
 import ../rules/sun { Sun }
 import ./camera { Camera, Dot, board, board_thickness }
 import ./colors {
-  Color, board_color, color_of_use, neighbor_color, outside_color, site_color, street_color,
+  Color, board_color, color_of_use, plaster_color, outside_color, site_color, street_color,
 }
 import ./shadows { Shadow, shaded_parts }
 import ./space { Point, block_on, blocks_of, level_of }
@@ -12,6 +12,7 @@ import ./walls { Side, Wall, wall_of }
 
 const shade = "rgb(30 36 88 / 0.3)"
 const glass = "rgb(40 48 80 / 0.24)"
+const studio_light = Point { x: -0.4, y: 0.6, z: 0.7 }
 const site_line = "rgb(150 84 30)"
 
 // Where the outlines overlap, they're painted once.
@@ -22,13 +23,14 @@ pub data Shape {
   edge_width: F64 = 0.7,
 }
 
-// A cell's tint takes the place of its ground's or its roof's own color.
-pub data Scene { plan: Plan, tints: List<Color?>, camera: Camera, sun: Sun }
+// A cell's tint takes the place of its ground's or its roof's own color. With no sun, the model
+// is plain plaster and casts no shadows, so that the tints stand out.
+pub data Scene { plan: Plan, tints: List<Color?>, camera: Camera, sun: Sun? }
 
 type Painter { scene: Scene, light: Point, shadows: List<Shadow>, shapes: List<Shape> = [] }
 
 pub fn shapes_of(take scene: Scene) -> List<Shape> {
-  light = Point { x: scene.sun.east, y: scene.sun.south, z: scene.sun.up }
+  light = scene.sun.map(it => Point { x: it.east, y: it.south, z: it.up }) else studio_light
   shadows = blocks_of(scene.plan.heights()).map(block => Shadow(block, light))
   built = all_cells
     .filter(cell => scene.plan.height(cell) > 0)
@@ -113,8 +115,8 @@ data Band { bottom: Int, top: Int, color: Color }
 
 fn Painter.bands(self, cell: Cell) -> List<Band> {
   plan = @scene.plan
-  if not plan.site.has(cell) {
-    return [Band { bottom: 0, top: plan.height(cell), color: neighbor_color }]
+  if @scene.sun is none or not plan.site.has(cell) {
+    return [Band { bottom: 0, top: plan.height(cell), color: plaster_color }]
   }
 
   var bands = List<Band>(), bottom = 0
@@ -128,7 +130,8 @@ fn Painter.bands(self, cell: Cell) -> List<Band> {
 }
 
 fn Painter.add_shadows(edit self, face: List<Point>) {
-  @add_wash(if @scene.sun.is_up() { shaded_parts(face, @shadows) } else { [face] }, shade)
+  is_day = @scene.sun?.is_up() else return
+  @add_wash(if is_day { shaded_parts(face, @shadows) } else { [face] }, shade)
 }
 
 fn Painter.add_solid(edit self, faces: [List<Point>], color: Color) {

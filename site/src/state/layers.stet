@@ -1,16 +1,44 @@
-// What the model's colors stand for.
-import ../drawing/colors { color_of_sun }
+// What the model's colors and numbers stand for.
+import ../drawing/colors { Color, color_of_headroom, color_of_sun }
 import ../drawing/scene { Scene, shapes_of }
-import ../rules/grid { all_cells }
+import ../rules/grid { Cell, all_cells }
 import ./daytime
 import ./survey
 import ./viewing
 
-live tints = all_cells.map(cell => if survey.plan.ground[cell].is_protected {
-  some(color_of_sun(survey.sun_minutes[cell]))
-} else {
-  none
-})
+pub table Layer | label: Str {
+  shadows       | "Shadows"
+  hours         | "Sun hours"
+  headroom      | "Headroom"
+}
+
+pub var layer = Layer.shadows
+
+pub fn choose(chosen: Layer) { @layer = chosen }
+
+pub live tints = all_cells.map(cell => tint_of(cell))
+
+// The other layers are about the whole day, and one moment's shadows would muddy their colors.
+live lighting = if @layer == :shadows { some(daytime.sun_now) } else { none }
 
 pub live shapes =
-  shapes_of(Scene { plan: survey.plan, tints: @tints, camera: viewing.lens, sun: daytime.sun_now })
+  shapes_of(Scene { plan: survey.plan, tints: @tints, camera: viewing.lens, sun: @lighting })
+
+fn tint_of(cell: Cell) -> Color? {
+  if shows_headroom(cell) { return color_of_headroom(survey.headrooms[cell]) }
+  shows_sun =
+    survey.plan.ground[cell].is_protected or (@layer == :hours and survey.heights[cell] == 0)
+  if shows_sun { color_of_sun(survey.sun_minutes[cell]) } else { none }
+}
+
+fn shows_headroom(cell: Cell) -> Bool { @layer == :headroom and survey.plan.can_build_on(cell) }
+
+// The number that's written on a cell: its stories, its whole hours of sun, or its headroom.
+pub fn number_on(cell: Cell) -> Int? {
+  match @layer {
+    :shadows if viewing.is_plan and survey.heights[cell] > 0 => survey.heights[cell]
+    :hours if survey.plan.ground[cell].is_protected => survey.sun_minutes[cell] / 60
+    :headroom if shows_headroom(cell) => survey.headrooms[cell]
+    else => none
+  }
+}

@@ -1,6 +1,8 @@
 // What's worked out from the open study. Each value names only the parts that it needs, so that
 // it isn't worked out again when another changes.
 import ../rules/brush { Stroke }
+import ../rules/headroom { headroom_map }
+import ../rules/landmarks { named_places_of }
 import ../rules/shade { sun_map }
 import ../rules/study { Study }
 import ../rules/sun { minutes_per_ray, rays_of }
@@ -16,6 +18,8 @@ pub live day = @study.day
 pub live heights = @plan.heights()
 pub live rays = rays_of(@latitude, @day)
 pub live sun_minutes = sun_map(@heights, @rays).map(count => count * minutes_per_ray)
+pub live named_places = named_places_of(@study)
+pub live headrooms = headroom_map(@plan, @named_places.map(it => it.place), @rays)
 
 fn with_stroke(take draft: Study, stroke: Stroke?) -> Study {
   if stroke is some(begun) { draft.replan(begun.painted_on(draft.plan)) }

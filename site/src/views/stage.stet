@@ -5,6 +5,7 @@ import ../state/layers
 import ../state/painting
 import ../state/pointing
 import ../state/viewing
+import ./overlay { Cursor, Numbers, Rim }
 import ./picture { Picture }
 
 pub view Stage() {
@@ -39,7 +40,11 @@ pub view Stage() {
         on.pointercancel={pointing.cancel()}
         on.contextmenu={event.prevent_default()}
         on.pointerleave={pointing.leave()}
-      ></svg>
+      >
+        <Rim/>
+        <Numbers/>
+        if pointing.cursor is some(cell) { <Cursor cell={cell}/> }
+      </svg>
     </div>
   </div>
 }

@@ -18,6 +18,7 @@
 .tool {
   display: flex;
   align-items: center;
+  justify-content: start;
   gap: 0.55rem;
   padding: 0.45rem 0.6rem;
   border: 1px solid var(--border);

@@ -5,6 +5,7 @@ import ../rules/brush { Paint, Tip }
 import ../rules/grid { max_stories }
 import ../rules/plan { Use }
 import ../state/painting
+import ../wording { stories_text }
 import ./swatch { Swatch }
 
 pub view Toolbox() {
@@ -60,7 +61,7 @@ view BrushSettings() {
         </button>
       }
     </div>
-    <p><output>{painting.stories.with_noun("story", "stories")}</output>" a stroke"</p>
+    <p><output>{stories_text(painting.stories)}</output>" a stroke"</p>
     <input
       type="range"
       aria-label="Stories a stroke"

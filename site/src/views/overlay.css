@@ -1,0 +1,7 @@
+text { text-anchor: middle; dominant-baseline: central }
+.rim { font-size: 10px; fill: #5f4f33 }
+.numbers { font-size: 11px; font-weight: 600; fill: #2a2530 }
+.on-dark { fill: white }
+
+.cursor { fill: rgb(255 255 255 / 0.25); stroke: #2a2530; stroke-width: 1.5 }
+.ghost-column { fill: rgb(190 170 250 / 0.4); stroke: #4a2c91; stroke-linejoin: round }
