@@ -3,7 +3,9 @@ import widgets/tabs
 import widgets/toasts
 import widgets/tooltips
 import ./state/layers
+import ./views/brief { Brief }
 import ./views/legend { Legend }
+import ./views/place_list { PlaceList }
 import ./views/sky { Sky }
 import ./views/stage { Stage }
 import ./views/toolbox { Toolbox }
@@ -37,6 +39,8 @@ view Page() {
     <Sky/>
     <aside class="findings" aria-label="Findings">
       <Totals/>
+      <Brief/>
+      <PlaceList/>
     </aside>
     <toasts.ToastList/>
     <tooltips.Tooltips/>

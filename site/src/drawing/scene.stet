@@ -13,6 +13,7 @@ import ./walls { Side, Wall, wall_of }
 const shade = "rgb(30 36 88 / 0.3)"
 const glass = "rgb(40 48 80 / 0.24)"
 const studio_light = Point { x: -0.4, y: 0.6, z: 0.7 }
+const fence_line = "rgb(28 74 48)"
 const site_line = "rgb(150 84 30)"
 
 // Where the outlines overlap, they're painted once.
@@ -67,7 +68,22 @@ fn Painter.add_ground(edit self) {
   for color, faces in tiles { @add_solid(faces, color) }
   site = block_on(@scene.plan.site.from, 0).joined(block_on(@scene.plan.site.to, 0))
   @shapes.push(Shape { outlines: @flatten([site.roof()]), edge: site_line, edge_width: 1.4 })
+  @shapes.push(Shape { outlines: @flatten(fences(@scene.plan)), edge: fence_line, edge_width: 1.4 })
   @add_shadows(board.roof())
+}
+
+// The lines around the protected places, which tell two of one color apart.
+fn fences(plan: Plan) -> List<List<Point>> {
+  var lines = List<List<Point>>()
+  for cell in all_cells.filter(it => plan.ground[it].is_protected) {
+    for side in Side.all {
+      beyond = moved(cell, side.eastward, side.southward).map(beside => plan.ground[beside])
+      edge = wall_of(block_on(cell, 0), side)
+      if beyond != plan.ground[cell] { lines.push([edge.from, edge.to]) }
+    }
+  }
+
+  lines
 }
 
 fn ground_color(plan: Plan, cell: Cell) -> Color {

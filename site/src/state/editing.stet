@@ -1,12 +1,13 @@
 // The study that's open, and the changes to it.
 import extra/undo
 import ../examples { Example }
-import ../rules/plan { Plan }
-import ../rules/study { Study }
+import ../rules/places { Minutes }
+import ../rules/plan { Ground, Plan }
+import ../rules/study { Study, Target }
 import ../rules/sun { Day, Latitude }
 
 // The changes that a slider makes one after another are undone together.
-type Slider = | latitude
+type Slider = latitude | minimum(Ground)
 
 pub var study = Example.foundry.study()
 var history = undo.History<Study>.new(max_steps: 200)
@@ -28,6 +29,11 @@ fn keep(take changed: Study) { @study = changed }
 
 pub fn set_plan(plan: Plan) { change(it => it.replan(plan)) }
 pub fn set_latitude(latitude: Latitude) { change(it => it.latitude = latitude, slider: :latitude) }
+pub fn set_target(target: Target) { change(it => it.target = target) }
+
+pub fn set_minimum(ground: Ground, minutes: Minutes) {
+  change(it => it.minimums.set(ground, minutes), slider: :minimum(ground))
+}
 
 // Trying another day isn't a change to the design, so Undo and Redo leave the day alone.
 pub fn set_day(day: Day) { keep(Study { ..@study, day }) }

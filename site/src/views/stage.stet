@@ -5,6 +5,7 @@ import ../state/layers
 import ../state/painting
 import ../state/pointing
 import ../state/viewing
+import ./labels { Labels }
 import ./overlay { Cursor, Numbers, Rim }
 import ./picture { Picture }
 
@@ -43,6 +44,7 @@ pub view Stage() {
       >
         <Rim/>
         <Numbers/>
+        <Labels/>
         if pointing.cursor is some(cell) { <Cursor cell={cell}/> }
       </svg>
     </div>

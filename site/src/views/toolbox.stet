@@ -3,9 +3,10 @@ import icons { Icon }
 import ../drawing/colors { color_of_use }
 import ../rules/brush { Paint, Tip }
 import ../rules/grid { max_stories }
-import ../rules/plan { Use }
+import ../rules/plan { Ground, Use }
 import ../state/painting
 import ../wording { stories_text }
+import ./place_list { GroundIcon }
 import ./swatch { Swatch }
 
 pub view Toolbox() {
@@ -27,11 +28,10 @@ pub view Toolbox() {
     <BrushSettings/>
     <div class="group grounds">
       <h2>"Lay ground"</h2>
-      <Tool paint={:lay(:park)}><Icon name={icons.trees}/>"Park"</Tool>
-      <Tool paint={:lay(:playground)}><Icon name={icons.volleyball}/>"Playground"</Tool>
-      <Tool paint={:lay(:yard)}><Icon name={icons.fence}/>"Yard"</Tool>
-      <Tool paint={:lay(:street)}><Icon name={icons.car}/>"Street"</Tool>
-      <Tool paint={:lay(:open)}><Icon name={icons.eraser}/>"Clear"</Tool>
+      for ground in [Ground.park, Ground.playground, Ground.yard, Ground.street] {
+        <Tool paint={:lay(ground)}><GroundIcon ground={ground}/>{ground.label}</Tool>
+      }
+      <Tool paint={:lay(:open)}><GroundIcon ground={:open}/>"Clear"</Tool>
     </div>
   </section>
 }

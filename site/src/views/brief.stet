@@ -1,0 +1,53 @@
+// Weighs the two things that are asked of a plan: enough floor area, and enough sun.
+import icons { Icon }
+import ../rules/areas { floor_area }
+import ../state/editing
+import ../state/survey
+
+pub view Brief() {
+  live missing_area = survey.study.target - floor_area(survey.plan)
+  live short = survey.reports.filter(report => report.is_short())
+  live is_met = survey.study.target > 0 and @missing_area <= 0 and @short.is_empty()
+
+  <section class="brief" class.met={@is_met}>
+    <header>
+      <h2>
+        if @is_met { "The brief is met" } else { "The brief" }
+      </h2>
+      <label>
+        "Target"
+        <input
+          inputmode="numeric"
+          aria-label="Target"
+          value={survey.study.target}
+          on.change={editing.set_target(value)}
+        />
+        "m²"
+      </label>
+    </header>
+    if survey.study.target > 0 {
+      <Goal is_met={@missing_area <= 0}>
+        if @missing_area > 0 {
+          "{@missing_area.with_commas()} m² still to find"
+        } else {
+          "The floor area is reached"
+        }
+      </Goal>
+    }
+    <Goal is_met={@short.is_empty()} class.failed={not @short.is_empty()} role="status">
+      match @short {
+        [] if survey.reports.is_empty() => "No place is protected yet"
+        [] => "Every place has its minimum of sun"
+        [only] => "Too little sun for {only.name}"
+        else => "Too little sun for {@short.size} places"
+      }
+    </Goal>
+  </section>
+}
+
+view Goal(is_met: Bool, children: view(), ...p) {
+  <p class="goal" class.done={is_met} ...>
+    <Icon name={if is_met { icons.circle_check } else { icons.circle_dashed }}/>
+    <span>children()</span>
+  </p>
+}

@@ -1,0 +1,42 @@
+// The names that are written on the model.
+import ../drawing/camera { Dot }
+import ../drawing/space { middle_of }
+import ../rules/grid { Cell, column_of, row_of }
+import ../state/layers
+import ../state/survey
+import ../state/viewing
+import ../wording { hours_text }
+
+pub view Labels() {
+  <g aria-hidden="true">
+    if layers.layer != :hours {
+      for report in survey.reports key report.place.cells[0] {
+        <Label
+          cells={report.place.cells}
+          name={report.name}
+          note="{hours_text(report.minutes)}{if report.is_short() { ", too little" } else { "" }}"
+          class.short={report.is_short()}
+        />
+      }
+    }
+  </g>
+}
+
+view Label(cells: List<Cell>, name: Str, note: Str, ...g) {
+  dot = anchor_of(cells) else return
+  <g class="label" transform="translate({dot.x} {dot.y})" ...>
+    <text y="-0.15em">{name}</text>
+    <text class="note" y="1.05em">{note}</text>
+  </g>
+}
+
+// The cell that's nearest to the middle, of those that are in sight.
+fn anchor_of(cells: [Cell]) -> Dot? {
+  (column_sum, row_sum) = (cells.sum(column_of), cells.sum(row_of))
+  in_sight = cells.filter(cell => viewing.is_in_sight(middle_of(cell, survey.heights[cell])))
+  central = try in_sight.min_by(
+    cell => (column_of(cell) * cells.size - column_sum).pow(2)
+      + (row_of(cell) * cells.size - row_sum).pow(2)
+  )
+  viewing.lens.project(middle_of(central, survey.heights[central]))
+}
