@@ -4,8 +4,8 @@ import widgets/toasts
 import widgets/tooltips
 import ./state/layers
 import ./views/brief { Brief }
+import ./views/inspector { Inspector }
 import ./views/legend { Legend }
-import ./views/place_list { PlaceList }
 import ./views/sky { Sky }
 import ./views/stage { Stage }
 import ./views/toolbox { Toolbox }
@@ -37,10 +37,10 @@ view Page() {
       <Legend/>
     </main>
     <Sky/>
-    <aside class="findings" aria-label="Findings">
+    <aside class="findings" aria-label="Findings" tabindex="-1">
       <Totals/>
       <Brief/>
-      <PlaceList/>
+      <Inspector/>
     </aside>
     <toasts.ToastList/>
     <tooltips.Tooltips/>

@@ -1,6 +1,6 @@
 // How times, dates and latitudes are written.
 import time
-import ./rules/sun { Day, Latitude }
+import ./rules/sun { Day, Latitude, minutes_per_ray }
 
 pub const months: List<Text> = [
   "January", "February", "March", "April", "May", "June",
@@ -12,6 +12,12 @@ pub fn clock_text(minute: Int) -> Text { "{minute / 60}:{(minute % 60).zero_pad(
 pub fn hours_text(minutes: Int) -> Text {
   if minutes < 60 { return "{minutes} min" }
   if minutes % 60 == 0 { "{minutes / 60} h" } else { "{minutes / 60} h {minutes % 60} min" }
+}
+
+// The time that so many rays stand for, when they're spread over a place's cells.
+pub fn average_text(rays: Int, cell_count: Int) -> Text {
+  minutes = rays * minutes_per_ray / cell_count
+  if minutes == 0 and rays > 0 { "< 1 min" } else { hours_text(minutes) }
 }
 
 pub fn stories_text(stories: Int) -> Text { stories.with_noun("story", "stories") }
@@ -34,3 +40,4 @@ expect date_text(1) == "January 1"
   and date_text(365) == "December 31"
 
 expect latitude_text(-33.9) == "33.9° S"
+expect [0, 1, 130].map(rays => average_text(rays, 20)) == ["0 min", "< 1 min", "1 h 5 min"]

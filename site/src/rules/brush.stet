@@ -37,6 +37,7 @@ pub type Stroke {
   pub readonly brush: Brush,
   pub readonly start: Cell,
   pub readonly end: Position,
+  pub readonly has_moved: Bool = false,
   swept: Set<Cell>,
 }
 
@@ -54,6 +55,7 @@ pub fn Stroke.move_to(edit self, end: Position) {
     @dab(@end.column + rounded(east * step, steps), @end.row + rounded(south * step, steps))
   }
 
+  if steps > 0 { @has_moved = true }
   @end = end
 }
 

@@ -1,6 +1,7 @@
 // The study that's open, and the changes to it.
 import extra/undo
 import ../examples { Example }
+import ../rules/grid { Cell }
 import ../rules/places { Minutes }
 import ../rules/plan { Ground, Plan }
 import ../rules/study { Study, Target }
@@ -29,6 +30,7 @@ fn keep(take changed: Study) { @study = changed }
 
 pub fn set_plan(plan: Plan) { change(it => it.replan(plan)) }
 pub fn set_latitude(latitude: Latitude) { change(it => it.latitude = latitude, slider: :latitude) }
+pub fn rename(cells: [Cell], name: Str) { change(it => it.rename(cells, name)) }
 pub fn set_target(target: Target) { change(it => it.target = target) }
 
 pub fn set_minimum(ground: Ground, minutes: Minutes) {

@@ -4,6 +4,7 @@ import ../rules/brush { Brush, Paint, Position, Strength, Stroke, Tip }
 import ../rules/grid { Cell, max_stories }
 import ../rules/plan { Plan }
 import ./editing
+import ./selection
 
 // With no paint, the pointer inspects and turns the model.
 pub var paint: Paint? = :raise(:homes)
@@ -30,12 +31,21 @@ pub fn cancel_stroke() { @stroke = none }
 
 pub fn finish_stroke() {
   finished = @stroke.take() else return
+  if is_click_on_place(finished) { return selection.select(finished.start) }
+
   painted = finished.painted_on(editing.study.plan)
   if painted != editing.study.plan {
     editing.set_plan(painted)
   } else if why_nothing_changed(finished, painted) is some(reason) {
     toasts.show(reason)
   }
+}
+
+// A click on a protected place inspects it, unless the brush would turn it into something else.
+fn is_click_on_place(finished: Stroke) -> Bool {
+  ground = editing.study.plan.ground[finished.start]
+  would_replace = finished.brush.paint is :lay(laid) and laid != ground
+  ground.is_protected and not finished.has_moved and not would_replace
 }
 
 fn why_nothing_changed(finished: Stroke, plan: Plan) -> Text? {

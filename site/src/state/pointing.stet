@@ -4,13 +4,18 @@ import ../drawing/space { Point, level_of, middle_of }
 import ../rules/brush { Position, position_of }
 import ../rules/grid { Cell, cell_at }
 import ./painting
+import ./selection
 import ./survey
 import ./viewing
+
+const click_slack = 8.0
 
 type Gesture =
   // A stroke slides along the level where it began, so what it raises doesn't get in its way.
   // The offset takes the pointer to the ground below that level.
   | stroke(offset: Dot)
+  // A press that selects what's under it, unless it goes far enough to become a turn.
+  | click(at: Dot, cell: Cell?)
   | turn
 
 data Drag { pointer: Int, gesture: Gesture }
@@ -45,6 +50,8 @@ pub fn press(event: PointerEvent) {
   if @cursor is some(cell) and event.button == 0 and painting.paint is not none {
     @drag = Drag { pointer: event.id, gesture: :stroke(offset_to_ground(dot, cell)) }
     painting.begin_stroke(cell, event.shift)
+  } else if event.button == 0 {
+    @drag = Drag { pointer: event.id, gesture: :click(dot, @cursor) }
   } else {
     @drag = Drag { pointer: event.id, gesture: :turn }
   }
@@ -60,6 +67,10 @@ pub fn move(event: PointerEvent) {
   if held.pointer != event.id { return }
   match held.gesture {
     :stroke(offset) => slide_to(Dot { x: dot.x + offset.x, y: dot.y + offset.y })
+    :click(at, _) => if (dot.x - at.x).hypot(dot.y - at.y) > click_slack {
+      @drag = Drag { ..held, gesture: :turn }
+      viewing.push(event.dx, event.dy)
+    }
     :turn => viewing.push(event.dx, event.dy)
   }
 }
@@ -71,9 +82,15 @@ fn slide_to(ground: Dot) {
 }
 
 pub fn release(event: PointerEvent) {
-  if @drag?.pointer != event.id { return }
+  held = @drag else return
+  if held.pointer != event.id { return }
+  match held.gesture {
+    :stroke(_) => painting.finish_stroke()
+    :click(_, cell) => selection.select(cell)
+    :turn => {}
+  }
+
   @drag = none
-  painting.finish_stroke()
 }
 
 pub fn leave() { @cursor = none }

@@ -10,6 +10,7 @@
 }
 
 .note { font-size: 0.92em; font-weight: 500 }
+.culprit { fill: white; stroke: #2b3060; stroke-width: 0.45em }
 .short { fill: white; stroke: #c2352b; stroke-width: 0.45em }
 
 @container (max-width: 600px) {

@@ -3,23 +3,42 @@ import ../drawing/camera { Dot }
 import ../drawing/space { middle_of }
 import ../rules/grid { Cell, column_of, row_of }
 import ../state/layers
-import ../state/survey
+import ../state/selection
+import ../state/survey { Report }
 import ../state/viewing
-import ../wording { hours_text }
+import ../wording { average_text, hours_text }
+
+const most_culprits = 6
 
 pub view Labels() {
   <g aria-hidden="true">
-    if layers.layer != :hours {
-      for report in survey.reports key report.place.cells[0] {
+    for report in survey.reports key report.place.cells[0] {
+      if not is_labeled(report) { continue }
+      <Label
+        cells={report.place.cells}
+        name={report.name}
+        note={hours_text(report.minutes) + if report.is_short() { ", too little" } else { "" }}
+        class.short={report.is_short()}
+      />
+    }
+    if selection.report is some(report) and layers.layer != :headroom {
+      for rank, blame in selection.blames key blame.building.cells[0] {
+        if rank >= most_culprits { continue }
         <Label
-          cells={report.place.cells}
-          name={report.name}
-          note="{hours_text(report.minutes)}{if report.is_short() { ", too little" } else { "" }}"
-          class.short={report.is_short()}
+          cells={blame.building.cells}
+          name={blame.building.name}
+          note="shades {average_text(blame.rays, report.place.cells.size)}"
+          class="culprit"
         />
       }
     }
   </g>
+}
+
+// A label would cover the numbers in the layer of sun hours.
+fn is_labeled(report: Report) -> Bool {
+  layers.layer != :hours
+    and (selection.report is none or selection.report == report or report.is_short())
 }
 
 view Label(cells: List<Cell>, name: Str, note: Str, ...g) {

@@ -11,6 +11,7 @@ h2 { margin-bottom: 0.4rem }
   text-align: start;
 }
 
+.place:hover { background: var(--accent) }
 .name { display: flex; align-items: center; gap: 0.4rem; overflow-wrap: anywhere }
 .short, .short small { color: var(--short) }
 small { color: var(--muted-foreground); text-align: end; font-size: 0.78rem }

@@ -3,6 +3,7 @@ import icons { Icon }
 import ../rules/plan { Ground }
 import ../rules/sun { minutes_per_ray }
 import ../state/editing
+import ../state/selection
 import ../state/survey { Report }
 import ../wording { date_text, hours_text }
 
@@ -13,11 +14,11 @@ pub view PlaceList() {
       <p class="muted">"Lay a park, a playground or a yard, and its sun will be tracked here."</p>
     }
     for report in survey.reports key report.place.cells[0] {
-      <div class="place">
+      <button class="plain place" on.click={inspect(report)}>
         <span class="name"><GroundIcon ground={report.place.ground}/>{report.name}</span>
         <b class.short={report.is_short()}>{hours_text(report.minutes)}</b>
         <Gauge report={report}/>
-      </div>
+      </button>
     }
   </section>
   <section class="minimums">
@@ -26,6 +27,11 @@ pub view PlaceList() {
       if ground.is_protected { <Minimum ground={ground}/> }
     }
   </section>
+}
+
+fn inspect(report: Report) {
+  selection.select(report.place.cells[0])
+  Window.focus("back")
 }
 
 pub view GroundIcon(ground: Ground) {

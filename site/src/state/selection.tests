@@ -1,0 +1,50 @@
+import test_tabs { css, open_tab }
+import ../steps { click, dot_at, drag, plan_dot, set_up_wall_and_park, stories_added }
+
+with test_tabs
+
+const culprit_rows = css(".culprits tbody tr:has(small)")
+
+test "clicking a park names the buildings that shade it, and follows the brush" {
+  tab = open_tab("/")
+  set_up_wall_and_park(tab)
+  click(tab, plan_dot("O12"))
+  expect tab.texts(css("#place-sun")) == ["8 h 20 min of sun on March 20, averaged over 36 m²"]
+  expect tab.texts(culprit_rows)
+    == ["Offices at O18 10 stories 3 h 3 h", "Union Hall 3 stories, a neighbor 40 min 40 min"]
+  expect tab.texts(css(".culprit text"))
+    == ["Offices at O18", "shades 3 h", "Union Hall", "shades 40 min"]
+
+  // A shop of 3.3 m that's 15 m away shades the first 50 minutes, as the wall does.
+  tab.click("Raise shops")
+  tab.type("Stories a stroke", "1")
+  click(tab, plan_dot("O15"))
+  expect tab.texts(culprit_rows)[..2]
+    == ["Offices at O18 10 stories 3 h 2 h 10 min", "Shops at O15 1 story 50 min 0 min"]
+}
+
+test "a click on a park's edge with the wide brush builds nothing" {
+  tab = open_tab("/")
+  tab.click("Wide")
+  click(tab, dot_at("P17"))
+  expect tab.value("Name") == "Foundry Green" and stories_added(tab) == 0.0
+}
+
+test "a name that's left half typed goes to its own place, and not the next one" {
+  tab = open_tab("/")
+  tab.click(css(".place", showing: "Foundry Green"))
+  tab.type("Name", "Ada's Lawn")
+  click(tab, dot_at("R13"))
+  expect tab.value("Name") == "Anvil Playground"
+  tab.click("All places")
+  expect tab.texts(css(".place .name"))[3..] == ["Ada's Lawn", "Anvil Playground"]
+}
+
+test "a place's details go when it's cleared" {
+  tab = open_tab("/")
+  click(tab, dot_at("R13"))
+  expect tab.count(css("#place-sun")) == 1
+  tab.click("Clear")
+  drag(tab, dot_at("S15"), dot_at("Q12"))
+  expect tab.count(css("#place-sun")) == 0
+}

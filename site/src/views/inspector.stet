@@ -1,0 +1,45 @@
+// What's selected, or else the list of places.
+import icons { Icon }
+import ../rules/grid { Cell }
+import ../state/editing
+import ../state/selection
+import ./place_details { PlaceDetails }
+import ./place_list { PlaceList }
+
+pub view Inspector() {
+  if selection.report is some(report) {
+    <section class="details" aria-label="Selected place">
+      <Title><Name name={report.name} cells={report.place.cells}/></Title>
+      <PlaceDetails report={report}/>
+    </section>
+  } else {
+    <PlaceList/>
+  }
+}
+
+view Title(children: view()) {
+  <header>
+    <button
+      id="back"
+      class="ghost icon"
+      aria-label="All places"
+      data-tip="All places"
+      on.click={selection.select(none)}
+    >
+      <Icon name={icons.arrow_left}/>
+    </button>
+    children()
+  </header>
+}
+
+view Name(name: Str, cells: List<Cell>) {
+  <input
+    class="name"
+    aria-label="Name"
+    data-tip="Rename"
+    maxlength="40"
+    key={cells[0]}
+    value={name}
+    on.change={editing.rename(cells, value)}
+  />
+}
