@@ -5,6 +5,7 @@ import ../rules/grid { cell_area }
 import ../state/selection
 import ../state/survey { Report }
 import ../wording { average_text, date_text, hours_text, stories_text }
+import ./charts { DayChart, YearChart }
 import ./place_list { Gauge, Minimum }
 
 pub view PlaceDetails(report: Report) {
@@ -15,6 +16,8 @@ pub view PlaceDetails(report: Report) {
   <Gauge report={report}/>
   <Minimum ground={report.place.ground}/>
   <Culprits cell_count={report.place.cells.size}/>
+  <DayChart place={report.place}/>
+  <YearChart place={report.place}/>
 }
 
 pub data Culprit { name: Text, note: Text, rays: Int, rays_alone: Int, cell: Int }

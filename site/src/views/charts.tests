@@ -1,0 +1,25 @@
+import test_tabs { css, open_tab }
+import ../steps { click, plan_dot, set_up_wall_and_park }
+
+with test_tabs
+
+test "the charts show when the park is lit" {
+  tab = open_tab("/")
+  set_up_wall_and_park(tab)
+  click(tab, plan_dot("O12"))
+
+  // The first rectangle is the background.
+  bars = [19, 20, 69, 70].map(n => css("#day-chart rect:nth-of-type({n})"))
+  expect bars.map(bar => tab.attribute(bar, "height") else "") == ["0", "44", "44", "0"]
+  expect tab.name_of(bars[1]) == "9:05: 100%" and tab.name_of(bars[2]) == "17:15: 100%"
+  tab.type("Time", "720")
+  expect tab.attribute(css("#day-chart line"), "x1") == "150"
+
+  // In June the sun passes north of the wall.
+  expect tab.name_of(css("#year-chart rect:nth-of-type(3)")) == "March 21: 8 h 20 min"
+  tab.type("Parks need", "600")
+  expect tab.count(css("#year-chart .short:nth-of-type(3)")) == 1
+  expect tab.count(css("#year-chart .short:nth-of-type(6)")) == 0
+  tab.type("Parks need", "300")
+  expect tab.is_visible("It gets its minimum on 12 of these 12 days.")
+}
