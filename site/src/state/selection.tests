@@ -3,15 +3,14 @@ import ../steps { click, dot_at, drag, plan_dot, set_up_wall_and_park, stories_a
 
 with test_tabs
 
-const culprit_rows = css(".culprits tbody tr:has(small)")
+const culprit_rows = css(".culprits tbody tr:has(.culprit-name)")
 
 test "clicking a park names the buildings that shade it, and follows the brush" {
   tab = open_tab("/")
   set_up_wall_and_park(tab)
   click(tab, plan_dot("O12"))
-  expect tab.texts(css("#place-sun")) == ["8 h 20 min of sun on March 20, averaged over 36 m²"]
-  expect tab.texts(culprit_rows)
-    == ["Offices at O18 10 stories 3 h 3 h", "Union Hall 3 stories, a neighbor 40 min 40 min"]
+  expect tab.texts(css("#place-sun")) == ["8 h 20 min of sun on March 20, on average"]
+  expect tab.texts(culprit_rows) == ["Offices at O18 3 h 3 h", "Union Hall 40 min 40 min"]
   expect tab.texts(css(".culprit text"))
     == ["Offices at O18", "shades 3 h", "Union Hall", "shades 40 min"]
 
@@ -20,7 +19,7 @@ test "clicking a park names the buildings that shade it, and follows the brush" 
   tab.type("Stories a stroke", "1")
   click(tab, plan_dot("O15"))
   expect tab.texts(culprit_rows)[..2]
-    == ["Offices at O18 10 stories 3 h 2 h 10 min", "Shops at O15 1 story 50 min 0 min"]
+    == ["Offices at O18 3 h 2 h 10 min", "Shops at O15 50 min 0 min"]
 }
 
 test "a click on a park's edge with the wide brush builds nothing" {
@@ -28,6 +27,7 @@ test "a click on a park's edge with the wide brush builds nothing" {
   tab.click("Wide")
   click(tab, dot_at("P17"))
   expect tab.value("Name") == "Foundry Green" and stories_added(tab) == 0.0
+  expect not tab.overflows_horizontally(css(".culprits"))
 }
 
 test "a name that's left half typed goes to its own place, and not the next one" {
