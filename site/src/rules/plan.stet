@@ -138,7 +138,7 @@ pub fn Plan.surround(edit self, cell: Cell, ground: Ground, stories: Stories) {
   @ground[cell] = ground
 }
 
-// The plan as it would be after `raise`, for claims that compare the two.
+// The plan as it would be after `raise`.
 pub fn Plan.raised(self, cell: Cell, use: Use, stories: Stories) -> Plan {
   var after = self
   after.raise(cell, use, stories)

@@ -1,7 +1,10 @@
 // The cell that's being inspected, and what it's a part of. It follows the study as that changes.
 import ../rules/blame { Blame, blame_for }
-import ../rules/grid { Cell }
+import ../rules/grid { Cell, max_stories }
+import ../rules/headroom { ceilings_for }
 import ../rules/landmarks { buildings_of }
+import ../rules/plan { Use }
+import ./editing
 import ./survey
 
 pub var cell: Cell? = none
@@ -10,12 +13,29 @@ pub fn select(chosen: Cell?) { @cell = chosen }
 
 live buildings = buildings_of(survey.study)
 
+pub live building = @buildings.first_where(it => is_among(it.cells))
 pub live report = survey.reports.first_where(it => is_among(it.place.cells))
 
 pub live blames: List<Blame> = if @report is some(found) {
   blame_for(found.place.cells, @buildings, survey.heights, survey.rays)
 } else {
   []
+}
+
+// The names of the places that set the cell's headroom. There are none if the height limit does.
+pub live limits: List<Text> = @cell.map(chosen => places_limiting(chosen)) else []
+
+fn places_limiting(chosen: Cell) -> List<Text> {
+  ceiling = survey.heights[chosen] + survey.headrooms[chosen]
+  if ceiling == max_stories { return [] }
+  survey.reports
+    .filter(it => ceilings_for(it.place, survey.heights, survey.rays)[chosen] == ceiling)
+    .map(it => it.name)
+}
+
+pub fn fill_headroom(use: Use) {
+  chosen = @cell else return
+  editing.set_plan(survey.plan.raised(chosen, use, survey.headrooms[chosen]))
 }
 
 fn is_among(cells: [Cell]) -> Bool { @cell is some(chosen) and cells.has(chosen) }

@@ -1,8 +1,10 @@
 // What's selected, or else the list of places.
 import icons { Icon }
-import ../rules/grid { Cell }
+import ../rules/grid { Cell, address_of }
 import ../state/editing
 import ../state/selection
+import ../state/survey
+import ./cell_details { BuildingFacts, CellHeadroom, GroundFacts }
 import ./place_details { PlaceDetails }
 import ./place_list { PlaceList }
 
@@ -11,6 +13,17 @@ pub view Inspector() {
     <section class="details" aria-label="Selected place">
       <Title><Name name={report.name} cells={report.place.cells}/></Title>
       <PlaceDetails report={report}/>
+    </section>
+  } else if selection.cell is some(cell) {
+    <section class="details" aria-label="Selected cell">
+      if selection.building is some(building) {
+        <Title><Name name={building.name} cells={building.cells}/></Title>
+        <BuildingFacts building={building}/>
+      } else {
+        <Title><p class="name">"{survey.plan.ground[cell].label} at {address_of(cell)}"</p></Title>
+        <GroundFacts cell={cell}/>
+      }
+      if survey.plan.can_build_on(cell) { <CellHeadroom cell={cell}/> }
     </section>
   } else {
     <PlaceList/>

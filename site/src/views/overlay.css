@@ -5,3 +5,4 @@ text { text-anchor: middle; dominant-baseline: central }
 
 .cursor { fill: rgb(255 255 255 / 0.25); stroke: #2a2530; stroke-width: 1.5 }
 .ghost-column { fill: rgb(190 170 250 / 0.4); stroke: #4a2c91; stroke-linejoin: round }
+.selected { fill: none; stroke: #4a2c91; stroke-width: 2.5 }

@@ -5,6 +5,7 @@ import ../rules/brush { Brush, Stroke }
 import ../rules/grid { Cell, address_of, all_cells, columns, rows }
 import ../state/layers
 import ../state/painting
+import ../state/selection
 import ../state/survey
 import ../state/viewing
 
@@ -61,6 +62,15 @@ pub view Cursor(cell: Cell) {
   if layers.layer == :headroom and survey.headrooms[cell] > 0 { <Ghost cell={cell}/> }
   for under in @touched {
     <polygon class="cursor" points={points_of(block_on(under, survey.heights[under]).roof())}/>
+  }
+}
+
+pub view Selected() {
+  cell = selection.cell else return
+
+  if selection.report is none {
+    <polygon class="selected" points={points_of(block_on(cell, survey.heights[cell]).roof())}/>
+    if survey.headrooms[cell] > 0 { <Ghost cell={cell}/> }
   }
 }
 

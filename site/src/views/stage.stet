@@ -6,7 +6,7 @@ import ../state/painting
 import ../state/pointing
 import ../state/viewing
 import ./labels { Labels }
-import ./overlay { Cursor, Numbers, Rim }
+import ./overlay { Cursor, Numbers, Rim, Selected }
 import ./picture { Picture }
 
 pub view Stage() {
@@ -45,6 +45,7 @@ pub view Stage() {
         <Rim/>
         <Numbers/>
         <Labels/>
+        <Selected/>
         if pointing.cursor is some(cell) { <Cursor cell={cell}/> }
       </svg>
     </div>

@@ -1,0 +1,59 @@
+// One cell, the building that it's a part of, and how much more it could take.
+import ../rules/grid { Cell, address_of, cell_area, max_stories, story_meters }
+import ../rules/landmarks { Building }
+import ../rules/plan { Use }
+import ../state/selection
+import ../state/survey
+import ../wording { date_text, hours_text, stories_text }
+
+pub view BuildingFacts(building: Building) {
+  height =
+    "{stories_text(building.stories)}, {(F64(building.stories) * story_meters).to_fixed(1)} m"
+  area = building.cells.sum(cell => survey.plan.stacks[cell].stories()) * cell_area
+
+  <p id="facts">
+    if building.is_neighbor {
+      "{height}. It's a neighbor's, so it can't be changed and isn't in your floor area."
+    } else {
+      "{height}, with {area.with_commas()} m² of floor."
+    }
+  </p>
+}
+
+pub view GroundFacts(cell: Cell) {
+  <p id="facts">
+    "It gets {hours_text(survey.sun_minutes[cell])} of sun on {date_text(survey.day)}."
+  </p>
+}
+
+pub view CellHeadroom(cell: Cell) {
+  room = survey.headrooms[cell]
+
+  <h3>"Headroom at {address_of(cell)}"</h3>
+  <p id="cell-headroom">
+    if room == 0 {
+      "This cell is full. "
+    } else {
+      "By itself, this cell could take " <b>"{stories_text(room)} more"</b> ". "
+    }
+    if selection.limits.is_empty() {
+      "Buildings stop at {max_stories} stories."
+    } else {
+      "Another story would leave too little sun for {selection.limits.join(" and ")}."
+    }
+  </p>
+  if room > 0 {
+    <div class="row" role="group" aria-label="Fill the headroom" style.gap="0.3rem">
+      "Fill it with"
+      for use in Use.all.reversed() {
+        <button
+          class="small"
+          aria-label="Fill it with {use.name}"
+          on.click={selection.fill_headroom(use)}
+        >
+          {use.label}
+        </button>
+      }
+    </div>
+  }
+}

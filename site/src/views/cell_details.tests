@@ -1,0 +1,33 @@
+import test_tabs { css, open_tab }
+import ../steps { click, dot_at, plan_dot, set_up_wall_and_park }
+
+with test_tabs
+
+test "filling a cell's headroom keeps every minimum, and one story more doesn't" {
+  tab = open_tab("/")
+  set_up_wall_and_park(tab)
+  tab.click("Inspect and turn")
+  click(tab, plan_dot("O17"))
+  expect tab.texts(css("#cell-headroom")) == [
+    "By itself, this cell could take 9 stories more. Another story would leave too little sun for Park at O12.",
+  ]
+
+  tab.click("Fill it with homes")
+  expect tab.texts(css("#facts")) == ["10 stories, 33.0 m, with 1,404 m² of floor."]
+  expect tab.is_visible("Every place has its minimum of sun")
+    and not tab.is_visible("Fill it with homes")
+
+  tab.click("Raise homes")
+  tab.type("Stories a stroke", "1")
+  click(tab, plan_dot("O17"))
+  expect tab.is_visible("Too little sun for Park at O12")
+}
+
+test "a neighbor has no headroom to fill" {
+  tab = open_tab("/")
+  tab.click("Inspect and turn")
+  click(tab, dot_at("J24", stories: 15))
+  expect tab.has_text(css("#cell-headroom"), "15 stories more. Buildings stop at 30 stories.")
+  click(tab, dot_at("R30", stories: 2))
+  expect tab.value("Name") == "Bus Depot" and tab.count(css("#cell-headroom")) == 0
+}
