@@ -10,7 +10,7 @@ test "a box of offices is totaled as it's dragged, and is one step to undo" {
   point_at(tab, dot_at("S19"))
   tab.pointer_down()
   point_at(tab, dot_at("S18"))
-  expect stories_added(tab) == 10.0
+  expect stories_added(tab) == 10.0 and tab.is_visible("Adding 360 m²")
   point_at(tab, dot_at("R17"))
   tab.pointer_up()
   expect tab.texts(css(".uses div")) == ["Homes 10,476 m²", "Offices 4,968 m²", "Shops 4,788 m²"]

@@ -3,6 +3,7 @@ import ../rules/places { Place }
 import ../rules/shade { is_sunlit }
 import ../rules/sun { Day, minutes_per_ray, rays_of }
 import ../state/daytime
+import ../state/editing
 import ../state/survey
 import ../wording { clock_text, date_text, hours_text, months }
 
@@ -44,8 +45,10 @@ pub view DayChart(place: Place) {
 }
 
 pub view YearChart(place: Place) {
+  // Twelve days are too slow to follow a stroke, so this waits for it to end.
+  live heights = editing.study.plan.heights()
   live monthly_rays = the_21st_of_each_month.map(day => rays_of(survey.latitude, day))
-  live monthly_sun = @monthly_rays.map(rays => place.minutes_of_sun(survey.heights, rays))
+  live monthly_sun = @monthly_rays.map(rays => place.minutes_of_sun(@heights, rays))
   live months_met = @monthly_sun.count(minutes => minutes >= place.minimum)
 
   scale = height / F64(max(1, max(place.minimum, @monthly_sun.max() else 0)))

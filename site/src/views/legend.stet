@@ -1,7 +1,9 @@
 // The key to the model's colors, and a line about the cell that's pointed at.
 import ../drawing/colors { Color, HeadroomBand, sun_colors }
+import ../rules/areas { floor_area }
 import ../rules/grid { Cell, address_of }
 import ../rules/plan { Use }
+import ../state/editing
 import ../state/layers
 import ../state/painting
 import ../state/pointing
@@ -12,7 +14,13 @@ import ./swatch { Swatch }
 pub view Legend() {
   <div class="legend">
     <p id="readout" role="status">
-      if pointing.cursor is some(cell) { {describe(cell)} } else { {hint()} }
+      if painting.stroke is not none {
+        {describe_stroke()}
+      } else if pointing.cursor is some(cell) {
+        {describe(cell)}
+      } else {
+        {hint()}
+      }
     </p>
     if layers.layer == :headroom {
       <figure>
@@ -46,6 +54,12 @@ fn hint() -> Text {
     some(:lay(ground)) => "Drag on the site to lay a {ground.name} in place of what's there."
     none => "Click a park or a building to inspect it. Drag to turn the model."
   }
+}
+
+fn describe_stroke() -> Text {
+  gain = floor_area(survey.plan) - floor_area(editing.study.plan)
+  if gain == 0 { return "No change in floor area" }
+  "{if gain > 0 { "Adding" } else { "Removing" }} {gain.abs().with_commas()} m²"
 }
 
 fn describe(cell: Cell) -> Text {

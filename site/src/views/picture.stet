@@ -3,16 +3,25 @@ import browser
 import ../drawing/camera { picture_height, picture_width }
 import ../drawing/scene { Shape }
 
-// Two pixels to each unit of the picture keep it sharp on a dense screen.
-const density = 2.0
+const most_pixels = 3000.0
 
 pub view Picture(shapes: List<Shape>) {
+  // The canvas has a pixel for each of the screen's, so it's sharp and has none to waste.
+  var pixels_across = picture_width
+
+  fn follow_size(canvas: HTMLCanvasElement) {
+    ResizeObserver(_ => {
+      @pixels_across =
+        (F64(canvas.client_width) * window.device_pixel_ratio).round().clamp(1.0, most_pixels)
+    }).observe(canvas)
+  }
+
   task repaint {
-    restart on shapes
+    restart on shapes, @pixels_across
 
     await next_draw()
-    canvas = document.element("canvas#picture")
-    pen = canvas.get_context("2d") else return
+    pen = document.element("canvas#picture").get_context("2d") else return
+    density = @pixels_across / picture_width
     pen.set_transform(density, 0, 0, density, 0, 0)
     pen.clear_rect(0, 0, picture_width, picture_height)
     pen.line_join = :bevel
@@ -21,9 +30,10 @@ pub view Picture(shapes: List<Shape>) {
 
   <canvas
     id="picture"
-    width="{picture_width * density}"
-    height="{picture_height * density}"
+    width="{@pixels_across}"
+    height="{(@pixels_across * picture_height / picture_width).round()}"
     aria-hidden="true"
+    on.mount={follow_size(element)}
   ></canvas>
 }
 

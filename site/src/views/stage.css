@@ -9,7 +9,6 @@
 }
 
 .frame :global(canvas), svg { position: absolute; inset: 0; width: 100%; height: 100% }
-.frame :global(canvas) { filter: drop-shadow(0 3px 3px rgb(50 30 10 / 0.22)) }
 svg { touch-action: none; user-select: none; cursor: crosshair }
 svg :global(*) { pointer-events: none }
 .inspecting svg { cursor: grab }
