@@ -17,6 +17,7 @@ header {
   border-bottom: 1px solid var(--border);
 }
 
+header .end { gap: 0; margin-inline-start: auto }
 h1 { display: flex; align-items: center; gap: 0.5rem }
 h1 :global(svg) { color: var(--sun) }
 

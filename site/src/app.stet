@@ -9,7 +9,7 @@ import ./views/legend { Legend }
 import ./views/sky { Sky }
 import ./views/stage { Stage }
 import ./views/toolbox { Toolbox }
-import ./views/top_bar { History }
+import ./views/top_bar { FileButtons, History, SiteMenu }
 import ./views/totals { Totals }
 import ./views/view_controls { Compass, ViewControls }
 
@@ -17,7 +17,9 @@ view Page() {
   <div class="app">
     <header>
       <h1><Icon name={icons.sun}/>"Block Heights and Sunlight"</h1>
+      <SiteMenu/>
       <History/>
+      <div class="row end"><FileButtons/></div>
     </header>
     <Toolbox/>
     <main>

@@ -1,4 +1,5 @@
-// The study that's open, and the changes to it.
+// The study that's open, and the changes to it. Each change is saved in the browser at once.
+import storage
 import extra/undo
 import ../examples { Example }
 import ../rules/grid { Cell }
@@ -10,7 +11,9 @@ import ../rules/sun { Day, Latitude }
 // The changes that a slider makes one after another are undone together.
 type Slider = latitude | minimum(Ground)
 
-pub var study = Example.foundry.study()
+live saved = storage.slot("study", Example.foundry.study(), on.outside_change: forget_history())
+pub live study = @saved.value
+
 var history = undo.History<Study>.new(max_steps: 200)
 var last_slider: Slider? = none
 
@@ -18,15 +21,24 @@ pub live can_undo = @history.can_undo()
 pub live can_redo = @history.can_redo()
 
 fn change(make_change: fn(edit Study), slider: Slider? = none) {
-  var changed = @study
+  var changed = copy @study
   make_change(edit changed)
   if changed == @study { return }
   if slider is none or slider != @last_slider { @history.record(@study) }
   @last_slider = slider
-  keep(changed)
+  @saved.set(changed)
 }
 
-fn keep(take changed: Study) { @study = changed }
+// Otherwise Undo would erase another tab's work.
+fn forget_history() {
+  @history.clear()
+  @last_slider = none
+}
+
+pub fn replace_with(other: Study) {
+  set_day(other.day)
+  change(it => it = other)
+}
 
 pub fn set_plan(plan: Plan) { change(it => it.replan(plan)) }
 pub fn set_latitude(latitude: Latitude) { change(it => it.latitude = latitude, slider: :latitude) }
@@ -38,7 +50,7 @@ pub fn set_minimum(ground: Ground, minutes: Minutes) {
 }
 
 // Trying another day isn't a change to the design, so Undo and Redo leave the day alone.
-pub fn set_day(day: Day) { keep(Study { ..@study, day }) }
+pub fn set_day(day: Day) { @saved.set(Study { ..@study, day }) }
 
 pub fn step_back() {
   var restored = copy @study
@@ -52,5 +64,5 @@ pub fn step_forward() {
 
 fn restore(restored: Study) {
   @last_slider = none
-  keep(Study { ..restored, day: @study.day })
+  @saved.set(Study { ..restored, day: @study.day })
 }

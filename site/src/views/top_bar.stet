@@ -1,6 +1,36 @@
 // The buttons that act on the whole study.
 import icons { Icon }
+import uploads
+import widgets/menus
+import ../examples { Example }
 import ../state/editing
+import ../state/sites
+
+pub view SiteMenu() {
+  <menus.Menu id="sites" popup_label="Start over on">
+    view label() {
+      <Icon name={icons.map_pin}/>{editing.study.title}<Icon name={icons.chevron_down}/>
+    }
+    for example in Example.all {
+      <menus.MenuItem on.click={sites.start_on(example.study())}>{example.label}</menus.MenuItem>
+    }
+  </menus.Menu>
+}
+
+pub view FileButtons() {
+  <uploads.FileButton
+    class="ghost"
+    aria-label="Open"
+    accept=".json"
+    multiple={false}
+    on.files={for file in value { sites.open_file(file) }}
+  >
+    <Icon name={icons.folder_open}/><span class="wide-only">"Open"</span>
+  </uploads.FileButton>
+  <button class="ghost" aria-label="Download" on.click={sites.download()}>
+    <Icon name={icons.download}/><span class="wide-only">"Download"</span>
+  </button>
+}
 
 pub view History() {
   <div class="row" style.gap="0">

@@ -1,0 +1,36 @@
+// Starting on another site, and taking a study to or from a file.
+import browser
+import json
+import widgets/toasts
+import ../rules/study { Study }
+import ./editing
+import ./pointing
+import ./selection
+
+// A study's file is under a tenth of this.
+const most_file_bytes = 2_000_000
+
+pub fn start_on(study: Study) {
+  pointing.cancel()
+  selection.select(none)
+  if (Study { ..study, day: editing.study.day }) != editing.study {
+    toasts.show("Opened {study.title}. Undo brings back what you had.")
+  }
+
+  editing.replace_with(study)
+}
+
+pub action open_file(file: File) {
+  queue if running
+
+  text = if Files.size(file) <= most_file_bytes { await Files.read_text(file) } else { none }
+  if json.try_decode<Study>(text else "") is some(study) {
+    start_on(study)
+  } else {
+    toasts.show("That file isn't a study from this page.", kind: :error)
+  }
+}
+
+pub fn download() {
+  Files.download(File([json.encode(editing.study)], "{editing.study.title}.json"))
+}

@@ -1,0 +1,63 @@
+import test_tabs { css, open_tab, wait }
+import ../steps { click, dot_at, point_at, stories_added }
+
+with test_tabs
+
+test "the study and its day outlast a reload" {
+  tab = open_tab("/")
+  click(tab, dot_at("S19"))
+  tab.click("Jun")
+  tab.reload()
+  expect stories_added(tab) == 2.0 and tab.texts(css("#date")) == ["June 21"]
+}
+
+test "painting goes on when the browser can't save" {
+  tab = open_tab("/")
+  tab.set_storage_full(true)
+  click(tab, dot_at("S19"))
+  click(tab, dot_at("S17"))
+  expect stories_added(tab) == 4.0
+}
+
+test "a blank sheet is empty, and Undo brings back the work that it replaced" {
+  tab = open_tab("/")
+  click(tab, dot_at("S19"))
+  tab.click(css("#sites"))
+  tab.click("Blank sheet")
+  expect tab.texts(css("#floor-area")) == ["0 m²"] and tab.is_visible("No place is protected yet")
+  tab.click("Undo")
+  expect stories_added(tab) == 2.0
+}
+
+test "a stroke that's under way keeps what another tab paints meanwhile" {
+  set_time_limit(120s)
+  (first, second) = (open_tab("/"), open_tab("/"))
+  point_at(first, dot_at("S19"))
+  first.pointer_down()
+  click(second, dot_at("S17"))
+  wait(100ms)
+  first.pointer_up()
+  wait(100ms)
+  expect stories_added(first) == 4.0 and stories_added(second) == 4.0
+  expect second.is_disabled("Undo")
+}
+
+test "a downloaded study opens again, and a damaged one changes nothing" {
+  tab = open_tab("/")
+  click(tab, dot_at("S19"))
+  tab.click("Download")
+  file = tab.downloads()[0]
+  expect file.name == "Foundry Block.json"
+  tab.click("Undo")
+
+  tab.add_file(
+    "bad.json",
+    "application/json",
+    file.text().replace(`"homes":13`, `"homes":99`).bytes,
+  )
+  tab.type("Open", "bad.json")
+  expect tab.is_visible("That file isn't a study from this page.") and stories_added(tab) == 0.0
+  tab.add_file("good.json", "application/json", file.body)
+  tab.type("Open", "good.json")
+  expect stories_added(tab) == 2.0
+}
