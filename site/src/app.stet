@@ -2,8 +2,10 @@ import icons { Icon }
 import widgets/tabs
 import widgets/toasts
 import widgets/tooltips
+import ./state/commands
 import ./state/layers
 import ./views/brief { Brief }
+import ./views/help { Help }
 import ./views/inspector { Inspector }
 import ./views/legend { Legend }
 import ./views/sky { Sky }
@@ -14,12 +16,12 @@ import ./views/totals { Totals }
 import ./views/view_controls { Compass, ViewControls }
 
 view Page() {
-  <div class="app">
+  <div class="app" on.keydown={commands.hear(event)}>
     <header>
       <h1><Icon name={icons.sun}/>"Block Heights and Sunlight"</h1>
       <SiteMenu/>
       <History/>
-      <div class="row end"><FileButtons/></div>
+      <div class="row end"><FileButtons/><Help/></div>
     </header>
     <Toolbox/>
     <main>

@@ -1,14 +1,15 @@
-// What the pointer does on the model. It follows one pointer at a time.
+// What the pointer and the arrow keys do on the model. It follows one pointer at a time.
 import ../drawing/camera { Dot, picture_height, picture_width }
 import ../drawing/space { Point, level_of, middle_of }
 import ../rules/brush { Position, position_of }
-import ../rules/grid { Cell, cell_at }
+import ../rules/grid { Cell, cell_at, columns, moved, rows }
 import ./painting
 import ./selection
 import ./survey
 import ./viewing
 
 const click_slack = 8.0
+const middle_cell: Cell = rows / 2 * columns + columns / 2
 
 type Gesture =
   // A stroke slides along the level where it began, so what it raises doesn't get in its way.
@@ -45,6 +46,7 @@ fn offset_to_ground(dot: Dot, cell: Cell) -> Dot {
 
 pub fn press(event: PointerEvent) {
   if @drag is not none { return }
+  painting.cancel_stroke()
   dot = dot_of(event)
   @cursor = viewing.lens.cell_under(dot, survey.heights)
   if @cursor is some(cell) and event.button == 0 and painting.paint is not none {
@@ -91,6 +93,36 @@ pub fn release(event: PointerEvent) {
   }
 
   @drag = none
+}
+
+pub fn press_key(event: KeyEvent) {
+  if @drag is not none or event.alt or event.meta { return }
+  match event.key {
+    "ArrowUp" => step(0, -1)
+    "ArrowDown" => step(0, 1)
+    "ArrowLeft" => step(-1, 0)
+    "ArrowRight" => step(1, 0)
+    "Enter" | " " => if not event.repeat { act_at_cursor(event.shift) }
+    else => return
+  }
+
+  event.prevent_default()
+}
+
+fn step(east: Int, south: Int) {
+  next = @cursor.map(from => moved(from, east, south) else from) else middle_cell
+  @cursor = next
+  painting.extend_stroke(position_of(next))
+}
+
+fn act_at_cursor(is_reversed: Bool) {
+  if painting.stroke is not none { return painting.finish_stroke() }
+  cell = @cursor else return
+  if painting.paint is none {
+    selection.select(cell)
+  } else {
+    painting.begin_stroke(cell, is_reversed)
+  }
 }
 
 pub fn leave() { @cursor = none }

@@ -5,6 +5,7 @@ import ../rules/headroom { ceilings_for }
 import ../rules/landmarks { buildings_of }
 import ../rules/plan { Use }
 import ./editing
+import ./painting
 import ./survey
 
 pub var cell: Cell? = none
@@ -35,6 +36,9 @@ fn places_limiting(chosen: Cell) -> List<Text> {
 
 pub fn fill_headroom(use: Use) {
   chosen = @cell else return
+
+  // Another finger may be in the middle of a stroke, which the survey would include.
+  painting.cancel_stroke()
   editing.set_plan(survey.plan.raised(chosen, use, survey.headrooms[chosen]))
 }
 

@@ -15,3 +15,6 @@ svg :global(*) { pointer-events: none }
 
 .zoomed .frame { width: max(180cqw, 850px) }
 .zoomed.inspecting svg { touch-action: auto }
+
+svg:focus { outline: 0 }
+svg:focus-visible { outline: 2px solid var(--ring); outline-offset: -2px; border-radius: var(--radius) }

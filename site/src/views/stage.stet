@@ -35,6 +35,9 @@ pub view Stage() {
         viewBox="0 0 {picture_width} {picture_height}"
         role="application"
         aria-label="The block"
+        tabindex="0"
+        on.keydown={pointing.press_key(event)}
+        on.blur={pointing.cancel()}
         on.pointerdown={pointing.press(event)}
         on.pointermove={pointing.move(event)}
         on.pointerup={pointing.release(event)}
