@@ -29,7 +29,7 @@ main {
 }
 
 .bar { display: flex; flex-wrap: wrap; align-items: center; justify-content: space-between; gap: 0.3rem 1rem; padding: 0.5rem 1rem }
-.model { position: relative; margin: 0; padding: 0 }
+.model { margin: 0; padding: 0 }
 
 .findings { grid-area: findings; overflow-y: auto; border-left: 1px solid var(--border); position: relative }
 .findings > :global(section) { padding: 0.9rem 1rem }
@@ -37,6 +37,8 @@ main {
 
 @media (max-width: 1050px) {
   .app { grid-template: "header" "model" "tools" "sky" "findings" / minmax(0, 1fr); height: auto }
+  header { gap: 0.3rem 0.2rem }
+  h1 { margin-inline-end: 1rem }
   .model { height: min(76vw, 70vh) }
   .findings { border-left: 0; border-top: 1px solid var(--border) }
 }

@@ -13,7 +13,7 @@ import ./views/stage { Stage }
 import ./views/toolbox { Toolbox }
 import ./views/top_bar { FileButtons, History, SiteMenu }
 import ./views/totals { Totals }
-import ./views/view_controls { Compass, ViewControls }
+import ./views/view_controls { ViewControls }
 
 view Page() {
   <div class="app" on.keydown={commands.hear(event)}>
@@ -37,7 +37,7 @@ view Page() {
         </tabs.Tabs>
         <ViewControls/>
       </div>
-      <tabs.Panel id="layers" class="model"><Stage/><Compass/></tabs.Panel>
+      <tabs.Panel id="layers" class="model"><Stage/></tabs.Panel>
       <Legend/>
     </main>
     <Sky/>

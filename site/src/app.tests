@@ -10,3 +10,11 @@ test "the first screen totals the example" {
   expect tab.texts(css("#ratio")) == ["2.22 × the site's area"]
   expect tab.texts(css("#apartments")) == ["≈ 123"]
 }
+
+test "the page fits a phone, with a place's details open too" {
+  tab = open_tab("/")
+  tab.resize(360, 740)
+  expect not tab.overflows_horizontally(css("html"))
+  tab.click(css(".place", showing: "Foundry Green"))
+  expect not tab.overflows_horizontally(css("html, .findings, .culprits"))
+}

@@ -13,6 +13,7 @@ import ./walls { Side, Wall, wall_of }
 const shade = "rgb(30 36 88 / 0.3)"
 const glass = "rgb(40 48 80 / 0.24)"
 const studio_light = Point { x: -0.4, y: 0.6, z: 0.7 }
+const eave_line = "rgb(60 45 50 / 0.6)"
 const fence_line = "rgb(28 74 48)"
 const site_line = "rgb(150 84 30)"
 
@@ -74,13 +75,21 @@ fn Painter.add_ground(edit self) {
 
 // The lines around the protected places, which tell two of one color apart.
 fn fences(plan: Plan) -> List<List<Point>> {
+  all_cells
+    .filter(cell => plan.ground[cell].is_protected)
+    .flat_map(cell => edges(plan, cell, beside => plan.ground[beside] != plan.ground[cell]))
+}
+
+// The sides of a cell's top where the grid ends, or the cell beside it passes the test.
+fn edges(plan: Plan, cell: Cell, is_apart: fn(Cell) -> Bool) -> List<List<Point>> {
   var lines = List<List<Point>>()
-  for cell in all_cells.filter(it => plan.ground[it].is_protected) {
-    for side in Side.all {
-      beyond = moved(cell, side.eastward, side.southward).map(beside => plan.ground[beside])
-      edge = wall_of(block_on(cell, 0), side)
-      if beyond != plan.ground[cell] { lines.push([edge.from, edge.to]) }
+  for side in Side.all {
+    if moved(cell, side.eastward, side.southward) is some(beside) and not is_apart(beside) {
+      continue
     }
+
+    edge = wall_of(block_on(cell, plan.height(cell)), side)
+    lines.push([edge.from, edge.to])
   }
 
   lines
@@ -96,6 +105,11 @@ fn Painter.add_roof(edit self, cell: Cell) {
   bands = @bands(cell)
   @add_solid([roof], @scene.tints[cell] else bands[bands.size - 1].color)
   @add_shadows(roof)
+
+  eaves = edges(@scene.plan, cell, beside => @scene.plan.height(beside) < @scene.plan.height(cell))
+  if not eaves.is_empty() {
+    @shapes.push(Shape { outlines: @flatten(eaves), edge: eave_line, edge_width: 1.1 })
+  }
 }
 
 // Draws the part of a wall that rises above the cell beside it, if it's turned to the viewer.

@@ -44,6 +44,9 @@ fn is_labeled(report: Report) -> Bool {
 view Label(cells: List<Cell>, name: Str, note: Str, ...g) {
   dot = anchor_of(cells) else return
   <g class="label" transform="translate({dot.x} {dot.y})" ...>
+    // The plate's width is a guess from the number of letters.
+    ems = F64(max(name.char_count(), note.char_count())) * 0.56 + 0.8
+    <rect x="{-ems / 2.0}em" y="-1.25em" width="{ems}em" height="2.7em" rx="5"/>
     <text y="-0.15em">{name}</text>
     <text class="note" y="1.05em">{note}</text>
   </g>

@@ -46,10 +46,10 @@ pub view Stage() {
         on.pointerleave={pointing.leave()}
       >
         <Rim/>
-        <Numbers/>
-        <Labels/>
         <Selected/>
         if pointing.cursor is some(cell) { <Cursor cell={cell}/> }
+        <Numbers/>
+        <Labels/>
       </svg>
     </div>
   </div>

@@ -5,6 +5,7 @@ import ../state/viewing
 
 pub view ViewControls() {
   <div class="row view-controls">
+    <Compass/>
     <div class="segmented" role="group" aria-label="View">
       <button class="small" aria-pressed={not viewing.is_plan} on.click={viewing.show_model()}>
         "3D"
@@ -42,7 +43,7 @@ pub view ViewControls() {
 }
 
 // The sun is at the rim when it's on the horizon, and in the middle when it's overhead.
-pub view Compass() {
+view Compass() {
   <svg
     class="compass"
     viewBox="-36 -36 72 72"
