@@ -1,4 +1,5 @@
 import test_tabs { css, open_tab }
+import ./steps { drag, plan_dot, show_plan }
 
 with test_tabs
 
@@ -17,4 +18,33 @@ test "the page fits a phone, with a place's details open too" {
   expect not tab.overflows_horizontally(css("html"))
   tab.click(css(".place", showing: "Foundry Green"))
   expect not tab.overflows_horizontally(css("html, .findings, .culprits"))
+}
+
+test "a sheet that's all park has the whole midnight sun, and one that's all towers is totaled" {
+  set_time_limit(120s)
+  tab = open_tab("/")
+  tab.click(css("#sites"))
+  tab.click("Blank sheet")
+  show_plan(tab)
+  tab.type("City", "Tromsø")
+  tab.click("Jun")
+  tab.type("Stories a stroke", "30")
+  drag(tab, plan_dot("A1"), plan_dot("X32"))
+  expect tab.texts(css("#floor-area, #apartments")) == ["829,440 m²", "≈ 9,758"]
+
+  tab.click("Park")
+  drag(tab, plan_dot("A1"), plan_dot("X32"))
+  tab.click(css(".place"))
+  expect tab.texts(css("#place-sun b")) == ["24 h"]
+    and tab.is_visible("No building shades it on this day.")
+  tab.click("Dec")
+  expect tab.texts(css("#place-sun b")) == ["0 min"]
+    and tab.is_visible("The sun doesn't rise on this day.")
+}
+
+test "random use doesn't break the page" {
+  set_time_limit(240s)
+  tab = open_tab("/")
+  tab.set_frame_rate(2)
+  tab.run_random_steps(60)
 }

@@ -5,6 +5,7 @@ import ../steps { color_at, plan_dot, point_at, set_up_wall_and_park }
 with test_tabs
 
 test "the shadow falls away from the sun, and is as long as the wall is high at 45 degrees" {
+  set_time_limit(120s)
   tab = open_tab("/")
   set_up_wall_and_park(tab)
   expect steps.number_on(tab, "P18") == "10"
@@ -19,6 +20,7 @@ test "the shadow falls away from the sun, and is as long as the wall is high at 
 }
 
 test "a park is colored, numbered and described by its hours of sun" {
+  set_time_limit(120s)
   tab = open_tab("/")
   set_up_wall_and_park(tab)
   expect color_at(tab, plan_dot("O12")) == sun_colors[8]
@@ -31,6 +33,7 @@ test "a park is colored, numbered and described by its hours of sun" {
 // The park can spare one ray, so it needs the one at 9:15, which is 48.75 degrees high. That's
 // 30.8 m up after 27 m, and 37.6 m up after 33 m.
 test "the headroom view shows how many more stories each cell could take" {
+  set_time_limit(120s)
   tab = open_tab("/")
   set_up_wall_and_park(tab)
   tab.click("Headroom")

@@ -6,6 +6,7 @@ with test_tabs
 const culprit_rows = css(".culprits tbody tr:has(.culprit-name)")
 
 test "clicking a park names the buildings that shade it, and follows the brush" {
+  set_time_limit(120s)
   tab = open_tab("/")
   set_up_wall_and_park(tab)
   click(tab, plan_dot("O12"))

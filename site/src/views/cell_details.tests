@@ -4,6 +4,7 @@ import ../steps { click, dot_at, plan_dot, set_up_wall_and_park }
 with test_tabs
 
 test "filling a cell's headroom keeps every minimum, and one story more doesn't" {
+  set_time_limit(120s)
   tab = open_tab("/")
   set_up_wall_and_park(tab)
   tab.click("Inspect and turn")

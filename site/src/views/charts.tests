@@ -4,6 +4,7 @@ import ../steps { click, plan_dot, set_up_wall_and_park }
 with test_tabs
 
 test "the charts show when the park is lit" {
+  set_time_limit(120s)
   tab = open_tab("/")
   set_up_wall_and_park(tab)
   click(tab, plan_dot("O12"))

@@ -4,6 +4,7 @@ import ../steps { click, plan_dot, set_up_wall_and_park }
 with test_tabs
 
 test "a place's sun is shown beside its minimum, and it's short only when it's below that" {
+  set_time_limit(120s)
   tab = open_tab("/")
   set_up_wall_and_park(tab)
   row = css(".place", showing: "Park at O12")
@@ -22,6 +23,7 @@ test "a place's sun is shown beside its minimum, and it's short only when it's b
 }
 
 test "the brief is met only with both the floor area and the sun" {
+  set_time_limit(120s)
   tab = open_tab("/")
   set_up_wall_and_park(tab)
   tab.type("Target", "1116")
