@@ -12,8 +12,7 @@ test "clicking a park names the buildings that shade it, and follows the brush" 
   click(tab, plan_dot("O12"))
   expect tab.texts(css("#place-sun")) == ["8 h 20 min of sun on March 20, on average"]
   expect tab.texts(culprit_rows) == ["Offices at O18 3 h 3 h", "Union Hall 40 min 40 min"]
-  expect tab.texts(css(".culprit text"))
-    == ["Offices at O18", "shades 3 h", "Union Hall", "shades 40 min"]
+  expect tab.texts(css(".tone-culprit text")) == ["Offices at O18", "Union Hall"]
 
   // A shop of 3.3 m that's 15 m away shades the first 50 minutes, as the wall does.
   tab.click("Raise shops")

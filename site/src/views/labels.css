@@ -1,13 +1,12 @@
-.label { font-size: 14px; font-weight: 700; text-anchor: middle }
-.label text { fill: #173521; stroke: rgb(255 255 255 / 0.88); stroke-width: 0.28em }
-.label text { stroke-linejoin: round; paint-order: stroke }
-.label rect { fill: none }
+.label { font-size: 14px; font-weight: 700; text-anchor: middle; fill: #173521 }
 .note { font-size: 0.92em; font-weight: 500 }
 
-.culprit text, .short text { fill: white; stroke: none }
-.culprit rect { fill: rgb(38 42 88 / 0.9) }
-.short rect { fill: rgb(190 48 38 / 0.92) }
+text { stroke: rgb(255 255 255 / 0.9); stroke-width: 0.28em; stroke-linejoin: round; paint-order: stroke }
+rect { fill: rgb(38 42 88 / 0.9) }
+
+.tone-short text { fill: #c2221a; stroke: white; stroke-width: 0.36em }
+.tone-culprit text { fill: white; stroke: none }
 
 @container (max-width: 600px) {
-  .label { font-size: 20px }
+  .label { font-size: 19px }
 }

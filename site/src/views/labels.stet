@@ -1,55 +1,59 @@
 // The names that are written on the model.
 import ../drawing/camera { Dot }
 import ../drawing/space { middle_of }
+import ../drawing/tags { Tag, spread_out }
 import ../rules/grid { Cell, column_of, row_of }
 import ../state/layers
 import ../state/selection
-import ../state/survey { Report }
+import ../state/survey
 import ../state/viewing
-import ../wording { average_text, hours_text }
+import ../wording { hours_text }
 
-const most_culprits = 6
+const most_culprits = 4
 
 pub view Labels() {
   <g aria-hidden="true">
-    for report in survey.reports key report.place.cells[0] {
-      if not is_labeled(report) { continue }
-      <Label
-        cells={report.place.cells}
-        name={report.name}
-        note={hours_text(report.minutes) + if report.is_short() { ", too little" } else { "" }}
-        class.short={report.is_short()}
-      />
-    }
-    if selection.report is some(report) and layers.layer != :headroom {
-      for rank, blame in selection.blames key blame.building.cells[0] {
-        if rank >= most_culprits { continue }
-        <Label
-          cells={blame.building.cells}
-          name={blame.building.name}
-          note="shades {average_text(blame.rays, report.place.cells.size)}"
-          class="culprit"
-        />
-      }
+    for index, tag in spread_out(place_tags() + culprit_tags()) key index {
+      <g class="label tone-{tag.tone.name}" transform="translate({tag.at.x} {tag.at.y})">
+        if tag.tone == :culprit {
+          <rect
+            x="{-tag.ems_wide() / 2.0}em"
+            y="-1.1em"
+            width="{tag.ems_wide()}em"
+            height="1.5em"
+            rx="5"
+          />
+        }
+        <text>{tag.name}</text>
+        if not tag.note.is_empty() { <text class="note" y="1.2em">{tag.note}</text> }
+      </g>
     }
   </g>
 }
 
-// A label would cover the numbers in the layer of sun hours.
-fn is_labeled(report: Report) -> Bool {
-  layers.layer != :hours
-    and (selection.report is none or selection.report == report or report.is_short())
+fn place_tags() -> List<Tag> {
+  // They would cover this layer's numbers.
+  if layers.layer == :hours { return [] }
+
+  survey.reports
+    .filter(report => selection.report is none or selection.report == report or report.is_short())
+    .filter_map(report => some(Tag {
+      at: try anchor_of(report.place.cells),
+      name: report.name,
+      note: hours_text(report.minutes) + if report.is_short() { ", too little" } else { "" },
+      tone: if report.is_short() { :short } else { :plain },
+    }))
 }
 
-view Label(cells: List<Cell>, name: Str, note: Str, ...g) {
-  dot = anchor_of(cells) else return
-  <g class="label" transform="translate({dot.x} {dot.y})" ...>
-    // The plate's width is a guess from the number of letters.
-    ems = F64(max(name.char_count(), note.char_count())) * 0.56 + 0.8
-    <rect x="{-ems / 2.0}em" y="-1.25em" width="{ems}em" height="2.7em" rx="5"/>
-    <text y="-0.15em">{name}</text>
-    <text class="note" y="1.05em">{note}</text>
-  </g>
+fn culprit_tags() -> List<Tag> {
+  if layers.layer == :headroom { return [] }
+
+  worst = selection.blames[..min(most_culprits, selection.blames.size)]
+  worst.filter_map(blame => some(Tag {
+    at: try anchor_of(blame.building.cells),
+    name: blame.building.name,
+    tone: :culprit,
+  }))
 }
 
 // The cell that's nearest to the middle, of those that are in sight.

@@ -19,7 +19,7 @@ test "a place's sun is shown beside its minimum, and it's short only when it's b
   tab.type("Parks need", "510")
   expect tab.texts(row) == ["Park at O12 8 h 20 min 10 min short"]
   expect tab.is_visible("Too little sun for Park at O12")
-  expect tab.texts(css(".label.short text")) == ["Park at O12", "8 h 20 min, too little"]
+  expect tab.texts(css(".tone-short text")) == ["Park at O12", "8 h 20 min, too little"]
 }
 
 test "the brief is met only with both the floor area and the sun" {

@@ -1,7 +1,7 @@
 .view-controls { gap: 0; flex-wrap: nowrap }
 .segmented { margin-right: 0.4rem }
 
-.compass { width: 3.6rem; margin: -0.4rem 0.3rem -0.8rem -0.5rem; overflow: visible }
+.compass { width: 3.1rem; margin: -0.5rem 0.4rem -0.5rem -0.4rem; overflow: visible }
 .compass { fill: var(--muted-foreground); font: 600 13px var(--font-sans); text-anchor: middle }
 .dial { fill: var(--card); fill-opacity: 0.6; stroke: var(--border) }
 .sun { fill: var(--sun) }
