@@ -10,6 +10,9 @@ test "the first screen totals the example" {
   expect tab.texts(css("#floor-area")) == ["19,152 m²"]
   expect tab.texts(css("#ratio")) == ["2.22 × the site's area"]
   expect tab.texts(css("#apartments")) == ["≈ 123"]
+
+  // The whole bar is the target of 25,000 m².
+  expect (tab.attribute(css(".mix :first-child"), "style") else "").contains("41.904%")
 }
 
 test "the page fits a phone, with a place's details open too" {

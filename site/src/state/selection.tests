@@ -48,3 +48,16 @@ test "a place's details go when it's cleared" {
   drag(tab, dot_at("S15"), dot_at("Q12"))
   expect tab.count(css("#place-sun")) == 0
 }
+
+test "a building's shade is averaged over the place" {
+  set_time_limit(120s)
+  tab = open_tab("/")
+  set_up_wall_and_park(tab)
+
+  // The wall misses row N, and Union Hall doesn't. The second click inspects the park.
+  tab.click("Park")
+  click(tab, plan_dot("N12"))
+  click(tab, plan_dot("N12"))
+  expect tab.texts(culprit_rows)[..2]
+    == ["Offices at O18 1 h 30 min 1 h 30 min", "Union Hall 40 min 40 min"]
+}

@@ -1,5 +1,5 @@
 import test_tabs { css, open_tab }
-import ../steps { click, dot_at, plan_dot, set_up_wall_and_park }
+import ../steps { click, dot_at, plan_dot, set_up_wall_and_park, show_plan }
 
 with test_tabs
 
@@ -31,4 +31,29 @@ test "a neighbor has no headroom to fill" {
   expect tab.has_text(css("#cell-headroom"), "15 stories more. Buildings stop at 30 stories.")
   click(tab, dot_at("R30", stories: 2))
   expect tab.value("Name") == "Bus Depot" and tab.count(css("#cell-headroom")) == 0
+}
+
+test "headroom protects the neighbors' playgrounds and yards too" {
+  set_time_limit(120s)
+  (address, place) = each(("H12", "Schoolyard"), ("P26", "Cottage gardens"))
+  tab = open_tab("/")
+  show_plan(tab)
+  tab.click("Inspect and turn")
+  click(tab, plan_dot(address))
+  tab.click("Fill it with offices")
+  expect tab.is_visible("Every place has its minimum of sun")
+
+  tab.click("Raise homes")
+  tab.type("Stories a stroke", "1")
+  click(tab, plan_dot(address))
+  expect tab.is_visible("Too little sun for {place}")
+}
+
+test "the glass column reaches as high as the cell could be built" {
+  tab = open_tab("/")
+  tab.click("Inspect and turn")
+  click(tab, dot_at("J24", stories: 15))
+  points = tab.attribute(css(".ghost-column polygon:last-child"), "points") else ""
+  levels = points.words().list().filter_map(point => (try point.cut(',').1).to_float())
+  expect ((levels[0] + levels[2]) / 2.0).is_near(dot_at("J24", stories: 30).y, 0.01)
 }

@@ -23,4 +23,6 @@ test "the charts show when the park is lit" {
   expect tab.count(css("#year-chart .short:nth-of-type(6)")) == 0
   tab.type("Parks need", "300")
   expect tab.is_visible("It gets its minimum on 12 of these 12 days.")
+  tab.type("Parks need", "730")
+  expect tab.is_visible("It gets its minimum on 0 of these 12 days.")
 }

@@ -35,3 +35,12 @@ test "the brief is met only with both the floor area and the sun" {
   click(tab, plan_dot("O18"))
   expect tab.texts(css(".brief h2")) == ["The brief"]
 }
+
+test "a target that isn't an area is turned down" {
+  tab = open_tab("/")
+  for mistake in ["-5", "lots", ""] {
+    tab.type("Target", mistake)
+    tab.press("tab")
+    expect tab.is_visible("5,848 m² still to find") and tab.is_disabled("Undo")
+  }
+}
