@@ -5,6 +5,8 @@ import ./drawing/colors { Color }
 import ./drawing/space { middle_of }
 import ./rules/samples { at, between }
 
+pub const culprit_rows = css(".culprits tbody tr:has(.culprit-name)")
+
 // Where the top of a cell is drawn, on a site of the examples' size.
 pub fn dot_at(address: Str, stories: Int = 0, angle: Angle = model_angle) -> Dot {
   Camera(angle, between("H7", "S26")).project(middle_of(at(address), stories))

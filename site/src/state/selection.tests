@@ -1,9 +1,7 @@
 import test_tabs { css, open_tab }
-import ../steps { click, dot_at, drag, plan_dot, set_up_wall_and_park, stories_added }
+import ../steps { click, culprit_rows, dot_at, drag, plan_dot, set_up_wall_and_park, stories_added }
 
 with test_tabs
-
-const culprit_rows = css(".culprits tbody tr:has(.culprit-name)")
 
 test "clicking a park names the buildings that shade it, and follows the brush" {
   set_time_limit(120s)
