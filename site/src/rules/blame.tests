@@ -1,6 +1,6 @@
-import ./grid { Stories }
+import ./grid { Stories, all_cells }
 import ./landmarks { buildings_of }
-import ./samples { Degrees, Spot, scattered }
+import ./samples { Degrees, Lot, Sign, Spot, crowded, scattered }
 import ./shade { total_sun }
 import ./study { Study }
 import ./sun { Day, rays_of }
@@ -31,4 +31,21 @@ test "a building's blame is what's found by standing it alone, and by tearing it
   }
 
   expect blame_for(cells, buildings_of(study), heights, rays) == expected.sorted_by(it => -it.rays)
+}
+
+test "a name is blamed just when the cells that were given it shade the place" (
+  lots: [Lot; 12],
+  park: Spot,
+  degrees: Degrees,
+  day: Day,
+) {
+  study = crowded(lots)
+  (heights, rays) = (study.plan.heights(), rays_of(F64(degrees), day))
+  blames = blame_for([park.cell()], buildings_of(study), heights, rays)
+  for sign in [Sign.mill, Sign.forge] {
+    alone: Heights =
+      all_cells.map(cell => if study.names.get(cell) == sign.text { heights[cell] } else { 0 })
+    does_shade = total_sun(alone, [park.cell()], rays) < rays.size
+    expect blames.any(blame => blame.building.name.starts_with(sign.text)) == does_shade
+  }
 }

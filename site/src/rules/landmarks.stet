@@ -10,6 +10,13 @@ pub data NamedPlace { name: Text, place: Place }
 
 // Built cells that share a side are one building, unless the site's edge runs between them.
 pub fn buildings_of(study: Study) -> List<Building> {
+  // Cells with different given names are never one building, nor are a named and an unnamed cell.
+  claim every building in result {
+    every a in building.cells {
+      every b in building.cells { study.names.get(a) == study.names.get(b) }
+    }
+  }
+
   plan = study.plan
   found = patches<Bool>(cell => if plan.height(cell) > 0 { plan.site.has(cell) } else { none })
   names = names_for(study, found, cells => kind_of_building(plan, cells))

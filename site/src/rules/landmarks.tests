@@ -1,4 +1,5 @@
-import ./samples { at, between, build, lay }
+import ./grid { all_cells, column_of, row_of }
+import ./samples { Lot, at, between, build, crowded, lay }
 
 fn street_corner() -> Study {
   var plan = Plan(between("B1", "X32"))
@@ -31,4 +32,27 @@ test "both halves of a split building keep its name, and a park in the gap doesn
 
   study.rename(between("B5", "B6").cells(), " ")
   expect building_names(study) == ["Neighbor at A2", "Arcade", "Shops at B5"]
+}
+
+fn are_joined(study: Study, a: Cell, b: Cell) -> Bool {
+  (column_of(a) - column_of(b)).abs() + (row_of(a) - row_of(b)).abs() == 1
+    and study.names.get(a) == study.names.get(b)
+    and study.plan.site.has(a) == study.plan.site.has(b)
+}
+
+test "a building is all that can be reached without crossing a name or the site's edge" (
+  lots: [Lot; 12],
+) {
+  study = crowded(lots)
+  buildings = buildings_of(study).map(it => it.cells)
+  built = all_cells.filter(cell => study.plan.height(cell) > 0)
+  expect buildings.sum(cells => cells.size) == built.size
+  for start in built {
+    var reached: List<Cell> = [start]
+    for _ in built {
+      reached = built.filter(cell => reached.any(it => it == cell or are_joined(study, it, cell)))
+    }
+
+    expect buildings.filter(cells => cells.has(start)) == [reached]
+  }
 }

@@ -1,6 +1,7 @@
 // Small plans for the tests, written with cells' addresses.
 import ./grid { Cell, Rectangle, Stories, cell_called }
 import ./plan { Ground, Plan, Use }
+import ./study { Study }
 
 pub fn at(address: Str) -> Cell { cell_called(address) else panic("no such cell") }
 
@@ -32,4 +33,34 @@ pub fn scattered(towers: [(Spot, Stories)], parks: [Spot]) -> Plan {
   for (spot, stories) in towers { plan.raise(spot.cell(), :homes, stories) }
   for spot in parks { plan.lay(spot.cell(), :park) }
   plan
+}
+
+// Generated lots crowd into A1 to C4 and draw on a few names, so that most of them touch.
+pub type LotNumber = Int where 0 <= it < 12
+
+pub table Sign | text: Str {
+  blank        | ""
+  mill         | "Mill"
+  forge        | "Forge"
+}
+
+pub data Lot { stories: Stories, sign: Sign }
+
+pub fn cell_of_lot(number: LotNumber) -> Cell { number / 4 * grid.columns + number % 4 }
+
+// The lots in row A are the neighbors'.
+pub fn crowded(lots: [Lot; 12]) -> Study {
+  var study = Study { title: "", plan: Plan(between("B1", "X32")), latitude: 45.0 }
+  for number, lot in lots {
+    cell = cell_of_lot(number)
+    if study.plan.site.has(cell) {
+      study.plan.raise(cell, :homes, lot.stories)
+    } else {
+      study.plan.surround(cell, :open, lot.stories)
+    }
+
+    if lot.stories > 0 { study.rename([cell], lot.sign.text) }
+  }
+
+  study
 }
