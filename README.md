@@ -23,6 +23,21 @@ tried in Chromium.
 
 One study at a time is saved in the browser. Download it to keep it or pass it on.
 
+## What counts as one building
+
+Built cells that share a side are one building only if they have the same given name, or neither
+has one. The site's edge always parts them. The rule's limit is that **unnamed buildings that touch
+count as one,** so name a building before you build beside it.
+
+- A newly built cell has no name, so beside a named building it's a building of its own, such as
+  "Homes at J7". Stories that are added to a standing cell keep its name.
+- Renaming changes the selected building alone. Giving it the name of a building that it touches
+  joins the two, and blanking its name joins it to the unnamed buildings that it touches.
+- Given names have to match letter for letter, apart from spaces at their ends. What the page makes
+  up isn't part of one: neither "Homes at J7", nor the address that it adds to a name that two
+  separate buildings share.
+- Names make no difference to how parks, playgrounds and yards are grouped.
+
 ## The rules that it keeps
 
 These are proved for every plan and every set of sun rays. A proof covers the calls that return,
@@ -36,6 +51,7 @@ so none of them says that the page can't panic.
 | Building one cell up to its headroom never drops a protected place below its minimum, and takes nothing from one that's already below. This covers the places that were found. Finding them is only tested. | headroom.stet |
 | Headroom isn't understated. On a cell that can be built on, one story more would pass the height limit or take too much from some place. | headroom.stet |
 | No story is painted on a protected place, on a street or outside the site. | plan.stet |
+| Cells with different given names are never one building, nor are a named and an unnamed cell. | landmarks.stet |
 
 The rest is only tested.
 
@@ -43,7 +59,9 @@ The rest is only tested.
 - **What counts as shade** is taken for granted by the proofs. It's compared with cases worked by
   hand, and on generated plans with the shadow volumes that are drawn, which use other geometry.
 - **Which buildings shade a place** is compared with tearing each one down, on generated plans.
-- **Grouping cells** into places and buildings, and which cells a stroke touches, have plain tests.
+- **That cells do join** into a building, and part at the site's edge, is compared with a slow
+  search on generated plans.
+- **Grouping cells** into places, and which cells a stroke touches, have plain tests.
 - **What the page shows** is read back in page tests, from its text and its pixels. They also cover
   interrupted strokes, two tabs at once, damaged files and a phone's width.
 
@@ -60,7 +78,6 @@ The rest is only tested.
 - Minimums and headroom are for the chosen day. The brush may go past the headroom, and the page
   then says which places are short. The examples' minimums are tight to make a puzzle, and come from
   no city's code.
-- Built cells that share a side are one building, unless the site's edge runs between them.
 - Undo leaves the chosen day alone, and is forgotten when another tab changes the study.
 
 ## The code

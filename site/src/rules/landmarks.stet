@@ -8,7 +8,8 @@ import ./study { Study }
 pub data Building { name: Text, cells: List<Cell>, stories: Stories, is_neighbor: Bool }
 pub data NamedPlace { name: Text, place: Place }
 
-// Built cells that share a side are one building, unless the site's edge runs between them.
+// Built cells that share a side are one building if they have the same given name, or neither has
+// one, unless the site's edge runs between them.
 pub fn buildings_of(study: Study) -> List<Building> {
   // Cells with different given names are never one building, nor are a named and an unnamed cell.
   claim every building in result {
@@ -18,7 +19,10 @@ pub fn buildings_of(study: Study) -> List<Building> {
   }
 
   plan = study.plan
-  found = patches<Bool>(cell => if plan.height(cell) > 0 { plan.site.has(cell) } else { none })
+  found = patches<(Bool, Text?)>(cell => {
+    if plan.height(cell) > 0 { (plan.site.has(cell), study.names.get(cell)) } else { none }
+  })
+
   names = names_for(study, found, cells => kind_of_building(plan, cells))
   List.filled_by(found.size, i => Building {
     name: names[i],

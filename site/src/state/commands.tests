@@ -43,6 +43,8 @@ test "help opens and closes" {
   tab = open_tab("/")
   tab.press("?")
   expect tab.is_visible(role(:dialog))
+  expect tab.has_text(role(:dialog), "To keep two buildings apart")
+  expect tab.has_text(role(:dialog), "To join a building")
   tab.click("Close")
   expect not tab.is_visible(role(:dialog))
 }

@@ -34,6 +34,16 @@ view Guide() {
     "With the keyboard, tab to the model and move with the arrows, where up is north. "
     "Enter starts a stroke, and Enter again ends it."
   </p>
+  <h3>"Buildings"</h3>
+  <p>
+    "Buildings that share a side count as one if they have the same name, or neither has one. "
+    "New cells have no name, and go by their use and address. To keep two buildings apart, "
+    "inspect the first and name it before you build the second."
+  </p>
+  <p>
+    "To join a building to one that it touches, give it that one's name, without any address that "
+    "the page has added. If that one has no name, blank the name."
+  </p>
   <h3>"Floor area"</h3>
   <p>
     "A cell is {cell_meters} m square, so each painted story is {cell_area} m². A story is "
