@@ -149,6 +149,14 @@ test "a name that's left half typed doesn't spread along the next stroke" {
   inspect(tab, named)
   tab.click("Raise homes")
   tab.type("Name", "Lodge")
-  click(tab, plan_dot("R18"))
+  gap = plan_dot("R18")
+  uses_finger = each(false, true)
+  if uses_finger {
+    tab.finger_down(css("#model"), gap.x, gap.y)
+    tab.finger_up()
+  } else {
+    click(tab, gap)
+  }
+
   expect building_on(tab, named) == "Lodge: 2 stories, 6.6 m, with 72 m² of floor."
 }
