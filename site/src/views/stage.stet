@@ -28,7 +28,7 @@ pub view Stage() {
     class.zoomed={viewing.is_zoomed}
     class.inspecting={painting.paint is none}
   >
-    <div class="frame">
+    <div class="frame" on.mount={element.on_pointerdown(_ => leave_field(), capture: true)}>
       <Picture shapes={layers.shapes}/>
       <svg
         id="model"
@@ -53,4 +53,10 @@ pub view Stage() {
       </svg>
     </div>
   </div>
+}
+
+// A mouse leaves a field as it presses, and a finger has to as well, before its stroke begins.
+// Otherwise a half-typed name would go to all that the stroke joins to its building.
+fn leave_field() {
+  if document.active_element?.as<HTMLInputElement>() is some(field) { field.blur() }
 }
