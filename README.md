@@ -52,6 +52,9 @@ so none of them says that the page can't panic.
 | Headroom isn't understated. On a cell that can be built on, one story more would pass the height limit or take too much from some place. | headroom.stet |
 | No story is painted on a protected place, on a street or outside the site. | plan.stet |
 | Cells with different given names are never one building, nor are a named and an unnamed cell. | landmarks.stet |
+| Every building that's listed as shading a place has a cell that stops some of that place's sun. Its times, the name that it's shown by, and that no building is missed are only tested. | blame.stet |
+| A newly built cell has no name, and one that's still standing keeps its own. | study.stet |
+| Renaming changes the names of the cells that it's given, and nothing else in the study. The places don't depend on names either, so it changes nothing that floor area, sun or headroom is worked out from. That it's given the selected building's cells is only tested. | study.stet, landmarks.stet |
 
 The rest is only tested.
 

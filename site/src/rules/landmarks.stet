@@ -33,6 +33,9 @@ pub fn buildings_of(study: Study) -> List<Building> {
 }
 
 pub fn named_places_of(study: Study) -> List<NamedPlace> {
+  // The places that sun and headroom are worked out for are the same, whatever their names.
+  claim result.map(it => it.place) == places_of(study.plan.ground, study.minimums)
+
   found = places_of(study.plan.ground, study.minimums)
   names =
     names_for(study, found.map(place => place.cells), cells => study.plan.ground[cells[0]].label)

@@ -1,6 +1,6 @@
 // A study is the document that's edited and saved: a plan, where and when it's lit, and its brief.
 import json { Json }
-import ./grid { Cell, all_cells }
+import ./grid { Cell, cell_count }
 import ./places { Minimums }
 import ./plan { Plan }
 import ./sun { Day, Latitude }
@@ -21,7 +21,19 @@ pub type Target = Int where 0 <= it <= 1_000_000, "Enter an area from 0 to 1,000
 
 // Takes a changed plan. A cell that has become something else loses its name.
 pub fn Study.replan(edit self, take plan: Plan) {
-  for cell in all_cells {
+  // A newly built cell has no name, and one that's still standing keeps its own.
+  claim every cell: Cell {
+    plan.height(cell) == 0
+      or @names.get(cell) == if old @plan.height(cell) > 0 { (old @names).get(cell) } else { none }
+  }
+
+  for cell in 0..cell_count {
+    invariant every other: Cell {
+      plan.height(other) == 0
+        or @names.get(other)
+          == if other >= cell or @plan.height(other) > 0 { (old @names).get(other) } else { none }
+    }
+
     is_alike = plan.ground[cell] == @plan.ground[cell]
       and (plan.height(cell) > 0) == (@plan.height(cell) > 0)
     if not is_alike { _ = @names.swap_remove(cell) }
@@ -32,6 +44,20 @@ pub fn Study.replan(edit self, take plan: Plan) {
 
 // A blank name takes the old one away.
 pub fn Study.rename(edit self, cells: [Cell], name: Str) {
+  // Floor area, sun and headroom are worked out from the other fields, which don't change.
+  claim identical(self, Study { ..old self, names: @names })
+
+  // These cells get the name, and no others.
+  claim every cell: Cell {
+    if not cells.has(cell) {
+      @names.get(cell) == (old @names).get(cell)
+    } else if name.is_blank() {
+      not @names.has(cell)
+    } else {
+      @names.get(cell) == name.trim()
+    }
+  }
+
   for cell in cells {
     if name.is_blank() { _ = @names.swap_remove(cell) } else { @names[cell] = name.trim() }
   }

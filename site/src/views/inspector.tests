@@ -160,3 +160,15 @@ test "a name that's left half typed doesn't spread along the next stroke" {
 
   expect building_on(tab, named) == "Lodge: 2 stories, 6.6 m, with 72 m² of floor."
 }
+
+test "names change no floor area, sun or headroom" {
+  set_time_limit(120s)
+  figures = css("#floor-area, .place b, .numbers")
+  tab = open_with_homes_on_j7()
+  tab.click("Headroom")
+  before = tab.texts(figures)
+  rename(tab, "J7", "Pattern Works")
+  rename(tab, "R13", "Foundry Green")
+  tab.click("All places")
+  expect before.size == 7 and tab.texts(figures) == before
+}
