@@ -1,5 +1,11 @@
+import json
+import random
 import test_tabs { BrowserTab, css, open_tab }
-import ../steps { number_on, show_plan }
+import ../examples { Example }
+import ../rules/grid { cell_count }
+import ../rules/places { places_of }
+import ../rules/study { Study }
+import ../steps { drag, number_on, show_plan }
 
 with test_tabs
 
@@ -29,4 +35,40 @@ test "the headroom beside a place can be read, on a desktop and on a phone" {
   expect number_on(tab, "R11") == "4"
   expect covering_labels(tab) == []
   expect tab.texts(css("#model .label text")).has("Foundry Green")
+}
+
+// An example with a few more towers and yards, whose places have names of all widths.
+fn varied(example: Example, seed: Int) -> Study {
+  var study = example.study(), dice = random.new(seed)
+  for _ in 0..8 {
+    study.plan.raise(dice.below(cell_count), :homes, dice.below(31))
+    study.plan.lay(dice.below(cell_count), :yard)
+  }
+
+  letters = ["i", "n", "W", "園", "—"]
+  for place in places_of(study.plan.ground, study.minimums) {
+    study.rename(place.cells, letters[dice.below(letters.size)].repeat(1 + dice.below(20)))
+  }
+
+  study
+}
+
+test "no label covers a headroom number, whatever the site, the names, the view and the width" {
+  set_time_limit(240s)
+  tab = open_tab("/")
+  tab.resize(each(1280, 360), 800)
+  tab.click("Inspect and turn")
+  tab.click("Headroom")
+
+  var labels_seen = 0, dice = random.new(0)
+  for seed in 0..16 {
+    study = varied(Example.all[seed % Example.all.size], seed)
+    tab.store(:local, "study", json.encode(study))
+    expect tab.has_text(css("#sites"), study.title)
+    drag(tab, Dot { x: 500.0, y: 350.0 }, Dot { x: 1000.0 * dice.float(), y: 700.0 * dice.float() })
+    expect covering_labels(tab) == []
+    labels_seen += tab.count(css("#model .label"))
+  }
+
+  expect labels_seen > 0
 }
