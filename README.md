@@ -17,7 +17,8 @@ tried in Chromium.
 - **Choose a day and a latitude,** and play the day to watch the shadows move.
 - **Click a park, a playground or a yard** to see which buildings shade it, and for how long.
 - **Open Headroom** to see how many more stories each cell could take by itself. Inspect a cell to
-  learn which place limits it, and to fill it.
+  learn which place limits it, and to fill it. No label covers a number: one that would is lifted a
+  little, or else left out.
 - **Meet the brief.** Each of three made-up sites asks for more floor area without leaving any place
   short of sun. There's a blank sheet too, and you can change the target and the minimums.
 
@@ -61,10 +62,13 @@ The rest is only tested.
 - **The sun's position and its rays** are compared with textbook angles and day lengths.
 - **What counts as shade** is taken for granted by the proofs. It's compared with cases worked by
   hand, and on generated plans with the shadow volumes that are drawn, which use other geometry.
-- **Which buildings shade a place** is compared with tearing each one down, on generated plans.
+- **How long each building shades a place** is compared with tearing each one down, on generated plans.
 - **That cells do join** into a building, and part at the site's edge, is compared with a slow
   search on generated plans.
 - **Grouping cells** into places, and which cells a stroke touches, have plain tests.
+- **That no label covers a headroom number** is measured in the browser, on varied sites, names,
+  views and widths. The layout is proved to keep its boxes for the two apart (drawing/tags.stet), but
+  not that the text stays inside them.
 - **What the page shows** is read back in page tests, from its text and its pixels. They also cover
   interrupted strokes, two tabs at once, damaged files and a phone's width.
 

@@ -1,34 +1,64 @@
-// Lays out the names on the model so that none covers another.
+// Lays out the names on the model so that none covers another, or a number that has to be read.
+import unicode
 import ./camera { Dot }
 
-const font_size = 14.0
+pub const number_font_size = 12.0
+
+// A rectangle of the picture.
+pub data Bounds { left: F64, right: F64, top: F64, bottom: F64 }
+
+fn Bounds.overlaps(self, other: Bounds) -> Bool {
+  @left < other.right and other.left < @right and @top < other.bottom and other.top < @bottom
+}
+
+// There's enough room for the digits of a wide font.
+pub fn bounds_of_number(middle: Dot, digits: Str) -> Bounds {
+  (across, down) = (F64(digits.size) * 0.4 * number_font_size, 0.7 * number_font_size)
+  Bounds {
+    left: middle.x - across,
+    right: middle.x + across,
+    top: middle.y - down,
+    bottom: middle.y + down,
+  }
+}
 
 pub type Tone = plain | short | culprit
 pub data Tag { at: Dot, name: Text, note: Text = "", tone: Tone = :plain }
 
-// This is a guess from the number of letters.
-pub fn Tag.ems_wide(self) -> F64 {
-  F64(max(@name.char_count(), @note.char_count())) * 0.56 + 0.8
+// These are guesses from the number of letters.
+pub fn Tag.name_ems(self) -> F64 { F64(unicode.display_width(@name)) * 0.56 }
+pub fn Tag.note_ems(self) -> F64 { F64(@note.char_count()) * 0.45 }
+pub fn Tag.ems_wide(self) -> F64 { max(@name_ems(), @note_ems()) + 0.8 }
+
+fn Tag.bounds(self, font_size: F64) -> Bounds {
+  reach = @ems_wide() * font_size / 2.0
+  Bounds {
+    left: @at.x - reach,
+    right: @at.x + reach,
+    top: @at.y - font_size * 1.1,
+    bottom: @at.y + font_size * if @note.is_empty() { 0.5 } else { 1.5 },
+  }
 }
 
-fn Tag.bottom(self) -> F64 {
-  @at.y + font_size * if @note.is_empty() { 0.5 } else { 1.5 }
-}
+// Each tag is lifted until it's clear of the reserved spots and of the tags before it. One that
+// would stray far is left out.
+pub fn spread_out(tags: [Tag], font_size: F64, reserved: [Bounds]) -> List<Tag> {
+  claim every tag in result {
+    every spot in reserved { not spot.overlaps(tag.bounds(font_size)) }
+  }
 
-fn Tag.top(self) -> F64 { @at.y - font_size * 1.1 }
-
-fn Tag.overlaps(self, other: Tag) -> Bool {
-  reach = (@ems_wide() + other.ems_wide()) * font_size / 2.0
-  (@at.x - other.at.x).abs() < reach and @top() < other.bottom() and other.top() < @bottom()
-}
-
-// Each tag is lifted until it's clear of those before it. One that would stray far is left out.
-pub fn spread_out(tags: [Tag]) -> List<Tag> {
-  var placed = List<Tag>()
+  var placed = List<Tag>(), taken = List<Bounds>()
   for tag in tags {
-    tries = List.filled_by(8, i => Tag { ..tag, at: Dot { ..tag.at, y: tag.at.y - 6.0 * F64(i) } })
-    if tries.first_where(lifted => not placed.any(other => other.overlaps(lifted))) is some(clear) {
-      placed.push(clear)
+    for step in 0..8 {
+      lifted = Tag { ..tag, at: Dot { ..tag.at, y: tag.at.y - 6.0 * F64(step) } }
+      bounds = lifted.bounds(font_size)
+      if reserved.any(it => it.overlaps(bounds)) or taken.any(it => it.overlaps(bounds)) {
+        continue
+      }
+
+      placed.push(lifted)
+      taken.push(bounds)
+      break
     }
   }
 
@@ -37,5 +67,13 @@ pub fn spread_out(tags: [Tag]) -> List<Tag> {
 
 test "a tag moves only if another is in its way, and is left out of a crowd" {
   tags = [100.0, 400.0, 110.0, 120.0].map(x => Tag { at: Dot { x, y: 300.0 }, name: "Mill" })
-  expect spread_out(tags).map(tag => tag.at.y) == [300.0, 300.0, 276.0]
+  expect spread_out(tags, 14.0, []).map(tag => tag.at.y) == [300.0, 300.0, 276.0]
+}
+
+test "a tag is lifted off a number that its type would reach, or else left out" {
+  tags = [Tag { at: Dot { x: 100.0, y: 300.0 }, name: "Mill" }]
+  numbers = [300.0, 270.0].map(y => bounds_of_number(Dot { x: 130.0, y }, "4"))
+  expect spread_out(tags, 14.0, numbers) == tags
+  expect spread_out(tags, 19.0, numbers[..1]).map(tag => tag.at.y) == [282.0]
+  expect spread_out(tags, 19.0, numbers) == []
 }

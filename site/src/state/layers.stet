@@ -1,6 +1,8 @@
 // What the model's colors and numbers stand for.
+import ../drawing/camera { Dot }
 import ../drawing/colors { Color, color_of_headroom, color_of_sun }
 import ../drawing/scene { Scene, shapes_of }
+import ../drawing/space { middle_of }
 import ../rules/grid { Cell, all_cells }
 import ./daytime
 import ./survey
@@ -33,8 +35,21 @@ fn tint_of(cell: Cell) -> Color? {
 
 fn shows_headroom(cell: Cell) -> Bool { @layer == :headroom and survey.plan.can_build_on(cell) }
 
+pub data Number { key cell: Cell, at: Dot, digits: Text }
+
+// The numbers that no building hides.
+pub live numbers = all_cells.filter_map(cell => {
+  digits = "{try number_on(cell)}"
+  top = middle_of(cell, survey.heights[cell])
+  if viewing.is_in_sight(top) {
+    some(Number { cell, at: viewing.lens.project(top), digits })
+  } else {
+    none
+  }
+})
+
 // The number that's written on a cell: its stories, its whole hours of sun, or its headroom.
-pub fn number_on(cell: Cell) -> Int? {
+fn number_on(cell: Cell) -> Int? {
   match @layer {
     :shadows if viewing.is_plan and survey.heights[cell] > 0 => survey.heights[cell]
     :hours if survey.plan.ground[cell].is_protected => survey.sun_minutes[cell] / 60

@@ -1,7 +1,8 @@
 // The names that are written on the model.
+import browser
 import ../drawing/camera { Dot }
 import ../drawing/space { middle_of }
-import ../drawing/tags { Tag, spread_out }
+import ../drawing/tags { Bounds, Tag, bounds_of_number, spread_out }
 import ../rules/grid { Cell, column_of, row_of }
 import ../state/layers
 import ../state/selection
@@ -10,10 +11,33 @@ import ../state/viewing
 import ../wording { hours_text }
 
 const most_culprits = 4
+const small_picture_pixels = 600
 
 pub view Labels() {
-  <g aria-hidden="true">
-    for index, tag in spread_out(place_tags() + culprit_tags()) key index {
+  // A small picture gets larger type, and the layout has to know.
+  var font_size = 14.0
+
+  fn follow_size() {
+    picture = document.element("canvas#picture")
+    ResizeObserver(_ => {
+      @font_size = if picture.client_width <= small_picture_pixels { 19.0 } else { 14.0 }
+    }).observe(picture)
+  }
+
+  live reserved: List<Bounds> = if layers.layer == :headroom {
+    layers.numbers.map(number => bounds_of_number(number.at, number.digits))
+  } else {
+    []
+  }
+
+  // Among headroom numbers, a line is fitted to the width that was guessed for it, so that no font
+  // or choice of letters can carry it over one.
+  fn fitted(ems: F64) -> F64? {
+    if @reserved.is_empty() { none } else { ems * @font_size }
+  }
+
+  <g font-size={@font_size} aria-hidden="true" on.mount={follow_size()}>
+    for index, tag in spread_out(place_tags() + culprit_tags(), @font_size, @reserved) key index {
       <g class="label tone-{tag.tone.name}" transform="translate({tag.at.x} {tag.at.y})">
         if tag.tone == :culprit {
           <rect
@@ -24,8 +48,17 @@ pub view Labels() {
             rx="5"
           />
         }
-        <text>{tag.name}</text>
-        if not tag.note.is_empty() { <text class="note" y="1.2em">{tag.note}</text> }
+        <text textLength={fitted(tag.name_ems())} lengthAdjust="spacingAndGlyphs">{tag.name}</text>
+        if not tag.note.is_empty() {
+          <text
+            class="note"
+            y="1.2em"
+            textLength={fitted(tag.note_ems())}
+            lengthAdjust="spacingAndGlyphs"
+          >
+            {tag.note}
+          </text>
+        }
       </g>
     }
   </g>

@@ -1,6 +1,6 @@
 text { text-anchor: middle; dominant-baseline: central }
 .rim { font-size: 11px; fill: #5f4f33 }
-.numbers { font-size: 12px; font-weight: 600; fill: #2a2530 }
+.numbers { font-weight: 600; fill: #2a2530 }
 .on-dark { fill: white }
 
 .cursor { fill: rgb(255 255 255 / 0.25); stroke: #2a2530; stroke-width: 1.5 }

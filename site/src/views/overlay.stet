@@ -1,8 +1,9 @@
 // The words and marks that lie over the model.
 import ../drawing/space { Point, block_on, level_of, middle_of }
+import ../drawing/tags { number_font_size }
 import ../drawing/walls { Side, wall_of }
 import ../rules/brush { Brush, Stroke }
-import ../rules/grid { Cell, address_of, all_cells, columns, rows }
+import ../rules/grid { Cell, address_of, columns, rows }
 import ../state/layers
 import ../state/painting
 import ../state/selection
@@ -14,10 +15,10 @@ fn points_of(face: [Point]) -> Text {
 }
 
 // Text at a point of the model, unless a building hides that.
-view Writing(point: Point, words: Str, ...text) {
+view Writing(point: Point, words: Str) {
   if viewing.is_in_sight(point) {
     dot = viewing.lens.project(point)
-    <text x={dot.x} y={dot.y} ...>{words}</text>
+    <text x={dot.x} y={dot.y}>{words}</text>
   }
 }
 
@@ -39,15 +40,16 @@ pub view Rim() {
 }
 
 pub view Numbers() {
-  <g class="numbers" aria-hidden="true">
-    for cell in all_cells {
-      number = layers.number_on(cell) else continue
-      <Writing
-        point={middle_of(cell, survey.heights[cell])}
-        words="{number}"
-        data-cell={address_of(cell)}
-        class.on-dark={layers.tints[cell]?.is_dark() else false}
-      />
+  <g class="numbers" font-size={number_font_size} aria-hidden="true">
+    for number in layers.numbers {
+      <text
+        x={number.at.x}
+        y={number.at.y}
+        data-cell={address_of(number.cell)}
+        class.on-dark={layers.tints[number.cell]?.is_dark() else false}
+      >
+        {number.digits}
+      </text>
     }
   </g>
 }

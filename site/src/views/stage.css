@@ -2,7 +2,6 @@
 
 /* The frame is the largest box of the picture's shape that fits the stage. */
 .frame {
-  container-type: inline-size;
   position: relative;
   width: min(100cqw, 100cqh * 10 / 7 - 1px);
   aspect-ratio: 10 / 7;
