@@ -38,12 +38,8 @@ pub fn blame_for(
     invariant are_fair(blames, buildings, cells, heights, rays)
 
     for ray in rays {
-      invariant are_fair(blames, buildings, cells, heights, rays)
-
       culprits = owners_in_the_way(owners, heights, cell, ray)
       for culprit in culprits {
-        invariant are_fair(blames, buildings, cells, heights, rays)
-
         blames[culprit].rays += 1
         if culprits.size == 1 { blames[culprit].rays_alone += 1 }
       }
