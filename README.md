@@ -62,13 +62,14 @@ The rest is only tested.
 - **The sun's position and its rays** are compared with textbook angles and day lengths.
 - **What counts as shade** is taken for granted by the proofs. It's compared with cases worked by
   hand, and on generated plans with the shadow volumes that are drawn, which use other geometry.
-- **How long each building shades a place** is compared with tearing each one down, on generated plans.
+- **How long each building shades a place** is compared with tearing each one down, on generated
+  plans.
 - **That cells do join** into a building, and part at the site's edge, is compared with a slow
   search on generated plans.
 - **Grouping cells** into places, and which cells a stroke touches, have plain tests.
 - **That no label covers a headroom number** is measured in the browser, on varied sites, names,
-  views and widths. The layout is proved to keep its boxes for the two apart (drawing/tags.stet), but
-  not that the text stays inside them.
+  views and widths. A claim in drawing/tags.stet has every label pass the layout's own check for
+  overlap, but doesn't say that the check is right, or that the text stays inside its box.
 - **What the page shows** is read back in page tests, from its text and its pixels. They also cover
   interrupted strokes, two tabs at once, damaged files and a phone's width.
 
