@@ -1,7 +1,8 @@
-import ../rules/grid { Stories, all_cells }
+import ../rules/grid { Cell, Heights, Stories, all_cells }
 import ../rules/samples { Degrees, Spot, scattered }
 import ../rules/shade { is_sunlit }
-import ../rules/sun { Day, rays_of, sun_at }
+import ../rules/sun { Day, Latitude, rays_of, sun_at }
+import ../rules/towns { town }
 import ./space { blocks_of, middle_of }
 
 // The two share no geometry, so each is a check on the other.
@@ -11,16 +12,26 @@ test "the shadows that are drawn are the ones that are counted" (
   day: Day,
   pick: u8,
 ) {
-  heights = scattered(towers, []).heights()
-  rays = rays_of(F64(degrees), day)
-  if rays.is_empty() { return }
-  ray = rays[Int(pick) % rays.size]
-  sun = sun_at(F64(degrees), day, ray.minute)
+  expect disputed_cells(scattered(towers, []).heights(), F64(degrees), day, pick) == []
+}
+
+test "they are in a town too, out to the grid's edges" (seed: u32, pick: u8) {
+  set_time_limit(120s)
+  study = town(seed)
+  expect disputed_cells(study.plan.heights(), study.latitude, study.day, pick) == []
+}
+
+// The cells that are drawn in shadow but counted as lit, or the reverse, for one ray of the day.
+fn disputed_cells(heights: Heights, latitude: Latitude, day: Day, pick: Int) -> List<Cell> {
+  rays = rays_of(latitude, day)
+  if rays.is_empty() { return [] }
+  ray = rays[pick % rays.size]
+  sun = sun_at(latitude, day, ray.minute)
   light = Point { x: sun.east, y: sun.south, z: sun.up }
   shadows = blocks_of(heights).map(block => Shadow(block, light))
-  for cell in all_cells {
-    expect shadows.any(shadow => shadow.has(middle_of(cell, 0))) != is_sunlit(heights, cell, ray)
-  }
+  all_cells.filter(cell => {
+    shadows.any(shadow => shadow.has(middle_of(cell, 0))) == is_sunlit(heights, cell, ray)
+  })
 }
 
 test "a shadow is cut to its length, and stays off its own roof" {

@@ -1,9 +1,11 @@
 import ./grid { Stories, all_cells }
 import ./landmarks { buildings_of }
+import ./model
 import ./samples { Degrees, Lot, Sign, Spot, crowded, scattered }
 import ./shade { total_sun }
 import ./study { Study }
 import ./sun { Day, rays_of }
+import ./towns { town }
 
 test "a building's blame is what's found by standing it alone, and by tearing it down" (
   towers: [(Spot, Stories); 6],
@@ -11,10 +13,26 @@ test "a building's blame is what's found by standing it alone, and by tearing it
   degrees: Degrees,
   day: Day,
 ) {
-  study = Study { title: "", plan: scattered(towers, parks), latitude: F64(degrees) }
+  study = Study { title: "", plan: scattered(towers, parks), latitude: F64(degrees), day }
   cells = parks.map(spot => spot.cell())
-  (heights, rays) = (study.plan.heights(), rays_of(study.latitude, day))
+  expect blames_in(study, cells) == blames_by_demolition(study, cells)
+}
 
+test "in a town, the neighbors are blamed in the same way" (seed: u32, pick: u8) {
+  set_time_limit(120s)
+  study = town(seed)
+  places = model.places(study)
+  if places.is_empty() { return }
+  cells = places[Int(pick) % places.size]
+  expect blames_in(study, cells) == blames_by_demolition(study, cells)
+}
+
+fn blames_in(study: Study, cells: [Cell]) -> List<Blame> {
+  blame_for(cells, buildings_of(study), study.plan.heights(), rays_of(study.latitude, study.day))
+}
+
+fn blames_by_demolition(study: Study, cells: [Cell]) -> List<Blame> {
+  (heights, rays) = (study.plan.heights(), rays_of(study.latitude, study.day))
   var expected = List<Blame>()
   for building in buildings_of(study) {
     var alone = List.filled(cell_count, Stories(0)), without = study.plan.heights()
@@ -30,7 +48,7 @@ test "a building's blame is what's found by standing it alone, and by tearing it
     }
   }
 
-  expect blame_for(cells, buildings_of(study), heights, rays) == expected.sorted_by(it => -it.rays)
+  expected.sorted_by(it => -it.rays)
 }
 
 test "a name is blamed just when the cells that were given it shade the place" (

@@ -1,7 +1,9 @@
 import ./grid { whole_grid }
+import ./model
 import ./places { Minimums, Minutes, places_of }
 import ./samples { Degrees, Spot, at, build, december_21, lay, march_20, scattered }
 import ./sun { Day, rays_of }
+import ./towns { open_cell, town }
 
 fn headroom_at(plan: Plan, address: Str, minimum: Minutes, rays: [Ray]) -> Int {
   headroom_map(plan, places_of(plan.ground, Minimums { park: minimum }), rays)[at(address)]
@@ -57,4 +59,15 @@ test "headroom is what's found by adding a story at a time" (
   }
 
   expect headroom_map(plan, places, rays)[spot.cell()] == added
+}
+
+test "in a town, headroom harms no place, and one story more does" (seed: u32, anywhere: Cell) {
+  set_time_limit(120s)
+  study = town(seed)
+  places = places_of(study.plan.ground, study.minimums)
+  room = headroom_map(study.plan, places, rays_of(study.latitude, study.day))
+  expect model.is_headroom(study, anywhere, room[anywhere])
+  for pick in 0..4 {
+    if open_cell(study, pick) is some(cell) { expect model.is_headroom(study, cell, room[cell]) }
+  }
 }

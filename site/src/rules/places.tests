@@ -1,7 +1,9 @@
 import ./grid { whole_grid }
+import ./model
 import ./plan { Plan }
 import ./samples { at, build, lay, march_20 }
 import ./sun { rays_of }
+import ./towns { town }
 
 test "places that meet at a corner, or are of different kinds, are separate" {
   var plan = Plan(whole_grid)
@@ -27,4 +29,17 @@ test "a place's sun is the average of its cells'" {
   // At the equator, the sun clears this wall at 9:00 from 33 m away, and at 9:23 from 27 m.
   park = Place { ground: :park, cells: [at("M10"), at("M11")], minimum: 0 }
   expect park.minutes_of_sun(plan.heights(), rays_of(0.0, march_20)) == (540 + 520) / 2
+}
+
+test "a town's places, their minimums and their sun are what a slow search finds" (seed: u32) {
+  set_time_limit(120s)
+  study = town(seed)
+  places = places_of(study.plan.ground, study.minimums)
+  expect places.map(place => place.cells) == model.places(study)
+
+  (heights, rays) = (study.plan.heights(), rays_of(study.latitude, study.day))
+  for place in places {
+    expect place.minimum == model.minimum(study, place.cells)
+    expect place.minutes_of_sun(heights, rays) == model.average_minutes(study, place.cells)
+  }
 }

@@ -1,0 +1,86 @@
+// A slow, plain version of the rules, written from README.md. It takes the day's rays from
+// sun.stet, and shares no other working with the code that it checks. Keep it that way.
+import ./grid { Cell }
+import ./shade { Ray }
+import ./study { Study }
+import ./sun { rays_of }
+
+pub fn is_on_site(study: Study, cell: Cell) -> Bool {
+  (a, b) = (study.plan.site.from, study.plan.site.to)
+  (cell % 32 - a % 32) * (cell % 32 - b % 32) <= 0
+    and (cell / 32 - a / 32) * (cell / 32 - b / 32) <= 0
+}
+
+pub fn heights(study: Study) -> List<Int> {
+  List.filled_by(768, cell => {
+    stack = study.plan.stacks[cell]
+    stack.shops + stack.offices + stack.homes + study.plan.existing[cell]
+  })
+}
+
+// Each protected cell takes the lowest number among its like on every side, until none changes.
+pub fn places(study: Study) -> List<List<Cell>> {
+  ground = study.plan.ground
+  cells = List
+    .filled_by(768, cell => Cell(cell))
+    .filter(cell => ground[cell] is :park | :playground | :yard)
+  var numbers = List.filled_by(768, cell => cell), is_settled = false
+  while not is_settled {
+    is_settled = true
+    for a in cells {
+      for b in cells {
+        is_beside = (a % 32 - b % 32).abs() + (a / 32 - b / 32).abs() == 1
+        if is_beside and ground[a] == ground[b] and numbers[b] < numbers[a] {
+          numbers[a] = numbers[b]
+          is_settled = false
+        }
+      }
+    }
+  }
+
+  cells
+    .filter(first => numbers[first] == first)
+    .map(first => cells.filter(cell => numbers[cell] == first))
+}
+
+pub fn minimum(study: Study, place: [Cell]) -> Int {
+  match study.plan.ground[place[0]] {
+    :park => study.minimums.park
+    :playground => study.minimums.playground
+    :yard => study.minimums.yard
+    else => panic("that isn't a place")
+  }
+}
+
+// The minutes of sun on all of the cells together.
+fn total_minutes(stories: [Int], cells: [Cell], rays: [Ray]) -> Int {
+  10 * cells.sum(cell => rays.count(ray => ray.steps.all(step => {
+    (column, row) = (cell % 32 + step.east, cell / 32 + step.south)
+    not (0 <= column < 32 and 0 <= row < 24) or stories[row * 32 + column] <= step.clearance
+  })))
+}
+
+pub fn average_minutes(study: Study, cells: [Cell]) -> Int {
+  total_minutes(heights(study), cells, rays_of(study.latitude, study.day)) / cells.size
+}
+
+// The places that so many more stories on the cell would leave short, with less sun than they had.
+pub fn harmed_by(study: Study, cell: Cell, added: Int) -> List<List<Cell>> {
+  rays = rays_of(study.latitude, study.day)
+  before = heights(study)
+  var after = heights(study)
+  after[cell] += added
+  places(study).filter(place => {
+    left = total_minutes(after, place, rays)
+    left < minimum(study, place) * place.size and left < total_minutes(before, place, rays)
+  })
+}
+
+// Whether the cell can take just so many more stories, and not one more.
+pub fn is_headroom(study: Study, cell: Cell, added: Int) -> Bool {
+  if not is_on_site(study, cell) or study.plan.ground[cell] != :open { return added == 0 }
+  top = heights(study)[cell] + added
+  top <= 30
+    and harmed_by(study, cell, added).is_empty()
+    and (top == 30 or not harmed_by(study, cell, added + 1).is_empty())
+}
