@@ -27,7 +27,24 @@ pub fn cell_at(column: Int, row: Int) -> Cell? {
 
 // The cell that's so many cells east and south of this one, if the grid reaches that far.
 pub fn moved(cell: Cell, east: Int, south: Int) -> Cell? {
+  // It never wraps around an edge, and never misses a cell that's there.
+  claim every other: Cell {
+    (result == other) == (other % 32 == cell % 32 + east and other / 32 == cell / 32 + south)
+  }
+
   cell_at(column_of(cell) + east, row_of(cell) + south)
+}
+
+pub spec fn share_a_side(a: Cell, b: Cell) -> Bool {
+  (column_of(a) - column_of(b)).abs() + (row_of(a) - row_of(b)).abs() == 1
+}
+
+pub fn cells_beside(cell: Cell) -> List<Cell> {
+  claim every other: Cell { result.has(other) == share_a_side(cell, other) }
+
+  [moved(cell, 1, 0), moved(cell, -1, 0), moved(cell, 0, 1), moved(cell, 0, -1)].filter_map(
+    it => it
+  )
 }
 
 // What people call a cell: its row's letter and its column's number, from A1 to X32.

@@ -37,8 +37,20 @@ fn mark_ray(edit tally: Tally, cell: Cell, ray: Ray) {
     }
   }
 
-  for step in ray.steps {
+  for index, step in ray.steps {
+    // The prover can find this by itself, but only by a long search.
+    invariant is_whole(tally) and every over: Cell {
+      every stories: Stories {
+        tally[over][..stories].sum()
+          == (old tally)[over][..stories].sum()
+            + Int(would_stop(over, stories, cell, ray.steps[..index]))
+      }
+    }
+
     below = moved(cell, step.east, step.south) else continue
+
+    // A ray passes over no cell twice, so this is its first time over this one.
+    prove every earlier in ray.steps[..index] { moved(cell, earlier.east, earlier.south) != below }
     tally[below][step.clearance] += 1
   }
 }
