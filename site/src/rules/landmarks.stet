@@ -1,12 +1,25 @@
 // The buildings and places of a study, each with a name that tells it from the others.
-import ./grid { Cell, Stories, address_of }
-import ./patches { patches }
+import ./grid { Cell, Stories, address_of, share_a_side }
+import ./patches { is_one_piece, patches }
 import ./places { Place, places_of }
 import ./plan { Plan, Use }
 import ./study { Study }
 
 pub data Building { name: Text, cells: List<Cell>, stories: Stories, is_neighbor: Bool }
 pub data NamedPlace { name: Text, place: Place }
+
+// Whether the building takes in every built cell that ought to be joined to one of its own.
+spec fn is_complete(cells: [Cell], study: Study) -> Bool {
+  every a in cells {
+    every b: Cell {
+      cells.has(b)
+        or not share_a_side(a, b)
+        or study.plan.height(b) == 0
+        or study.plan.site.has(a) != study.plan.site.has(b)
+        or study.names.get(a) != study.names.get(b)
+    }
+  }
+}
 
 // Built cells that share a side are one building if they have the same given name, or neither has
 // one, unless the site's edge runs between them.
@@ -15,6 +28,32 @@ pub fn buildings_of(study: Study) -> List<Building> {
   claim every building in result {
     every a in building.cells {
       every b in building.cells { study.names.get(a) == study.names.get(b) }
+    }
+  }
+
+  claim every building in result {
+    is_one_piece(building.cells) and is_complete(building.cells, study)
+  }
+
+  claim every building in result {
+    every cell in building.cells { study.plan.site.has(cell) != building.is_neighbor }
+  }
+
+  claim every building in result { building.stories == tallest(study.plan, building.cells) }
+
+  // Each cell that's built on is in just one building, once, and no other cell is.
+  claim every cell: Cell {
+    result.sum(building => building.cells.count_of(cell)) == Int(study.plan.height(cell) > 0)
+  }
+
+  claim every cell: Cell {
+    study.plan.height(cell) == 0 or any building in result { building.cells.has(cell) }
+  }
+
+  // A building that has been given a name is shown by it, though an address may follow.
+  claim every building in result {
+    every cell in building.cells {
+      if study.names.get(cell) is some(given) { building.name.starts_with(given) }
     }
   }
 
@@ -27,9 +66,16 @@ pub fn buildings_of(study: Study) -> List<Building> {
   List.filled_by(found.size, i => Building {
     name: names[i],
     cells: found[i],
-    stories: found[i].map(cell => plan.height(cell)).max() else 0,
+    stories: tallest(plan, found[i]),
     is_neighbor: not plan.site.has(found[i][0]),
   })
+}
+
+fn tallest(plan: Plan, cells: [Cell]) -> Stories {
+  claim every cell in cells { plan.height(cell) <= result }
+  claim cells.is_empty() or any cell in cells { plan.height(cell) == result }
+
+  cells.map(cell => plan.height(cell)).max() else 0
 }
 
 pub fn named_places_of(study: Study) -> List<NamedPlace> {
