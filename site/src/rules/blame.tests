@@ -27,10 +27,6 @@ test "in a town, the neighbors are blamed in the same way" (seed: u32, pick: u8)
   expect blames_in(study, cells) == blames_by_demolition(study, cells)
 }
 
-fn blames_in(study: Study, cells: [Cell]) -> List<Blame> {
-  blame_for(cells, buildings_of(study), study.plan.heights(), rays_of(study.latitude, study.day))
-}
-
 fn blames_by_demolition(study: Study, cells: [Cell]) -> List<Blame> {
   (heights, rays) = (study.plan.heights(), rays_of(study.latitude, study.day))
   var expected = List<Blame>()
@@ -57,9 +53,9 @@ test "a name is blamed just when the cells that were given it shade the place" (
   degrees: Degrees,
   day: Day,
 ) {
-  study = crowded(lots)
+  study = Study { ..crowded(lots), latitude: F64(degrees), day }
   (heights, rays) = (study.plan.heights(), rays_of(F64(degrees), day))
-  blames = blame_for([park.cell()], buildings_of(study), heights, rays)
+  blames = blames_in(study, [park.cell()])
   for sign in [Sign.mill, Sign.forge] {
     alone: Heights =
       all_cells.map(cell => if study.names.get(cell) == sign.text { heights[cell] } else { 0 })

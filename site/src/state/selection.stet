@@ -1,5 +1,5 @@
 // The cell that's being inspected, and what it's a part of. It follows the study as that changes.
-import ../rules/blame { Blame, blame_for }
+import ../rules/blame { Blame, blames_in }
 import ../rules/grid { Cell, max_stories }
 import ../rules/headroom { ceilings_for }
 import ../rules/landmarks { buildings_of }
@@ -18,7 +18,7 @@ pub live building = @buildings.first_where(it => is_among(it.cells))
 pub live report = survey.reports.first_where(it => is_among(it.place.cells))
 
 pub live blames: List<Blame> = if @report is some(found) {
-  blame_for(found.place.cells, @buildings, survey.heights, survey.rays)
+  blames_in(survey.study, found.place.cells)
 } else {
   []
 }
