@@ -1,6 +1,9 @@
 // What a stroke of the brush does to a plan.
-import ./grid { Cell, Rectangle, cell_at, column_of, columns, max_stories, row_of, rows }
+import ./grid {
+  Cell, Rectangle, cell_at, cells_where, column_of, columns, max_stories, row_of, rows,
+}
 import ./plan { Ground, Plan, Use }
+import ./shade { Ray, height_never_adds_sun, sun_on }
 
 pub type Paint = raise(Use) | lower(Use) | lay(Ground)
 
@@ -70,16 +73,68 @@ fn Stroke.dab(edit self, column: Int, row: Int) {
   }
 }
 
+// A box covers what's between its corners, and any other tip what it has passed over.
+pub spec fn Stroke.covers(self, cell: Cell) -> Bool {
+  if @brush.tip == :box {
+    (Rectangle { from: @start, to: @end.nearest_cell() }).has(cell)
+  } else {
+    @swept.has(cell)
+  }
+}
+
 pub fn Stroke.cells(self) -> List<Cell> {
+  claim every cell: Cell { result.count_of(cell) == Int(@covers(cell)) }
+
   if @brush.tip == :box {
     return (Rectangle { from: @start, to: @end.nearest_cell() }).cells()
   }
 
-  grid.all_cells.filter(cell => @swept.has(cell))
+  cells_where(cell => @swept.has(cell))
+}
+
+spec fn is_untouched(cell: Cell, before: Plan, after: Plan) -> Bool {
+  after.ground[cell] == before.ground[cell] and after.stacks[cell] == before.stacks[cell]
+}
+
+// What one coat of the brush does to a cell of the site.
+spec fn has_one_coat(cell: Cell, brush: Brush, before: Plan, after: Plan) -> Bool {
+  (was, now) = (before.stacks[cell], after.stacks[cell])
+  room = if before.ground[cell] == :open { max_stories - was.stories() } else { 0 }
+  match brush.paint {
+    :raise(use) => after.ground[cell] == before.ground[cell] and every it: Use {
+      now.stories_of(it)
+        == was.stories_of(it) + if it == use { min(brush.stories, room) } else { 0 }
+    }
+    :lower(use) => after.ground[cell] == before.ground[cell] and every it: Use {
+      now.stories_of(it) == max(0, was.stories_of(it) - if it == use { brush.stories } else { 0 })
+    }
+    :lay(ground) => after.ground[cell] == ground and now.stories() == 0
+  }
 }
 
 pub fn Stroke.painted_on(self, take plan: Plan) -> Plan {
-  for cell in @cells() {
+  // The stroke's own cells on the site each get one coat, and nothing else changes.
+  claim result.site == (old plan).site and result.existing == (old plan).existing
+  claim every cell: Cell {
+    if @covers(cell) and result.site.has(cell) {
+      has_one_coat(cell, @brush, old plan, result)
+    } else {
+      is_untouched(cell, old plan, result)
+    }
+  }
+
+  cells = @cells()
+  for done, cell in cells {
+    invariant plan.site == (old plan).site and plan.existing == (old plan).existing
+    invariant every other: Cell {
+      if cells[..done].has(other) and plan.site.has(other) {
+        has_one_coat(other, @brush, old plan, plan)
+      } else {
+        is_untouched(other, old plan, plan)
+      }
+    }
+
+    prove not cells[..done].has(cell)
     match @brush.paint {
       :raise(use) => plan.raise(cell, use, @brush.stories)
       :lower(use) => plan.lower(cell, use, @brush.stories)
@@ -88,4 +143,21 @@ pub fn Stroke.painted_on(self, take plan: Plan) -> Plan {
   }
 
   plan
+}
+
+// No stroke that raises stories gives any cell more sun, and no other stroke takes sun from one.
+pub proof fn only_raising_costs_sun(stroke: Stroke, plan: Plan, cell: Cell, rays: [Ray]) {
+  spec before = plan.heights()
+  spec after = stroke.painted_on(plan).heights()
+  claim if stroke.brush.paint is :raise(_) {
+    sun_on(after, cell, rays) <= sun_on(before, cell, rays)
+  } else {
+    sun_on(after, cell, rays) >= sun_on(before, cell, rays)
+  }
+
+  if stroke.brush.paint is :raise(_) {
+    height_never_adds_sun(before, after, cell, rays)
+  } else {
+    height_never_adds_sun(after, before, cell, rays)
+  }
 }

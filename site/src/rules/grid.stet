@@ -18,6 +18,20 @@ pub type Heights = List<Stories> where it.size == cell_count
 
 pub const all_cells: List<Cell> = List.filled_by(cell_count, cell => Cell(cell))
 
+// The cells that pass the test, in reading order.
+pub fn cells_where(is_wanted: fn(Cell) -> Bool) -> List<Cell> {
+  claim every cell: Cell { result.count_of(cell) == Int(is_wanted(cell)) }
+
+  var found = List<Cell>()
+  for next in 0..cell_count {
+    invariant every cell: Cell { found.count_of(cell) == Int(cell < next and is_wanted(cell)) }
+
+    if is_wanted(next) { found.push(next) }
+  }
+
+  found
+}
+
 pub fn column_of(cell: Cell) -> Int { cell % columns }
 pub fn row_of(cell: Cell) -> Int { cell / columns }
 
@@ -66,7 +80,11 @@ pub fn Rectangle.has(self, cell: Cell) -> Bool {
     and is_between(row_of(cell), row_of(@from), row_of(@to))
 }
 
-pub fn Rectangle.cells(self) -> List<Cell> { all_cells.filter(cell => @has(cell)) }
+pub fn Rectangle.cells(self) -> List<Cell> {
+  claim every cell: Cell { result.count_of(cell) == Int(@has(cell)) }
+
+  cells_where(cell => @has(cell))
+}
 
 fn is_between(n: Int, a: Int, b: Int) -> Bool { min(a, b) <= n <= max(a, b) }
 

@@ -125,6 +125,15 @@ spec fn differs_only_in_stack(a: Plan, b: Plan, cell: Cell) -> Bool {
 
 // Replaces whatever is on a cell of the site with bare ground of this kind.
 pub fn Plan.lay(edit self, cell: Cell, ground: Ground) {
+  claim @site == old @site and @existing == old @existing
+  claim every other: Cell {
+    if other == cell and @site.has(cell) {
+      @ground[other] == ground and @stacks[other].stories() == 0
+    } else {
+      @ground[other] == (old @ground)[other] and @stacks[other] == (old @stacks)[other]
+    }
+  }
+
   if not @site.has(cell) { return }
   @stacks[cell] = Stack {}
   @ground[cell] = ground

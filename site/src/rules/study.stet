@@ -1,5 +1,6 @@
 // A study is the document that's edited and saved: a plan, where and when it's lit, and its brief.
 import json { Json }
+import ./brush { Stroke }
 import ./grid { Cell, cell_count }
 import ./places { Minimums }
 import ./plan { Plan }
@@ -19,8 +20,35 @@ pub data Study is Json {
 
 pub type Target = Int where 0 <= it <= 1_000_000, "Enter an area from 0 to 1,000,000."
 
+pub fn Study.paint(edit self, stroke: Stroke) {
+  claim identical(self, Study { ..old self, plan: stroke.painted_on(old @plan), names: @names })
+
+  // A stroke takes no name from a cell that it doesn't cover.
+  claim every cell: Cell {
+    stroke.covers(cell) or @names.get(cell) == (old @names).get(cell)
+  }
+
+  @replan(stroke.painted_on(@plan))
+}
+
+// The cell is a building in both plans, or bare ground of the same kind in both.
+spec fn is_alike(cell: Cell, before: Plan, after: Plan) -> Bool {
+  if before.height(cell) > 0 {
+    after.height(cell) > 0
+  } else {
+    after.height(cell) == 0 and after.ground[cell] == before.ground[cell]
+  }
+}
+
 // Takes a changed plan. A cell that has become something else loses its name.
 pub fn Study.replan(edit self, take plan: Plan) {
+  claim identical(self, Study { ..old self, plan: old plan, names: @names })
+
+  // A cell keeps its name just when it's still the same kind of thing.
+  claim every cell: Cell {
+    @names.get(cell) == if is_alike(cell, old @plan, @plan) { (old @names).get(cell) } else { none }
+  }
+
   // A newly built cell has no name, and one that's still standing keeps its own.
   claim every cell: Cell {
     plan.height(cell) == 0
@@ -29,14 +57,17 @@ pub fn Study.replan(edit self, take plan: Plan) {
 
   for cell in 0..cell_count {
     invariant every other: Cell {
-      plan.height(other) == 0
-        or @names.get(other)
-          == if other >= cell or @plan.height(other) > 0 { (old @names).get(other) } else { none }
+      @names.get(other)
+        == if other >= cell or is_alike(other, @plan, plan) {
+          (old @names).get(other)
+        } else {
+          none
+        }
     }
 
-    is_alike = plan.ground[cell] == @plan.ground[cell]
+    is_same = plan.ground[cell] == @plan.ground[cell]
       and (plan.height(cell) > 0) == (@plan.height(cell) > 0)
-    if not is_alike { _ = @names.swap_remove(cell) }
+    if not is_same { _ = @names.swap_remove(cell) }
   }
 
   @plan = plan

@@ -2,6 +2,7 @@
 import storage
 import extra/undo
 import ../examples { Example }
+import ../rules/brush { Stroke }
 import ../rules/grid { Cell }
 import ../rules/places { Minutes }
 import ../rules/plan { Ground, Plan }
@@ -40,6 +41,7 @@ pub fn replace_with(other: Study) {
   change(it => it = other)
 }
 
+pub fn paint(stroke: Stroke) { change(it => it.paint(stroke)) }
 pub fn set_plan(plan: Plan) { change(it => it.replan(plan)) }
 pub fn set_latitude(latitude: Latitude) { change(it => it.latitude = latitude, slider: :latitude) }
 pub fn rename(cells: [Cell], name: Str) { change(it => it.rename(cells, name)) }

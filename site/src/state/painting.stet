@@ -35,7 +35,7 @@ pub fn finish_stroke() {
 
   painted = finished.painted_on(editing.study.plan)
   if painted != editing.study.plan {
-    editing.set_plan(painted)
+    editing.paint(finished)
   } else if why_nothing_changed(finished, painted) is some(reason) {
     toasts.show(reason)
   }

@@ -33,6 +33,6 @@ pub live reports = named_places_of(@study).map(it => Report {
 pub live headrooms = headroom_map(@plan, @reports.map(it => it.place), @rays)
 
 fn with_stroke(take draft: Study, stroke: Stroke?) -> Study {
-  if stroke is some(begun) { draft.replan(begun.painted_on(draft.plan)) }
+  if stroke is some(begun) { draft.paint(begun) }
   draft
 }
