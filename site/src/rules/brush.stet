@@ -32,6 +32,8 @@ pub fn position_of(cell: Cell) -> Position {
 }
 
 pub fn Position.nearest_cell(self) -> Cell {
+  claim column_of(result) == @column.clamp(0, 31) and row_of(result) == @row.clamp(0, 23)
+
   @row.clamp(0, rows - 1) * columns + @column.clamp(0, columns - 1)
 }
 
@@ -44,7 +46,25 @@ pub type Stroke {
   swept: Set<Cell>,
 }
 
+// A wide tip is three cells by three, and the others are one.
+spec fn is_under(cell: Cell, tip: Tip, middle: Position) -> Bool {
+  is_around(cell, tip, middle, middle)
+}
+
+// Whether the tip could reach the cell from somewhere in the rectangle that has these corners.
+spec fn is_around(cell: Cell, tip: Tip, a: Position, b: Position) -> Bool {
+  reach = if tip == :wide { 1 } else { 0 }
+  min(a.column, b.column) - reach <= column_of(cell) <= max(a.column, b.column) + reach
+    and min(a.row, b.row) - reach <= row_of(cell) <= max(a.row, b.row) + reach
+}
+
 pub fn Stroke.new(brush: Brush, start: Cell) -> Stroke {
+  // A click paints what's under the tip, and no more.
+  claim result.brush == brush and result.start == start
+  claim every cell: Cell {
+    result.covers(cell) == is_under(cell, brush.tip, position_of(start))
+  }
+
   var stroke = Stroke { brush, start, end: position_of(start), swept: Set() }
   stroke.dab(column_of(start), row_of(start))
   stroke
@@ -52,19 +72,61 @@ pub fn Stroke.new(brush: Brush, start: Cell) -> Stroke {
 
 // Sweeps the whole line from the last position, since a fast pointer skips cells.
 pub fn Stroke.move_to(edit self, end: Position) {
+  claim @brush == old @brush and @start == old @start and @end == end
+
+  // It keeps what it has swept, and adds nothing beyond the two ends of the move.
+  claim every cell: Cell {
+    if (old @swept).has(cell) {
+      @swept.has(cell)
+    } else {
+      not @swept.has(cell) or is_around(cell, @brush.tip, old @end, end)
+    }
+  }
+
+  // It goes all the way.
+  claim every cell: Cell {
+    if end != old @end and is_under(cell, @brush.tip, end) { @swept.has(cell) }
+  }
+
   (east, south) = (end.column - @end.column, end.row - @end.row)
   steps = max(east.abs(), south.abs())
-  for step in 1..=steps {
-    @dab(@end.column + rounded(east * step, steps), @end.row + rounded(south * step, steps))
+  for step in 1..steps + 1 {
+    invariant @brush == old @brush and @start == old @start and @end == old @end
+    invariant every cell: Cell {
+      if (old @swept).has(cell) {
+        @swept.has(cell)
+      } else {
+        not @swept.has(cell) or is_around(cell, @brush.tip, @end, end)
+      }
+    }
+
+    invariant every cell: Cell {
+      if step > steps > 0 and is_under(cell, @brush.tip, end) { @swept.has(cell) }
+    }
+
+    @dab(@end.column + part_of(east, step, steps), @end.row + part_of(south, step, steps))
   }
 
   if steps > 0 { @has_moved = true }
   @end = end
 }
 
-fn rounded(dividend: Int, divisor: Int) -> Int { (2 * dividend + divisor).floor_div(2 * divisor) }
+// How much of the distance has been gone after so many of the steps, to the nearest cell.
+fn part_of(distance: Int, step: Int, steps: Int) -> Int {
+  proved require 0 < step <= steps
+  claim min(0, distance) <= result <= max(0, distance)
+  claim step < steps or result == distance
+
+  (2 * distance * step + steps).floor_div(2 * steps)
+}
 
 fn Stroke.dab(edit self, column: Int, row: Int) {
+  claim identical(self, Stroke { ..old self, swept: @swept })
+  claim every cell: Cell {
+    @swept.has(cell)
+      == ((old @swept).has(cell) or is_under(cell, @brush.tip, Position { column, row }))
+  }
+
   reach = if @brush.tip == :wide { 1 } else { 0 }
   for south in -reach..=reach {
     for east in -reach..=reach {

@@ -24,3 +24,57 @@ test "a box shrinks when it's dragged back, and stops at the grid's edge" {
   stroke.move_to(Position { column: -9, row: 1 })
   expect stroke.cells().map(address_of) == ["B1", "B2"]
 }
+
+test "a move in any direction paints a line, with one cell for each step along it" (
+  start: Cell,
+  end: Cell,
+) {
+  var stroke = Stroke(Brush { paint: :raise(:homes) }, start)
+  stroke.move_to(position_of(end))
+  (east, south) = (end % 32 - start % 32, end / 32 - start / 32)
+  steps = max(east.abs(), south.abs())
+  cells = stroke.cells()
+  expect cells.size == steps + 1 and cells.has(start) and cells.has(end)
+  expect Set.of(cells.map(cell => if east.abs() == steps { cell % 32 } else { cell / 32 })).size
+    == steps + 1
+
+  // No cell is more than half a cell from the line.
+  for cell in cells {
+    expect 2 * ((cell % 32 - start % 32) * south - (cell / 32 - start / 32) * east).abs() <= steps
+  }
+}
+
+test "a wide tip paints all around the path that a narrow one takes" (
+  start: Cell,
+  path: [Cell; 3],
+) {
+  var narrow = Stroke(Brush { paint: :lay(:park) }, start)
+  var wide = Stroke(Brush { paint: :lay(:park), tip: :wide }, start)
+  for cell in path {
+    narrow.move_to(position_of(cell))
+    wide.move_to(position_of(cell))
+  }
+
+  line = narrow.cells()
+  expect wide.cells() == grid.all_cells.filter(cell => line.any(it => {
+    (cell % 32 - it % 32).abs() <= 1 and (cell / 32 - it / 32).abs() <= 1
+  }))
+}
+
+// The pointer may go a little way off the grid.
+type Across = Int where -4 <= it < 36
+type Down = Int where -4 <= it < 28
+
+test "a box is what's on the grid between where it began and where it is" (
+  start: Cell,
+  path: [(Across, Down); 2],
+) {
+  var stroke = Stroke(Brush { paint: :lower(:shops), tip: :box }, start)
+  for (column, row) in path {
+    stroke.move_to(Position { column, row })
+    expect stroke.cells() == grid.all_cells.filter(cell => {
+      (cell % 32 - start % 32) * (cell % 32 - column) <= 0
+        and (cell / 32 - start / 32) * (cell / 32 - row) <= 0
+    })
+  }
+}
