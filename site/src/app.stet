@@ -2,6 +2,11 @@ import icons { Icon }
 import widgets/tabs
 import widgets/toasts
 import widgets/tooltips
+import ./examples { Example }
+import ./rules/brush { Stroke }
+import ./rules/findings
+import ./rules/headroom
+import ./rules/plan { Plan }
 import ./state/commands
 import ./state/layers
 import ./views/brief { Brief }
@@ -14,6 +19,13 @@ import ./views/toolbox { Toolbox }
 import ./views/top_bar { FileButtons, History, SiteMenu }
 import ./views/totals { Totals }
 import ./views/view_controls { ViewControls }
+
+// No screen works out headroom for places or a day of its own choosing.
+claim never uses headroom.headroom_map except [findings.headrooms_of]
+
+// Outside the examples, stories go up only by a stroke or a fill, and no neighbor is ever set out.
+claim never uses Plan.raise except [Stroke.painted_on, findings.fill_headroom, Example.study]
+claim never uses Plan.surround except [Example.study]
 
 view Page() {
   <div class="app" on.keydown={commands.hear(event)}>

@@ -84,7 +84,7 @@ fn lowest_ceilings(places: [Place], heights: Heights, rays: [Ray]) -> Heights {
 }
 
 // A change spares a place that still has its minimum. One that's already short must lose nothing.
-spec fn is_spared(place: Place, before: Plan, after: Plan, rays: [Ray]) -> Bool {
+pub spec fn is_spared(place: Place, before: Plan, after: Plan, rays: [Ray]) -> Bool {
   left = exact_total_sun(after.heights(), place.cells, rays)
   place.is_enough(left) or left == exact_total_sun(before.heights(), place.cells, rays)
 }

@@ -1,3 +1,4 @@
+import ./findings { headrooms_of }
 import ./grid { whole_grid }
 import ./model
 import ./places { Minimums, Minutes, places_of }
@@ -64,8 +65,7 @@ test "headroom is what's found by adding a story at a time" (
 test "in a town, headroom harms no place, and one story more does" (seed: u32, anywhere: Cell) {
   set_time_limit(120s)
   study = town(seed)
-  places = places_of(study.plan.ground, study.minimums)
-  room = headroom_map(study.plan, places, rays_of(study.latitude, study.day))
+  room = headrooms_of(study)
   expect model.is_headroom(study, anywhere, room[anywhere])
   for pick in 0..4 {
     if open_cell(study, pick) is some(cell) { expect model.is_headroom(study, cell, room[cell]) }

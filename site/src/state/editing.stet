@@ -3,9 +3,10 @@ import storage
 import extra/undo
 import ../examples { Example }
 import ../rules/brush { Stroke }
+import ../rules/findings { fill_headroom }
 import ../rules/grid { Cell }
 import ../rules/places { Minutes }
-import ../rules/plan { Ground, Plan }
+import ../rules/plan { Ground, Use }
 import ../rules/study { Study, Target }
 import ../rules/sun { Day, Latitude }
 
@@ -42,7 +43,7 @@ pub fn replace_with(other: Study) {
 }
 
 pub fn paint(stroke: Stroke) { change(it => it.paint(stroke)) }
-pub fn set_plan(plan: Plan) { change(it => it.replan(plan)) }
+pub fn fill(cell: Cell, use: Use) { change(it => fill_headroom(edit it, cell, use)) }
 pub fn set_latitude(latitude: Latitude) { change(it => it.latitude = latitude, slider: :latitude) }
 pub fn rename(cells: [Cell], name: Str) { change(it => it.rename(cells, name)) }
 pub fn set_target(target: Target) { change(it => it.target = target) }

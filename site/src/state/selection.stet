@@ -37,9 +37,9 @@ fn places_limiting(chosen: Cell) -> List<Text> {
 pub fn fill_headroom(use: Use) {
   chosen = @cell else return
 
-  // Another finger may be in the middle of a stroke, which the survey would include.
+  // Another finger may be in the middle of a stroke, which would land on top of this.
   painting.cancel_stroke()
-  editing.set_plan(survey.plan.raised(chosen, use, survey.headrooms[chosen]))
+  editing.fill(chosen, use)
 }
 
 fn is_among(cells: [Cell]) -> Bool { @cell is some(chosen) and cells.has(chosen) }

@@ -1,8 +1,9 @@
 // One place's sun, and the buildings that take it.
 import fields
 import extra/data_table
+import ../rules/findings { Report }
 import ../state/selection
-import ../state/survey { Report }
+import ../state/survey
 import ../wording { average_text, date_text, hours_text }
 import ./charts { DayChart, YearChart }
 import ./place_list { Gauge, Minimum }

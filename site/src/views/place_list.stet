@@ -1,10 +1,11 @@
 // Each protected place's sun beside its minimum, and the controls for those minimums.
 import icons { Icon }
+import ../rules/findings { Report }
 import ../rules/plan { Ground }
 import ../rules/sun { minutes_per_ray }
 import ../state/editing
 import ../state/selection
-import ../state/survey { Report }
+import ../state/survey
 import ../wording { date_text, hours_text }
 
 pub view PlaceList() {

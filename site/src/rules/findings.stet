@@ -1,0 +1,98 @@
+// What the page reports about a study. Each function takes the whole study, so that no caller can
+// leave out a place, or mix one day's sun with another's.
+import ./grid { Cell, Heights, Stories, max_stories }
+import ./headroom { headroom_is_safe, headroom_is_the_most, headroom_map, is_spared }
+import ./landmarks { named_places_of }
+import ./places { Place, is_place, places_of }
+import ./plan { Plan, Use }
+import ./shade { exact_total_sun }
+import ./study { Study }
+import ./sun { rays_of }
+
+pub data Report { name: Text, place: Place, minutes: Int }
+
+pub fn Report.is_short(self) -> Bool { @minutes < @place.minimum }
+
+pub fn reports_of(study: Study) -> List<Report> {
+  claim result.map(report => report.place) == places_of(study.plan.ground, study.minimums)
+
+  // Each has its average sun on the study's day, and is called short just when it is.
+  claim every report in result {
+    cells = report.place.cells
+    total = exact_total_sun(study.plan.heights(), cells, rays_of(study.latitude, study.day))
+    report.minutes == total * 10 / cells.size and report.is_short() != report.place.is_enough(total)
+  }
+
+  (heights, rays) = (study.plan.heights(), rays_of(study.latitude, study.day))
+  named_places_of(study).map(it => Report {
+    name: it.name,
+    place: it.place,
+    minutes: it.place.minutes_of_sun(heights, rays),
+  })
+}
+
+pub fn headrooms_of(study: Study) -> Heights {
+  places = places_of(study.plan.ground, study.minimums)
+  headroom_map(study.plan, places, rays_of(study.latitude, study.day))
+}
+
+// Every cell of a park, a playground or a yard is in a whole place that the changed plan spares, on
+// the study's day and at its latitude.
+spec fn spares_every_place(study: Study, changed: Plan) -> Bool {
+  every cell: Cell {
+    if study.plan.ground[cell] is :park | :playground | :yard {
+      any place in places_of(study.plan.ground, study.minimums) {
+        place.cells.has(cell)
+          and is_place(place, study.plan.ground, study.minimums)
+          and is_spared(place, study.plan, changed, rays_of(study.latitude, study.day))
+      }
+    }
+  }
+}
+
+// Building one cell up to its shown headroom never drops a protected place below its minimum.
+pub proof fn shown_headroom_is_safe(study: Study, cell: Cell, use: Use, stories: Stories) {
+  require stories <= headrooms_of(study)[cell]
+  claim spares_every_place(study, study.plan.raised(cell, use, stories))
+
+  places = places_of(study.plan.ground, study.minimums)
+  rays = rays_of(study.latitude, study.day)
+  prove every place in places {
+    is_spared(place, study.plan, study.plan.raised(cell, use, stories), rays)
+  } by {
+    headroom_is_safe(study.plan, places, rays, cell, use, stories, place)
+  }
+}
+
+// One story more than is shown, if it's within the height limit, harms one of the study's places.
+pub proof fn shown_headroom_is_the_most(study: Study, cell: Cell, use: Use, stories: Stories) {
+  require study.plan.can_build_on(cell) and study.plan.height(cell) + stories <= max_stories
+  require stories == headrooms_of(study)[cell] + 1
+
+  spec places = places_of(study.plan.ground, study.minimums)
+  spec rays = rays_of(study.latitude, study.day)
+  claim any place in places {
+    not is_spared(place, study.plan, study.plan.raised(cell, use, stories), rays)
+  }
+
+  headroom_is_the_most(study.plan, places, rays, cell, use, stories)
+}
+
+// What "Fill it with" does.
+pub fn fill_headroom(edit study: Study, cell: Cell, use: Use) {
+  claim spares_every_place(old study, study.plan)
+
+  // The cell gets all of its headroom, and no other cell or setting changes.
+  spec room = headrooms_of(old study)[cell]
+  claim study.plan.stacks[cell].stories_of(use)
+    == (old study).plan.stacks[cell].stories_of(use) + room
+  claim identical(study, Study {
+    ..old study,
+    plan: (old study).plan.raised(cell, use, room),
+    names: study.names,
+  })
+
+  stories = headrooms_of(study)[cell]
+  proof shown_headroom_is_safe(study, cell, use, stories)
+  study.replan(study.plan.raised(cell, use, stories))
+}
