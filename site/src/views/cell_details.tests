@@ -1,5 +1,5 @@
 import test_tabs { css, open_tab }
-import ../steps { click, dot_at, plan_dot, set_up_wall_and_park, show_plan }
+import ../steps { click, dot_at, plan_dot, set_up_wall_and_park, show_plan, stories_added }
 
 with test_tabs
 
@@ -56,4 +56,21 @@ test "the glass column reaches as high as the cell could be built" {
   points = tab.attribute(css(".ghost-column polygon:last-child"), "points") else ""
   levels = points.words().list().filter_map(point => (try point.cut(',').1).to_float())
   expect ((levels[0] + levels[2]) / 2.0).is_near(dot_at("J24", stories: 30).y, 0.01)
+}
+
+test "a fill drops the stroke that another finger has under way, and takes no account of it" {
+  set_time_limit(120s)
+  tab = open_tab("/")
+  show_plan(tab)
+  tab.click("Inspect and turn")
+  click(tab, plan_dot("H12"))
+
+  // H12 has room for two stories, and would seem to have more with this stroke's two taken off it.
+  tab.click("Lower homes")
+  dot = plan_dot("H12")
+  tab.finger_down(css("#model"), dot.x, dot.y)
+  expect stories_added(tab) == -2.0
+  tab.click("Fill it with homes")
+  tab.finger_up()
+  expect stories_added(tab) == 2.0 and tab.is_visible("Every place has its minimum of sun")
 }

@@ -1,0 +1,117 @@
+import json
+import test_tabs { BrowserTab, css, open_tab }
+import ../drawing/camera { Camera, Dot, plan_angle }
+import ../drawing/space { middle_of }
+import ../rules/blame { blames_in }
+import ../rules/grid { Cell, address_of, all_cells }
+import ../rules/model
+import ../rules/towns { town }
+import ../steps { click, culprit_rows, show_plan }
+import ../wording { average_text, date_text, hours_text, latitude_text }
+
+with test_tabs
+
+fn open_in_plan() -> BrowserTab {
+  tab = open_tab("/")
+  show_plan(tab)
+  tab.click("Inspect and turn")
+  tab
+}
+
+// The town arrives with another day, latitude and minimum, and gets its own from the controls. So
+// a figure that doesn't follow one of them is left wrong.
+fn visit_town(tab: BrowserTab, seed: Int) -> Study {
+  var shown = town(seed)
+  shown.minimums.yard = min(shown.minimums.yard / 10 * 10, 960)
+  var sent = Study { ..shown, day: (shown.day + 90) % 365 + 1, latitude: 80.0 }
+  sent.minimums.yard = 0
+  tab.press("escape")
+  tab.store(:local, "study", json.encode(sent))
+
+  controls = [
+    ("Day", "{shown.day}"),
+    ("Latitude", "{shown.latitude}"),
+    ("Yards need", "{shown.minimums.yard}"),
+  ]
+  for turn in 0..3 {
+    (label, value) = controls[(seed + turn) % 3]
+    tab.type(label, value)
+  }
+
+  expect tab.texts(css("#date, #latitude")) == [date_text(shown.day), latitude_text(shown.latitude)]
+  shown
+}
+
+fn dot_of(shown: Study, cell: Cell) -> Dot {
+  Camera(plan_angle, shown.plan.site).project(middle_of(cell, shown.plan.height(cell)))
+}
+
+fn saved_study(tab: BrowserTab) -> Study {
+  json.try_decode<Study>(tab.stored(:local, "study") else "") else panic("no study is saved")
+}
+
+test "a town's floor area, sun and headroom are shown for the day and latitude that are shown" {
+  set_time_limit(240s)
+  tab = open_in_plan()
+  tab.click("Headroom")
+  for seed in 0..8 {
+    shown = visit_town(tab, seed)
+    stories = model.heights(shown).sum() - shown.plan.existing.sum()
+    expect tab.texts(css("#floor-area")) == ["{(stories * 36).with_commas()} m²"]
+
+    places = model.places(shown)
+    expect tab.texts(css(".place b"))
+      == places.map(cells => hours_text(model.average_minutes(shown, cells)))
+    expect tab.count(css(".place b.short"))
+      == places.count(cells => model.average_minutes(shown, cells) < model.minimum(shown, cells))
+
+    open =
+      all_cells.filter(cell => model.is_on_site(shown, cell) and shown.plan.ground[cell] == :open)
+    room = headrooms_of(shown)
+    expect tab.texts(css(".numbers text")) == open.map(cell => "{room[cell]}")
+  }
+}
+
+test "in a town, a fill takes all of a cell's headroom, and the places that limit it are named" {
+  set_time_limit(240s)
+  tab = open_in_plan()
+  var limited = 0
+  for seed in 8..20 {
+    before = visit_town(tab, seed)
+    room = headrooms_of(before)
+    cell = all_cells.first_where(it => 0 < room[it] < 30 - before.plan.height(it)) else continue
+    click(tab, dot_of(before, cell))
+    tab.click("Fill it with shops")
+
+    after = saved_study(tab)
+    added = after.plan.stacks[cell].shops - before.plan.stacks[cell].shops
+    expect model.is_headroom(before, cell, added)
+    expect after
+      == Study { ..before, plan: before.plan.raised(cell, :shops, added), names: after.names }
+
+    harmed = model.harmed_by(after, cell, 1)
+    names = reports_of(after).filter(it => harmed.has(it.place.cells)).map(it => it.name)
+    expect tab.texts(css("#cell-headroom"))
+      == ["This cell is full. Another story would leave too little sun for {names.join(" and ")}."]
+    limited += 1
+  }
+
+  expect limited >= 6
+}
+
+test "in a town, a place lists the buildings that shade it, and a cell has its own sun" {
+  set_time_limit(240s)
+  tab = open_in_plan()
+  for seed in 20..26 {
+    shown = visit_town(tab, seed)
+    cells = model.places(shown).last() else panic("each of these towns has a place")
+    click(tab, dot_of(shown, cells[0]))
+    expect tab.texts(culprit_rows) == blames_in(shown, cells).map(it => {
+      "{it.building.name} {average_text(it.rays, cells.size)} {average_text(it.rays_alone, cells.size)}"
+    })
+
+    sun = hours_text(model.average_minutes(shown, cells[..1]))
+    expect tab.texts(css("#readout"))
+      == ["{address_of(cells[0])} · {shown.plan.ground[cells[0]].label}, {sun} of sun"]
+  }
+}
