@@ -52,3 +52,43 @@ test "anywhere on any day, open ground gets every ray and built ground gets none
   build(edit plan, "M10", "M10", 1)
   expect sun_on(plan.heights(), at("M10"), rays) == 0
 }
+
+// An almanac's formula, which goes by the earth's orbit and shares no term with Spencer's series.
+fn almanac_declination(day: Day) -> F64 {
+  mean_anomaly = (357.529 + 0.98560028 * (F64(day) - 1.0)).to_radians()
+  longitude = 280.459 + 0.98564736 * (F64(day) - 1.0) + 1.915 * mean_anomaly.sin()
+  (23.439.to_radians().sin() * longitude.to_radians().sin()).asin()
+}
+
+test "on every day of the year, the sun is within half a degree of an almanac's" {
+  for day in 1..=365 {
+    expect sun_at(90.0, day, noon)
+      .degrees_high()
+      .is_near(almanac_declination(day).to_degrees(), 0.5)
+  }
+}
+
+test "anywhere on any day, the sun circles the pole at 15 degrees an hour" (
+  degrees: Degrees,
+  day: Day,
+  pick: u16,
+) {
+  minute = Int(pick) % 1380
+  (now, later) = (sun_at(F64(degrees), day, minute), sun_at(F64(degrees), day, minute + 60))
+  latitude = F64(degrees).to_radians()
+  toward_pole = now.up * latitude.sin() - now.south * latitude.cos()
+  expect toward_pole.is_near(sun_at(90.0, day, noon).up, 1e-9)
+
+  cosine = now.east * later.east + now.south * later.south + now.up * later.up
+  level = toward_pole * toward_pole
+  expect cosine.is_near(level + (1.0 - level) * 15.0.to_radians().cos(), 1e-9)
+}
+
+test "anywhere on any day, there's one ray for the middle of each ten minutes of daylight" (
+  degrees: Degrees,
+  day: Day,
+) {
+  middles = List.filled_by(144, tenth => tenth * 10 + 5)
+  expect rays_of(F64(degrees), day).map(ray => ray.minute)
+    == middles.filter(minute => sun_at(F64(degrees), day, minute).up > 0.0)
+}
