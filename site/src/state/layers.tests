@@ -43,3 +43,16 @@ test "the headroom view shows how many more stories each cell could take" {
   point_at(tab, plan_dot("O18"))
   expect tab.texts(css("#readout")) == ["O18 · 10 stories of offices · headroom 1"]
 }
+
+test "the headroom that's shown follows a stroke that's under way, and goes back if it's dropped" {
+  set_time_limit(120s)
+  tab = open_tab("/")
+  set_up_wall_and_park(tab)
+  tab.click("Headroom")
+  tab.type("Stories a stroke", "4")
+  point_at(tab, plan_dot("O17"))
+  tab.pointer_down()
+  expect steps.number_on(tab, "O17") == "5"
+  tab.press("escape")
+  expect steps.number_on(tab, "O17") == "9"
+}

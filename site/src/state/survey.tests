@@ -115,3 +115,22 @@ test "in a town, a place lists the buildings that shade it, and a cell has its o
       == ["{address_of(cells[0])} · {shown.plan.ground[cells[0]].label}, {sun} of sun"]
   }
 }
+
+test "in a town, the year's chart is for the latitude that's shown, on either side of the equator" {
+  set_time_limit(240s)
+  tab = open_in_plan()
+  var latitudes = List<F64>()
+  for seed in 20..26 {
+    shown = visit_town(tab, seed)
+    cells = model.places(shown).last() else panic("each of these towns has a place")
+    click(tab, dot_of(shown, cells[0]))
+    for (month, day) in [(6, 172), (12, 355)] {
+      sun = hours_text(model.average_minutes(Study { ..shown, day }, cells))
+      expect tab.name_of(css("#year-chart rect:nth-of-type({month})")) == "{date_text(day)}: {sun}"
+    }
+
+    latitudes.push(shown.latitude)
+  }
+
+  expect latitudes.any(it => it < -10.0) and latitudes.any(it => it > 10.0)
+}
