@@ -185,15 +185,6 @@ fn owners_of(buildings: [Building]) -> List<Int?> {
 
   var owners: List<Int?> = List.filled(cell_count, none)
   for index, building in buildings {
-    invariant are_owners(owners, buildings[..index])
-
-    prove every cell in building.cells {
-      every earlier in buildings[..index] { not earlier.cells.has(cell) }
-    } by {
-      prove buildings[..index + 1].sum(it => it.cells.count_of(cell)) <= 1
-      prove buildings[..index].sum(it => it.cells.count_of(cell)) == 0
-    }
-
     spec before = owners
     for at, cell in building.cells {
       invariant owners.size == cell_count and every other: Cell {

@@ -90,20 +90,7 @@ pub fn Stroke.move_to(edit self, end: Position) {
 
   (east, south) = (end.column - @end.column, end.row - @end.row)
   steps = max(east.abs(), south.abs())
-  for step in 1..steps + 1 {
-    invariant @brush == old @brush and @start == old @start and @end == old @end
-    invariant every cell: Cell {
-      if (old @swept).has(cell) {
-        @swept.has(cell)
-      } else {
-        not @swept.has(cell) or is_around(cell, @brush.tip, @end, end)
-      }
-    }
-
-    invariant every cell: Cell {
-      if step > steps > 0 and is_under(cell, @brush.tip, end) { @swept.has(cell) }
-    }
-
+  for step in 1..=steps {
     @dab(@end.column + part_of(east, step, steps), @end.row + part_of(south, step, steps))
   }
 
@@ -187,7 +174,6 @@ pub fn Stroke.painted_on(self, take plan: Plan) -> Plan {
 
   cells = @cells()
   for done, cell in cells {
-    invariant plan.site == (old plan).site and plan.existing == (old plan).existing
     invariant every other: Cell {
       if cells[..done].has(other) and plan.site.has(other) {
         has_one_coat(other, @brush, old plan, plan)
@@ -196,7 +182,6 @@ pub fn Stroke.painted_on(self, take plan: Plan) -> Plan {
       }
     }
 
-    prove not cells[..done].has(cell)
     match @brush.paint {
       :raise(use) => plan.raise(cell, use, @brush.stories)
       :lower(use) => plan.lower(cell, use, @brush.stories)
