@@ -6,7 +6,7 @@ import ./landmarks { named_places_of }
 import ./places { Place, is_place, places_of }
 import ./plan { Plan, Use }
 import ./shade { exact_total_sun }
-import ./study { Study }
+import ./study { Study, names_follow }
 import ./sun { rays_of }
 
 pub data Report { name: Text, place: Place, minutes: Int }
@@ -32,6 +32,9 @@ pub fn reports_of(study: Study) -> List<Report> {
 }
 
 pub fn headrooms_of(study: Study) -> Heights {
+  claim every cell: Cell { study.plan.can_build_on(cell) or result[cell] == 0 }
+  claim every cell: Cell { study.plan.height(cell) + result[cell] <= 30 }
+
   places = places_of(study.plan.ground, study.minimums)
   headroom_map(study.plan, places, rays_of(study.latitude, study.day))
 }
@@ -91,6 +94,8 @@ pub fn fill_headroom(edit study: Study, cell: Cell, use: Use) {
     plan: (old study).plan.raised(cell, use, room),
     names: study.names,
   })
+
+  claim names_follow(old study, study)
 
   stories = headrooms_of(study)[cell]
   proof shown_headroom_is_safe(study, cell, use, stories)

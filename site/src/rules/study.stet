@@ -22,6 +22,7 @@ pub type Target = Int where 0 <= it <= 1_000_000, "Enter an area from 0 to 1,000
 
 pub fn Study.paint(edit self, stroke: Stroke) {
   claim identical(self, Study { ..old self, plan: stroke.painted_on(old @plan), names: @names })
+  claim names_follow(old self, self)
 
   // A stroke takes no name from a cell that it doesn't cover.
   claim every cell: Cell {
@@ -40,14 +41,18 @@ spec fn is_alike(cell: Cell, before: Plan, after: Plan) -> Bool {
   }
 }
 
+// A cell keeps its name just when it's still the same kind of thing.
+pub spec fn names_follow(before: Study, after: Study) -> Bool {
+  every cell: Cell {
+    after.names.get(cell)
+      == if is_alike(cell, before.plan, after.plan) { before.names.get(cell) } else { none }
+  }
+}
+
 // Takes a changed plan. A cell that has become something else loses its name.
 pub fn Study.replan(edit self, take plan: Plan) {
   claim identical(self, Study { ..old self, plan: old plan, names: @names })
-
-  // A cell keeps its name just when it's still the same kind of thing.
-  claim every cell: Cell {
-    @names.get(cell) == if is_alike(cell, old @plan, @plan) { (old @names).get(cell) } else { none }
-  }
+  claim names_follow(old self, self)
 
   // A newly built cell has no name, and one that's still standing keeps its own.
   claim every cell: Cell {
