@@ -28,3 +28,13 @@ test "each site's target can be reached, by building where there's most headroom
     study.plan.raise(cell, :homes, 1)
   }
 }
+
+test "a saved study whose day, latitude or minimum is out of range is refused" {
+  saved = json.encode(Example.foundry.study())
+  (sound, damaged) = each(
+    (`"day":79`, `"day":366`),
+    (`"latitude":40.7`, `"latitude":90.1`),
+    (`"park":490`, `"park":-1`),
+  )
+  expect saved.contains(sound) and json.try_decode<Study>(saved.replace(sound, damaged)) is none
+}

@@ -37,3 +37,18 @@ test "a saved plan that has a building on a park is refused" {
   expect json.try_decode<Plan>(saved) == plan
   expect json.try_decode<Plan>(saved.replace("open", "park")) is none
 }
+
+test "so is one that has a story off the site, a neighbor on it, a tower too high or a cell missing" {
+  var plan = Plan(between("A1", "A1"))
+  plan.raise(0, :homes, 3)
+  plan.surround(1, :open, 5)
+  saved = json.encode(plan)
+  (sound, damaged) = each(
+    (`"from":0,"to":0`, `"from":2,"to":2`),
+    (`"to":0`, `"to":1`),
+    (`"shops":0,"offices":0,"homes":3`, `"shops":28,"offices":0,"homes":3`),
+    (`[0,5,0,`, `[0,5,`),
+  )
+  expect saved.contains(sound) and json.try_decode<Plan>(saved) == plan
+  expect json.try_decode<Plan>(saved.replace(sound, damaged)) is none
+}
