@@ -41,37 +41,66 @@ count as one,** so name a building before you build beside it.
 
 ## The rules that it keeps
 
-These are proved for every plan and every set of sun rays. A proof covers the calls that return,
-so none of them says that the page can't panic.
+### Proved
+
+These hold for every study. A proof covers the calls that return, so none of them says that the
+page can't panic.
 
 | Rule | Claims, in site/src/rules |
 |-|-|
 | Floor area is exactly the sum of painted stories times the cell area. | areas.stet |
 | The apartments are as many as fit in the homes' floor area, at 85 m² each. | areas.stet |
-| Adding height, to one cell or to many, never increases the sun on any ground cell. | shade.stet |
-| Building one cell up to its headroom never drops a protected place below its minimum, and takes nothing from one that's already below. This covers the places that were found. Finding them is only tested. | headroom.stet |
-| Headroom isn't understated. On a cell that can be built on, one story more would pass the height limit or take too much from some place. | headroom.stet |
+| Adding height, to one cell or to many, never increases the sun on any ground cell. So a stroke that raises gives no cell more sun, and any other stroke takes none. | shade.stet, brush.stet |
+| Every cell of a park, a playground or a yard is in exactly one place, and no other cell is. A place is one piece of one kind of ground, reaches as far as that ground does, and has that kind's minimum. | places.stet, patches.stet |
+| A place's sun is the average of its cells', rounded down, on the study's day and at its latitude. It's called short just when that's below its minimum. | findings.stet |
+| Building one cell up to its headroom never drops a protected place below its minimum, and takes nothing from one that's already below. That covers every place, on the study's day and at its latitude. | findings.stet, headroom.stet |
+| Headroom isn't understated. On a cell that can be built on, one story more would pass the height limit or take too much from some place. Any other cell has none. | findings.stet, headroom.stet |
+| Filling a cell adds all of its headroom in the chosen use, builds nothing else, and spares every place. | findings.stet |
+| A stroke paints each cell that it covers on the site just once, by the brush's stories, as far as the height limit and the ground allow. Every other cell, the neighbors and the study's settings stay as they were. | brush.stet, study.stet |
+| A click covers just what's under the tip, and a box just what's between its corners. Any other stroke keeps what it has covered and reaches the pointer. That it keeps to the line, with no gaps, is only tested. | brush.stet |
 | No story is painted on a protected place, on a street or outside the site. | plan.stet |
-| Cells with different given names are never one building, nor are a named and an unnamed cell. | landmarks.stet |
-| Every building that's listed as shading a place has a cell that stops some of that place's sun. Its times, the name that it's shown by, and that no building is missed are only tested. | blame.stet |
-| A newly built cell has no name, and one that's still standing keeps its own. | study.stet |
-| Renaming changes the names of the cells that it's given, and nothing else in the study. The places don't depend on names either, so it changes nothing that floor area, sun or headroom is worked out from. That it's given the selected building's cells is only tested. | study.stet, landmarks.stet |
+| Every cell that's built on is in exactly one building, which is joined and parted as described above, and is as tall as its tallest cell. If it has a given name, it's shown by one that begins with that. | landmarks.stet |
+| The buildings that are listed as shading a place are all those that stop some of its sun, each once, with the worst first. Each one's rays are counted exactly, both in all and alone. | blame.stet |
+| After a stroke or a fill, a cell keeps its name if it's still built on, or still the same bare ground. Any other cell has none, such as one that's newly built. | study.stet, findings.stet |
+| Renaming changes the names of the cells that it's given, and nothing else in the study. The places don't depend on names either, so it changes nothing that floor area, sun or headroom is worked out from. | study.stet, landmarks.stet |
 
-The rest is only tested.
+The compiler also checks three claims in app.stet, which cover every handler. `headroom_map` is
+only called for a whole study. Apart from setting up an example, nothing calls `Plan.raise` but a
+stroke or a fill, and nothing calls `Plan.surround`, which sets out the neighbors. Undo, a file and
+another tab replace the whole study, so those claims say nothing about them.
 
-- **The sun's position and its rays** are compared with textbook angles and day lengths.
-- **What counts as shade** is taken for granted by the proofs. It's compared with cases worked by
-  hand, and on generated plans with the shadow volumes that are drawn, which use other geometry.
-- **How long each building shades a place** is compared with tearing each one down, on generated
-  plans.
-- **That cells do join** into a building, and part at the site's edge, is compared with a slow
-  search on generated plans.
-- **Grouping cells** into places, and which cells a stroke touches, have plain tests.
+### Where the proofs stop, and what's only tested
+
+Many of these tests use generated *towns* (rules/towns.tests), which have a site anywhere on the
+grid, neighbors, streets, and every kind of place with a tight minimum of its own. Their places, sun
+and headroom are compared with a slow model (rules/model.tests) that shares only the day's rays
+with the code.
+
+- **The sun's position and its rays** are taken for granted by the proofs, which would hold for any
+  rays. They're compared with textbook angles and day lengths, and with an almanac on every day.
+- **What counts as shade** is taken for granted too. It's compared with cases worked by hand, and on
+  generated plans and towns with the shadow volumes that are drawn, which use other geometry.
+- **Which cells are inside a rectangle,** such as the site or a box, is a definition that the code
+  and the claims share. It's compared with other arithmetic.
+- **That the page hands the rules the right study, cell and stroke,** and shows their answers. Page
+  tests open towns, set the day, the latitude and a minimum by their controls, read back the floor
+  area, the sun, the headroom and the buildings that shade a place, and fill a cell. Fixed cases
+  cover the cell under the pointer, the cells that a rename is given, and Undo.
+- **Which places are named as limiting a cell, and the year's chart,** are compared with the slow
+  model on the page. The day's chart and each use's floor area have cases worked by hand.
+- **That a building's time alone is the sun that would come back without it** is compared with
+  tearing each one down, on generated plans and towns.
+- **The names that the page makes up,** and the addresses that it adds, have plain tests.
 - **That no label covers a headroom number** is measured in the browser, on varied sites, names,
   views and widths. A claim in drawing/tags.stet has every label pass the layout's own check for
   overlap, but doesn't say that the check is right, or that the text stays inside its box.
-- **What the page shows** is read back in page tests, from its text and its pixels. They also cover
-  interrupted strokes, two tabs at once, damaged files and a phone's width.
+- **The rest of what the page shows** is read back in page tests, from its text and its pixels. They
+  also cover interrupted strokes, two tabs at once, damaged files and a phone's width.
+
+### Checked as it runs
+
+A study from a file or from the browser's storage is checked as it's read. One that has a story
+where none may stand, or a number out of range, is refused.
 
 ## What the brief left open
 
@@ -91,7 +120,9 @@ The rest is only tested.
 ## The code
 
 In site/src, `rules/` has the plan, the sun and the headroom, and `drawing/` turns them into shapes.
-Neither has vars or views. `state/` has the vars, and `views/` the markup.
+Neither has vars or views. `state/` has the vars, and `views/` the markup. A figure that a rule is
+about belongs in `rules/`, as a function of the whole study like those in findings.stet, since no
+proof sees what `state/` passes to it.
 
 The page uses Stet's look, icons, tabs, menus, dialog, toasts, tooltips, shortcuts, uploads,
 extra/undo and extra/data_table. It leaves out extra/zoomable, where a drag pans, since here a drag
