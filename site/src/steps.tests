@@ -1,9 +1,11 @@
 // Steps that the page tests share.
+import json
 import test_tabs { BrowserTab, css, wait }
 import ./drawing/camera { Angle, Camera, Dot, model_angle, plan_angle }
 import ./drawing/colors { Color }
 import ./drawing/space { middle_of }
 import ./rules/samples { at, between }
+import ./rules/study { Study }
 
 pub const culprit_rows = css(".culprits tbody tr:has(.culprit-name)")
 
@@ -35,6 +37,10 @@ pub fn click(tab: BrowserTab, dot: Dot) { drag(tab, dot, dot) }
 pub fn stories_added(tab: BrowserTab) -> F64 {
   shown = tab.texts(css("#floor-area"))[0].replace(",", "").replace(" m²", "")
   ((shown.to_float() else panic("the floor area isn't a number")) - 19_152.0) / 36.0
+}
+
+pub fn saved_study(tab: BrowserTab) -> Study {
+  json.try_decode<Study>(tab.stored(:local, "study") else "") else panic("no study is saved")
 }
 
 pub fn color_at(tab: BrowserTab, dot: Dot) -> Color {

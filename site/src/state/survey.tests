@@ -6,7 +6,7 @@ import ../rules/blame { blames_in }
 import ../rules/grid { Cell, address_of, all_cells }
 import ../rules/model
 import ../rules/towns { town }
-import ../steps { click, culprit_rows, show_plan }
+import ../steps { click, culprit_rows, saved_study, show_plan }
 import ../wording { average_text, date_text, hours_text, latitude_text }
 
 with test_tabs
@@ -44,10 +44,6 @@ fn visit_town(tab: BrowserTab, seed: Int) -> Study {
 
 fn dot_of(shown: Study, cell: Cell) -> Dot {
   Camera(plan_angle, shown.plan.site).project(middle_of(cell, shown.plan.height(cell)))
-}
-
-fn saved_study(tab: BrowserTab) -> Study {
-  json.try_decode<Study>(tab.stored(:local, "study") else "") else panic("no study is saved")
 }
 
 test "a town's floor area, sun and headroom are shown for the day and latitude that are shown" {
