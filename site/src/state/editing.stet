@@ -22,13 +22,25 @@ var last_slider: Slider? = none
 pub live can_undo = @history.can_undo()
 pub live can_redo = @history.can_redo()
 
-fn change(make_change: fn(edit Study), slider: Slider? = none) {
-  var changed = copy @study
-  make_change(edit changed)
-  if changed == @study { return }
-  if slider is none or slider != @last_slider { @history.record(@study) }
+// Changes the newest saved study, and returns that as it was. It may not be the one that's shown,
+// since a tab that has been asleep misses what the others save.
+fn save(make_change: pure fn(edit Study)) -> Study {
+  shown = copy @study
+  before = @saved.change(it => {
+    newest = copy it
+    make_change(edit it)
+    newest
+  })
+
+  if before != shown { forget_history() }
+  before
+}
+
+fn change(make_change: pure fn(edit Study), slider: Slider? = none) {
+  before = save(make_change)
+  if @study == before { return }
+  if slider is none or slider != @last_slider { @history.record(before) }
   @last_slider = slider
-  @saved.set(changed)
 }
 
 // Otherwise Undo would erase another tab's work.
@@ -53,7 +65,7 @@ pub fn set_minimum(ground: Ground, minutes: Minutes) {
 }
 
 // Trying another day isn't a change to the design, so Undo and Redo leave the day alone.
-pub fn set_day(day: Day) { @saved.set(Study { ..@study, day }) }
+pub fn set_day(day: Day) { _ = save(it => it.day = day) }
 
 pub fn step_back() {
   var restored = copy @study
@@ -65,7 +77,9 @@ pub fn step_forward() {
   if @history.redo(edit restored) { restore(restored) }
 }
 
+// The history leads to the study that's shown, so it's no guide to a newer one.
 fn restore(restored: Study) {
   @last_slider = none
-  @saved.set(Study { ..restored, day: @study.day })
+  shown = copy @study
+  _ = save(it => if it == shown { it = Study { ..restored, day: it.day } })
 }

@@ -17,6 +17,8 @@ test "painting goes on when the browser can't save" {
   click(tab, dot_at("S19"))
   click(tab, dot_at("S17"))
   expect stories_added(tab) == 4.0
+  tab.click("Undo")
+  expect stories_added(tab) == 2.0
 }
 
 test "a blank sheet is empty, and Undo brings back the work that it replaced" {
