@@ -63,3 +63,13 @@ test "a downloaded study opens again, and a damaged one changes nothing" {
   tab.type("Open", "good.json")
   expect stories_added(tab) == 2.0
 }
+
+test "Undo brings back the day of the study that was replaced" {
+  tab = open_tab("/")
+  tab.click("Dec")
+  tab.click(css("#sites"))
+  tab.click("Blank sheet")
+  expect tab.texts(css("#date")) == ["March 20"]
+  tab.click("Undo")
+  expect tab.texts(css("#sites, #date")) == ["Foundry Block", "December 21"]
+}
