@@ -1,4 +1,5 @@
 import json
+import random
 import test_tabs { BrowserTab, css, open_tab }
 import ../examples { Example }
 import ../rules/samples { at, build }
@@ -76,4 +77,53 @@ test "any change, and then Undo, saves the same whether or not the tab heard of 
     expect (change, outcomes[0] == outcomes[1]) == (change, true)
     expect outcomes[0][1].plan == newer.plan
   }
+}
+
+data Version { study: Study, was_opened: Bool = false }
+
+test "in any run of changes, Undo and Redo move the day only as they pass to another study" {
+  set_time_limit(240s)
+  tab = open_tab("/")
+  var versions: List<Version> = [Version { study: Example.foundry.study() }], now = 0
+  var dice = random.new(0), studies_passed = 0
+  for turn in 1..=80 {
+    was = copy versions[now].study
+    roll = dice.below(6)
+    if roll == 0 or turn == 1 {
+      tab.type("Day", "{100 + turn}")
+      versions[now].study.day = 100 + turn
+    } else if roll <= 2 {
+      next = if roll == 1 {
+        tab.type("Target", "{turn}")
+        tab.press("enter")
+        Study { ..was, target: turn }
+      } else {
+        example = Example.all[dice.below(Example.all.size)]
+        tab.click(css("#sites"))
+        tab.click(example.label)
+        example.study()
+      }
+
+      if next == was { continue }
+      versions.truncate(now + 1)
+      versions.push(Version { study: next, was_opened: roll == 2 })
+      now += 1
+    } else {
+      to = if roll == 3 { now + 1 } else { now - 1 }
+      if not 0 <= to < versions.size { continue }
+      tab.click(if to > now { "Redo" } else { "Undo" })
+      if versions[max(now, to)].was_opened {
+        studies_passed += 1
+      } else {
+        versions[to].study.day = was.day
+      }
+
+      now = to
+    }
+
+    expect saved_study(tab).day == versions[now].study.day
+    expect saved_study(tab) == versions[now].study
+  }
+
+  expect studies_passed >= 8
 }
