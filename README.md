@@ -115,7 +115,8 @@ where none may stand, or a number out of range, is refused.
 - Minimums and headroom are for the chosen day. The brush may go past the headroom, and the page
   then says which places are short. The examples' minimums are tight to make a puzzle, and come from
   no city's code.
-- Undo leaves the chosen day alone, and is forgotten when another tab changes the study.
+- Undo leaves the chosen day alone, unless it brings back another study, which has its own. It's
+  forgotten at a reload, and when another tab changes the study.
 
 ## The code
 

@@ -13,10 +13,14 @@ import ../rules/sun { Day, Latitude }
 // The changes that a slider makes one after another are undone together.
 type Slider = latitude | minimum(Ground)
 
+// `opening` counts the studies that were opened before this one, which tells them apart.
+data Step { study: Study, opening: Int }
+
 live saved = storage.slot("study", Example.foundry.study(), on.outside_change: forget_history())
 pub live study = @saved.value
 
-var history = undo.History<Study>.new(max_steps: 200)
+var history = undo.History<Step>.new(max_steps: 200)
+var opening = 0
 var last_slider: Slider? = none
 
 pub live can_undo = @history.can_undo()
@@ -39,8 +43,13 @@ fn save(make_change: pure fn(edit Study)) -> Study {
 fn change(make_change: pure fn(edit Study), slider: Slider? = none) {
   before = save(make_change)
   if @study == before { return }
-  if slider is none or slider != @last_slider { @history.record(before) }
+  if slider is none or slider != @last_slider { record(before) }
   @last_slider = slider
+}
+
+fn record(before: Study) {
+  @history.record(Step { study: before, opening: @opening })
+  @last_slider = none
 }
 
 // Otherwise Undo would erase another tab's work.
@@ -50,8 +59,10 @@ fn forget_history() {
 }
 
 pub fn replace_with(other: Study) {
-  set_day(other.day)
-  change(it => it = other)
+  before = save(it => it = other)
+  if before == other { return }
+  record(before)
+  @opening += 1
 }
 
 pub fn paint(stroke: Stroke) { change(it => it.paint(stroke)) }
@@ -64,22 +75,25 @@ pub fn set_minimum(ground: Ground, minutes: Minutes) {
   change(it => it.minimums.set(ground, minutes), slider: :minimum(ground))
 }
 
-// Trying another day isn't a change to the design, so Undo and Redo leave the day alone.
+// Trying another day isn't a change to the design, so it isn't a step to undo.
 pub fn set_day(day: Day) { _ = save(it => it.day = day) }
 
 pub fn step_back() {
-  var restored = copy @study
+  var restored = Step { study: @study, opening: @opening }
   if @history.undo(edit restored) { restore(restored) }
 }
 
 pub fn step_forward() {
-  var restored = copy @study
+  var restored = Step { study: @study, opening: @opening }
   if @history.redo(edit restored) { restore(restored) }
 }
 
-// The history leads to the study that's shown, so it's no guide to a newer one.
-fn restore(restored: Study) {
-  @last_slider = none
+fn restore(restored: Step) {
   shown = copy @study
-  _ = save(it => if it == shown { it = Study { ..restored, day: it.day } })
+  day = if restored.opening == @opening { shown.day } else { restored.study.day }
+  @opening = restored.opening
+  @last_slider = none
+
+  // The history leads to the study that's shown, so it's no guide to a newer one.
+  _ = save(it => if it == shown { it = Study { ..restored.study, day } })
 }
