@@ -73,3 +73,15 @@ test "Undo brings back the day of the study that was replaced" {
   tab.click("Undo")
   expect tab.texts(css("#sites, #date")) == ["Foundry Block", "December 21"]
 }
+
+test "work that an example replaced can be had back after a reload" {
+  set_time_limit(120s)
+  tab = open_tab("/")
+  click(tab, dot_at("S19"))
+  tab.click(css("#sites"))
+  tab.click("Blank sheet")
+  tab.reload()
+  tab.click(css("#sites"))
+  tab.click("Back to Foundry Block, 19,224 m²")
+  expect stories_added(tab) == 2.0
+}
