@@ -1,5 +1,8 @@
-import test_tabs { css, open_tab, wait }
-import ../steps { click, dot_at, point_at, stories_added }
+import json
+import test_tabs { css, open_tab, role, wait }
+import ../examples { Example }
+import ../rules/towns { town }
+import ../steps { click, dot_at, point_at, saved_study, stories_added }
 
 with test_tabs
 
@@ -84,4 +87,35 @@ test "work that an example replaced can be had back after a reload" {
   tab.click(css("#sites"))
   tab.click("Back to Foundry Block, 19,224 m²")
   expect stories_added(tab) == 2.0
+}
+
+test "each study that's been replaced can be had back whole, whatever has become of Undo" {
+  set_time_limit(240s)
+  tab = open_tab("/")
+  towns = List.filled_by(6, seed => town(seed))
+  for turn, study in towns {
+    // It comes from a file or from another tab, and goes for the next file or for an example.
+    if turn % 3 == 0 {
+      tab.store(:local, "study", json.encode(study), is_heard: turn == 0)
+    } else {
+      tab.add_file("{turn}.json", "application/json", json.encode(study).bytes)
+      tab.type("Open", "{turn}.json")
+    }
+
+    if turn % 3 == 2 {
+      tab.click(css("#sites"))
+      tab.click(Example.all[turn % Example.all.size].label)
+    }
+  }
+
+  tab.reload()
+  for study in towns {
+    tab.click(css("#sites"))
+    tab.click(css("[role=menuitem]", showing: "Back to {study.title},"))
+    expect saved_study(tab) == study
+  }
+
+  // The examples weren't worked on, and the open study needs no way back.
+  tab.click(css("#sites"))
+  expect tab.count(role(:menuitem), showing: "Back to") == towns.size - 1
 }
