@@ -22,7 +22,8 @@ tried in Chromium.
 - **Meet the brief.** Each of three made-up sites asks for more floor area without leaving any place
   short of sun. There's a blank sheet too, and you can change the target and the minimums.
 
-One study at a time is saved in the browser. Download it to keep it or pass it on.
+The open study is saved in the browser. So are the last ten that an example or a file has replaced,
+which the site menu leads back to. Download a study to keep it for good or pass it on.
 
 ## What counts as one building
 

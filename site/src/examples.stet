@@ -20,6 +20,11 @@ pub fn Example.study(self) -> Study {
   }
 }
 
+// Whether the study is one of the examples as it starts, on any day.
+pub fn is_example(study: Study) -> Bool {
+  Example.all.any(example => study == Study { ..example.study(), day: study.day })
+}
+
 fn foundry() -> Study {
   minimums = Minimums { park: 490, playground: 520, yard: 330 }
   var study = Study {

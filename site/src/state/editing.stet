@@ -1,12 +1,13 @@
 // The study that's open, and the changes to it. Each change is saved in the browser at once.
 import storage
 import extra/undo
-import ../examples { Example }
+import ../examples { Example, is_example }
 import ../rules/brush { Stroke }
 import ../rules/findings { fill_headroom }
 import ../rules/grid { Cell }
 import ../rules/places { Minutes }
 import ../rules/plan { Ground, Use }
+import ../rules/shelf { Shelf }
 import ../rules/study { Study, Target }
 import ../rules/sun { Day, Latitude }
 
@@ -18,6 +19,10 @@ data Step { study: Study, opening: Int }
 
 live saved = storage.slot("study", Example.foundry.study(), on.outside_change: forget_history())
 pub live study = @saved.value
+
+// Undo doesn't outlast the tab, so work that's replaced by another study is kept here too.
+live shelved = storage.slot("shelf", Shelf {})
+pub live earlier_studies = @shelved.value.studies.filter(it => it != @study)
 
 var history = undo.History<Step>.new(max_steps: 200)
 var opening = 0
@@ -63,6 +68,7 @@ pub fn replace_with(other: Study) {
   if before == other { return }
   record(before)
   @opening += 1
+  if not is_example(before) { @shelved.change(it => it.put(before)) }
 }
 
 pub fn paint(stroke: Stroke) { change(it => it.paint(stroke)) }

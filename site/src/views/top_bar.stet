@@ -3,6 +3,7 @@ import icons { Icon }
 import uploads
 import widgets/menus
 import ../examples { Example }
+import ../rules/areas { floor_area }
 import ../state/editing
 import ../state/sites
 
@@ -13,6 +14,12 @@ pub view SiteMenu() {
     }
     for example in Example.all {
       <menus.MenuItem on.click={sites.start_on(example.study())}>{example.label}</menus.MenuItem>
+    }
+    if not editing.earlier_studies.is_empty() { <hr/> }
+    for index, study in editing.earlier_studies key index {
+      <menus.MenuItem on.click={sites.start_on(study)}>
+        "Back to {study.title}, {floor_area(study.plan).with_commas()} m²"
+      </menus.MenuItem>
     }
   </menus.Menu>
 }
