@@ -1,5 +1,5 @@
 import json
-import test_tabs { css, open_tab, role, wait }
+import test_tabs { css, open_blank_tab, open_tab, role, wait }
 import ../examples { Example }
 import ../rules/towns { town }
 import ../steps { click, dot_at, point_at, saved_study, stories_added }
@@ -118,4 +118,13 @@ test "each study that's been replaced can be had back whole, whatever has become
   // The examples weren't worked on, and the open study needs no way back.
   tab.click(css("#sites"))
   expect tab.count(role(:menuitem), showing: "Back to") == towns.size - 1
+}
+
+const unreadable_notice = "The study that was saved here can't be read, so this is an example."
+
+test "a saved study that can't be read isn't swapped for an example without a word" {
+  tab = open_blank_tab()
+  tab.store(:local, "study", json.encode(town(0)).replace(`"day":`, `"day":999`))
+  tab.visit("/")
+  expect tab.is_visible(unreadable_notice)
 }
