@@ -128,3 +128,21 @@ test "a saved study that can't be read isn't swapped for an example without a wo
   tab.visit("/")
   expect tab.is_visible(unreadable_notice)
 }
+
+test "whatever can't be read, and whenever it comes, it can be downloaded even after a stroke" {
+  set_time_limit(240s)
+  sound = json.encode(town(0))
+  damaged = [sound[..sound.size / 2], sound.replace("open", "pond"), "[]"]
+  tab = open_tab("/")
+  for turn in 0..6 {
+    tab.store(:local, "study", sound)
+    expect not tab.is_visible(unreadable_notice)
+    tab.store(:local, "study", damaged[turn / 2])
+    if turn % 2 == 1 { tab.reload() }
+    wait(1m)
+    click(tab, dot_at("S19"))
+    expect tab.is_visible(unreadable_notice) and stories_added(tab) == 2.0
+    tab.click("Download it")
+    expect tab.downloads()[turn].text() == damaged[turn / 2]
+  }
+}
