@@ -101,7 +101,8 @@ with the code.
 ### Checked as it runs
 
 A study from a file or from the browser's storage is checked as it's read. One that has a story
-where none may stand, or a number out of range, is refused.
+where none may stand, or a number out of range, is refused. The page says so, and offers a saved one
+as a download. A study's title and names aren't checked.
 
 ## What the brief left open
 

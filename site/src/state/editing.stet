@@ -17,8 +17,11 @@ type Slider = latitude | minimum(Ground)
 // `opening` counts the studies that were opened before this one, which tells them apart.
 data Step { study: Study, opening: Int }
 
-live saved = storage.slot("study", Example.foundry.study(), on.outside_change: forget_history())
+const study_key = "study"
+
+live saved = storage.slot(study_key, Example.foundry.study(), on.outside_change: forget_history())
 pub live study = @saved.value
+pub live is_unreadable = @saved.is_unreadable
 
 // Undo doesn't outlast the tab, so work that's replaced by another study is kept here too.
 live shelved = storage.slot("shelf", Shelf {})
@@ -30,6 +33,8 @@ var last_slider: Slider? = none
 
 pub live can_undo = @history.can_undo()
 pub live can_redo = @history.can_redo()
+
+pub fn saved_text() -> Text? { Storage.get(:local, study_key) }
 
 // Changes the newest saved study, and returns that as it was. It may not be the one that's shown,
 // since a tab that has been asleep misses what the others save.

@@ -34,3 +34,19 @@ pub action open_file(file: File) {
 pub fn download() {
   Files.download(File([json.encode(editing.study)], "{editing.study.title}.json"))
 }
+
+task watch_for_unreadable {
+  run while editing.is_unreadable
+
+  offer_unreadable(editing.saved_text() else return)
+}
+
+// The next change is saved over the text, so the offer keeps a copy and stays until it's answered.
+action offer_unreadable(text: Text) {
+  queue if running
+
+  notice = "The study that was last saved here can't be read, so this is another."
+  if await toasts.show_with_button(notice, "Download it", kind: :error, duration: 0s) {
+    Files.download(File([text], "Unreadable study.json"))
+  }
+}

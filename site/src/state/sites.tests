@@ -120,7 +120,7 @@ test "each study that's been replaced can be had back whole, whatever has become
   expect tab.count(role(:menuitem), showing: "Back to") == towns.size - 1
 }
 
-const unreadable_notice = "The study that was saved here can't be read, so this is an example."
+const unreadable_notice = "The study that was last saved here can't be read, so this is another."
 
 test "a saved study that can't be read isn't swapped for an example without a word" {
   tab = open_blank_tab()
@@ -131,7 +131,7 @@ test "a saved study that can't be read isn't swapped for an example without a wo
 
 test "whatever can't be read, and whenever it comes, it can be downloaded even after a stroke" {
   set_time_limit(240s)
-  sound = json.encode(town(0))
+  sound = json.encode(Example.foundry.study())
   damaged = [sound[..sound.size / 2], sound.replace("open", "pond"), "[]"]
   tab = open_tab("/")
   for turn in 0..6 {
