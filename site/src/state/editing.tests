@@ -79,6 +79,25 @@ test "any change, and then Undo, saves the same whether or not the tab heard of 
   }
 }
 
+test "what's in any text field is saved, however the page is left" {
+  set_time_limit(240s)
+  way = each("reload", "close", "hide")
+  for field in ["Name", "Target"] {
+    tab = open_tab("/")
+    click(tab, dot_at("R13"))
+    expect tab.count(css("input:not([type=range], [type=file]), textarea")) == 2
+    tab.type(field, "42")
+    match way {
+      "reload" => tab.reload()
+      "close" => tab.close()
+      else => tab.hide()
+    }
+  }
+
+  kept = saved_study(open_tab("/"))
+  expect kept.target == 42 and kept.names.get(at("R13")) == "42"
+}
+
 data Version { study: Study, was_opened: Bool = false }
 
 test "in any run of changes, Undo and Redo move the day only as they pass to another study" {
