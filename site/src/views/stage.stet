@@ -4,6 +4,7 @@ import ../drawing/camera { picture_height, picture_width }
 import ../state/layers
 import ../state/painting
 import ../state/pointing
+import ../state/typing
 import ../state/viewing
 import ./labels { Labels }
 import ./overlay { Cursor, Numbers, Rim, Selected }
@@ -58,5 +59,5 @@ pub view Stage() {
 // A mouse leaves a field as it presses, and a finger has to as well, before its stroke begins.
 // Otherwise a half-typed name would go to all that the stroke joins to its building.
 fn leave_field() {
-  if document.active_element?.as<HTMLInputElement>() is some(field) { field.blur() }
+  if typing.focused_field() is some(field) { field.blur() }
 }
