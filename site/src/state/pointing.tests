@@ -1,5 +1,8 @@
+import random
 import test_tabs { css, open_tab }
-import ../steps { plan_dot, point_at, show_plan, stories_added }
+import ../rules/grid { Cell, address_of, all_cells, moved }
+import ../rules/samples { at }
+import ../steps { plan_dot, point_at, saved_study, show_plan, stories_added }
 
 with test_tabs
 
@@ -13,4 +16,37 @@ test "a nudge of the mouse doesn't carry off a stroke that the keyboard is makin
   point_at(tab, plan_dot("S26"))
   for key in ["up", "enter"] { tab.press(key) }
   expect stories_added(tab) == 4.0
+}
+
+const arrows: List<(Text, Int, Int)> = [
+  ("up", 0, -1), ("down", 0, 1), ("left", -1, 0), ("right", 1, 0),
+]
+
+test "a keyboard's stroke paints just the cells that its arrows go over, whatever the mouse does" {
+  set_time_limit(240s)
+  tab = open_tab("/")
+  show_plan(tab)
+  tab.click("Cell")
+  tab.click("Street")
+  var dice = random.new(0), cell: Cell = at("M16")
+  var walked: Set<Cell> = Set.of([cell])
+  point_at(tab, plan_dot("M16"))
+  tab.press_in(css("#model"), "enter")
+  for _ in 0..40 {
+    match dice.below(3) {
+      0 => point_at(tab, plan_dot(address_of(dice.below(all_cells.size))))
+      1 => tab.hover(css("h1"))
+      else => {}
+    }
+
+    (key, east, south) = arrows[dice.below(4)]
+    tab.press(key)
+    cell = moved(cell, east, south) else cell
+    walked.add(cell)
+  }
+
+  tab.press("enter")
+  plan = saved_study(tab).plan
+  site = plan.site.cells()
+  expect site.filter(it => plan.ground[it] == :street) == site.filter(it => walked.has(it))
 }
