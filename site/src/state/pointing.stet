@@ -61,11 +61,7 @@ pub fn press(event: PointerEvent) {
 
 pub fn move(event: PointerEvent) {
   dot = dot_of(event)
-  held = @drag else {
-    @cursor = viewing.lens.cell_under(dot, survey.heights)
-    return
-  }
-
+  held = @drag else return hover(viewing.lens.cell_under(dot, survey.heights))
   if held.pointer != event.id { return }
   match held.gesture {
     :stroke(offset) => slide_to(Dot { x: dot.x + offset.x, y: dot.y + offset.y })
@@ -125,7 +121,12 @@ fn act_at_cursor(is_reversed: Bool) {
   }
 }
 
-pub fn leave() { @cursor = none }
+pub fn leave() { hover(none) }
+
+// A stroke goes on from the cursor, so a mouse that isn't making the stroke mustn't move that.
+fn hover(cell: Cell?) {
+  if painting.stroke is none { @cursor = cell }
+}
 
 pub fn cancel() {
   @drag = none
