@@ -1,5 +1,5 @@
 import random
-import test_tabs { css, open_tab }
+import test_tabs { BrowserTab, css, open_tab }
 import ../rules/grid { Cell, address_of, all_cells, moved }
 import ../rules/samples { at }
 import ../steps { plan_dot, point_at, saved_study, show_plan, stories_added }
@@ -49,4 +49,20 @@ test "a keyboard's stroke paints just the cells that its arrows go over, whateve
   plan = saved_study(tab).plan
   site = plan.site.cells()
   expect site.filter(it => plan.ground[it] == :street) == site.filter(it => walked.has(it))
+}
+
+fn is_cursor_in_view(tab: BrowserTab) -> Bool {
+  (mark, stage) = (tab.bounding_box(css(".cursor")), tab.bounding_box(css("#stage")))
+  stage.x <= mark.x + mark.width / 2.0 <= stage.x + stage.width
+    and stage.y <= mark.y + mark.height / 2.0 <= stage.y + stage.height
+}
+
+test "the keyboard can see the west edge of a model that's zoomed" {
+  set_time_limit(120s)
+  tab = open_tab("/")
+  show_plan(tab)
+  tab.click("Zoom")
+  tab.focus(css("#model"))
+  for _ in 0..17 { tab.press("left") }
+  expect tab.has_text(css("#readout"), "M1 ·") and is_cursor_in_view(tab)
 }
