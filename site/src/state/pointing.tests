@@ -66,3 +66,23 @@ test "the keyboard can see the west edge of a model that's zoomed" {
   for _ in 0..17 { tab.press("left") }
   expect tab.has_text(css("#readout"), "M1 ·") and is_cursor_in_view(tab)
 }
+
+test "the cursor stays in view all around a zoomed model, in 3D on a desktop and in plan on a phone" {
+  set_time_limit(240s)
+  tab = open_tab("/")
+  if each(false, true) {
+    tab.resize(360, 740)
+    show_plan(tab)
+  }
+
+  tab.click("Zoom")
+  tab.focus(css("#model"))
+  for (key, count) in [("up", 13), ("left", 16), ("down", 23), ("right", 31), ("up", 23)] {
+    for _ in 0..count {
+      tab.press(key)
+      expect is_cursor_in_view(tab)
+    }
+  }
+
+  expect tab.has_text(css("#readout"), "A32 ·")
+}
