@@ -109,6 +109,9 @@ fn step(east: Int, south: Int) {
   next = @cursor.map(from => moved(from, east, south) else from) else middle_cell
   @cursor = next
   painting.extend_stroke(position_of(next))
+
+  // The arrows can't also scroll a model that's zoomed.
+  Window.scroll_into_view("cursor")
 }
 
 fn act_at_cursor(is_reversed: Bool) {

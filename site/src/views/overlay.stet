@@ -62,9 +62,11 @@ pub view Cursor(cell: Cell) {
   }
 
   if layers.layer == :headroom and survey.headrooms[cell] > 0 { <Ghost cell={cell}/> }
-  for under in @touched {
-    <polygon class="cursor" points={points_of(block_on(under, survey.heights[under]).roof())}/>
-  }
+  <g id="cursor">
+    for under in @touched {
+      <polygon class="cursor" points={points_of(block_on(under, survey.heights[under]).roof())}/>
+    }
+  </g>
 }
 
 pub view Selected() {
