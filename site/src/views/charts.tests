@@ -26,3 +26,16 @@ test "the charts show when the park is lit" {
   tab.type("Parks need", "730")
   expect tab.is_visible("It gets its minimum on 0 of these 12 days.")
 }
+
+test "the share of a place that's in the sun can be read without a mouse" {
+  set_time_limit(120s)
+  tab = open_tab("/")
+  set_up_wall_and_park(tab)
+  click(tab, plan_dot("O12"))
+  tab.type("Time", "535")
+  expect tab.texts(css("#share-now")) == ["0% of it is in the sun at 8:55."]
+  tab.type("Time", "540")
+  expect tab.texts(css("#share-now")) == ["100% of it is in the sun at 9:05."]
+  tab.type("Time", "60")
+  expect tab.count(css("#share-now")) == 0
+}
