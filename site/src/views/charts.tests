@@ -1,5 +1,6 @@
 import test_tabs { css, open_tab }
 import ../steps { click, plan_dot, set_up_wall_and_park }
+import ../wording { date_text }
 
 with test_tabs
 
@@ -38,4 +39,24 @@ test "the share of a place that's in the sun can be read without a mouse" {
   expect tab.texts(css("#share-now")) == ["100% of it is in the sun at 9:05."]
   tab.type("Time", "60")
   expect tab.count(css("#share-now")) == 0
+}
+
+test "each figure that a mouse can hover for is also written out, once a slider is set to it" {
+  set_time_limit(240s)
+  tab = open_tab("/")
+  tab.click(css(".place", showing: "Foundry Green"))
+  expect tab.count(css("body title, body [title]")) == 72 + 12
+
+  for bar in 0..72 {
+    tab.type("Time", "{365 + 10 * bar}")
+    [share, .., time] = tab.texts(css("#share-now")).join("").words().list() else panic("no figure")
+    expect tab.name_of(css("#day-chart rect:nth-of-type({bar + 2})"))
+      == "{time.replace(".", "")}: {share}"
+  }
+
+  for month, day in the_21st_of_each_month {
+    tab.type("Day", "{day}")
+    expect tab.name_of(css("#year-chart rect:nth-of-type({month + 1})"))
+      == "{date_text(day)}: {tab.texts(css("#place-sun b"))[0]}"
+  }
 }
