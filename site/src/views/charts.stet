@@ -11,6 +11,8 @@ const width = 300.0
 const height = 44.0
 const the_21st_of_each_month: List<Day> = [21, 52, 80, 111, 141, 172, 202, 233, 264, 294, 325, 355]
 
+fn percent_text(share: F64) -> Text { "{(share * 100.0).to_fixed(0)}%" }
+
 pub view DayChart(place: Place) {
   live shares = survey.rays.map(
     ray => F64(place.cells.count(cell => is_sunlit(survey.heights, cell, ray)))
@@ -33,7 +35,7 @@ pub view DayChart(place: Place) {
       minute = survey.rays[index].minute
       x = F64(index) * bar_width
       <rect class="sun" x={x} y={height * (1.0 - share)} width={bar_width} height={height * share}>
-        <title>"{clock_text(minute)}: {(share * 100.0).to_fixed(0)}%"</title>
+        <title>"{clock_text(minute)}: {percent_text(share)}"</title>
       </rect>
       begins = minute - minutes_per_ray / 2
       if begins % 180 == 0 and index > 0 {
@@ -42,6 +44,14 @@ pub view DayChart(place: Place) {
     }
     if 0.0 <= now <= width { <line x1={now} x2={now} y2={height}/> }
   </svg>
+
+  tenth = daytime.minute / minutes_per_ray
+
+  if survey.rays.find_where(ray => ray.minute / minutes_per_ray == tenth) is some(index) {
+    <small class="muted" id="share-now">
+      "{percent_text(@shares[index])} of it is in the sun at {clock_text(survey.rays[index].minute)}."
+    </small>
+  }
 }
 
 pub view YearChart(place: Place) {
