@@ -59,3 +59,10 @@ test "a building's shade is averaged over the place" {
   expect tab.texts(culprit_rows)[..2]
     == ["Offices at O18 1 h 30 min 1 h 30 min", "Union Hall 40 min 40 min"]
 }
+
+test "a click on a neighbor's playground inspects it, though the brush is laying parks" {
+  tab = open_tab("/")
+  tab.click("Park")
+  click(tab, dot_at("D20"))
+  expect tab.count(css("#place-sun")) == 1 and tab.value("Name") == "Schoolyard"
+}
