@@ -1,5 +1,9 @@
 import test_tabs { css, open_tab }
-import ../steps { click, culprit_rows, dot_at, drag, plan_dot, set_up_wall_and_park, stories_added }
+import ../rules/samples { at }
+import ../steps {
+  click, culprit_rows, dot_at, drag, plan_dot, saved_study, set_up_wall_and_park, show_plan,
+  stories_added,
+}
 
 with test_tabs
 
@@ -65,4 +69,22 @@ test "a click on a neighbor's playground inspects it, though the brush is laying
   tab.click("Park")
   click(tab, dot_at("D20"))
   expect tab.count(css("#place-sun")) == 1 and tab.value("Name") == "Schoolyard"
+}
+
+test "with any tool, a click on a place either changes its ground or inspects it" {
+  set_time_limit(240s)
+  tab = open_tab("/")
+  show_plan(tab)
+  tab.click("Jun")
+  tools = ["Raise homes", "Lower shops", "Park", "Playground", "Yard", "Street", "Clear"]
+  for tool in tools {
+    tab.click(tool)
+    for address in ["M15", "R13", "D20", "K29"] {
+      before = saved_study(tab).plan
+      click(tab, plan_dot(address))
+      is_changed = saved_study(tab).plan.ground[at(address)] != before.ground[at(address)]
+      expect tab.count(css("#place-sun")) == Int(not is_changed)
+      tab.click(if is_changed { "Undo" } else { "All places" })
+    }
+  }
 }
