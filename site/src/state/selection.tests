@@ -66,8 +66,9 @@ test "a building's shade is averaged over the place" {
 
 test "a click on a neighbor's playground inspects it, though the brush is laying parks" {
   tab = open_tab("/")
+  show_plan(tab)
   tab.click("Park")
-  click(tab, dot_at("D20"))
+  click(tab, plan_dot("D20"))
   expect tab.count(css("#place-sun")) == 1 and tab.value("Name") == "Schoolyard"
 }
 
