@@ -43,8 +43,9 @@ pub fn finish_stroke() {
 
 // A click on a protected place inspects it, unless the brush would turn it into something else.
 fn is_click_on_place(finished: Stroke) -> Bool {
-  ground = editing.study.plan.ground[finished.start]
-  would_replace = finished.brush.paint is :lay(laid) and laid != ground
+  plan = editing.study.plan
+  ground = plan.ground[finished.start]
+  would_replace = plan.site.has(finished.start) and finished.brush.paint is :lay(laid) and laid != ground
   ground.is_protected and not finished.has_moved and not would_replace
 }
 
