@@ -56,3 +56,11 @@ test "a building is all that can be reached without crossing a name or the site'
     expect buildings.filter(cells => cells.has(start)) == [reached]
   }
 }
+
+test "a space of any kind at the end of a name doesn't keep two buildings apart" {
+  space = each(" ", "\u{a0}", "\u{3000}")
+  var study = street_corner()
+  study.rename(between("B2", "B3").cells(), "Arcade")
+  study.rename(between("B4", "B6").cells(), "{space}Arcade{space}")
+  expect building_names(study) == ["Neighbor at A2", "Arcade"]
+}
