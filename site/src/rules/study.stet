@@ -1,5 +1,6 @@
 // A study is the document that's edited and saved: a plan, where and when it's lit, and its brief.
 import json { Json }
+import unicode
 import ./brush { Stroke }
 import ./grid { Cell, cell_count }
 import ./places { Minimums }
@@ -90,11 +91,11 @@ pub fn Study.rename(edit self, cells: [Cell], name: Str) {
     } else if name.is_blank() {
       not @names.has(cell)
     } else {
-      @names.get(cell) == name.trim()
+      @names.get(cell) == unicode.trim(name)
     }
   }
 
   for cell in cells {
-    if name.is_blank() { _ = @names.swap_remove(cell) } else { @names[cell] = name.trim() }
+    if name.is_blank() { _ = @names.swap_remove(cell) } else { @names[cell] = unicode.trim(name) }
   }
 }
