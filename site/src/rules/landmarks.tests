@@ -64,3 +64,9 @@ test "a space of any kind at the end of a name doesn't keep two buildings apart"
   study.rename(between("B4", "B6").cells(), "{space}Arcade{space}")
   expect building_names(study) == ["Neighbor at A2", "Arcade"]
 }
+
+test "a building that's given another's made-up name can still be told from it" {
+  var study = street_corner()
+  study.rename(between("B5", "B6").cells(), "Offices at B2")
+  expect building_names(study) == ["Neighbor at A2", "Offices at B2", "Offices at B2 at B5"]
+}
