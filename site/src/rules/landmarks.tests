@@ -70,3 +70,23 @@ test "a building that's given another's made-up name can still be told from it" 
   study.rename(between("B5", "B6").cells(), "Offices at B2")
   expect building_names(study) == ["Neighbor at A2", "Offices at B2", "Offices at B2 at B5"]
 }
+
+fn shown_names(study: Study) -> List<(Text, List<Cell>)> {
+  buildings_of(study).map(it => (it.name, it.cells))
+    + named_places_of(study).map(it => (it.name, it.place.cells))
+}
+
+test "no two buildings, and no two places, are shown by one name, however names are copied" (
+  lots: [Lot; 12],
+  copies: [(u8, u8); 6],
+) {
+  var study = crowded(lots)
+  for address in ["E1", "E3", "E5"] { lay(edit study.plan, address, address, :park) }
+  for (from, to) in copies {
+    shown = shown_names(study)
+    study.rename(shown[Int(to) % shown.size].1, shown[Int(from) % shown.size].0)
+    for names in [building_names(study), named_places_of(study).map(it => it.name)] {
+      expect Set.of(names).size == names.size
+    }
+  }
+}
