@@ -94,12 +94,17 @@ fn kind_of_building(plan: Plan, cells: [Cell]) -> Text {
   (main_use else Use.homes).label
 }
 
-// A patch that has no name, or shares one, is told apart by its address.
+// A patch is told apart by its address if it has no name, or one that another might be shown by.
 fn names_for(study: Study, found: [List<Cell>], kind_of: fn([Cell]) -> Text) -> List<Text> {
   given = found.map(cells => given_name(study, cells))
+  addressed = List.filled_by(
+    found.size,
+    i => "{given[i] else kind_of(found[i])} at {address_of(found[i][0])}",
+  )
   List.filled_by(found.size, i => {
-    if given[i] is some(name) and given.count(other => other == name) == 1 { return name }
-    "{given[i] else kind_of(found[i])} at {address_of(found[i][0])}"
+    name = given[i] else return addressed[i]
+    is_its_own = given.count(other => other == name) == 1 and not addressed.has(name)
+    if is_its_own { name } else { addressed[i] }
   })
 }
 
