@@ -5,7 +5,7 @@ import ../examples { Example }
 import ../rules/grid { cell_count }
 import ../rules/places { places_of }
 import ../rules/study { Study }
-import ../steps { drag, number_on, show_plan }
+import ../steps { click, dot_at, drag, number_on, show_plan }
 
 with test_tabs
 
@@ -71,4 +71,25 @@ test "no label covers a headroom number, whatever the site, the names, the view 
   }
 
   expect labels_seen > 0
+}
+
+// A building's name is white, so it can't be read where it runs off its dark plate.
+fn are_names_on_their_plates(tab: BrowserTab) -> Bool {
+  plates = tab.bounding_boxes(css(".tone-culprit rect"))
+  for index, name in tab.bounding_boxes(css(".tone-culprit text")) {
+    if name.width > plates[index].width { return false }
+  }
+
+  true
+}
+
+test "a name in capitals stays on its plate" {
+  set_time_limit(120s)
+  tab = open_tab("/")
+  tab.click("Inspect and turn")
+  click(tab, dot_at("J24", stories: 15))
+  tab.type("Name", "MUSEUM OF MODERN ART")
+  click(tab, dot_at("M15"))
+  expect tab.texts(css(".tone-culprit text")).has("MUSEUM OF MODERN ART")
+  expect are_names_on_their_plates(tab)
 }
