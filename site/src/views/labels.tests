@@ -3,6 +3,7 @@ import random
 import test_tabs { BrowserTab, css, open_tab }
 import ../examples { Example }
 import ../rules/grid { cell_count }
+import ../rules/landmarks { buildings_of }
 import ../rules/places { places_of }
 import ../rules/study { Study }
 import ../steps { click, dot_at, drag, number_on, show_plan }
@@ -92,4 +93,27 @@ test "a name in capitals stays on its plate" {
   click(tab, dot_at("M15"))
   expect tab.texts(css(".tone-culprit text")).has("MUSEUM OF MODERN ART")
   expect are_names_on_their_plates(tab)
+}
+
+test "the longest names, in letters of any width, stay on their plates and inside the panels" {
+  set_time_limit(240s)
+  tab = open_tab("/")
+  tab.resize(each(1280, 360), 800)
+  tab.click("Inspect and turn")
+  for letter in ["i", "n", "W", "園"] {
+    var study = Study { ..Example.foundry.study(), title: letter.repeat(80) }
+    study.minimums.park = 960
+    for building in buildings_of(study) { study.rename(building.cells, letter.repeat(40)) }
+    for place in places_of(study.plan.ground, study.minimums) {
+      study.rename(place.cells, letter.repeat(40))
+    }
+
+    tab.store(:local, "study", json.encode(study))
+    for address in ["S19", "M15"] {
+      click(tab, dot_at(address))
+      expect not tab.overflows_horizontally(css("html, .findings, .culprit-name"))
+    }
+
+    expect are_names_on_their_plates(tab)
+  }
 }
