@@ -31,7 +31,7 @@ main {
 .bar { display: flex; flex-wrap: wrap; align-items: center; justify-content: space-between; gap: 0.3rem 1rem; padding: 0.5rem 1rem }
 .model { margin: 0; padding: 0 }
 
-.findings { grid-area: findings; overflow-y: auto; border-left: 1px solid var(--border); position: relative }
+.findings { grid-area: findings; overflow-y: auto; overflow-wrap: anywhere; border-left: 1px solid var(--border); position: relative }
 .findings > :global(section) { padding: 0.9rem 1rem }
 .findings > :global(section + section) { border-top: 1px solid var(--border) }
 

@@ -30,10 +30,10 @@ pub view Labels() {
     []
   }
 
-  // Among headroom numbers, a line is fitted to the width that was guessed for it, so that no font
-  // or choice of letters can carry it over one.
-  fn fitted(ems: F64) -> F64? {
-    if @reserved.is_empty() { none } else { ems * @font_size }
+  // On a plate or among headroom numbers, a line is fitted to the width that was guessed for it, so
+  // that no font or choice of letters can carry it off the one or over the other.
+  fn fitted(tag: Tag, ems: F64) -> F64? {
+    if @reserved.is_empty() and tag.tone != :culprit { none } else { ems * @font_size }
   }
 
   <g font-size={@font_size} aria-hidden="true" on.mount={follow_size()}>
@@ -48,12 +48,14 @@ pub view Labels() {
             rx="5"
           />
         }
-        <text textLength={fitted(tag.name_ems())} lengthAdjust="spacingAndGlyphs">{tag.name}</text>
+        <text textLength={fitted(tag, tag.name_ems())} lengthAdjust="spacingAndGlyphs">
+          {tag.name}
+        </text>
         if not tag.note.is_empty() {
           <text
             class="note"
             y="1.2em"
-            textLength={fitted(tag.note_ems())}
+            textLength={fitted(tag, tag.note_ems())}
             lengthAdjust="spacingAndGlyphs"
           >
             {tag.note}

@@ -10,7 +10,9 @@ import ../state/sites
 pub view SiteMenu() {
   <menus.Menu id="sites" popup_label="Start over on">
     view label() {
-      <Icon name={icons.map_pin}/>{editing.study.title}<Icon name={icons.chevron_down}/>
+      <Icon name={icons.map_pin}/>
+      <span class="study-title">{editing.study.title}</span>
+      <Icon name={icons.chevron_down}/>
     }
     for example in Example.all {
       <menus.MenuItem on.click={sites.start_on(example.study())}>{example.label}</menus.MenuItem>

@@ -1,0 +1,1 @@
+.study-title { max-width: 12rem; overflow: hidden; text-overflow: ellipsis }
