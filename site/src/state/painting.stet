@@ -45,7 +45,8 @@ pub fn finish_stroke() {
 fn is_click_on_place(finished: Stroke) -> Bool {
   plan = editing.study.plan
   ground = plan.ground[finished.start]
-  would_replace = plan.site.has(finished.start) and finished.brush.paint is :lay(laid) and laid != ground
+  would_replace =
+    plan.site.has(finished.start) and finished.brush.paint is :lay(laid) and laid != ground
   ground.is_protected and not finished.has_moved and not would_replace
 }
 
