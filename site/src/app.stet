@@ -22,10 +22,15 @@ import ./views/view_controls { ViewControls }
 
 // No screen works out headroom for places or a day of its own choosing.
 claim never uses headroom.headroom_map except [findings.headrooms_of]
+claim never uses headroom.ceilings_for except [findings.headrooms_of, findings.places_limiting]
 
 // Outside the examples, stories go up only by a stroke or a fill, and no neighbor is ever set out.
 claim never uses Plan.raise except [Stroke.painted_on, findings.fill_headroom, Example.study]
 claim never uses Plan.surround except [Example.study]
+
+// Nothing but a stroke takes stories down, or lays other ground over a place.
+claim never uses Plan.lower except [Stroke.painted_on]
+claim never uses Plan.lay except [Stroke.painted_on, Example.study]
 
 view Page() {
   <div class="app" on.keydown={commands.hear(event)}>

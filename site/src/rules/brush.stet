@@ -60,7 +60,7 @@ spec fn is_around(cell: Cell, tip: Tip, a: Position, b: Position) -> Bool {
 
 pub fn Stroke.new(brush: Brush, start: Cell) -> Stroke {
   // A click paints what's under the tip, and no more.
-  claim result.brush == brush and result.start == start
+  claim result.brush == brush and result.start == start and result.end == position_of(start)
   claim every cell: Cell {
     result.covers(cell) == is_under(cell, brush.tip, position_of(start))
   }

@@ -1,7 +1,7 @@
 // What the page reports about a study. Each function takes the whole study, so that no caller can
 // leave out a place, or mix one day's sun with another's.
 import ./grid { Cell, Heights, Stories, max_stories }
-import ./headroom { headroom_is_safe, headroom_is_the_most, headroom_map, is_spared }
+import ./headroom { ceilings_for, headroom_is_safe, headroom_is_the_most, headroom_map, is_spared }
 import ./landmarks { named_places_of }
 import ./places { Place, is_place, places_of }
 import ./plan { Plan, Use }
@@ -15,6 +15,7 @@ pub fn Report.is_short(self) -> Bool { @minutes < @place.minimum }
 
 pub fn reports_of(study: Study) -> List<Report> {
   claim result.map(report => report.place) == places_of(study.plan.ground, study.minimums)
+  claim result.map(report => report.name) == named_places_of(study).map(it => it.name)
 
   // Each has its average sun on the study's day, and is called short just when it is.
   claim every report in result {
@@ -37,6 +38,15 @@ pub fn headrooms_of(study: Study) -> Heights {
 
   places = places_of(study.plan.ground, study.minimums)
   headroom_map(study.plan, places, rays_of(study.latitude, study.day))
+}
+
+// The names of the places that set the cell's headroom. There are none if the height limit does.
+pub fn places_limiting(study: Study, cell: Cell) -> List<Text> {
+  (heights, rays) = (study.plan.heights(), rays_of(study.latitude, study.day))
+  ceilings =
+    named_places_of(study).map(it => (it.name, ceilings_for(it.place, heights, rays)[cell]))
+  lowest = ceilings.map(it => it.1).min() else max_stories
+  ceilings.filter(it => it.1 == lowest and lowest < max_stories).map(it => it.0)
 }
 
 // Every cell of a park, a playground or a yard is in a whole place that the changed plan spares, on

@@ -78,9 +78,21 @@ fn tallest(plan: Plan, cells: [Cell]) -> Stories {
   cells.map(cell => plan.height(cell)).max() else 0
 }
 
+// If any of the cells has been given a name, what's shown begins with one of theirs.
+spec fn is_shown_by_own_name(study: Study, cells: [Cell], shown: Str) -> Bool {
+  if any cell in cells { study.names.has(cell) } {
+    any cell in cells {
+      study.names.get(cell) is some(given) and shown.starts_with(given)
+    }
+  }
+}
+
 pub fn named_places_of(study: Study) -> List<NamedPlace> {
   // The places that sun and headroom are worked out for are the same, whatever their names.
   claim result.map(it => it.place) == places_of(study.plan.ground, study.minimums)
+
+  // A place that has been given a name is shown by it, though an address may follow.
+  claim every it in result { is_shown_by_own_name(study, it.place.cells, it.name) }
 
   found = places_of(study.plan.ground, study.minimums)
   names =
@@ -96,6 +108,10 @@ fn kind_of_building(plan: Plan, cells: [Cell]) -> Text {
 
 // A patch is told apart by its address if it has no name, or one that another might be shown by.
 fn names_for(study: Study, found: [List<Cell>], kind_of: fn([Cell]) -> Text) -> List<Text> {
+  claim result.size == found.size and every i, cells in found {
+    if given_name(study, cells) is some(name) { result[i].starts_with(name) }
+  }
+
   given = found.map(cells => given_name(study, cells))
   addressed = List.filled_by(
     found.size,
@@ -109,5 +125,8 @@ fn names_for(study: Study, found: [List<Cell>], kind_of: fn([Cell]) -> Text) -> 
 }
 
 fn given_name(study: Study, cells: [Cell]) -> Text? {
+  claim result is not none or every cell in cells { not study.names.has(cell) }
+  claim result is none or any cell in cells { study.names.get(cell) == result }
+
   study.names.get(try cells.first_where(cell => study.names.has(cell)))
 }

@@ -1,7 +1,7 @@
 // The cell that's being inspected, and what it's a part of. It follows the study as that changes.
 import ../rules/blame { Blame, blames_in }
-import ../rules/grid { Cell, max_stories }
-import ../rules/headroom { ceilings_for }
+import ../rules/findings { places_limiting }
+import ../rules/grid { Cell }
 import ../rules/landmarks { buildings_of }
 import ../rules/plan { Use }
 import ./editing
@@ -23,16 +23,7 @@ pub live blames: List<Blame> = if @report is some(found) {
   []
 }
 
-// The names of the places that set the cell's headroom. There are none if the height limit does.
-pub live limits: List<Text> = @cell.map(chosen => places_limiting(chosen)) else []
-
-fn places_limiting(chosen: Cell) -> List<Text> {
-  ceiling = survey.heights[chosen] + survey.headrooms[chosen]
-  if ceiling == max_stories { return [] }
-  survey.reports
-    .filter(it => ceilings_for(it.place, survey.heights, survey.rays)[chosen] == ceiling)
-    .map(it => it.name)
-}
+pub live limits: List<Text> = @cell.map(chosen => places_limiting(survey.study, chosen)) else []
 
 pub fn fill_headroom(use: Use) {
   chosen = @cell else return
