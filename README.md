@@ -10,6 +10,27 @@ tried in Chromium.
     stet prove
     stet release        # writes the site to site/dist
 
+## Questions for the owner
+
+The spec doesn't settle these, and no claim rules out what they describe.
+
+1. **May a protected place be cleared?** It may today, and it then has no minimum to miss. Clearing
+   Foundry Green and Anvil Playground and building on them gets "The brief is met", and a park
+   that's short passes once it's cut down to its sunniest cells. The brief could instead ask for a
+   least area of each kind.
+2. **Is the middle of each cell enough?** It flatters a place that lies against a wall. With nine
+   points a cell, every two minutes, Skipper gardens gets about 10 h 22 min where the page shows
+   11 h 54 min. It, Schoolyard and The Courtyard would then start below their minimums. More points
+   would be slower, and the examples would need new minimums.
+3. **Is a minimum for a place's average, or for all of it?** It's for the average. Foundry Green
+   passes with 16 of its 48 cells below the minimum.
+4. **Should the brief have a day of its own?** It's judged on whichever day is chosen. The Courtyard
+   passes in March, and gets 1 minute of sun on December 21.
+5. **Should neighbors' windows be protected?** Only their yards and playgrounds are, so a tower may
+   darken a neighbor that has neither.
+6. **Is it acceptable that a browser which is killed can lose the last minute's changes?** Stet's
+   `:unsent` storage would keep them, but an older build of the page wouldn't find a study there.
+
 ## Using it
 
 - **Drag on the site** to raise or lower stories, or to lay parks, playgrounds, yards and streets.
@@ -37,7 +58,7 @@ count as one,** so name a building before you build beside it.
   joins the two, and blanking its name joins it to the unnamed buildings that it touches.
 - Given names have to match letter for letter, apart from spaces at their ends. What the page makes
   up isn't part of one: neither "Homes at J7", nor the address that it adds to a name that two
-  separate buildings share.
+  separate buildings would otherwise be shown by.
 - Names make no difference to how parks, playgrounds and yards are grouped.
 
 ## The rules that it keeps
@@ -52,7 +73,7 @@ page can't panic.
 | Floor area is exactly the sum of painted stories times the cell area. | areas.stet |
 | The apartments are as many as fit in the homes' floor area, at 85 m² each. | areas.stet |
 | Adding height, to one cell or to many, never increases the sun on any ground cell. So a stroke that raises gives no cell more sun, and any other stroke takes none. | shade.stet, brush.stet |
-| Every cell of a park, a playground or a yard is in exactly one place, and no other cell is. A place is one piece of one kind of ground, reaches as far as that ground does, and has that kind's minimum. | places.stet, patches.stet |
+| Every cell of a park, a playground or a yard is in exactly one place, and no other cell is. A place is one piece of one kind of ground, reaches as far as that ground does, and has that kind's minimum. If its cells have given names, it's shown by one that begins with one of those. | places.stet, patches.stet, landmarks.stet, findings.stet |
 | A place's sun is the average of its cells', rounded down, on the study's day and at its latitude. It's called short just when that's below its minimum. | findings.stet |
 | Building one cell up to its headroom never drops a protected place below its minimum, and takes nothing from one that's already below. That covers every place, on the study's day and at its latitude. | findings.stet, headroom.stet |
 | Headroom isn't understated. On a cell that can be built on, one story more would pass the height limit or take too much from some place. Any other cell has none. | findings.stet, headroom.stet |
@@ -65,10 +86,11 @@ page can't panic.
 | After a stroke or a fill, a cell keeps its name if it's still built on, or still the same bare ground. Any other cell has none, such as one that's newly built. | study.stet, findings.stet |
 | Renaming changes the names of the cells that it's given, and nothing else in the study. The places don't depend on names either, so it changes nothing that floor area, sun or headroom is worked out from. | study.stet, landmarks.stet |
 
-The compiler also checks three claims in app.stet, which cover every handler. `headroom_map` is
-only called for a whole study. Apart from setting up an example, nothing calls `Plan.raise` but a
-stroke or a fill, and nothing calls `Plan.surround`, which sets out the neighbors. Undo, a file and
-another tab replace the whole study, so those claims say nothing about them.
+The compiler also checks six claims in app.stet, which cover every handler. `headroom_map` and
+`ceilings_for` are only called for a whole study. Apart from setting up an example, nothing calls
+`Plan.raise` but a stroke or a fill, nothing calls `Plan.lower` or `Plan.lay` but a stroke, and
+nothing calls `Plan.surround`, which sets out the neighbors. Undo, the site menu, a file and another
+tab replace the whole study, so those claims say nothing about them.
 
 ### Where the proofs stop, and what's only tested
 
@@ -91,12 +113,17 @@ with the code.
   model on the page. The day's chart and each use's floor area have cases worked by hand.
 - **That a building's time alone is the sun that would come back without it** is compared with
   tearing each one down, on generated plans and towns.
-- **The names that the page makes up,** and the addresses that it adds, have plain tests.
+- **The names that the page makes up,** and the addresses that it adds, have plain tests. That no two
+  buildings, and no two places, are shown by one name is tested on generated lots.
+- **That work isn't lost** has no claim. Page tests make each kind of change in a tab that has missed
+  another's save, compare Undo with a model, go back to studies that were replaced, and leave the page
+  with text in each field. If two tabs save within a few milliseconds, one change may still be lost.
 - **That no label covers a headroom number** is measured in the browser, on varied sites, names,
   views and widths. A claim in drawing/tags.stet has every label pass the layout's own check for
-  overlap, but doesn't say that the check is right, or that the text stays inside its box.
+  overlap, but doesn't say that the check is right, or that the text stays inside its box. That
+  a building's name stays on its plate is measured too.
 - **The rest of what the page shows** is read back in page tests, from its text and its pixels. They
-  also cover interrupted strokes, two tabs at once, damaged files and a phone's width.
+  also cover interrupted strokes, the keyboard, damaged files and a phone's width.
 
 ### Checked as it runs
 
@@ -117,6 +144,7 @@ as a download. A study's title and names aren't checked.
 - Minimums and headroom are for the chosen day. The brush may go past the headroom, and the page
   then says which places are short. The examples' minimums are tight to make a puzzle, and come from
   no city's code.
+- Any shortcut drops a stroke that's under way. The keyboard turns the model but doesn't tilt it.
 - Undo leaves the chosen day alone, unless it brings back another study, which has its own. It's
   forgotten at a reload, and when another tab changes the study.
 
