@@ -2,7 +2,7 @@
 import ./rules/grid { Rectangle, Stories, cell_called, whole_grid }
 import ./rules/places { Minimums }
 import ./rules/plan { Ground, Plan }
-import ./rules/study { Study }
+import ./rules/study { LeastAreas, Study }
 
 pub table Example | label: Str {
   foundry         | "Foundry Block, New York"
@@ -33,6 +33,7 @@ fn foundry() -> Study {
     latitude: 40.7,
     minimums,
     target: 25_000,
+    least_areas: LeastAreas { park: 1_728, playground: 432 },
   }
 
   add_neighbor(edit study, "A7 C15", "Alder Row", 3)
@@ -69,6 +70,7 @@ fn courtyard() -> Study {
     latitude: 55.7,
     minimums,
     target: 18_000,
+    least_areas: LeastAreas { park: 1_440, playground: 324 },
   }
 
   add_neighbor(edit study, "A7 B17", "Skipper Houses", 3)
@@ -97,6 +99,7 @@ fn wharf() -> Study {
     latitude: -33.9,
     minimums,
     target: 21_000,
+    least_areas: LeastAreas { park: 2_520 },
   }
 
   add_neighbor(edit study, "A8 D14", "Wool Exchange", 7)

@@ -2,6 +2,7 @@ import json
 import ./rules/areas { floor_area }
 import ./rules/grid { all_cells }
 import ./rules/headroom { headroom_map }
+import ./rules/model
 import ./rules/places { places_of }
 import ./rules/sun { rays_of }
 
@@ -29,12 +30,22 @@ test "each site's target can be reached, by building where there's most headroom
   }
 }
 
-test "a saved study whose day, latitude or minimum is out of range is refused" {
+test "each example asks for just the area of each kind that it starts with" {
+  study = Example.all[each(0..4)].study()
+  for ground in [Ground.park, :playground, :yard] {
+    expect study.least_areas.get(ground) == model.area_on_site(study, ground)
+  }
+}
+
+test "a saved study whose day, latitude, minimum or least area is out of range is refused" {
   saved = json.encode(Example.foundry.study())
   (sound, damaged) = each(
     (`"day":79`, `"day":366`),
     (`"latitude":40.7`, `"latitude":90.1`),
     (`"park":490`, `"park":-1`),
+    (`"park":1728`, `"park":1000001`),
+    (`"playground":432`, `"playground":-5`),
+    (`"yard":0`, `"yard":0.5`),
   )
   expect saved.contains(sound) and json.try_decode<Study>(saved.replace(sound, damaged)) is none
 }

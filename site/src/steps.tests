@@ -43,6 +43,11 @@ pub fn saved_study(tab: BrowserTab) -> Study {
   json.try_decode<Study>(tab.stored(:local, "study") else "") else panic("no study is saved")
 }
 
+// What the fields show for park, playground and yard.
+pub fn least_areas(tab: BrowserTab) -> List<Text> {
+  ["park", "playground", "yard"].map(kind => tab.value("Least area of {kind}"))
+}
+
 pub fn color_at(tab: BrowserTab, dot: Dot) -> Color {
   scale = tab.bounding_box(css("#model")).width / camera.picture_width
   pixel = tab.color_at(css("#picture"), dot.x * scale, dot.y * scale)

@@ -1,6 +1,7 @@
 // A slow, plain version of the rules, written from README.md. It takes the day's rays from
 // sun.stet, and shares no other working with the code that it checks. Keep it that way.
 import ./grid { Cell }
+import ./plan { Ground }
 import ./shade { Ray }
 import ./study { Study }
 import ./sun { rays_of }
@@ -9,6 +10,15 @@ pub fn is_on_site(study: Study, cell: Cell) -> Bool {
   (a, b) = (study.plan.site.from, study.plan.site.to)
   (cell % 32 - a % 32) * (cell % 32 - b % 32) <= 0
     and (cell / 32 - a / 32) * (cell / 32 - b / 32) <= 0
+}
+
+pub fn area_on_site(study: Study, kind: Ground) -> Int {
+  var area = 0
+  for cell in 0..768 {
+    if is_on_site(study, cell) and study.plan.ground[cell] == kind { area += 36 }
+  }
+
+  area
 }
 
 pub fn heights(study: Study) -> List<Int> {

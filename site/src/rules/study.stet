@@ -4,7 +4,7 @@ import unicode
 import ./brush { Stroke }
 import ./grid { Cell, cell_count }
 import ./places { Minimums }
-import ./plan { Plan }
+import ./plan { Ground, Plan }
 import ./sun { Day, Latitude }
 
 // `names` has a name for each cell that has one, so a name survives when a part is torn down.
@@ -16,10 +16,36 @@ pub data Study is Json {
   day: Day = 79,
   minimums: Minimums = Minimums {},
   target: Target = 0,
+  least_areas: LeastAreas = LeastAreas {},
   names: Map<Cell, Text> = Map(),
 }
 
 pub type Target = Int where 0 <= it <= 1_000_000, "Enter an area from 0 to 1,000,000."
+
+// The square meters of each kind of place that the site has to have, or 0 if none are asked for.
+pub data LeastAreas is Json { park: Target = 0, playground: Target = 0, yard: Target = 0 }
+
+pub fn LeastAreas.get(self, ground: Ground) -> Target {
+  match ground {
+    :park => @park
+    :playground => @playground
+    :yard => @yard
+    :open | :street => 0
+  }
+}
+
+pub fn LeastAreas.set(edit self, ground: Ground, area: Target) {
+  claim every kind: Ground {
+    @get(kind) == if kind == ground and kind.is_protected { area } else { old @get(kind) }
+  }
+
+  match ground {
+    :park => @park = area
+    :playground => @playground = area
+    :yard => @yard = area
+    :open | :street => {}
+  }
+}
 
 pub fn Study.paint(edit self, stroke: Stroke) {
   claim identical(self, Study { ..old self, plan: stroke.painted_on(old @plan), names: @names })

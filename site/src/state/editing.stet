@@ -82,6 +82,10 @@ pub fn set_latitude(latitude: Latitude) { change(it => it.latitude = latitude, s
 pub fn rename(cells: [Cell], name: Str) { change(it => it.rename(cells, name)) }
 pub fn set_target(target: Target) { change(it => it.target = target) }
 
+pub fn set_least_area(ground: Ground, area: Target) {
+  change(it => it.least_areas.set(ground, area))
+}
+
 pub fn set_minimum(ground: Ground, minutes: Minutes) {
   change(it => it.minimums.set(ground, minutes), slider: :minimum(ground))
 }

@@ -3,6 +3,7 @@ import random
 import test_tabs { BrowserTab, css, open_tab }
 import ../examples { Example }
 import ../rules/samples { at, build }
+import ../rules/study { LeastAreas }
 import ../steps { click, dot_at, saved_study, stories_added }
 
 with test_tabs
@@ -19,7 +20,18 @@ test "a tab that missed another's save doesn't erase it by trying another day" {
 }
 
 // Each way that the page has of changing the study.
-type Change = stroke | fill | name | target | minimum | latitude | day | undo | redo | start_over
+type Change =
+  | stroke
+  | fill
+  | name
+  | target
+  | least_area
+  | minimum
+  | latitude
+  | day
+  | undo
+  | redo
+  | start_over
 
 fn make(tab: BrowserTab, change: Change) {
   match change {
@@ -27,6 +39,7 @@ fn make(tab: BrowserTab, change: Change) {
     :fill => tab.click("Fill it with shops")
     :name => tab.type("Name", "Spire")
     :target => tab.type("Target", "99")
+    :least_area => tab.type("Least area of yard", "99")
     :minimum => {
       tab.click("All places")
       tab.type("Yards need", "10")
@@ -82,10 +95,16 @@ test "any change, and then Undo, saves the same whether or not the tab heard of 
 test "what's in any text field is saved, however the page is left" {
   set_time_limit(240s)
   way = each("reload", "close", "hide")
-  for field in ["Name", "Target"] {
+  for field in [
+    "Name",
+    "Target",
+    "Least area of park",
+    "Least area of playground",
+    "Least area of yard",
+  ] {
     tab = open_tab("/")
     click(tab, dot_at("R13"))
-    expect tab.count(css("input:not([type=range], [type=file]), textarea")) == 2
+    expect tab.count(css("input:not([type=range], [type=file]), textarea")) == 5
     tab.type(field, "42")
     match way {
       "reload" => tab.reload()
@@ -96,6 +115,7 @@ test "what's in any text field is saved, however the page is left" {
 
   kept = saved_study(open_tab("/"))
   expect kept.target == 42 and kept.names.get(at("R13")) == "42"
+  expect kept.least_areas == LeastAreas { park: 42, playground: 42, yard: 42 }
 }
 
 data Version { study: Study, was_opened: Bool = false }

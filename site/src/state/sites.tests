@@ -1,8 +1,10 @@
 import json
 import test_tabs { css, open_blank_tab, open_tab, role, wait }
 import ../examples { Example }
+import ../rules/samples { build, lay }
+import ../rules/study { LeastAreas }
 import ../rules/towns { town }
-import ../steps { click, dot_at, point_at, saved_study, stories_added }
+import ../steps { click, dot_at, least_areas, point_at, saved_study, stories_added }
 
 with test_tabs
 
@@ -118,6 +120,53 @@ test "each study that's been replaced can be had back whole, whatever has become
   // The examples weren't worked on, and the open study needs no way back.
   tab.click(css("#sites"))
   expect tab.count(role(:menuitem), showing: "Back to") == towns.size - 1
+}
+
+// A study's text as the page wrote it before there were least areas.
+fn old_text(study: Study) -> Text {
+  fields = [
+    ("title", json.encode(study.title)),
+    ("plan", json.encode(study.plan)),
+    ("latitude", json.encode(study.latitude)),
+    ("day", json.encode(study.day)),
+    ("minimums", json.encode(study.minimums)),
+    ("target", json.encode(study.target)),
+    ("names", json.encode(study.names)),
+  ]
+  "\{{fields.map(((name, value)) => "\"{name}\":{value}").join(",")}}"
+}
+
+test "a study from before there were least areas is read as it was, and asks for none" {
+  study = town(each(0..12))
+  expect json.try_decode<Study>(old_text(study)) == Study { ..study, least_areas: LeastAreas {} }
+}
+
+test "such a study opens from a file, from the browser and from the site menu" {
+  set_time_limit(120s)
+  var study = Example.foundry.study()
+  lay(edit study.plan, "K12", "S19", :open)
+  build(edit study.plan, "K12", "P19", 4)
+  tab = open_blank_tab()
+  match each("file", "browser", "menu") {
+    "file" => {
+      tab.visit("/")
+      tab.add_file("old.json", "application/json", old_text(study).bytes)
+      tab.type("Open", "old.json")
+    }
+    "browser" => {
+      tab.store(:local, "study", old_text(study))
+      tab.visit("/")
+    }
+    else => {
+      tab.store(:local, "shelf", `{"studies":[` + old_text(study) + "]}")
+      tab.visit("/")
+      tab.click(css("#sites"))
+      tab.click("Back to Foundry Block, 26,064 m²")
+    }
+  }
+
+  expect least_areas(tab) == ["0", "0", "0"]
+  expect tab.texts(css("#floor-area, .brief h2")) == ["26,064 m²", "The brief is met"]
 }
 
 const unreadable_notice = "The study that was last saved here can't be read, so this is another."

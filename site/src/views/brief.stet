@@ -1,6 +1,7 @@
 // Weighs the two things that are asked of a plan: enough floor area, and enough sun.
 import icons { Icon }
 import ../rules/areas { floor_area }
+import ../rules/plan { Ground }
 import ../state/editing
 import ../state/survey
 
@@ -25,6 +26,7 @@ pub view Brief() {
         "m²"
       </label>
     </header>
+    <LeastAreas/>
     if survey.study.target > 0 {
       <Goal is_met={@missing_area <= 0}>
         if @missing_area > 0 {
@@ -43,6 +45,24 @@ pub view Brief() {
       }
     </Goal>
   </section>
+}
+
+view LeastAreas() {
+  <fieldset>
+    <legend>"Least areas on the site, in m²"</legend>
+    for ground in Ground.all {
+      if not ground.is_protected { continue }
+      <label>
+        {ground.label}
+        <input
+          inputmode="numeric"
+          aria-label="Least area of {ground.name}"
+          value={survey.study.least_areas.get(ground)}
+          on.change={editing.set_least_area(ground, value)}
+        />
+      </label>
+    }
+  </fieldset>
 }
 
 view Goal(is_met: Bool, children: view(), ...p) {
