@@ -1,10 +1,11 @@
 // What's worked out from the open study. The sun on each cell names only the parts that it needs,
 // so that it isn't worked out again when another changes.
 import ../rules/brush { Stroke }
-import ../rules/findings { headrooms_of, reports_of }
+import ../rules/findings { headrooms_of }
 import ../rules/shade { sun_map }
 import ../rules/study { Study }
 import ../rules/sun { minutes_per_ray, rays_of }
+import ../rules/verdict { verdict_of }
 import ./editing
 import ./painting
 
@@ -18,7 +19,8 @@ pub live heights = @plan.heights()
 pub live rays = rays_of(@latitude, @day)
 pub live sun_minutes = sun_map(@heights, @rays).map(count => count * minutes_per_ray)
 
-pub live reports = reports_of(@study)
+pub live verdict = verdict_of(@study)
+pub live reports = @verdict.reports
 pub live headrooms = headrooms_of(@study)
 
 fn with_stroke(take draft: Study, stroke: Stroke?) -> Study {

@@ -3,6 +3,7 @@ import test_tabs { BrowserTab, css, open_tab }
 import ../drawing/camera { Camera, Dot, plan_angle }
 import ../drawing/space { middle_of }
 import ../rules/blame { blames_in }
+import ../rules/findings { reports_of }
 import ../rules/grid { Cell, address_of, all_cells }
 import ../rules/model
 import ../rules/towns { town }

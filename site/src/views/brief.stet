@@ -1,19 +1,17 @@
 // Weighs the two things that are asked of a plan: enough floor area, and enough sun.
 import icons { Icon }
-import ../rules/areas { floor_area }
 import ../rules/plan { Ground }
 import ../state/editing
 import ../state/survey
 
 pub view Brief() {
-  live missing_area = survey.study.target - floor_area(survey.plan)
+  live missing_area = survey.verdict.floor_area_to_find
   live short = survey.reports.filter(report => report.is_short())
-  live is_met = survey.study.target > 0 and @missing_area <= 0 and @short.is_empty()
 
-  <section class="brief" class.met={@is_met}>
+  <section class="brief" class.met={survey.verdict.is_met}>
     <header>
       <h2>
-        if @is_met { "The brief is met" } else { "The brief" }
+        if survey.verdict.is_met { "The brief is met" } else { "The brief" }
       </h2>
       <label>
         "Target"
@@ -28,7 +26,7 @@ pub view Brief() {
     </header>
     <LeastAreas/>
     if survey.study.target > 0 {
-      <Goal is_met={@missing_area <= 0}>
+      <Goal is_met={@missing_area == 0}>
         if @missing_area > 0 {
           "{@missing_area.with_commas()} m² still to find"
         } else {

@@ -1,5 +1,10 @@
+import json
 import test_tabs { BrowserTab, css, open_tab }
 import ../examples { Example }
+import ../rules/model
+import ../rules/plan { Ground }
+import ../rules/study { Study }
+import ../rules/towns { town }
 import ../steps { drag, least_areas, plan_dot, show_plan }
 
 with test_tabs
@@ -73,4 +78,52 @@ test "each least area that's entered is a step to undo, and one that isn't an ar
   tab.click("Undo")
   tab.click("Redo")
   expect least_areas(tab) == ["0", "432", "0"]
+}
+
+// Each way to miss the brief, as narrowly as it can be missed.
+type Miss = nothing | target | floor_area | sun | area(Ground)
+
+// A town whose brief asks for just what it has, apart from the one thing.
+fn missing(miss: Miss, seed: Int) -> Study {
+  var study = town(seed)
+  study.target = 36 * (model.heights(study).sum() - study.plan.existing.sum())
+  places = model.places(study)
+  for kind in [Ground.park, :playground, :yard] {
+    study.least_areas.set(kind, model.area_on_site(study, kind) + Int(miss == :area(kind)))
+    darkest = places
+      .filter(cells => study.plan.ground[cells[0]] == kind)
+      .map(cells => model.average_minutes(study, cells))
+      .min()
+    study.minimums.set(kind, min(1440, (darkest else 0) + Int(miss == :sun)))
+  }
+
+  if miss == :target { study.target = 0 }
+  if miss == :floor_area { study.target += 1 }
+  study
+}
+
+test "in any town, the brief is met with just enough of everything, and not with less of anything" {
+  set_time_limit(240s)
+  tab = open_tab("/")
+  misses = [
+    Miss.nothing,
+    :target,
+    :floor_area,
+    :sun,
+    :area(:park),
+    :area(:playground),
+    :area(:yard),
+  ]
+  for seed in 0..8 {
+    for miss in misses {
+      tab.store(:local, "study", json.encode(missing(miss, seed)))
+      verdict = if miss == :nothing { "The brief is met" } else { "The brief" }
+      expect (seed, miss, heading(tab)) == (seed, miss, verdict)
+      expect goals(tab).filter(goal => goal.ends_with("still to find")) == match miss {
+        :floor_area => ["1 m² still to find"]
+        :area(kind) => ["1 m² of {kind.name} still to find"]
+        else => []
+      }
+    }
+  }
 }

@@ -1,0 +1,48 @@
+// Whether a study meets its brief, and what it still lacks.
+import ./areas { floor_area }
+import ./findings { Report, reports_of }
+import ./grid { Cell, all_cells }
+import ./places { places_of }
+import ./plan { Ground, Plan }
+import ./shade { exact_total_sun }
+import ./study { Study }
+import ./sun { rays_of }
+
+pub data Verdict { reports: List<Report>, floor_area_to_find: Int, is_met: Bool }
+
+// The square meters of one kind of ground that lie inside the site, in any number of places.
+spec fn area_on_site(plan: Plan, kind: Ground) -> Int {
+  36 * all_cells.count(cell => plan.site.has(cell) and plan.ground[cell] == kind)
+}
+
+spec fn no_place_is_short(study: Study) -> Bool {
+  rays = rays_of(study.latitude, study.day)
+  every place in places_of(study.plan.ground, study.minimums) {
+    place.is_enough(exact_total_sun(study.plan.heights(), place.cells, rays))
+  }
+}
+
+pub fn verdict_of(study: Study) -> Verdict {
+  claim result.reports == reports_of(study)
+  claim result.floor_area_to_find == max(0, study.target - floor_area(study.plan))
+  claim result.is_met == (
+    study.target > 0
+      and floor_area(study.plan) >= study.target
+      and no_place_is_short(study)
+      and area_on_site(study.plan, :park) >= study.least_areas.park
+      and area_on_site(study.plan, :playground) >= study.least_areas.playground
+      and area_on_site(study.plan, :yard) >= study.least_areas.yard
+  )
+
+  // The brief can't be met by doing away with a kind of place that it asks for.
+  claim every kind: Ground {
+    if result.is_met and study.least_areas.get(kind) > 0 {
+      any cell: Cell { study.plan.site.has(cell) and study.plan.ground[cell] == kind }
+    }
+  }
+
+  reports = reports_of(study)
+  floor_area_to_find = max(0, study.target - floor_area(study.plan))
+  is_met = study.target > 0 and floor_area_to_find == 0 and not reports.any(it => it.is_short())
+  Verdict { reports, floor_area_to_find, is_met }
+}
