@@ -1,6 +1,6 @@
 // What a plan yields: floor area in square meters, and an estimate of apartments.
-import ./grid { Cell, Stories, cell_area, max_stories }
-import ./plan { Plan, Use }
+import ./grid { Cell, Stories, all_cells, cell_area, max_stories }
+import ./plan { Ground, Plan, Use }
 
 // An average apartment's floor area, with its share of the stairs, corridors and walls.
 pub const apartment_area = 85
@@ -17,6 +17,13 @@ pub fn floor_area(plan: Plan) -> Int {
 }
 
 pub fn site_area(plan: Plan) -> Int { plan.site.cells().size * cell_area }
+
+// A neighbor's ground doesn't count, and it makes no difference how many places there are.
+pub fn area_on_site(plan: Plan, kind: Ground) -> Int {
+  claim result == 36 * all_cells.count(cell => plan.site.has(cell) and plan.ground[cell] == kind)
+
+  all_cells.count(cell => plan.site.has(cell) and plan.ground[cell] == kind) * cell_area
+}
 
 pub fn apartments(plan: Plan) -> Int {
   // The estimate is as many apartments as the homes' floors have room for, and no more.

@@ -1,18 +1,18 @@
 // Whether a study meets its brief, and what it still lacks.
-import ./areas { floor_area }
+import ./areas { area_on_site, floor_area }
 import ./findings { Report, reports_of }
-import ./grid { Cell, all_cells }
+import ./grid { Cell }
 import ./places { places_of }
-import ./plan { Ground, Plan }
+import ./plan { Ground }
 import ./shade { exact_total_sun }
 import ./study { Study }
 import ./sun { rays_of }
 
 pub data Verdict { reports: List<Report>, floor_area_to_find: Int, is_met: Bool }
 
-// The square meters of one kind of ground that lie inside the site, in any number of places.
-spec fn area_on_site(plan: Plan, kind: Ground) -> Int {
-  36 * all_cells.count(cell => plan.site.has(cell) and plan.ground[cell] == kind)
+// How much more of a kind of place the site needs, to have its least area.
+pub fn area_to_find(study: Study, kind: Ground) -> Int {
+  max(0, study.least_areas.get(kind) - area_on_site(study.plan, kind))
 }
 
 spec fn no_place_is_short(study: Study) -> Bool {
@@ -43,6 +43,6 @@ pub fn verdict_of(study: Study) -> Verdict {
 
   reports = reports_of(study)
   floor_area_to_find = max(0, study.target - floor_area(study.plan))
-  is_met = study.target > 0 and floor_area_to_find == 0 and not reports.any(it => it.is_short())
+  is_met = study.target > 0 and floor_area_to_find == 0 and not reports.any(it => it.is_short()) and Ground.all.all(kind => area_to_find(study, kind) == 0)
   Verdict { reports, floor_area_to_find, is_met }
 }

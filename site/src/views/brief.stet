@@ -1,6 +1,7 @@
-// Weighs the two things that are asked of a plan: enough floor area, and enough sun.
+// Weighs what's asked of a plan: enough floor area, enough of each kind of place, and enough sun.
 import icons { Icon }
 import ../rules/plan { Ground }
+import ../rules/verdict { area_to_find }
 import ../state/editing
 import ../state/survey
 
@@ -33,6 +34,12 @@ pub view Brief() {
           "The floor area is reached"
         }
       </Goal>
+    }
+    for kind in Ground.all {
+      area = area_to_find(survey.study, kind)
+      if area > 0 {
+        <Goal is_met={false}>"{area.with_commas()} m² of {kind.name} still to find"</Goal>
+      }
     }
     <Goal is_met={@short.is_empty()} class.failed={not @short.is_empty()} role="status">
       match @short {

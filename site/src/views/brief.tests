@@ -28,6 +28,10 @@ fn heading(tab: BrowserTab) -> Text { tab.texts(css(".brief h2")).join("") }
 
 fn goals(tab: BrowserTab) -> List<Text> { tab.texts(css(".brief .goal")) }
 
+fn areas_to_find(tab: BrowserTab) -> List<Text> {
+  goals(tab).filter(goal => goal.contains("m² of"))
+}
+
 test "building over the park and the playground doesn't meet the brief" {
   set_time_limit(120s)
   tab = open_tab("/")
@@ -43,6 +47,56 @@ test "building over the park and the playground doesn't meet the brief" {
     "432 m² of playground still to find",
     "Every place has its minimum of sun",
   ]
+
+  enter(tab, "Least area of park", "0")
+  enter(tab, "Least area of playground", "0")
+  expect heading(tab) == "The brief is met" and areas_to_find(tab) == []
+  tab.click("Undo")
+  expect heading(tab) == "The brief"
+  expect areas_to_find(tab) == ["432 m² of playground still to find"]
+}
+
+test "a park may be moved, but a yard doesn't make up for it" {
+  set_time_limit(120s)
+  tab = open_tab("/")
+  show_plan(tab)
+  paint(tab, "Clear", "K12", "K19")
+  expect areas_to_find(tab) == ["288 m² of park still to find"]
+  paint(tab, "Yard", "Q16", "R19")
+  expect areas_to_find(tab) == ["288 m² of park still to find"]
+  paint(tab, "Park", "Q16", "R19")
+  expect areas_to_find(tab) == []
+  expect tab.texts(css(".place")).has("Foundry Green 8 h 22 min 12 min to spare")
+}
+
+test "a neighbor's playground doesn't count, and a least area outlasts a reload and a download" {
+  set_time_limit(120s)
+  tab = open_tab("/")
+  line: List<Text> = ["1 m² of playground still to find"]
+  enter(tab, "Least area of playground", "433")
+  expect areas_to_find(tab) == line
+  tab.reload()
+  expect areas_to_find(tab) == line
+
+  tab.click("Download")
+  text = tab.downloads()[0].text()
+  start_on(tab, :foundry)
+  tab.add_file("bad.json", "application/json", text.replace(":433", ":-5").bytes)
+  tab.type("Open", "bad.json")
+  expect tab.is_visible("That file isn't a study from this page.") and areas_to_find(tab) == []
+  tab.add_file("good.json", "application/json", text.bytes)
+  tab.type("Open", "good.json")
+  expect areas_to_find(tab) == line
+}
+
+test "least areas change no floor area, sun or headroom" {
+  set_time_limit(120s)
+  figures = css("#floor-area, .place b, .numbers")
+  tab = open_tab("/")
+  tab.click("Headroom")
+  before = tab.texts(figures)
+  for kind in ["park", "playground", "yard"] { enter(tab, "Least area of {kind}", "9999") }
+  expect areas_to_find(tab).size == 3 and before.size == 7 and tab.texts(figures) == before
 }
 
 test "each example shows its least areas, and lacks none of them" {
@@ -116,8 +170,11 @@ test "in any town, the brief is met with just enough of everything, and not with
   ]
   for seed in 0..8 {
     for miss in misses {
-      tab.store(:local, "study", json.encode(missing(miss, seed)))
-      verdict = if miss == :nothing { "The brief is met" } else { "The brief" }
+      study = missing(miss, seed)
+      tab.store(:local, "study", json.encode(study))
+
+      // A town that has nothing built on its site is left with no target.
+      verdict = if miss == :nothing and study.target > 0 { "The brief is met" } else { "The brief" }
       expect (seed, miss, heading(tab)) == (seed, miss, verdict)
       expect goals(tab).filter(goal => goal.ends_with("still to find")) == match miss {
         :floor_area => ["1 m² still to find"]

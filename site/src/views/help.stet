@@ -24,7 +24,11 @@ pub view Help() {
 
 view Guide() {
   <h2 tabindex="-1" autofocus>"How it works"</h2>
-  <p>"Find the floor area in the brief, and leave each park, playground and yard its sun."</p>
+  <p>
+    "Find the floor area in the brief, and leave each park, playground and yard its sun. You can "
+    "clear or move them, but the site has to end up with the least area of each kind. Your "
+    "neighbors' don't count toward that."
+  </p>
   <h3>"Painting"</h3>
   <p>
     "Drag inside the brown line. Shops, offices and homes stack up in that order, and Shift swaps "

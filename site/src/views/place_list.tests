@@ -26,6 +26,8 @@ test "the brief is met only with both the floor area and the sun" {
   set_time_limit(120s)
   tab = open_tab("/")
   set_up_wall_and_park(tab)
+  tab.type("Least area of park", "36")
+  tab.type("Least area of playground", "0")
   tab.type("Target", "1116")
   tab.press("enter")
   expect tab.is_visible("36 m² still to find") and tab.texts(css(".brief h2")) == ["The brief"]
