@@ -166,7 +166,7 @@ test "such a study opens from a file, from the browser and from the site menu" {
   }
 
   expect least_areas(tab) == ["0", "0", "0"]
-  expect tab.texts(css("#floor-area, .brief h2")) == ["26,064 m²", "The brief is met"]
+  expect tab.texts(css("#floor-area, .brief h2")) == ["26,064 m²", "The brief is met on March 20"]
 }
 
 const unreadable_notice = "The study that was last saved here can't be read, so this is another."

@@ -5,6 +5,7 @@
 
 header, label, .goal { display: flex; align-items: center; gap: 0.4rem; margin: 0 }
 header { justify-content: space-between }
+header label { flex: none }
 label, legend { color: var(--muted-foreground); font-size: 0.8rem; font-weight: 400 }
 input { width: 4.8rem; height: 1.7rem; min-height: 0; padding: 0 0.4rem; text-align: end }
 

@@ -4,6 +4,7 @@ import ../rules/plan { Ground }
 import ../rules/verdict { area_to_find }
 import ../state/editing
 import ../state/survey
+import ../wording { date_text }
 
 pub view Brief() {
   live missing_area = survey.verdict.floor_area_to_find
@@ -12,7 +13,11 @@ pub view Brief() {
   <section class="brief" class.met={survey.verdict.is_met}>
     <header>
       <h2>
-        if survey.verdict.is_met { "The brief is met" } else { "The brief" }
+        if survey.verdict.is_met {
+          "The brief is met on {date_text(survey.day)}"
+        } else {
+          "The brief"
+        }
       </h2>
       <label>
         "Target"

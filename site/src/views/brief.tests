@@ -6,6 +6,7 @@ import ../rules/plan { Ground }
 import ../rules/study { Study }
 import ../rules/towns { town }
 import ../steps { drag, least_areas, plan_dot, show_plan }
+import ../wording { date_text }
 
 with test_tabs
 
@@ -50,7 +51,7 @@ test "building over the park and the playground doesn't meet the brief" {
 
   enter(tab, "Least area of park", "0")
   enter(tab, "Least area of playground", "0")
-  expect heading(tab) == "The brief is met" and areas_to_find(tab) == []
+  expect heading(tab) == "The brief is met on March 20" and areas_to_find(tab) == []
   tab.click("Undo")
   expect heading(tab) == "The brief"
   expect areas_to_find(tab) == ["432 m² of playground still to find"]
@@ -134,6 +135,22 @@ test "each least area that's entered is a step to undo, and one that isn't an ar
   expect least_areas(tab) == ["0", "432", "0"]
 }
 
+test "the verdict names its day, since a plan that fails in March may pass in June" {
+  set_time_limit(120s)
+  tab = open_tab("/")
+  show_plan(tab)
+  tab.type("Stories a stroke", "9")
+  paint(tab, "Raise homes", "P22", "S26")
+  expect tab.texts(css("#floor-area")) == ["25,632 m²"] and heading(tab) == "The brief"
+  expect goals(tab) == ["The floor area is reached", "Too little sun for 2 places"]
+  width = tab.bounding_box(css(".brief header label")).width
+  tab.click("Jun")
+  expect heading(tab) == "The brief is met on June 21"
+
+  // The longer heading wraps, and doesn't squeeze the target.
+  expect tab.bounding_box(css(".brief header label")).width == width
+}
+
 // Each way to miss the brief, as narrowly as it can be missed.
 type Miss = nothing | target | floor_area | sun | area(Ground)
 
@@ -174,7 +191,12 @@ test "in any town, the brief is met with just enough of everything, and not with
       tab.store(:local, "study", json.encode(study))
 
       // A town that has nothing built on its site is left with no target.
-      verdict = if miss == :nothing and study.target > 0 { "The brief is met" } else { "The brief" }
+      verdict = if miss == :nothing and study.target > 0 {
+        "The brief is met on {date_text(study.day)}"
+      } else {
+        "The brief"
+      }
+
       expect (seed, miss, heading(tab)) == (seed, miss, verdict)
       expect goals(tab).filter(goal => goal.ends_with("still to find")) == match miss {
         :floor_area => ["1 m² still to find"]

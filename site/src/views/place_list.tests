@@ -33,7 +33,7 @@ test "the brief is met only with both the floor area and the sun" {
   expect tab.is_visible("36 m² still to find") and tab.texts(css(".brief h2")) == ["The brief"]
   tab.type("Stories a stroke", "1")
   click(tab, plan_dot("O18"))
-  expect tab.texts(css(".brief h2")) == ["The brief is met"]
+  expect tab.texts(css(".brief h2")) == ["The brief is met on March 20"]
   click(tab, plan_dot("O18"))
   expect tab.texts(css(".brief h2")) == ["The brief"]
 }
