@@ -46,7 +46,11 @@ pub view Brief() {
         <Goal is_met={false}>"{area.with_commas()} m² of {kind.name} still to find"</Goal>
       }
     }
-    <Goal is_met={@short.is_empty()} class.failed={not @short.is_empty()} role="status">
+    <Goal
+      is_met={@short.is_empty() and not survey.reports.is_empty()}
+      class.failed={not @short.is_empty()}
+      role="status"
+    >
       match @short {
         [] if survey.reports.is_empty() => "No place is protected yet"
         [] => "Every place has its minimum of sun"

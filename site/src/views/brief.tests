@@ -135,6 +135,22 @@ test "each least area that's entered is a step to undo, and one that isn't an ar
   expect least_areas(tab) == ["0", "432", "0"]
 }
 
+test "having no place earns no tick, and doesn't keep the brief from being met" {
+  set_time_limit(120s)
+  (ticked, failed) = (css(".brief .done"), css(".brief .failed"))
+  tab = open_tab("/")
+  expect tab.texts(ticked) == ["Every place has its minimum of sun"]
+  start_on(tab, :blank)
+  expect goals(tab) == ["No place is protected yet"] and tab.count(ticked) + tab.count(failed) == 0
+
+  show_plan(tab)
+  paint(tab, "Raise homes", "M15", "M15")
+  enter(tab, "Target", "72")
+  expect heading(tab) == "The brief is met on March 20"
+  expect goals(tab) == ["The floor area is reached", "No place is protected yet"]
+  expect tab.texts(ticked) == ["The floor area is reached"]
+}
+
 test "the verdict names its day, since a plan that fails in March may pass in June" {
   set_time_limit(120s)
   tab = open_tab("/")
