@@ -22,6 +22,12 @@ pub fn average_text(rays: Int, cell_count: Int) -> Text {
 
 pub fn stories_text(stories: Int) -> Text { stories.with_noun("story", "stories") }
 
+pub fn below_minimum_text(below: Int, cell_count: Int) -> Text {
+  if below == 0 { return "Every cell gets the minimum" }
+  verb = if below == 1 { "gets" } else { "get" }
+  "{below} of its {cell_count.with_noun("cell", "cells")} {verb} less than the minimum"
+}
+
 pub fn date_text(day: Day) -> Text {
   // Day numbers begin in 1970, which had no February 29.
   date = time.Date.from_day_number(day - 1)
@@ -41,3 +47,4 @@ expect date_text(1) == "January 1"
 
 expect latitude_text(-33.9) == "33.9° S"
 expect [0, 1, 130].map(rays => average_text(rays, 20)) == ["0 min", "< 1 min", "1 h 5 min"]
+expect below_minimum_text(1, 48) == "1 of its 48 cells gets less than the minimum"

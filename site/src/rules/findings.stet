@@ -5,9 +5,9 @@ import ./headroom { ceilings_for, headroom_is_safe, headroom_is_the_most, headro
 import ./landmarks { named_places_of }
 import ./places { Place, is_place, places_of }
 import ./plan { Plan, Use }
-import ./shade { exact_total_sun }
+import ./shade { exact_total_sun, sun_on }
 import ./study { Study, names_follow }
-import ./sun { rays_of }
+import ./sun { minutes_per_ray, rays_of }
 
 pub data Report { name: Text, place: Place, minutes: Int }
 
@@ -30,6 +30,12 @@ pub fn reports_of(study: Study) -> List<Report> {
     place: it.place,
     minutes: it.place.minutes_of_sun(heights, rays),
   })
+}
+
+// A minimum is for a place's average, so one that isn't short may still have some of these.
+pub fn cells_below_minimum(study: Study, place: Place) -> Int {
+  (heights, rays) = (study.plan.heights(), rays_of(study.latitude, study.day))
+  place.cells.count(cell => sun_on(heights, cell, rays) * minutes_per_ray < place.minimum)
 }
 
 pub fn headrooms_of(study: Study) -> Heights {

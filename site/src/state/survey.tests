@@ -8,7 +8,7 @@ import ../rules/grid { Cell, address_of, all_cells }
 import ../rules/model
 import ../rules/towns { town }
 import ../steps { click, culprit_rows, saved_study, show_plan }
-import ../wording { average_text, date_text, hours_text, latitude_text }
+import ../wording { average_text, below_minimum_text, date_text, hours_text, latitude_text }
 
 with test_tabs
 
@@ -106,6 +106,9 @@ test "in a town, a place lists the buildings that shade it, and a cell has its o
     expect tab.texts(culprit_rows) == blames_in(shown, cells).map(it => {
       "{it.building.name} {average_text(it.rays, cells.size)} {average_text(it.rays_alone, cells.size)}"
     })
+
+    below = cells.count(cell => model.average_minutes(shown, [cell]) < model.minimum(shown, cells))
+    expect tab.texts(css("#cells-below")) == [below_minimum_text(below, cells.size)]
 
     sun = hours_text(model.average_minutes(shown, cells[..1]))
     expect tab.texts(css("#readout"))

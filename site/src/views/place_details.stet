@@ -1,10 +1,10 @@
 // One place's sun, and the buildings that take it.
 import fields
 import extra/data_table
-import ../rules/findings { Report }
+import ../rules/findings { Report, cells_below_minimum }
 import ../state/selection
 import ../state/survey
-import ../wording { average_text, date_text, hours_text }
+import ../wording { average_text, below_minimum_text, date_text, hours_text }
 import ./charts { DayChart, YearChart }
 import ./place_list { Gauge, Minimum }
 
@@ -15,6 +15,9 @@ pub view PlaceDetails(report: Report) {
   </p>
   <Gauge report={report}/>
   <Minimum ground={report.place.ground}/>
+  <p id="cells-below">
+    {below_minimum_text(cells_below_minimum(survey.study, report.place), report.place.cells.size)}
+  </p>
   <Culprits cell_count={report.place.cells.size}/>
   <DayChart place={report.place}/>
   <YearChart place={report.place}/>
