@@ -25,24 +25,28 @@ spec fn no_place_is_short(study: Study) -> Bool {
 pub fn verdict_of(study: Study) -> Verdict {
   claim result.reports == reports_of(study)
   claim result.floor_area_to_find == max(0, study.target - floor_area(study.plan))
-  claim result.is_met == (
-    study.target > 0
+  claim result.is_met
+    == (study.target > 0
       and floor_area(study.plan) >= study.target
       and no_place_is_short(study)
       and area_on_site(study.plan, :park) >= study.least_areas.park
       and area_on_site(study.plan, :playground) >= study.least_areas.playground
-      and area_on_site(study.plan, :yard) >= study.least_areas.yard
-  )
+      and area_on_site(study.plan, :yard) >= study.least_areas.yard)
 
   // The brief can't be met by doing away with a kind of place that it asks for.
   claim every kind: Ground {
     if result.is_met and study.least_areas.get(kind) > 0 {
-      any cell: Cell { study.plan.site.has(cell) and study.plan.ground[cell] == kind }
+      any cell: Cell {
+        study.plan.site.has(cell) and study.plan.ground[cell] == kind
+      }
     }
   }
 
   reports = reports_of(study)
   floor_area_to_find = max(0, study.target - floor_area(study.plan))
-  is_met = study.target > 0 and floor_area_to_find == 0 and not reports.any(it => it.is_short()) and Ground.all.all(kind => area_to_find(study, kind) == 0)
+  is_met = study.target > 0
+    and floor_area_to_find == 0
+    and not reports.any(it => it.is_short())
+    and Ground.all.all(kind => area_to_find(study, kind) == 0)
   Verdict { reports, floor_area_to_find, is_met }
 }
