@@ -1,5 +1,12 @@
+import json
+import random
 import test_tabs { BoundingBox, BrowserTab, css, open_tab }
-import ../steps { click, dot_at, number_on }
+import ../drawing/camera { Dot }
+import ../examples { Example }
+import ../rules/grid { all_cells }
+import ../rules/study { Study }
+import ../rules/towns { town }
+import ../steps { click, dot_at, drag, number_on, show_plan }
 
 with test_tabs
 
@@ -15,13 +22,16 @@ fn room_of(line: BoundingBox) -> BoundingBox {
   }
 }
 
-// The pairs that overlap or read as one, going by where the browser has drawn them.
+// The pairs with digits that overlap or read as one, going by where the browser has drawn them.
 fn run_together(tab: BrowserTab, target: Str) -> List<Text> {
   (texts, rooms) = (tab.texts(target), tab.bounding_boxes(target).map(room_of))
+  numbers = List
+    .filled_by(texts.size, index => index)
+    .filter(index => texts[index].bytes.any(it => it.is_digit()))
   var pairs = List<Text>()
-  for later, room in rooms {
-    for earlier in 0..later {
-      if room.overlaps(rooms[earlier]) { pairs.push("{texts[earlier]} and {texts[later]}") }
+  for count, later in numbers {
+    for earlier in numbers[..count] {
+      if rooms[later].overlaps(rooms[earlier]) { pairs.push("{texts[earlier]} and {texts[later]}") }
     }
   }
 
@@ -40,4 +50,55 @@ test "the headroom numbers beside Furnace Tower don't run together, and each can
   expect tab.texts(css(".details h3, #cell-headroom b")) == ["Headroom at K21", "13 stories more"]
   click(tab, dot_at("L22", stories: 2))
   expect tab.texts(css(".details h3, #cell-headroom b")) == ["Headroom at L22", "15 stories more"]
+}
+
+fn run_together_on_any_layer(tab: BrowserTab) -> List<Text> {
+  ["Shadows", "Sun hours", "Headroom"].flat_map(layer => {
+    tab.click(layer)
+    run_together(tab, css("#model text")).map(pair => "{layer}: {pair}")
+  })
+}
+
+// Towers of all heights stand shoulder to shoulder up to the rim, with small yards among them.
+fn dense(seed: Int) -> Study {
+  var study = Example.blank.study(), dice = random.new(seed)
+  for cell in all_cells {
+    if dice.chance(0.03) {
+      study.plan.lay(cell, :yard)
+    } else {
+      study.plan.raise(cell, :homes, dice.below(if dice.chance(0.05) { 31 } else { 3 }))
+    }
+  }
+
+  study
+}
+
+// This gives the model a random turn and tilt, from wherever it is.
+fn push_around(tab: BrowserTab, edit dice: random.Rng) {
+  drag(
+    tab,
+    Dot { x: 500.0, y: 350.0 },
+    Dot { x: 300.0 + 400.0 * dice.float(), y: 150.0 + 350.0 * dice.float() },
+  )
+}
+
+test "no numbers run together, whatever the site, the layer, the view, the zoom and the width" {
+  set_time_limit(300s)
+  width = each(1280, 360)
+  tab = open_tab("/")
+  tab.resize(width, 800)
+  tab.click("Inspect and turn")
+
+  var dice = random.new(width)
+  for study in Example.all.map(example => example.study()) + [dense(width), town(0), town(2)] {
+    tab.store(:local, "study", json.encode(study))
+    show_plan(tab)
+    expect run_together_on_any_layer(tab) == []
+    for is_zoomed in [false, true, false] {
+      push_around(tab, edit dice)
+      if is_zoomed { tab.click("Zoom") }
+      expect run_together_on_any_layer(tab) == []
+      if is_zoomed { tab.click("Zoom") }
+    }
+  }
 }
