@@ -1,15 +1,7 @@
 // Lays out the names on the model so that none covers another, or a number that has to be read.
 import unicode
 import ./camera { Dot }
-
-pub const number_font_size = 12.0
-
-// A rectangle of the picture.
-pub data Bounds { left: F64, right: F64, top: F64, bottom: F64 }
-
-fn Bounds.overlaps(self, other: Bounds) -> Bool {
-  @left < other.right and other.left < @right and @top < other.bottom and other.top < @bottom
-}
+import ./marks { Bounds, number_font_size }
 
 // There's enough room for the digits of a wide font.
 pub fn bounds_of_number(middle: Dot, digits: Str) -> Bounds {

@@ -1,8 +1,9 @@
 // The names that are written on the model.
 import browser
 import ../drawing/camera { Dot }
+import ../drawing/marks { Bounds }
 import ../drawing/space { middle_of }
-import ../drawing/tags { Bounds, Tag, bounds_of_number, spread_out }
+import ../drawing/tags { Tag, bounds_of_number, spread_out }
 import ../rules/grid { Cell, column_of, row_of }
 import ../state/layers
 import ../state/selection
@@ -25,7 +26,7 @@ pub view Labels() {
   }
 
   live reserved: List<Bounds> = if layers.layer == :headroom {
-    layers.numbers.map(number => bounds_of_number(number.at, number.digits))
+    layers.numbers.map(number => bounds_of_number(number.at, number.text))
   } else {
     []
   }

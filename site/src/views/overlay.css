@@ -1,5 +1,5 @@
-text { text-anchor: middle; dominant-baseline: central }
-.rim { font-size: 11px; fill: #5f4f33 }
+text { text-anchor: middle; dominant-baseline: central; font-variant-numeric: tabular-nums }
+.rim { fill: #5f4f33 }
 .numbers { font-weight: 600; fill: #2a2530 }
 .on-dark { fill: white }
 

@@ -1,9 +1,9 @@
 // The words and marks that lie over the model.
-import ../drawing/space { Point, block_on, level_of, middle_of }
-import ../drawing/tags { number_font_size }
+import ../drawing/marks { Mark }
+import ../drawing/space { Point, block_on, level_of }
 import ../drawing/walls { Side, wall_of }
 import ../rules/brush { Brush, Stroke }
-import ../rules/grid { Cell, address_of, columns, rows }
+import ../rules/grid { Cell, address_of }
 import ../state/layers
 import ../state/painting
 import ../state/selection
@@ -14,42 +14,34 @@ fn points_of(face: [Point]) -> Text {
   face.map(corner => viewing.lens.project(corner)).map(dot => "{dot.x},{dot.y}").join(" ")
 }
 
-// Text at a point of the model, unless a building hides that.
-view Writing(point: Point, words: Str) {
-  if viewing.is_in_sight(point) {
-    dot = viewing.lens.project(point)
-    <text x={dot.x} y={dot.y}>{words}</text>
-  }
+view Writing(mark: Mark, ...text) {
+  <text
+    x={mark.at.x}
+    y={mark.at.y}
+    font-size={mark.font_size}
+    textLength={mark.fitted_width()}
+    lengthAdjust="spacingAndGlyphs"
+    ...
+  >
+    {mark.text}
+  </text>
 }
 
 pub view Rim() {
   <g class="rim" aria-hidden="true">
-    for column in 0..columns {
-      <Writing
-        point={Point { x: F64(column) + 0.5, y: F64(rows) + 0.5, z: 0.0 }}
-        words="{column + 1}"
-      />
-    }
-    for row in 0..rows {
-      <Writing
-        point={Point { x: F64(columns) + 0.5, y: F64(row) + 0.5, z: 0.0 }}
-        words={address_of(row * columns)[..1]}
-      />
-    }
+    for mark in layers.rim key mark.text { <Writing mark={mark}/> }
   </g>
 }
 
 pub view Numbers() {
-  <g class="numbers" font-size={number_font_size} aria-hidden="true">
-    for number in layers.numbers {
-      <text
-        x={number.at.x}
-        y={number.at.y}
-        data-cell={address_of(number.cell)}
-        class.on-dark={layers.tints[number.cell]?.is_dark() else false}
-      >
-        {number.digits}
-      </text>
+  <g class="numbers" aria-hidden="true">
+    for mark in layers.numbers key mark.cell {
+      cell = mark.cell else continue
+      <Writing
+        mark={mark}
+        data-cell={address_of(cell)}
+        class.on-dark={layers.tints[cell]?.is_dark() else false}
+      />
     }
   </g>
 }

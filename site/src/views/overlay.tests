@@ -1,9 +1,11 @@
 import json
 import random
-import test_tabs { BoundingBox, BrowserTab, css, open_tab }
-import ../drawing/camera { Dot }
+import test_tabs { BoundingBox, BrowserTab, css, open_tab, wait }
+import ../drawing/camera { Angle, Camera, Dot, model_angle }
+import ../drawing/shadows { Shadow }
+import ../drawing/space { blocks_of, middle_of }
 import ../examples { Example }
-import ../rules/grid { all_cells }
+import ../rules/grid { address_of, all_cells }
 import ../rules/study { Study }
 import ../rules/towns { town }
 import ../steps { click, dot_at, drag, number_on, show_plan }
@@ -101,4 +103,62 @@ test "no numbers run together, whatever the site, the layer, the view, the zoom 
       if is_zoomed { tab.click("Zoom") }
     }
   }
+}
+
+test "a plan shows every number, however it's turned" {
+  set_time_limit(120s)
+  tab = open_tab("/")
+  tab.click("Inspect and turn")
+  tab.click("Headroom")
+  for (example, count) in [(Example.foundry, 180), (Example.blank, 768)] {
+    tab.store(:local, "study", json.encode(example.study()))
+    show_plan(tab)
+    for _ in 0..6 {
+      expect tab.count(css(".numbers text")) == count and tab.count(css(".rim text")) == 32 + 24
+      drag(tab, Dot { x: 500.0, y: 350.0 }, Dot { x: 430.0, y: 360.0 })
+    }
+  }
+}
+
+test "each number in sight stands on its cell, unless one that's shown is in its way" {
+  set_time_limit(240s)
+  study = each(Example.foundry.study(), dense(0))
+  tab = open_tab("/")
+  tab.set_frame_rate(4)
+  tab.store(:local, "study", json.encode(study))
+  tab.click("Headroom")
+
+  var left_out = 0
+  for turn in 0..3 {
+    camera =
+      Camera(Angle { ..model_angle, turn: model_angle.turn + 45.0 * F64(turn) }, study.plan.site)
+    hidden = blocks_of(study.plan.heights()).map(block => Shadow(block, camera.eye))
+    model = tab.bounding_box(css("#model"))
+    pixel = model.width / 1000.0
+    shown = tab.bounding_boxes(css(".numbers text")).map(box => Dot {
+      x: (box.x + box.width / 2.0 - model.x) / pixel,
+      y: (box.y + box.height / 2.0 - model.y) / pixel,
+    })
+
+    var on_their_cells = 0
+    for cell in all_cells {
+      top = middle_of(cell, study.plan.height(cell))
+      if not study.plan.can_build_on(cell) or hidden.any(it => it.has(top)) { continue }
+      dot = camera.project(top)
+      if shown.any(it => (it.x - dot.x).hypot(it.y - dot.y) < 1.0) {
+        on_their_cells += 1
+      } else {
+        // That's within two digits and a space across, and a line down.
+        is_crowded = shown.any(it => (it.x - dot.x).abs() < 18.0 and (it.y - dot.y).abs() < 13.0)
+        expect (address_of(cell), is_crowded) == (address_of(cell), true)
+        left_out += 1
+      }
+    }
+
+    expect on_their_cells >= shown.size
+    tab.click("Turn right")
+    wait(1s)
+  }
+
+  expect left_out > 0
 }
