@@ -1,7 +1,7 @@
 // The names that are written on the model.
 import browser
 import ../drawing/camera { Dot }
-import ../drawing/marks { Bounds }
+import ../drawing/marks { Bounds, has_digit }
 import ../drawing/space { middle_of }
 import ../drawing/tags { Tag, bounds_of_number, spread_out }
 import ../rules/grid { Cell, column_of, row_of }
@@ -31,14 +31,22 @@ pub view Labels() {
     []
   }
 
+  live tags = spread_out(place_tags() + culprit_tags(), @font_size, @reserved)
+    .map(tag => tag.clear_of(layers.marks, @font_size))
+
   // On a plate or among headroom numbers, a line is fitted to the width that was guessed for it, so
   // that no font or choice of letters can carry it off the one or over the other.
   fn fitted(tag: Tag, ems: F64) -> F64? {
     if @reserved.is_empty() and tag.tone != :culprit { none } else { ems * @font_size }
   }
 
+  // So is a name with a digit, which has to keep off the numbers on any layer.
+  fn fitted_name(tag: Tag) -> F64? {
+    if has_digit(tag.name) { tag.name_ems() * @font_size } else { fitted(tag, tag.name_ems()) }
+  }
+
   <g font-size={@font_size} aria-hidden="true" on.mount={follow_size()}>
-    for index, tag in spread_out(place_tags() + culprit_tags(), @font_size, @reserved) key index {
+    for index, tag in @tags key index {
       <g class="label tone-{tag.tone.name}" transform="translate({tag.at.x} {tag.at.y})">
         if tag.tone == :culprit {
           <rect
@@ -49,9 +57,9 @@ pub view Labels() {
             rx="5"
           />
         }
-        <text textLength={fitted(tag, tag.name_ems())} lengthAdjust="spacingAndGlyphs">
-          {tag.name}
-        </text>
+        if not tag.name.is_empty() {
+          <text textLength={fitted_name(tag)} lengthAdjust="spacingAndGlyphs">{tag.name}</text>
+        }
         if not tag.note.is_empty() {
           <text
             class="note"

@@ -1,4 +1,8 @@
 text { text-anchor: middle; dominant-baseline: central; font-variant-numeric: tabular-nums }
+
+/* Otherwise tiny digits are rounded up to whole pixels, and take up the gaps between them. */
+@container (max-width: 600px) { text { text-rendering: geometricPrecision } }
+
 .rim { fill: #5f4f33 }
 .numbers { font-weight: 600; fill: #2a2530 }
 .on-dark { fill: white }

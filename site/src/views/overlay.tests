@@ -105,6 +105,12 @@ test "no numbers run together, whatever the site, the layer, the view, the zoom 
   }
 }
 
+test "a label that no number is in the way of keeps both of its lines in plan" {
+  tab = open_tab("/")
+  show_plan(tab)
+  expect tab.texts(css(".label text")).size == 10
+}
+
 test "a plan shows every number, however it's turned" {
   set_time_limit(120s)
   tab = open_tab("/")
