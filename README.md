@@ -10,41 +10,50 @@ tried in Chromium.
     stet prove
     stet release        # writes the site to site/dist
 
-## Questions for the owner
-
-The spec doesn't settle these, and no claim rules out what they describe.
-
-1. **May a protected place be cleared?** It may today, and it then has no minimum to miss. Clearing
-   Foundry Green and Anvil Playground and building on them gets "The brief is met", and a park
-   that's short passes once it's cut down to its sunniest cells. The brief could instead ask for a
-   least area of each kind.
-2. **Is the middle of each cell enough?** It flatters a place that lies against a wall. With nine
-   points a cell, every two minutes, Skipper gardens gets about 10 h 22 min where the page shows
-   11 h 54 min. It, Schoolyard and The Courtyard would then start below their minimums. More points
-   would be slower, and the examples would need new minimums.
-3. **Is a minimum for a place's average, or for all of it?** It's for the average. Foundry Green
-   passes with 16 of its 48 cells below the minimum.
-4. **Should the brief have a day of its own?** It's judged on whichever day is chosen. The Courtyard
-   passes in March, and gets 1 minute of sun on December 21.
-5. **Should neighbors' windows be protected?** Only their yards and playgrounds are, so a tower may
-   darken a neighbor that has neither.
-6. **Is it acceptable that a browser which is killed can lose the last minute's changes?** Stet's
-   `:unsent` storage would keep them, but an older build of the page wouldn't find a study there.
-
 ## Using it
 
 - **Drag on the site** to raise or lower stories, or to lay parks, playgrounds, yards and streets.
   That works in 3D and in plan, with a mouse, a finger or the keyboard. Press `?` for the keys.
 - **Choose a day and a latitude,** and play the day to watch the shadows move.
-- **Click a park, a playground or a yard** to see which buildings shade it, and for how long.
+- **Click a park, a playground or a yard** to see which buildings shade it, for how long, and how
+  many of its cells get less than the minimum.
 - **Open Headroom** to see how many more stories each cell could take by itself. Inspect a cell to
   learn which place limits it, and to fill it. No label covers a number: one that would is lifted a
   little, or else left out.
 - **Meet the brief.** Each of three made-up sites asks for more floor area without leaving any place
-  short of sun. There's a blank sheet too, and you can change the target and the minimums.
+  short of sun, or the site with less park or playground. There's a blank sheet too, and you can
+  change the target, the least areas and the minimums.
 
 The open study is saved in the browser. So are the last ten that an example or a file has replaced,
 which the site menu leads back to. Download a study to keep it for good or pass it on.
+
+## When the brief is met
+
+The page says that the brief is met just when there's a target, the floor area reaches it, no place
+is short of sun on the chosen day, and the site has the least area of each kind of place.
+
+- A place may be cleared, cut down or moved. Least areas stop no stroke, and change no sun, headroom
+  or floor area. The brief shows a line for each kind that has less than its least area.
+- A kind's area is 36 m² for each of its cells inside the site, in any number of places. Neighbors'
+  places don't count, and no kind counts for another. Exactly the least area is enough.
+- A least area is entered, refused, saved and undone as the target is, and 0 asks for none. Each
+  example asks for what it starts with. A study that was saved without least areas asks for none.
+- The brief has no day of its own, so the verdict names the chosen one: "The brief is met on June 21".
+- A minimum is for a place's average, so a place can pass with some of its cells below it. Its
+  details count those, and a cell that gets exactly the minimum isn't one of them.
+- "No place is protected yet" has no tick, and doesn't itself keep the brief from being met.
+
+## Numbers on the model
+
+No number covers another, or stands so close that the two read as one, on any layer and in any view.
+
+- A number is never moved off its cell. It's left out, and only where one that's shown is less than
+  a space to its side or a line above or below it. Inspecting the cell still gives its headroom.
+- The cell that's nearer to the viewer keeps its number. The rim's numbers and letters give way to
+  the cells'.
+- Plan shows every cell's number. When it's turned to a slant, they're set smaller to fit.
+- A line of a place's label that has a digit, such as "8 h" or "Yard at G23", gives way to all of
+  those. Outside Headroom, a name without one, or a building's name on its plate, may hide a number.
 
 ## What counts as one building
 
@@ -75,6 +84,7 @@ page can't panic.
 | Adding height, to one cell or to many, never increases the sun on any ground cell. So a stroke that raises gives no cell more sun, and any other stroke takes none. | shade.stet, brush.stet |
 | Every cell of a park, a playground or a yard is in exactly one place, and no other cell is. A place is one piece of one kind of ground, reaches as far as that ground does, and has that kind's minimum. If its cells have given names, it's shown by one that begins with one of those. | places.stet, patches.stet, landmarks.stet, findings.stet |
 | A place's sun is the average of its cells', rounded down, on the study's day and at its latitude. It's called short just when that's below its minimum. | findings.stet |
+| The brief is met just when there's a target, the floor area reaches it, no place is short of sun on the study's day, and the site has the least area of park, of playground and of yard. So it's never met with none of a kind that it asks for. | verdict.stet, areas.stet |
 | Building one cell up to its headroom never drops a protected place below its minimum, and takes nothing from one that's already below. That covers every place, on the study's day and at its latitude. | findings.stet, headroom.stet |
 | Headroom isn't understated. On a cell that can be built on, one story more would pass the height limit or take too much from some place. Any other cell has none. | findings.stet, headroom.stet |
 | Filling a cell adds all of its headroom in the chosen use, builds nothing else, and spares every place. | findings.stet |
@@ -109,8 +119,11 @@ with the code.
   tests open towns, set the day, the latitude and a minimum by their controls, read back the floor
   area, the sun, the headroom and the buildings that shade a place, and fill a cell. Fixed cases
   cover the cell under the pointer, the cells that a rename is given, and Undo.
-- **Which places are named as limiting a cell, and the year's chart,** are compared with the slow
-  model on the page. The day's chart and each use's floor area have cases worked by hand.
+- **That the page shows the verdict, and how much is still to find,** is read back on towns that have
+  just enough of everything, or too little of one thing.
+- **Which places are named as limiting a cell, how many cells are below a minimum, and the year's
+  chart,** are compared with the slow model on the page. The day's chart and each use's floor area
+  have cases worked by hand.
 - **That a building's time alone is the sun that would come back without it** is compared with
   tearing each one down, on generated plans and towns.
 - **The names that the page makes up,** and the addresses that it adds, have plain tests. That no two
@@ -118,6 +131,12 @@ with the code.
 - **That work isn't lost** has no claim. Page tests make each kind of change in a tab that has missed
   another's save, compare Undo with a model, go back to studies that were replaced, and leave the page
   with text in each field. If two tabs save within a few milliseconds, one change may still be lost.
+- **That a study without least areas still opens** is tested from a file, the browser and the site
+  menu, and `stet check` compares the saved types with those in saved/.
+- **That no numbers run together** is measured in the browser, on varied sites, layers, views, zooms
+  and widths. Claims in drawing/marks.stet prove that the rooms kept for the cells' and the rim's
+  numbers don't overlap, that none is moved, and that one is left out only for one that's shown. That
+  the digits stay in their room, that labels give way, and that Plan shows them all is only tested.
 - **That no label covers a headroom number** is measured in the browser, on varied sites, names,
   views and widths. A claim in drawing/tags.stet has every label pass the layout's own check for
   overlap, but doesn't say that the check is right, or that the text stays inside its box. That
@@ -131,22 +150,27 @@ A study from a file or from the browser's storage is checked as it's read. One t
 where none may stand, or a number out of range, is refused. The page says so, and offers a saved one
 as a download. A study's title and names aren't checked.
 
-## What the brief left open
+## Limits, and what the spec left open
 
 - A cell is 6 m square, every story is 3.3 m high, and buildings stop at 30 stories.
 - Sun is sampled at the middle of each cell, every 10 minutes from sunrise to sunset, in solar time.
   The ground is flat and the sky clear, nothing stands beyond the grid, and refraction is ignored.
   So it's a sketch, and not a study to submit with a planning application.
+- The middle of a cell flatters a place that lies against a wall. With nine points a cell, every two
+  minutes, Skipper gardens gets about 10 h 22 min where the page shows 11 h 54 min. It, Schoolyard
+  and The Courtyard would then start below their minimums.
 - A protected place is a patch of park, playground or yard whose cells share sides. Its sun is the
-  average of its cells', so a corner of it may get less than the minimum. Each kind has one minimum.
-- Neighbors are protected by their yards. Light at their windows isn't measured. Their buildings
-  cast shadows, but can't be changed and aren't floor area.
+  average of its cells'. Each kind has one minimum.
+- Neighbors are protected by their yards and playgrounds. Light at their windows isn't measured, so a
+  tower may darken a neighbor that has neither. Their buildings cast shadows, but can't be changed
+  and aren't floor area.
 - Minimums and headroom are for the chosen day. The brush may go past the headroom, and the page
   then says which places are short. The examples' minimums are tight to make a puzzle, and come from
   no city's code.
 - Any shortcut drops a stroke that's under way. The keyboard turns the model but doesn't tilt it.
 - Undo leaves the chosen day alone, unless it brings back another study, which has its own. It's
   forgotten at a reload, and when another tab changes the study.
+- A browser that's killed can lose the last minute's changes.
 
 ## The code
 
