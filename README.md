@@ -53,7 +53,7 @@ No number covers another, or stands so close that the two read as one, on any la
   the cells'.
 - Plan shows every cell's number. When it's turned to a slant, they're set smaller to fit.
 - A line of a place's label that has a digit, such as "8 h" or "Yard at G23", gives way to all of
-  those. Outside Headroom, a name without one, or a building's name on its plate, may hide a number.
+  those. A name without one, or a building's name on its plate, may hide any but a headroom number.
 
 ## What counts as one building
 
