@@ -23,9 +23,35 @@ tried in Chromium.
 - **Meet the brief.** Each of three made-up sites asks for more floor area without leaving any place
   short of sun, or the site with less park or playground. There's a blank sheet too, and you can
   change the target, the least areas and the minimums.
+- **Set up the site** to study a plot of your own: draw its line, build what's around it, and give it
+  a bearing and a title.
 
 The open study is saved in the browser. So are the last ten that an example or a file has replaced,
 which the site menu leads back to. Download a study to keep it for good or pass it on.
+
+## Setting up the site
+
+Set-up alone changes the site's line and what's beyond it. It's off when the page opens, and stays
+as it is through Undo or a change of study. Its tools use the same brushes, and a stroke is one Undo.
+
+- **The line.** "Add to site" and "Take from site" move cells across it, and Shift swaps the two. The
+  site may be any shape, with holes, in pieces or empty. An empty one has no ratio.
+- A cell that crosses keeps its ground, height and name. Stories that leave become a neighbor's, and
+  those that come in become homes, whatever they once were. The page says how much floor area that is.
+- The line parts buildings, and doesn't part places. It's dashed where a building hides it.
+- **The surroundings.** "Raise neighbors" and "Lower neighbors" work on open ground, between 0 and 30
+  stories. Park, Playground, Yard, Street and Clear replace whatever is on a cell. All of these
+  change only cells outside the line, and names are kept and lost as on the site.
+- **The bearing** is the direction that row A's side faces, in whole degrees clockwise from north,
+  from 0 to 359. It's entered, refused, saved and undone as the target is. Everything about the sun
+  follows it, while the grid stays where it is on the screen and the compass points to true north.
+- **The title** has up to 40 characters, not counting spaces at its ends, which are dropped. A blank
+  or a longer one leaves the old one. The site menu and the download's name use it.
+- Each mode remembers its own tool. In set-up, P and X lay a park and clear outside the line, and H, O
+  and S all choose "Raise neighbors". Switching modes drops a stroke that's under way.
+- The view holds still during a stroke. In set-up it leaves room for 30 stories on every cell, and
+  otherwise for 30 on the site and for the neighbors as they stand.
+- A study that was saved before there was set-up opens with the same line and a bearing of 0.
 
 ## When the brief is met
 
@@ -162,8 +188,8 @@ as a download. A study's title and names aren't checked.
 - A protected place is a patch of park, playground or yard whose cells share sides. Its sun is the
   average of its cells'. Each kind has one minimum.
 - Neighbors are protected by their yards and playgrounds. Light at their windows isn't measured, so a
-  tower may darken a neighbor that has neither. Their buildings cast shadows, but can't be changed
-  and aren't floor area.
+  tower may darken a neighbor that has neither. Their buildings cast shadows, but aren't floor area,
+  and only set-up changes them.
 - Minimums and headroom are for the chosen day. The brush may go past the headroom, and the page
   then says which places are short. The examples' minimums are tight to make a puzzle, and come from
   no city's code.
