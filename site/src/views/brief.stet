@@ -34,7 +34,7 @@ pub view Brief() {
     if survey.study.target > 0 {
       <Goal is_met={@missing_area == 0}>
         if @missing_area > 0 {
-          "{@missing_area.with_commas()} m² still to find"
+          "{@missing_area.with_commas()} m² of floor area still to find"
         } else {
           "The floor area is reached"
         }

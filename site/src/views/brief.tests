@@ -30,7 +30,7 @@ fn heading(tab: BrowserTab) -> Text { tab.texts(css(".brief h2")).join("") }
 fn goals(tab: BrowserTab) -> List<Text> { tab.texts(css(".brief .goal")) }
 
 fn areas_to_find(tab: BrowserTab) -> List<Text> {
-  goals(tab).filter(goal => goal.contains("m² of"))
+  goals(tab).filter(goal => goal.contains("m² of") and not goal.contains("floor area"))
 }
 
 test "building over the park and the playground doesn't meet the brief" {
@@ -215,7 +215,7 @@ test "in any town, the brief is met with just enough of everything, and not with
 
       expect (seed, miss, heading(tab)) == (seed, miss, verdict)
       expect goals(tab).filter(goal => goal.ends_with("still to find")) == match miss {
-        :floor_area => ["1 m² still to find"]
+        :floor_area => ["1 m² of floor area still to find"]
         :area(kind) => ["1 m² of {kind.name} still to find"]
         else => []
       }

@@ -30,7 +30,8 @@ test "the brief is met only with both the floor area and the sun" {
   tab.type("Least area of playground", "0")
   tab.type("Target", "1116")
   tab.press("enter")
-  expect tab.is_visible("36 m² still to find") and tab.texts(css(".brief h2")) == ["The brief"]
+  expect tab.is_visible("36 m² of floor area still to find")
+    and tab.texts(css(".brief h2")) == ["The brief"]
   tab.type("Stories a stroke", "1")
   click(tab, plan_dot("O18"))
   expect tab.texts(css(".brief h2")) == ["The brief is met on March 20"]
@@ -43,6 +44,6 @@ test "a target that isn't an area is turned down" {
   for mistake in ["-5", "lots", ""] {
     tab.type("Target", mistake)
     tab.press("tab")
-    expect tab.is_visible("5,848 m² still to find") and tab.is_disabled("Undo")
+    expect tab.is_visible("5,848 m² of floor area still to find") and tab.is_disabled("Undo")
   }
 }
