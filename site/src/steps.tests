@@ -4,6 +4,7 @@ import test_tabs { BrowserTab, css, wait }
 import ./drawing/camera { Angle, Camera, Dot, model_angle, plan_angle }
 import ./drawing/colors { Color }
 import ./drawing/space { middle_of }
+import ./rules/plan { Plan }
 import ./rules/samples { at, between }
 import ./rules/study { Study }
 
@@ -11,7 +12,7 @@ pub const culprit_rows = css(".culprits tbody tr:has(.culprit-name)")
 
 // Where the top of a cell is drawn, on a site of the examples' size.
 pub fn dot_at(address: Str, stories: Int = 0, angle: Angle = model_angle) -> Dot {
-  Camera(angle, between("H7", "S26")).project(middle_of(at(address), stories))
+  Camera(angle, Plan(between("H7", "S26"))).project(middle_of(at(address), stories))
 }
 
 pub fn plan_dot(address: Str) -> Dot { dot_at(address, angle: plan_angle) }

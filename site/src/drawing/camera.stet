@@ -1,7 +1,8 @@
 // Maps the model to the picture and back, without perspective. The plan is the view from above.
-import ../rules/grid { Cell, Heights, Rectangle, all_cells, columns, max_stories, rows }
+import ../rules/grid { Cell, Heights, all_cells, columns, max_stories, rows }
+import ../rules/plan { Plan }
 import ./shadows { Shadow }
-import ./space { Block, Point, block_on, middle_of }
+import ./space { Block, Point, block_on, blocks_of, middle_of }
 
 pub const picture_width = 1000.0
 pub const picture_height = 700.0
@@ -30,15 +31,19 @@ pub const plan_angle = Angle { turn: 0.0, tilt: 90.0 }
 // `right`, `down` and `eye` are the model's directions across, down and out of the picture.
 pub type Camera { right: Point, down: Point, pub readonly eye: Point, scale: F64, origin: Dot }
 
-// The view leaves room for the tallest towers, so that it holds still while they're painted.
-pub fn Camera.new(angle: Angle, site: Rectangle) -> Camera {
+// The view leaves room for the neighbors, and for the tallest towers on the site, so that it holds
+// still while those are painted.
+pub fn Camera.new(angle: Angle, plan: Plan) -> Camera {
   (turn, tilt) = (angle.turn.to_radians(), angle.tilt.to_radians())
   right = Point { x: turn.cos(), y: -turn.sin(), z: 0.0 }
   down = Point { x: turn.sin() * tilt.sin(), y: turn.cos() * tilt.sin(), z: -tilt.cos() }
   eye = Point { x: turn.sin() * tilt.cos(), y: turn.cos() * tilt.cos(), z: tilt.sin() }
 
-  envelope = block_on(site.from, max_stories).joined(block_on(site.to, max_stories))
-  corners = (Block { ..board, top: -board_thickness }).roof() + board.roof() + envelope.roof()
+  envelope: Heights =
+    all_cells.map(cell => if plan.site.has(cell) { max_stories } else { plan.height(cell) })
+  corners = (Block { ..board, top: -board_thickness }).roof()
+    + board.roof()
+    + blocks_of(envelope).flat_map(block => block.roof())
   (left, far_right) = extent(corners, right)
   (top, bottom) = extent(corners, down)
   scale = min(

@@ -1,4 +1,5 @@
 import ../rules/grid { whole_grid }
+import ../rules/plan { Plan }
 import ../rules/samples { between }
 import ./camera { Angle, plan_angle }
 import ./space { middle_of }
@@ -16,7 +17,7 @@ test "a number needs a space beside it and a line to itself, and only from those
 
 test "however a plan is turned, two digits fit on every cell, in type that shrinks only on a slant" {
   for turn in 0..360 {
-    camera = Camera(Angle { ..plan_angle, turn: F64(turn) }, whole_grid)
+    camera = Camera(Angle { ..plan_angle, turn: F64(turn) }, Plan(whole_grid))
     scale = type_scale_in_plan(camera)
     marks = between("J10", "N14").cells().map(cell => Mark {
       at: camera.project(middle_of(cell, cell % 31)),

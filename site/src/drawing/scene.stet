@@ -67,8 +67,9 @@ fn Painter.add_ground(edit self) {
   }
 
   for color, faces in tiles { @add_solid(faces, color) }
-  site = block_on(@scene.plan.site.from, 0).joined(block_on(@scene.plan.site.to, 0))
-  @shapes.push(Shape { outlines: @flatten([site.roof()]), edge: site_line, edge_width: 1.4 })
+  site = @scene.plan.site
+  line = site.cells().flat_map(cell => edges(@scene.plan, cell, beside => not site.has(beside)))
+  @shapes.push(Shape { outlines: @flatten(line), edge: site_line, edge_width: 1.4 })
   @shapes.push(Shape { outlines: @flatten(fences(@scene.plan)), edge: fence_line, edge_width: 1.4 })
   @add_shadows(board.roof())
 }

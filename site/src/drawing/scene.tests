@@ -7,12 +7,7 @@ fn fills_of_mixed_tower(angle: Angle) -> List<Text> {
   build(edit plan, "M10", "M10", 4, use: :homes)
   build(edit plan, "M10", "M10", 1, use: :shops)
   sun = Sun { east: 0.0, south: 0.6, up: 0.8 }
-  scene = Scene {
-    plan,
-    tints: List.filled(cell_count, none),
-    camera: Camera(angle, whole_grid),
-    sun,
-  }
+  scene = Scene { plan, tints: List.filled(cell_count, none), camera: Camera(angle, plan), sun }
 
   shapes_of(scene).filter_map(shape => shape.fill)
 }

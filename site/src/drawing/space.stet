@@ -28,17 +28,6 @@ pub fn block_on(cell: Cell, stories: Int) -> Block {
   Block { west, east: west + 1.0, north, south: north + 1.0, top: level_of(stories) }
 }
 
-// The smallest block that holds both.
-pub fn Block.joined(self, other: Block) -> Block {
-  Block {
-    west: min(@west, other.west),
-    east: max(@east, other.east),
-    north: min(@north, other.north),
-    south: max(@south, other.south),
-    top: max(@top, other.top),
-  }
-}
-
 // The corners go clockwise from the northwest.
 pub fn Block.roof(self) -> List<Point> {
   [

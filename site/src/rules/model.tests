@@ -6,11 +6,7 @@ import ./shade { Ray }
 import ./study { Study }
 import ./sun { rays_of }
 
-pub fn is_on_site(study: Study, cell: Cell) -> Bool {
-  (a, b) = (study.plan.site.from, study.plan.site.to)
-  (cell % 32 - a % 32) * (cell % 32 - b % 32) <= 0
-    and (cell / 32 - a / 32) * (cell / 32 - b / 32) <= 0
-}
+pub fn is_on_site(study: Study, cell: Cell) -> Bool { study.plan.site.is_inside[cell] }
 
 pub fn area_on_site(study: Study, kind: Ground) -> Int {
   var area = 0

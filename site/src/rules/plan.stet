@@ -1,6 +1,7 @@
 // What's on each cell, and the only ways to change it.
 import json { Json }
 import ./grid { Cell, Heights, Rectangle, Stories, cell_count, max_stories }
+import ./site { Site }
 
 // The uses are listed as they're stacked, from the street upward.
 pub table Use | label: Str {
@@ -44,7 +45,7 @@ fn Stack.plus(self, use: Use, stories: Int) -> Stack {
 // The designer paints `stacks` inside the site. Around it stand the neighbors' `existing` stories,
 // which cast shadows but are nobody's floor area.
 pub type Plan {
-  pub readonly site: Rectangle,
+  pub readonly site: Site,
   pub readonly ground: List<Ground>,
   pub readonly stacks: List<Stack>,
   pub readonly existing: List<Stories>,
@@ -58,11 +59,28 @@ pub type Plan {
     @existing[cell] == 0 or (not @site.has(cell) and @ground[cell] == :open)
   }
 
-pub Plan is Json
+pub Plan is Json {
+  version = 2
+  fn upgrade(take old: PlanV1) -> Plan {
+    Plan { site: Site(old.site), ground: old.ground, stacks: old.stacks, existing: old.existing }
+  }
+}
+
+// A plan as it was saved while a site had to be a rectangle.
+type PlanV1 { site: Rectangle, ground: List<Ground>, stacks: List<Stack>, existing: List<Stories> }
+  claim @ground.size == cell_count and @stacks.size == cell_count and @existing.size == cell_count
+  claim every cell in 0..cell_count {
+    @stacks[cell].stories() == 0 or (@site.has(cell) and @ground[cell] == :open)
+  }
+  claim every cell in 0..cell_count {
+    @existing[cell] == 0 or (not @site.has(cell) and @ground[cell] == :open)
+  }
+
+pub PlanV1 is Json
 
 pub fn Plan.new(site: Rectangle) -> Plan {
   Plan {
-    site,
+    site: Site(site),
     ground: List.filled(cell_count, Ground.open),
     stacks: List.filled(cell_count, Stack {}),
     existing: List.filled(cell_count, Stories(0)),

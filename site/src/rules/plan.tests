@@ -44,11 +44,19 @@ test "so is one that has a story off the site, a neighbor on it, a tower too hig
   plan.surround(1, :open, 5)
   saved = json.encode(plan)
   (sound, damaged) = each(
-    (`"from":0,"to":0`, `"from":2,"to":2`),
-    (`"to":0`, `"to":1`),
+    (`[true,false,`, `[false,false,`),
+    (`[true,false,`, `[true,true,`),
+    (`[true,false,`, `[true,`),
     (`"shops":0,"offices":0,"homes":3`, `"shops":28,"offices":0,"homes":3`),
     (`[0,5,0,`, `[0,5,`),
   )
   expect saved.contains(sound) and json.try_decode<Plan>(saved) == plan
   expect json.try_decode<Plan>(saved.replace(sound, damaged)) is none
+}
+
+test "a rectangular site has just the cells between its corners" (a: Cell, b: Cell) {
+  expect Site(Rectangle { from: a, to: b }).cells() == grid.all_cells.filter(cell => {
+    (cell % 32 - a % 32) * (cell % 32 - b % 32) <= 0
+      and (cell / 32 - a / 32) * (cell / 32 - b / 32) <= 0
+  })
 }

@@ -5,7 +5,8 @@ import ./study { Study }
 // A study takes some 40 KB, and the browser has room for 5 MB.
 const most_studies = 10
 
-pub data Shelf is Json { studies: List<Study> = [] }
+pub data Shelf { studies: List<Study> = [] }
+pub Shelf is Json { is_saved = true }
 
 pub fn Shelf.put(edit self, take study: Study) {
   @studies.retain(other => other != study)

@@ -9,7 +9,7 @@ import ./sun { Day, Latitude }
 
 // `names` has a name for each cell that has one, so a name survives when a part is torn down.
 // `target` is the floor area that's asked for, or 0 if there's none.
-pub data Study is Json {
+pub data Study {
   title: Text,
   plan: Plan,
   latitude: Latitude,
@@ -19,6 +19,8 @@ pub data Study is Json {
   least_areas: LeastAreas = LeastAreas {},
   names: Map<Cell, Text> = Map(),
 }
+
+pub Study is Json { is_saved = true }
 
 pub type Target = Int where 0 <= it <= 1_000_000, "Enter an area from 0 to 1,000,000."
 

@@ -1,4 +1,6 @@
+import codec
 import json
+import sha256
 import test_tabs { css, open_blank_tab, open_tab, role, wait }
 import ../examples { Example }
 import ../rules/samples { build, lay }
@@ -122,17 +124,28 @@ test "each study that's been replaced can be had back whole, whatever has become
   expect tab.count(role(:menuitem), showing: "Back to") == towns.size - 1
 }
 
-// A study's text as the page wrote it before there were least areas.
-fn old_text(study: Study) -> Text {
+// A study's text as the page wrote it while a site had to be a rectangle. At first there were no
+// least areas either.
+fn old_text(study: Study, has_least_areas: Bool = false) -> Text {
+  (plan, cells) = (study.plan, study.plan.site.cells())
+  old_plan = json.fill(
+    `{"site": {"from": ?, "to": ?}, "ground": ?, "stacks": ?, "existing": ?}`,
+    cells[0],
+    cells[cells.size - 1],
+    plan.ground,
+    plan.stacks,
+    plan.existing,
+  )
   fields = [
     ("title", json.encode(study.title)),
-    ("plan", json.encode(study.plan)),
+    ("plan", old_plan),
     ("latitude", json.encode(study.latitude)),
     ("day", json.encode(study.day)),
     ("minimums", json.encode(study.minimums)),
     ("target", json.encode(study.target)),
+    ("least_areas", json.encode(study.least_areas)),
     ("names", json.encode(study.names)),
-  ]
+  ].filter(((name, _)) => has_least_areas or name != "least_areas")
   "\{{fields.map(((name, value)) => "\"{name}\":{value}").join(",")}}"
 }
 
@@ -167,6 +180,21 @@ test "such a study opens from a file, from the browser and from the site menu" {
 
   expect least_areas(tab) == ["0", "0", "0"]
   expect tab.texts(css("#floor-area, .brief h2")) == ["26,064 m²", "The brief is met on March 20"]
+}
+
+test "a Foundry Block that was downloaded before there was set-up is the same as today's" {
+  text = old_text(Example.foundry.study(), has_least_areas: true)
+
+  // This is the hash of a file that the old page downloaded.
+  expect codec.hex(sha256.sha256(text))
+    == "fc47ade3e7d796bd4fd01d4a2c2787b251b72c0a92208bbf77c828f072b1828d"
+  expect json.try_decode<Study>(text) == Example.foundry.study()
+}
+
+test "an old file is refused if it has a neighbor inside its line, or my stories outside it" {
+  text = old_text(Example.foundry.study())
+  (sound, damaged) = each((`"from":230`, `"from":224`), (`"from":230`, `"from":231`))
+  expect text.contains(sound) and json.try_decode<Study>(text.replace(sound, damaged)) is none
 }
 
 const unreadable_notice = "The study that was last saved here can't be read, so this is another."

@@ -44,7 +44,7 @@ fn visit_town(tab: BrowserTab, seed: Int) -> Study {
 }
 
 fn dot_of(shown: Study, cell: Cell) -> Dot {
-  Camera(plan_angle, shown.plan.site).project(middle_of(cell, shown.plan.height(cell)))
+  Camera(plan_angle, shown.plan).project(middle_of(cell, shown.plan.height(cell)))
 }
 
 test "a town's floor area, sun and headroom are shown for the day and latitude that are shown" {

@@ -2,6 +2,7 @@
 import ../drawing/camera { Angle, Camera, model_angle, plan_angle }
 import ../drawing/shadows { Shadow }
 import ../drawing/space { Point, blocks_of }
+import ./editing
 import ./survey
 
 const glide_milliseconds = 350.0
@@ -13,8 +14,9 @@ pub var angle = model_angle
 var goal = model_angle
 pub var is_zoomed = false
 
-live site = survey.plan.site
-pub live lens = Camera(@angle, @site)
+// It's the plan without the stroke that's under way, so the view holds still during one.
+live framed = editing.study.plan
+pub live lens = Camera(@angle, @framed)
 pub live is_plan = @goal.tilt == plan_angle.tilt
 
 // What a building hides is what it would shade from a light at the viewer's eye.

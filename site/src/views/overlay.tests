@@ -136,8 +136,7 @@ test "each number in sight stands on its cell, unless one that's shown is in its
 
   var left_out = 0
   for turn in 0..3 {
-    camera =
-      Camera(Angle { ..model_angle, turn: model_angle.turn + 45.0 * F64(turn) }, study.plan.site)
+    camera = Camera(Angle { ..model_angle, turn: model_angle.turn + 45.0 * F64(turn) }, study.plan)
     hidden = blocks_of(study.plan.heights()).map(block => Shadow(block, camera.eye))
     model = tab.bounding_box(css("#model"))
     pixel = model.width / 1000.0
