@@ -18,6 +18,7 @@ pub fn Color.darker(self, percent: Int) -> Color {
 
 pub const board_color = Color(0xe4d5b7)
 pub const site_color = Color(0xfbf6ea)
+pub const site_line_color = Color(0x7a3408)
 pub const outside_color = Color(0xebe6da)
 pub const street_color = Color(0xd3d0ca)
 pub const plaster_color = Color(0xfafaf7)

@@ -2,9 +2,11 @@
 import ../rules/grid { Cell, all_cells, moved }
 import ../rules/plan { Plan, Use }
 import ../rules/sun { Sun }
+import ./boundary { boundary_of }
 import ./camera { Camera, Dot, board, board_thickness }
 import ./colors {
-  Color, board_color, color_of_use, plaster_color, outside_color, site_color, street_color,
+  Color, board_color, color_of_use, plaster_color, outside_color, site_color, site_line_color,
+  street_color,
 }
 import ./shadows { Shadow, shaded_parts }
 import ./space { Point, block_on, blocks_of, level_of }
@@ -15,7 +17,6 @@ const glass = "rgb(40 48 80 / 0.24)"
 const studio_light = Point { x: -0.4, y: 0.6, z: 0.7 }
 const eave_line = "rgb(60 45 50 / 0.6)"
 const fence_line = "rgb(28 74 48)"
-const site_line = "rgb(150 84 30)"
 
 // Where the outlines overlap, they're painted once.
 pub data Shape {
@@ -46,6 +47,7 @@ pub fn shapes_of(take scene: Scene) -> List<Shape> {
     painter.add_roof(cell)
   }
 
+  painter.add_site_line()
   painter.shapes
 }
 
@@ -67,11 +69,19 @@ fn Painter.add_ground(edit self) {
   }
 
   for color, faces in tiles { @add_solid(faces, color) }
-  site = @scene.plan.site
-  line = site.cells().flat_map(cell => edges(@scene.plan, cell, beside => not site.has(beside)))
-  @shapes.push(Shape { outlines: @flatten(line), edge: site_line, edge_width: 1.4 })
   @shapes.push(Shape { outlines: @flatten(fences(@scene.plan)), edge: fence_line, edge_width: 1.4 })
   @add_shadows(board.roof())
+}
+
+// Its white border sets it off from any color.
+fn Painter.add_site_line(edit self) {
+  boundary = boundary_of(@scene.plan, @scene.camera.eye)
+  for (sides, width) in [(boundary.hidden, 2.0), (boundary.in_sight, 3.5)] {
+    // Each goes a little past its ends, to close the corners.
+    outlines = @flatten(sides.map(it => it.part(-0.05, 1.05)).map(it => [it.from, it.to]))
+    @shapes.push(Shape { outlines, edge: "white", edge_width: width * 1.7 })
+    @shapes.push(Shape { outlines, edge: site_line_color.css(), edge_width: width })
+  }
 }
 
 // The lines around the protected places, which tell two of one color apart.
