@@ -16,6 +16,12 @@ pub fn floor_area(plan: Plan) -> Int {
   floor_area_of(plan, :shops) + floor_area_of(plan, :offices) + floor_area_of(plan, :homes)
 }
 
+// Every story inside the line counts, whoever built it, and none that's outside.
+pub proof fn floor_area_follows_the_line(plan: Plan) {
+  claim floor_area(plan)
+    == 36 * all_cells.sum(cell => if plan.site.has(cell) { plan.height(cell) } else { 0 })
+}
+
 pub fn site_area(plan: Plan) -> Int { plan.site.cells().size * cell_area }
 
 // A neighbor's ground doesn't count, and it makes no difference how many places there are.

@@ -157,7 +157,30 @@ pub fn Plan.lay(edit self, cell: Cell, ground: Ground) {
   @ground[cell] = ground
 }
 
-// Sets out a cell of the neighborhood around the site. No brush does this.
+// Puts the cell on one side of the line. Stories that leave become a neighbor's, and those that
+// come in become homes.
+pub fn Plan.move_line(edit self, cell: Cell, is_inside: Bool) {
+  claim @ground == old @ground
+  claim every other: Cell {
+    if other == cell and (old @site).has(cell) != is_inside {
+      @site.has(other) == is_inside
+        and @height(other) == old @height(other)
+        and @stacks[other].stories() == @stacks[other].homes
+    } else {
+      @site.has(other) == (old @site).has(other)
+        and @stacks[other] == (old @stacks)[other]
+        and @existing[other] == (old @existing)[other]
+    }
+  }
+
+  if @site.has(cell) == is_inside { return }
+  stories = @height(cell)
+  @site.is_inside[cell] = is_inside
+  @stacks[cell] = Stack { homes: if is_inside { stories } else { 0 } }
+  @existing[cell] = if is_inside { 0 } else { stories }
+}
+
+// Sets out a cell of the neighborhood around the site.
 pub fn Plan.surround(edit self, cell: Cell, ground: Ground, stories: Stories) {
   require not @site.has(cell) and (stories == 0 or ground == :open)
 

@@ -60,3 +60,15 @@ test "a rectangular site has just the cells between its corners" (a: Cell, b: Ce
       and (cell / 32 - a / 32) * (cell / 32 - b / 32) <= 0
   })
 }
+
+test "stories that leave the site become a neighbor's, and come back as homes" {
+  var plan = Plan(between("A1", "A2"))
+  plan.raise(0, :shops, 2)
+  plan.raise(0, :offices, 3)
+  plan.move_line(0, true)
+  expect plan.stacks[0] == Stack { shops: 2, offices: 3 }
+  plan.move_line(0, false)
+  expect plan.existing[0] == 5 and floor_area(plan) == 0 and site_area(plan) == 36
+  plan.move_line(0, true)
+  expect plan.stacks[0] == Stack { homes: 5 } and plan.existing[0] == 0 and site_area(plan) == 72
+}

@@ -1,13 +1,15 @@
-// Generated studies that have everything: a site anywhere on the grid, neighbors and streets around
-// it, and places of each kind on both sides of its edge.
+// Generated studies that have everything: a site of any shape anywhere on the grid, neighbors and
+// streets around it, and places of each kind on both sides of its edge.
 import random { Rng }
 import ./grid { Cell, Rectangle, all_cells, cell_count, column_of, columns, row_of, rows }
 import ./model
+import ./patches { patches }
 import ./places { Minimums }
 import ./plan { Ground, Plan, Use }
 import ./study { Study }
 
-pub fn town(seed: Int) -> Study {
+// A plain town is one that could have been saved before there was set-up.
+pub fn town(seed: Int, is_plain: Bool = false) -> Study {
   var dice = random.new(seed)
   site = rectangle_near(dice.below(cell_count), 16, edit dice)
   var study = Study {
@@ -18,6 +20,7 @@ pub fn town(seed: Int) -> Study {
   }
 
   for _ in 0..24 { add_lot(edit study, edit dice) }
+  if not is_plain { set_up(edit study, edit dice) }
   study.minimums = Minimums {
     park: tight_minimum(study, :park, edit dice),
     playground: tight_minimum(study, :playground, edit dice),
@@ -59,6 +62,17 @@ fn add_lot(edit study: Study, edit dice: Rng) {
   study.rename(cells, ["", "", "Mill", "Forge"][dice.below(4)])
 }
 
+// Cuts holes and notches in the site, and adds pieces to it.
+fn set_up(edit study: Study, edit dice: Rng) {
+  for is_inside in [false, false, true, true] {
+    starts = if is_inside { all_cells } else { study.plan.site.cells() }
+    start = dice.choice(starts) else continue
+    for cell in rectangle_near(start, 3, edit dice).cells() {
+      study.plan.move_line(cell, is_inside)
+    }
+  }
+}
+
 // A minimum that's far from the sun that places get would seldom limit anything. So this one is
 // near what one place of the kind gets: below it, just at it, or above it.
 fn tight_minimum(study: Study, ground: Ground, edit dice: Rng) -> Int {
@@ -86,6 +100,8 @@ test "the towns have what simpler plans lack" {
     it => Set.of([it.minimums.park, it.minimums.playground, it.minimums.yard]).size == 3
   )
   expect towns.any(it => model.places(it).any(cells => crosses_the_edge(it.plan, cells)))
+  expect towns.any(it => pieces(it.plan, is_inside: true) > 1)
+    and towns.any(it => pieces(it.plan, is_inside: false) > 1)
   expect towns.any(it => it.latitude < 0.0) and towns.any(it => it.latitude > 0.0)
 
   protected = towns.flat_map(it => model.places(it).flat_map(cells => cells))
@@ -110,4 +126,8 @@ test "in the towns, each kind of place limits headroom, from on the site and fro
 
 fn crosses_the_edge(plan: Plan, cells: [Cell]) -> Bool {
   cells.any(cell => plan.site.has(cell)) and cells.any(cell => not plan.site.has(cell))
+}
+
+fn pieces(plan: Plan, is_inside: Bool = true) -> Int {
+  patches<Bool>(cell => if plan.site.has(cell) == is_inside { true } else { none }).size
 }

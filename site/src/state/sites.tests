@@ -150,7 +150,7 @@ fn old_text(study: Study, has_least_areas: Bool = false) -> Text {
 }
 
 test "a study from before there were least areas is read as it was, and asks for none" {
-  study = town(each(0..12))
+  study = town(each(0..12), is_plain: true)
   expect json.try_decode<Study>(old_text(study)) == Study { ..study, least_areas: LeastAreas {} }
 }
 
