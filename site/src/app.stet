@@ -24,9 +24,12 @@ import ./views/view_controls { ViewControls }
 claim never uses headroom.headroom_map except [findings.headrooms_of]
 claim never uses headroom.ceilings_for except [findings.headrooms_of, findings.places_limiting]
 
-// Outside the examples, stories go up only by a stroke or a fill, and no neighbor is ever set out.
+// Outside the examples, stories go up only by a stroke or a fill, and only a stroke changes the
+// line or what's beyond it.
 claim never uses Plan.raise except [Stroke.painted_on, findings.fill_headroom, Example.study]
-claim never uses Plan.surround except [Example.study]
+claim never uses Plan.surround except [Stroke.painted_on, Example.study]
+claim never uses Plan.change_neighbor except [Stroke.painted_on]
+claim never uses Plan.move_line except [Stroke.painted_on]
 
 // Nothing but a stroke takes stories down, or lays other ground over a place.
 claim never uses Plan.lower except [Stroke.painted_on]

@@ -5,14 +5,34 @@ import ./grid {
 import ./plan { Ground, Plan, Use }
 import ./shade { Ray, height_never_adds_sun, sun_on }
 
-pub type Paint = raise(Use) | lower(Use) | lay(Ground)
+pub type Paint =
+  | raise(Use)
+  | lower(Use)
+  | lay(Ground)
+  // These are for setting up the site.
+  | add_to_site
+  | take_from_site
+  | raise_neighbors
+  | lower_neighbors
+  | lay_outside(Ground)
 
 pub fn Paint.reversed(self) -> Paint {
   match self {
     :raise(use) => :lower(use)
     :lower(use) => :raise(use)
-    :lay(_) => self
+    :add_to_site => :take_from_site
+    :take_from_site => :add_to_site
+    :raise_neighbors => :lower_neighbors
+    :lower_neighbors => :raise_neighbors
+    :lay(_) | :lay_outside(_) => self
   }
+}
+
+pub fn Paint.moves_line(self) -> Bool { self is :add_to_site | :take_from_site }
+
+// Whether the cell is on the side of the line that this paint works on.
+pub fn Paint.is_for(self, plan: Plan, cell: Cell) -> Bool {
+  plan.site.has(cell) == (self is :raise(_) | :lower(_) | :lay(_) | :take_from_site)
 }
 
 pub table Tip | label: Str {
@@ -141,31 +161,42 @@ pub fn Stroke.cells(self) -> List<Cell> {
   cells_where(cell => @swept.has(cell))
 }
 
-spec fn is_untouched(cell: Cell, before: Plan, after: Plan) -> Bool {
-  after.ground[cell] == before.ground[cell] and after.stacks[cell] == before.stacks[cell]
+// The cell is on the same side of the line, and has the same ground and the same stories.
+pub spec fn is_untouched(cell: Cell, before: Plan, after: Plan) -> Bool {
+  after.site.has(cell) == before.site.has(cell)
+    and after.ground[cell] == before.ground[cell]
+    and after.stacks[cell] == before.stacks[cell]
+    and after.existing[cell] == before.existing[cell]
 }
 
-// What one coat of the brush does to a cell of the site.
+// What one coat of the brush does to a cell that its paint is for.
 spec fn has_one_coat(cell: Cell, brush: Brush, before: Plan, after: Plan) -> Bool {
   (was, now) = (before.stacks[cell], after.stacks[cell])
-  room = if before.ground[cell] == :open { max_stories - was.stories() } else { 0 }
-  match brush.paint {
-    :raise(use) => after.ground[cell] == before.ground[cell] and every it: Use {
-      now.stories_of(it)
-        == was.stories_of(it) + if it == use { min(brush.stories, room) } else { 0 }
+  (old_height, height) = (before.height(cell), after.height(cell))
+  room = if before.ground[cell] == :open { max_stories - old_height } else { 0 }
+  ground = if brush.paint is :lay(laid) | :lay_outside(laid) { laid } else { before.ground[cell] }
+  after.ground[cell] == ground
+    and (after.site.has(cell) != before.site.has(cell)) == brush.paint.moves_line()
+    and match brush.paint {
+      :raise(use) => every it: Use {
+        now.stories_of(it)
+          == was.stories_of(it) + if it == use { min(brush.stories, room) } else { 0 }
+      }
+      :lower(use) => every it: Use {
+        now.stories_of(it) == max(0, was.stories_of(it) - if it == use { brush.stories } else { 0 })
+      }
+      :lay(_) | :lay_outside(_) => height == 0
+      :add_to_site => height == old_height and now.homes == height
+      :take_from_site => height == old_height and after.existing[cell] == height
+      :raise_neighbors => height == old_height + min(brush.stories, room)
+      :lower_neighbors => height == max(0, old_height - brush.stories)
     }
-    :lower(use) => after.ground[cell] == before.ground[cell] and every it: Use {
-      now.stories_of(it) == max(0, was.stories_of(it) - if it == use { brush.stories } else { 0 })
-    }
-    :lay(ground) => after.ground[cell] == ground and now.stories() == 0
-  }
 }
 
 pub fn Stroke.painted_on(self, take plan: Plan) -> Plan {
-  // The stroke's own cells on the site each get one coat, and nothing else changes.
-  claim result.site == (old plan).site and result.existing == (old plan).existing
+  // The stroke's own cells on its side of the line each get one coat, and nothing else changes.
   claim every cell: Cell {
-    if @covers(cell) and result.site.has(cell) {
+    if @covers(cell) and @brush.paint.is_for(old plan, cell) {
       has_one_coat(cell, @brush, old plan, result)
     } else {
       is_untouched(cell, old plan, result)
@@ -175,7 +206,7 @@ pub fn Stroke.painted_on(self, take plan: Plan) -> Plan {
   cells = @cells()
   for done, cell in cells {
     invariant every other: Cell {
-      if cells[..done].has(other) and plan.site.has(other) {
+      if cells[..done].has(other) and @brush.paint.is_for(old plan, other) {
         has_one_coat(other, @brush, old plan, plan)
       } else {
         is_untouched(other, old plan, plan)
@@ -186,25 +217,33 @@ pub fn Stroke.painted_on(self, take plan: Plan) -> Plan {
       :raise(use) => plan.raise(cell, use, @brush.stories)
       :lower(use) => plan.lower(cell, use, @brush.stories)
       :lay(ground) => plan.lay(cell, ground)
+      :add_to_site => plan.move_line(cell, true)
+      :take_from_site => plan.move_line(cell, false)
+      :raise_neighbors => plan.change_neighbor(cell, @brush.stories)
+      :lower_neighbors => plan.change_neighbor(cell, -@brush.stories)
+      :lay_outside(ground) => if not plan.site.has(cell) { plan.surround(cell, ground, 0) }
     }
   }
 
   plan
 }
 
-// No stroke that raises stories gives any cell more sun, and no other stroke takes sun from one.
+// No stroke that raises stories, a neighbor's too, gives any cell more sun. No other stroke takes
+// sun from one, and one that moves the line leaves it as it was.
 pub proof fn only_raising_costs_sun(stroke: Stroke, plan: Plan, cell: Cell, rays: [Ray]) {
   spec before = plan.heights()
   spec after = stroke.painted_on(plan).heights()
-  claim if stroke.brush.paint is :raise(_) {
+  spec raises = stroke.brush.paint is :raise(_) | :raise_neighbors
+  claim if raises {
     sun_on(after, cell, rays) <= sun_on(before, cell, rays)
   } else {
     sun_on(after, cell, rays) >= sun_on(before, cell, rays)
   }
 
-  if stroke.brush.paint is :raise(_) {
-    height_never_adds_sun(before, after, cell, rays)
-  } else {
-    height_never_adds_sun(after, before, cell, rays)
+  claim if stroke.brush.paint is :add_to_site | :take_from_site {
+    sun_on(after, cell, rays) == sun_on(before, cell, rays)
   }
+
+  if raises or stroke.brush.paint.moves_line() { height_never_adds_sun(before, after, cell, rays) }
+  if not raises { height_never_adds_sun(after, before, cell, rays) }
 }

@@ -1,6 +1,8 @@
 import ./areas { floor_area }
 import ./grid { address_of, whole_grid }
+import ./model
 import ./samples { at }
+import ./towns { town }
 
 fn stroke_through(tip: Tip, addresses: [Str]) -> Stroke {
   var stroke = Stroke(Brush { paint: :raise(:homes), tip, stories: 2 }, at(addresses[0]))
@@ -76,5 +78,30 @@ test "a box is what's on the grid between where it began and where it is" (
       (cell % 32 - start % 32) * (cell % 32 - column) <= 0
         and (cell / 32 - start / 32) * (cell / 32 - row) <= 0
     })
+  }
+}
+
+test "in a town, set-up's strokes do to each cell what a slow model does" (
+  seed: u32,
+  strokes: [(u8, Cell, Cell, Strength); 6],
+) {
+  set_time_limit(120s)
+  paints = List<Paint>()
+    + [Paint.add_to_site, :take_from_site, :raise_neighbors, :lower_neighbors]
+    + Ground.all.map(ground => Paint.lay_outside(ground))
+  var study = town(seed)
+  for (pick, from, to, stories) in strokes {
+    paint = paints[Int(pick) % paints.size]
+    var stroke = Stroke(Brush { paint, tip: Tip.all[Int(pick) / 9 % 3], stories }, from)
+    stroke.move_to(position_of(to))
+    var expected = grid.all_cells.map(cell => model.plot(study, cell))
+    for cell in stroke.cells() {
+      expected[cell] = model.set_up(expected[cell], paint, stories)
+    }
+
+    study.paint(stroke)
+    expect grid.all_cells.map(cell => model.plot(study, cell)) == expected
+    expect floor_area(study.plan)
+      == 36 * expected.filter(it => it.is_inside).sum(it => it.mine.sum())
   }
 }

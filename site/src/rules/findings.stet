@@ -6,7 +6,7 @@ import ./landmarks { named_places_of }
 import ./places { Place, is_place, places_of }
 import ./plan { Plan, Use }
 import ./shade { exact_total_sun, sun_on }
-import ./study { Study, names_follow }
+import ./study { Study, keeps_line_and_side, names_follow }
 import ./sun { minutes_per_ray, rays_of }
 
 pub data Report { name: Text, place: Place, minutes: Int }
@@ -112,6 +112,7 @@ pub fn fill_headroom(edit study: Study, cell: Cell, use: Use) {
   })
 
   claim names_follow(old study, study)
+  claim keeps_line_and_side(old study, study, false)
 
   stories = headrooms_of(study)[cell]
   proof shown_headroom_is_safe(study, cell, use, stories)

@@ -1,5 +1,6 @@
 // A slow, plain version of the rules, written from README.md. It takes the day's rays from
 // sun.stet, and shares no other working with the code that it checks. Keep it that way.
+import ./brush { Paint }
 import ./grid { Cell }
 import ./plan { Ground }
 import ./shade { Ray }
@@ -22,6 +23,39 @@ pub fn heights(study: Study) -> List<Int> {
     stack = study.plan.stacks[cell]
     stack.shops + stack.offices + stack.homes + study.plan.existing[cell]
   })
+}
+
+// All that there is to say about one cell.
+pub data Plot { is_inside: Bool, ground: Ground, mine: List<Int>, theirs: Int, name: Text? }
+
+pub fn plot(study: Study, cell: Cell) -> Plot {
+  stack = study.plan.stacks[cell]
+  Plot {
+    is_inside: is_on_site(study, cell),
+    ground: study.plan.ground[cell],
+    mine: [stack.shops, stack.offices, stack.homes],
+    theirs: study.plan.existing[cell],
+    name: study.names.get(cell),
+  }
+}
+
+// What one of set-up's tools makes of a cell that it covers.
+pub fn set_up(was: Plot, paint: Paint, stories: Int) -> Plot {
+  if was.is_inside {
+    if paint != :take_from_site { return was }
+    return Plot { ..was, is_inside: false, mine: [0, 0, 0], theirs: was.mine.sum() }
+  }
+
+  now = match paint {
+    :add_to_site => return Plot { ..was, is_inside: true, mine: [0, 0, was.theirs], theirs: 0 }
+    :raise_neighbors if was.ground == :open => Plot { ..was, theirs: min(30, was.theirs + stories) }
+    :lower_neighbors => Plot { ..was, theirs: max(0, was.theirs - stories) }
+    :lay_outside(ground) => Plot { ..was, ground, theirs: 0 }
+    else => was
+  }
+
+  keeps_name = if was.theirs > 0 { now.theirs > 0 } else { now == was }
+  Plot { ..now, name: if keeps_name { was.name } else { none } }
 }
 
 // Each protected cell takes the lowest number among its like on every side, until none changes.

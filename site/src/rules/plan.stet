@@ -89,6 +89,10 @@ pub fn Plan.new(site: Rectangle) -> Plan {
 
 pub fn Plan.can_build_on(self, cell: Cell) -> Bool { @site.has(cell) and @ground[cell] == :open }
 
+pub fn Plan.is_neighbors_lot(self, cell: Cell) -> Bool {
+  not @site.has(cell) and @ground[cell] == :open
+}
+
 pub fn Plan.height(self, cell: Cell) -> Stories {
   claim result == @stacks[cell].stories() + @existing[cell]
 
@@ -186,6 +190,23 @@ pub fn Plan.surround(edit self, cell: Cell, ground: Ground, stories: Stories) {
 
   @existing[cell] = stories
   @ground[cell] = ground
+}
+
+// Adds stories to a neighbor's open ground, or takes them away if `more` is negative.
+pub fn Plan.change_neighbor(edit self, cell: Cell, more: Int) {
+  claim @site == old @site and @ground == old @ground and @stacks == old @stacks
+  claim every other: Cell {
+    @existing[other]
+      == if other == cell and @is_neighbors_lot(cell) {
+        max(0, min(30, (old @existing)[cell] + more))
+      } else {
+        (old @existing)[other]
+      }
+  }
+
+  if @is_neighbors_lot(cell) {
+    @existing[cell] = (@existing[cell] + more).clamp(0, max_stories)
+  }
 }
 
 // The plan as it would be after `raise`.

@@ -1,7 +1,7 @@
 // A study is the document that's edited and saved: a plan, where and when it's lit, and its brief.
 import json { Json }
 import unicode
-import ./brush { Stroke }
+import ./brush { Stroke, is_untouched }
 import ./grid { Cell, cell_count }
 import ./places { Minimums }
 import ./plan { Ground, Plan }
@@ -58,7 +58,37 @@ pub fn Study.paint(edit self, stroke: Stroke) {
     stroke.covers(cell) or @names.get(cell) == (old @names).get(cell)
   }
 
+  // Moving the line changes no cell's ground, height or name.
+  claim if stroke.brush.paint is :add_to_site | :take_from_site {
+    every cell: Cell {
+      @plan.ground[cell] == (old @plan).ground[cell]
+        and @plan.height(cell) == (old @plan).height(cell)
+        and @names.get(cell) == (old @names).get(cell)
+    }
+  }
+
+  // The site's own paints leave the line and all that's beyond it.
+  claim if stroke.brush.paint is :raise(_) | :lower(_) | :lay(_) {
+    keeps_line_and_side(old self, self, false)
+  }
+
+  // The surroundings' paints leave the line and all that's inside it.
+  claim if stroke.brush.paint is :raise_neighbors | :lower_neighbors | :lay_outside(_) {
+    keeps_line_and_side(old self, self, true)
+  }
+
   @replan(stroke.painted_on(@plan))
+}
+
+// The line is where it was, and on this side of it nothing has changed, not even a name.
+pub spec fn keeps_line_and_side(before: Study, after: Study, is_inside: Bool) -> Bool {
+  every cell: Cell {
+    after.plan.site.has(cell) == before.plan.site.has(cell)
+      and if before.plan.site.has(cell) == is_inside {
+        is_untouched(cell, before.plan, after.plan)
+          and after.names.get(cell) == before.names.get(cell)
+      }
+  }
 }
 
 // The cell is a building in both plans, or bare ground of the same kind in both.

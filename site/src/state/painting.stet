@@ -51,16 +51,18 @@ fn is_click_on_place(finished: Stroke) -> Bool {
 }
 
 fn why_nothing_changed(finished: Stroke, plan: Plan) -> Text? {
-  cells = finished.cells()
-  if not cells.any(cell => plan.site.has(cell)) {
-    return "That's outside the site. Paint inside the brown line."
-  }
-
+  cells = finished.cells().filter(cell => finished.brush.paint.is_for(plan, cell))
   match finished.brush.paint {
-    :raise(_) if cells.any(cell => plan.can_build_on(cell)) =>
+    :add_to_site => "That's already in the site."
+    :take_from_site => "That's already outside the site."
+    :raise(_) | :lower(_) | :lay(_) if cells.is_empty() =>
+      "That's outside the site. Paint inside the brown line."
+    _ if cells.is_empty() => "That's inside the site. This tool works outside the brown line."
+    :raise(_) | :raise_neighbors if cells.any(cell => plan.ground[cell] == :open) =>
       "Buildings stop at {max_stories} stories."
-    :raise(_) => "Clear this ground before you build on it."
+    :raise(_) | :raise_neighbors => "Clear this ground before you build on it."
     :lower(use) => "There are no {use.name} to lower there."
-    :lay(_) => none
+    :lower_neighbors => "There are no neighbors to lower there."
+    :lay(_) | :lay_outside(_) => none
   }
 }

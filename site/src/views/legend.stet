@@ -52,6 +52,13 @@ fn hint() -> Text {
     some(:lower(use)) => "Drag over buildings to lower their {use.name}."
     some(:lay(:open)) => "Drag on the site to clear it to open ground."
     some(:lay(ground)) => "Drag on the site to lay a {ground.name} in place of what's there."
+    some(:add_to_site) => "Drag over cells to add them to the site. Their stories become homes."
+    some(:take_from_site) => "Drag to take cells from the site. Their stories become a neighbor's."
+    some(:raise_neighbors) => "Drag outside the line to raise neighbors."
+    some(:lower_neighbors) => "Drag over neighbors to lower them."
+    some(:lay_outside(:open)) => "Drag outside the line to clear it to open ground."
+    some(:lay_outside(ground)) =>
+      "Drag outside the line to lay a {ground.name} in place of what's there."
     none => "Click a park or a building to inspect it. Drag to turn the model."
   }
 }
