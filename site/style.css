@@ -7,6 +7,7 @@
   --font-heading: "Iowan Old Style", Charter, "Bitstream Charter", Georgia, serif;
   --radius: 8px;
   --sun: #f2b52c;
+  --set-up: #7a3408;
   --enough: light-dark(#2a8560, #5cc497);
   --short: light-dark(#c2352b, #ff8a7d);
 }

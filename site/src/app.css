@@ -28,6 +28,8 @@ main {
   background: linear-gradient(light-dark(#dce8f0, #1b2233), light-dark(#f7efe0, #2a2622) 75%);
 }
 
+main.setting-up { grid-template-rows: auto auto minmax(0, 1fr) auto; box-shadow: inset 0 0 0 3px var(--set-up) }
+
 .bar { display: flex; flex-wrap: wrap; align-items: center; justify-content: space-between; gap: 0.3rem 1rem; padding: 0.5rem 1rem }
 .model { margin: 0; padding: 0 }
 

@@ -9,10 +9,12 @@ import ./rules/headroom
 import ./rules/plan { Plan }
 import ./state/commands
 import ./state/layers
+import ./state/painting
 import ./views/brief { Brief }
 import ./views/help { Help }
 import ./views/inspector { Inspector }
 import ./views/legend { Legend }
+import ./views/set_up_bar { SetUpBar }
 import ./views/sky { Sky }
 import ./views/stage { Stage }
 import ./views/toolbox { Toolbox }
@@ -44,7 +46,8 @@ view Page() {
       <div class="row end"><FileButtons/><Help/></div>
     </header>
     <Toolbox/>
-    <main>
+    <main class.setting-up={painting.is_setting_up}>
+      if painting.is_setting_up { <SetUpBar/> }
       <div class="bar">
         <tabs.Tabs
           id="layers"

@@ -4,6 +4,7 @@ import test_tabs { BrowserTab, css, wait }
 import ./drawing/camera { Angle, Camera, Dot, model_angle, plan_angle }
 import ./drawing/colors { Color }
 import ./drawing/space { middle_of }
+import ./examples { Example }
 import ./rules/plan { Plan }
 import ./rules/samples { at, between }
 import ./rules/study { Study }
@@ -33,6 +34,23 @@ pub fn drag(tab: BrowserTab, from: Dot, to: Dot) {
 }
 
 pub fn click(tab: BrowserTab, dot: Dot) { drag(tab, dot, dot) }
+
+pub fn paint(tab: BrowserTab, tool: Str, from: Str, to: Str) {
+  tab.click(tool)
+  drag(tab, plan_dot(from), plan_dot(to))
+}
+
+pub fn enter(tab: BrowserTab, field: Str, text: Str) {
+  tab.type(field, text)
+  tab.press("enter")
+}
+
+pub fn start_on(tab: BrowserTab, example: Example) {
+  tab.click(css("#sites"))
+  tab.click(example.label)
+}
+
+pub fn goals(tab: BrowserTab) -> List<Text> { tab.texts(css(".brief .goal")) }
 
 // How many stories have been added to Foundry Block, going by the floor area that's shown.
 pub fn stories_added(tab: BrowserTab) -> F64 {

@@ -7,6 +7,9 @@ pub const months: List<Text> = [
   "July", "August", "September", "October", "November", "December",
 ]
 
+pub const empty_site_text =
+  "The site is empty. To draw one, choose “Set up the site”, and drag with “Add to site”."
+
 pub fn clock_text(minute: Int) -> Text { "{minute / 60}:{(minute % 60).zero_pad(2)}" }
 
 pub fn hours_text(minutes: Int) -> Text {
@@ -21,6 +24,11 @@ pub fn average_text(rays: Int, cell_count: Int) -> Text {
 }
 
 pub fn stories_text(stories: Int) -> Text { stories.with_noun("story", "stories") }
+
+// What's said when stories cross the site's line.
+pub fn crossing_text(gain: Int) -> Text {
+  "{gain.abs().with_commas()} m² {if gain > 0 { "joined" } else { "left" }} the site's floor area."
+}
 
 pub fn below_minimum_text(below: Int, cell_count: Int) -> Text {
   if below == 0 { return "Every cell gets the minimum" }

@@ -43,7 +43,7 @@ fn Stack.plus(self, use: Use, stories: Int) -> Stack {
 }
 
 // The designer paints `stacks` inside the site. Around it stand the neighbors' `existing` stories,
-// which cast shadows but are nobody's floor area.
+// which cast shadows but are nobody's floor area. Only set-up changes those, or the site's line.
 pub type Plan {
   pub readonly site: Site,
   pub readonly ground: List<Ground>,
@@ -51,7 +51,8 @@ pub type Plan {
   pub readonly existing: List<Stories>,
 }
   claim @ground.size == cell_count and @stacks.size == cell_count and @existing.size == cell_count
-  // Nothing is ever painted on a park, a playground, a yard, a street or a neighbor's land.
+  // None of the designer's stories is on a park, a playground, a yard, a street or a neighbor's
+  // land.
   claim every cell in 0..cell_count {
     @stacks[cell].stories() == 0 or (@site.has(cell) and @ground[cell] == :open)
   }

@@ -2,6 +2,7 @@
 import storage
 import extra/undo
 import ../examples { Example, is_example }
+import ../rules/areas { floor_area }
 import ../rules/brush { Stroke }
 import ../rules/findings { fill_headroom }
 import ../rules/grid { Cell }
@@ -50,11 +51,13 @@ fn save(make_change: pure fn(edit Study)) -> Study {
   before
 }
 
-fn change(make_change: pure fn(edit Study), slider: Slider? = none) {
+// Returns the study as it was.
+fn change(make_change: pure fn(edit Study), slider: Slider? = none) -> ignorable Study {
   before = save(make_change)
-  if @study == before { return }
+  if @study == before { return before }
   if slider is none or slider != @last_slider { record(before) }
   @last_slider = slider
+  before
 }
 
 fn record(before: Study) {
@@ -76,7 +79,12 @@ pub fn replace_with(other: Study) {
   if not is_example(before) { @shelved.change(it => it.put(before)) }
 }
 
-pub fn paint(stroke: Stroke) { change(it => it.paint(stroke)) }
+// Returns the floor area that's gained, which is negative for a loss.
+pub fn paint(stroke: Stroke) -> Int {
+  before = change(it => it.paint(stroke))
+  floor_area(@study.plan) - floor_area(before.plan)
+}
+
 pub fn fill(cell: Cell, use: Use) { change(it => fill_headroom(edit it, cell, use)) }
 pub fn set_latitude(latitude: Latitude) { change(it => it.latitude = latitude, slider: :latitude) }
 pub fn rename(cells: [Cell], name: Str) { change(it => it.rename(cells, name)) }

@@ -1,25 +1,33 @@
 // The brush, and the stroke that's under way. The study only changes when a stroke is finished.
 import widgets/toasts
-import ../rules/brush { Brush, Paint, Position, Strength, Stroke, Tip }
+import ../rules/brush { Paint, Position, Strength, Stroke, Tip }
 import ../rules/grid { Cell, max_stories }
 import ../rules/plan { Plan }
+import ../rules/toolkit { Toolkit }
+import ../wording { crossing_text, empty_site_text }
 import ./editing
 import ./selection
 
-// With no paint, the pointer inspects and turns the model.
-pub var paint: Paint? = :raise(:homes)
+pub var toolkit = Toolkit()
 pub var tip = Tip.box
 pub var stories: Strength = 2
 pub var stroke: Stroke? = none
 
-pub fn choose_paint(chosen: Paint?) { @paint = chosen }
+pub live paint = @toolkit.paint
+pub live is_setting_up = @toolkit.is_setting_up
+
+pub fn switch_mode() {
+  // Another finger may be in the middle of a stroke, which mustn't land in the other mode.
+  cancel_stroke()
+  @toolkit.switch_mode()
+}
+
+pub fn choose_paint(chosen: Paint?) { @toolkit.choose(chosen) }
 pub fn choose_tip(chosen: Tip) { @tip = chosen }
 pub fn choose_stories(chosen: Int) { @stories = chosen.clamp(1, max_stories) }
 
 pub fn begin_stroke(cell: Cell, is_reversed: Bool) {
-  chosen = @paint else return
-  loaded = if is_reversed { chosen.reversed() } else { chosen }
-  @stroke = Stroke(Brush { paint: loaded, tip: @tip, stories: @stories }, cell)
+  @stroke = @toolkit.stroke_from(cell, @tip, @stories, is_reversed)
 }
 
 pub fn extend_stroke(end: Position) {
@@ -35,19 +43,25 @@ pub fn finish_stroke() {
 
   painted = finished.painted_on(editing.study.plan)
   if painted != editing.study.plan {
-    editing.paint(finished)
+    gain = editing.paint(finished)
+    if finished.brush.paint.moves_line() and gain != 0 { toasts.show(crossing_text(gain)) }
   } else if why_nothing_changed(finished, painted) is some(reason) {
     toasts.show(reason)
   }
 }
 
-// A click on a protected place inspects it, unless the brush would turn it into something else.
+// A click on a protected place inspects it, unless the brush would turn it into something else,
+// or move the line.
 fn is_click_on_place(finished: Stroke) -> Bool {
   plan = editing.study.plan
   ground = plan.ground[finished.start]
-  would_replace =
-    plan.site.has(finished.start) and finished.brush.paint is :lay(laid) and laid != ground
-  ground.is_protected and not finished.has_moved and not would_replace
+  loaded = finished.brush.paint
+  would_change = match loaded {
+    :lay(laid) | :lay_outside(laid) => loaded.is_for(plan, finished.start) and laid != ground
+    else => loaded.moves_line() and finished.cells().any(cell => loaded.is_for(plan, cell))
+  }
+
+  ground.is_protected and not finished.has_moved and not would_change
 }
 
 fn why_nothing_changed(finished: Stroke, plan: Plan) -> Text? {
@@ -55,6 +69,7 @@ fn why_nothing_changed(finished: Stroke, plan: Plan) -> Text? {
   match finished.brush.paint {
     :add_to_site => "That's already in the site."
     :take_from_site => "That's already outside the site."
+    :raise(_) | :lower(_) | :lay(_) if plan.site.cells().is_empty() => empty_site_text
     :raise(_) | :lower(_) | :lay(_) if cells.is_empty() =>
       "That's outside the site. Paint inside the brown line."
     _ if cells.is_empty() => "That's inside the site. This tool works outside the brown line."

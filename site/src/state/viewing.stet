@@ -2,7 +2,10 @@
 import ../drawing/camera { Angle, Camera, model_angle, plan_angle }
 import ../drawing/shadows { Shadow }
 import ../drawing/space { Point, blocks_of }
+import ../rules/grid { whole_grid }
+import ../rules/plan { Plan }
 import ./editing
+import ./painting
 import ./survey
 
 const glide_milliseconds = 350.0
@@ -14,8 +17,9 @@ pub var angle = model_angle
 var goal = model_angle
 pub var is_zoomed = false
 
-// It's the plan without the stroke that's under way, so the view holds still during one.
-live framed = editing.study.plan
+// It leaves out the stroke that's under way, so the view holds still during one. In set-up, any
+// cell may get a tower.
+live framed = if painting.is_setting_up { Plan(whole_grid) } else { editing.study.plan }
 pub live lens = Camera(@angle, @framed)
 pub live is_plan = @goal.tilt == plan_angle.tilt
 

@@ -5,29 +5,12 @@ import ../rules/model
 import ../rules/plan { Ground }
 import ../rules/study { Study }
 import ../rules/towns { town }
-import ../steps { drag, least_areas, plan_dot, show_plan }
+import ../steps { enter, goals, least_areas, paint, show_plan, start_on }
 import ../wording { date_text }
 
 with test_tabs
 
-fn paint(tab: BrowserTab, tool: Str, from: Str, to: Str) {
-  tab.click(tool)
-  drag(tab, plan_dot(from), plan_dot(to))
-}
-
-fn enter(tab: BrowserTab, field: Str, text: Str) {
-  tab.type(field, text)
-  tab.press("enter")
-}
-
-fn start_on(tab: BrowserTab, example: Example) {
-  tab.click(css("#sites"))
-  tab.click(example.label)
-}
-
 fn heading(tab: BrowserTab) -> Text { tab.texts(css(".brief h2")).join("") }
-
-fn goals(tab: BrowserTab) -> List<Text> { tab.texts(css(".brief .goal")) }
 
 fn areas_to_find(tab: BrowserTab) -> List<Text> {
   goals(tab).filter(goal => goal.contains("m² of") and not goal.contains("floor area"))

@@ -13,7 +13,7 @@ pub view BuildingFacts(building: Building) {
 
   <p id="facts">
     if building.is_neighbor {
-      "{height}. It's a neighbor's, so it can't be changed and isn't in your floor area."
+      "{height}. It's a neighbor's, so it isn't in your floor area, and only set-up changes it."
     } else {
       "{height}, with {area.with_commas()} m² of floor."
     }

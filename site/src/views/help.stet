@@ -38,6 +38,12 @@ view Guide() {
     "With the keyboard, tab to the model and move with the arrows, where up is north. "
     "Enter starts a stroke, and Enter again ends it."
   </p>
+  <h3>"Your own site"</h3>
+  <p>
+    "Choose “Set up the site” to move the line, and to change the neighbors and the ground outside "
+    "it. Stories that leave the site become a neighbor's, and those that come in become homes. "
+    "There, the keys for the tools choose the ones that work outside the line."
+  </p>
   <h3>"Buildings"</h3>
   <p>
     "Buildings that share a side count as one if they have the same name, or neither has one. "

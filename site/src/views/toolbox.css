@@ -30,6 +30,7 @@
 .tool span { flex: 1; text-align: start }
 .tool:hover { background: var(--accent) }
 .tool[aria-pressed="true"] { background: var(--foreground); color: var(--background) }
+.mode[aria-pressed="true"] { background: var(--set-up); color: white }
 
 @media (max-width: 1050px) {
   .toolbox { grid-template-columns: 1fr 1fr; gap: 0.8rem 1rem; padding-inline: 1rem; border-right: 0 }

@@ -11,23 +11,20 @@ import ./swatch { Swatch }
 
 pub view Toolbox() {
   <section class="toolbox" aria-label="Tools">
+    <button
+      class="plain tool mode"
+      aria-pressed={painting.is_setting_up}
+      on.click={painting.switch_mode()}
+    >
+      <Icon name={icons.land_plot}/>"Set up the site"
+    </button>
     <Tool paint={none}><Icon name={icons.mouse_pointer_2}/>"Inspect and turn"</Tool>
-    <div class="group">
-      <h2>"Raise or lower"</h2>
-      for use in Use.all.reversed() {
-        <div class="pair">
-          <Tool paint={:raise(use)} aria-label="Raise {use.name}">
-            <Swatch color={color_of_use(use)}/><span>{use.label}</span><Icon name={icons.arrow_up}/>
-          </Tool>
-          <Tool paint={:lower(use)} aria-label="Lower {use.name}" data-tip="Lower {use.name}">
-            <Icon name={icons.arrow_down}/>
-          </Tool>
-        </div>
-      }
-    </div>
+    if painting.is_setting_up { <SetUpTools/> } else { <BuildingTools/> }
     <BrushSettings/>
     <div class="group grounds">
-      <h2>"Lay ground"</h2>
+      <h2>
+        if painting.is_setting_up { "Lay ground outside" } else { "Lay ground" }
+      </h2>
       for ground in [Ground.park, Ground.playground, Ground.yard, Ground.street] {
         <Tool paint={:lay(ground)}><GroundIcon ground={ground}/>{ground.label}</Tool>
       }
@@ -36,10 +33,36 @@ pub view Toolbox() {
   </section>
 }
 
+view BuildingTools() {
+  <div class="group">
+    <h2>"Raise or lower"</h2>
+    for use in Use.all.reversed() {
+      <div class="pair">
+        <Tool paint={:raise(use)} aria-label="Raise {use.name}">
+          <Swatch color={color_of_use(use)}/><span>{use.label}</span><Icon name={icons.arrow_up}/>
+        </Tool>
+        <Tool paint={:lower(use)} aria-label="Lower {use.name}" data-tip="Lower {use.name}">
+          <Icon name={icons.arrow_down}/>
+        </Tool>
+      </div>
+    }
+  </div>
+}
+
+view SetUpTools() {
+  <div class="group">
+    <h2>"Line and neighbors"</h2>
+    <Tool paint={:add_to_site}><Icon name={icons.square_plus}/>"Add to site"</Tool>
+    <Tool paint={:take_from_site}><Icon name={icons.square_minus}/>"Take from site"</Tool>
+    <Tool paint={:raise_neighbors}><Icon name={icons.arrow_up}/>"Raise neighbors"</Tool>
+    <Tool paint={:lower_neighbors}><Icon name={icons.arrow_down}/>"Lower neighbors"</Tool>
+  </div>
+}
+
 view Tool(paint: Paint?, children: view(), ...button) {
   <button
     class="plain tool"
-    aria-pressed={painting.paint == paint}
+    aria-pressed={painting.paint == painting.toolkit.version_of(paint)}
     on.click={painting.choose_paint(paint)}
     ...
   >

@@ -3,11 +3,12 @@ import ../drawing/colors { color_of_use }
 import ../rules/areas { apartment_area, apartments, floor_area, floor_area_of, site_area }
 import ../rules/plan { Use }
 import ../state/survey
+import ../wording { empty_site_text }
 import ./swatch { Swatch }
 
 pub view Totals() {
   live area = floor_area(survey.plan)
-  live ratio = F64(@area) / F64(site_area(survey.plan))
+  live land = site_area(survey.plan)
   live full_bar = max(1, max(@area, survey.study.target))
 
   <section class="totals" aria-label="Floor area">
@@ -15,7 +16,9 @@ pub view Totals() {
       <div>
         <h2>"Floor area"</h2>
         <p class="figure" id="floor-area">"{@area.with_commas()} m²"</p>
-        <small id="ratio">"{@ratio.to_fixed(2)} × the site's area"</small>
+        if @land > 0 {
+          <small id="ratio">"{(F64(@area) / F64(@land)).to_fixed(2)} × the site's area"</small>
+        }
       </div>
       <div>
         <h2>"Apartments"</h2>
@@ -23,6 +26,7 @@ pub view Totals() {
         <small>"at {apartment_area} m² each"</small>
       </div>
     </div>
+    if @land == 0 { <p>{empty_site_text}</p> }
     <div class="mix" aria-hidden="true">
       for use in Use.all.reversed() {
         <Swatch

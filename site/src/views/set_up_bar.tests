@@ -1,0 +1,138 @@
+import test_tabs { BrowserTab, css, open_tab }
+import ../examples { Example }
+import ../rules/samples { at }
+import ../steps {
+  click, culprit_rows, goals, number_on, paint, plan_dot, saved_study, show_plan, start_on,
+}
+import ../wording { empty_site_text }
+
+with test_tabs
+
+fn open_in_set_up() -> BrowserTab {
+  tab = open_tab("/")
+  show_plan(tab)
+  tab.click("Headroom")
+  tab.click("Set up the site")
+  tab
+}
+
+fn totals(tab: BrowserTab) -> List<Text> { tab.texts(css("#floor-area, #ratio")) }
+
+// A place's sun, and the buildings that shade it.
+fn shade_on(tab: BrowserTab, place: Str) -> List<Text> {
+  tab.click(css(".place", showing: place))
+  lines = tab.texts(css("#place-sun b")) + tab.texts(culprit_rows)
+  tab.click("All places")
+  lines
+}
+
+fn draw_own_site(tab: BrowserTab) {
+  paint(tab, "Add to site", "J10", "Q21")
+  paint(tab, "Take from site", "N18", "Q21")
+  tab.type("Stories a stroke", "6")
+  paint(tab, "Raise neighbors", "J10", "Q21")
+  paint(tab, "Yard", "G10", "H21")
+  tab.click("Done")
+  paint(tab, "Park", "J18", "M21")
+  tab.type("Stories a stroke", "4")
+  paint(tab, "Raise homes", "G10", "Q21")
+}
+
+test "a site can be emptied, and one of my own drawn with a neighbor in its corner" {
+  set_time_limit(240s)
+  tab = open_in_set_up()
+  start_on(tab, :blank)
+  paint(tab, "Take from site", "A1", "X32")
+  expect totals(tab) == ["0 m²"] and tab.count(css(".numbers text")) == 0
+  expect tab.is_visible("Setting up the site") and tab.is_visible(empty_site_text)
+
+  tab.reload()
+  show_plan(tab)
+  tab.click("Headroom")
+  expect totals(tab) == ["0 m²"] and tab.count(css(".numbers text")) == 0
+  expect not tab.is_visible("Setting up the site") and tab.is_visible(empty_site_text)
+  click(tab, plan_dot("M16"))
+  expect tab.has_text(css(".toasts"), empty_site_text)
+
+  tab.click("Set up the site")
+  draw_own_site(tab)
+  expect totals(tab) == ["9,216 m²", "3.20 × the site's area"]
+  expect not tab.has_text(css(".totals"), empty_site_text)
+  expect tab.texts(css(".place b")) == ["9 h 8 min", "4 h 32 min"]
+  expect goals(tab) == ["Too little sun for Park at J18"]
+  [_, first, second] = shade_on(tab, "Park at J18") else panic("expected two buildings")
+  expect first.starts_with("Neighbor at N18 4 h 10 min")
+  expect second.starts_with("Homes at J10 3 h 52 min")
+  expect tab.count(css(".numbers text")) == 64
+  expect ["M17", "N17", "Q17"].map(it => number_on(tab, it)) == ["0", "1", "7"]
+}
+
+test "offices that leave the site are a neighbor's, and come back as homes" {
+  set_time_limit(120s)
+  tab = open_in_set_up()
+  paint(tab, "Take from site", "K7", "S13")
+  expect tab.is_visible("4,860 m² left the site's floor area.")
+  expect totals(tab) == ["14,292 m²", "2.24 × the site's area"]
+  expect tab.texts(css(".uses div"))[1] == "Offices 0 m²"
+  expect goals(tab)[..3] == [
+    "10,708 m² of floor area still to find",
+    "432 m² of park still to find",
+    "216 m² of playground still to find",
+  ]
+
+  green = shade_on(tab, "Foundry Green")
+  expect green[0] == "8 h 20 min" and green[1].starts_with("Pattern Works 2 h 1 min")
+  tab.click(css(".place", showing: "Foundry Green"))
+  expect tab.has_text(css("#cells-below"), "of its 48 cells")
+
+  paint(tab, "Add to site", "K7", "S13")
+  expect totals(tab)[0] == "19,152 m²" and tab.texts(css(".uses div"))[0] == "Homes 15,336 m²"
+  for _ in 0..2 { tab.click("Undo") }
+  expect tab.texts(css(".uses div"))[1] == "Offices 3,888 m²" and tab.is_disabled("Undo")
+}
+
+test "the line parts the cottages, and doesn't part their gardens" {
+  set_time_limit(120s)
+  tab = open_in_set_up()
+  paint(tab, "Add to site", "H27", "K32")
+  expect tab.is_visible("576 m² joined the site's floor area.") and totals(tab)[0] == "19,728 m²"
+  gardens = shade_on(tab, "Cottage gardens")
+  expect gardens[0] == "5 h 42 min" and tab.count(css(".place")) == 5
+  expect gardens.any(it => it.starts_with("Mill Cottages at H31 2 h 2 min"))
+  expect gardens.any(it => it.starts_with("Mill Cottages at L31 1 h 54 min"))
+  expect number_on(tab, "H31") == "5" and number_on(tab, "H27") == ""
+}
+
+test "neighbors rise only on open ground outside the line, and are blamed like any other" {
+  set_time_limit(120s)
+  figures = css("#floor-area, .place b, .numbers")
+  tab = open_in_set_up()
+  before = tab.texts(figures)
+  expect number_on(tab, "S20") == "7"
+  tab.type("Stories a stroke", "10")
+  paint(tab, "Raise neighbors", "R7", "X13")
+  plan = saved_study(tab).plan
+  expect ["R7", "S10", "T7", "V7", "W7"].map(it => plan.height(at(it))) == [4, 0, 0, 10, 12]
+  expect totals(tab)[0] == "19,152 m²" and number_on(tab, "S20") == "0"
+  anvil = shade_on(tab, "Anvil Playground")
+  expect anvil[0] == "5 h 41 min" and tab.texts(css(".place b.short")).has("5 h 41 min")
+  expect anvil[1].starts_with("Neighbor at V7 3 h 35 min")
+  expect anvil[2].starts_with("Fish Market 3 h 6 min")
+
+  paint(tab, "Lower neighbors", "R7", "X13")
+  expect tab.texts(figures) == before and saved_study(tab) == Example.foundry.study()
+}
+
+test "a neighbor's playground can be cleared in set-up, and not outside it" {
+  set_time_limit(120s)
+  tab = open_in_set_up()
+  expect number_on(tab, "H17") == "0" and tab.has_text(css(".places"), "Schoolyard")
+  paint(tab, "Clear", "C18", "H23")
+  expect not tab.has_text(css(".places"), "Schoolyard")
+  expect totals(tab)[0] == "19,152 m²" and number_on(tab, "H17") == "25"
+
+  tab.click("Undo")
+  tab.click("Set up the site")
+  paint(tab, "Clear", "C18", "E23")
+  expect saved_study(tab) == Example.foundry.study() and tab.is_disabled("Undo")
+}
