@@ -1,6 +1,7 @@
-import test_tabs { css, open_tab }
-import ../drawing/colors { site_color, sun_colors }
-import ../steps { color_at, plan_dot, point_at, set_up_wall_and_park }
+import test_tabs { BrowserTab, css, open_tab, wait }
+import ../drawing/camera { Dot }
+import ../drawing/colors { site_color, site_line_color, sun_colors }
+import ../steps { color_at, dot_at, paint, plan_dot, point_at, set_up_wall_and_park, show_plan }
 
 with test_tabs
 
@@ -55,4 +56,31 @@ test "the headroom that's shown follows a stroke that's under way, and goes back
   expect steps.number_on(tab, "O17") == "5"
   tab.press("escape")
   expect steps.number_on(tab, "O17") == "9"
+}
+
+fn is_line_between(tab: BrowserTab, a: Dot, b: Dot) -> Bool {
+  color_at(tab, Dot { x: (a.x + b.x) / 2.0, y: (a.y + b.y) / 2.0 }) == site_line_color
+}
+
+test "the line is drawn around the site and around a hole in it, in plan and in 3D" {
+  set_time_limit(120s)
+  tab = open_tab("/")
+  tab.resize(1280, 800, pixel_ratio: 2.0)
+  show_plan(tab)
+  expect not is_line_between(tab, plan_dot("N15"), plan_dot("O15"))
+  tab.click("Set up the site")
+  paint(tab, "Take from site", "M15", "N16")
+  tab.click("Done")
+  for (a, b) in [("N15", "O15"), ("M14", "M15"), ("G12", "H12"), ("S18", "T18"), ("P6", "P7")] {
+    expect is_line_between(tab, plan_dot(a), plan_dot(b))
+  }
+
+  expect not is_line_between(tab, plan_dot("M15"), plan_dot("M16"))
+  tab.click("3D")
+  wait(1s)
+
+  // North Terrace hides the last of these.
+  for (a, b) in [("N15", "O15"), ("M14", "M15"), ("S18", "T18"), ("G12", "H12")] {
+    expect is_line_between(tab, dot_at(a), dot_at(b))
+  }
 }

@@ -1,5 +1,10 @@
 import test_tabs { css, open_tab }
-import ../steps { click, dot_at, drag, point_at, stories_added }
+import ../examples { Example }
+import ../rules/plan { Ground }
+import ../rules/samples { at }
+import ../steps {
+  click, dot_at, drag, paint, plan_dot, point_at, saved_study, show_plan, stories_added,
+}
 
 with test_tabs
 
@@ -57,4 +62,93 @@ test "a slider's changes are undone together, and the day is left alone" {
   tab.click("Jun")
   tab.click("Undo")
   expect tab.texts(css("#date, #latitude")) == ["June 21", "40.7° N"] and tab.is_disabled("Undo")
+}
+
+test "set-up's tools work by finger and by keyboard, and Shift does the opposite" {
+  set_time_limit(120s)
+  tab = open_tab("/")
+  show_plan(tab)
+  tab.click("Set up the site")
+  (from, to) = (plan_dot("H31"), plan_dot("I32"))
+  tab.finger_down(css("#model"), from.x, from.y)
+  tab.finger_move(css("#model"), to.x, to.y)
+  expect stories_added(tab) == 8.0 and tab.is_disabled("Undo")
+  tab.finger_up()
+
+  point_at(tab, plan_dot("H31"))
+  tab.press_in(css("#model"), "shift+enter")
+  for key in ["right", "enter"] { tab.press(key) }
+  expect stories_added(tab) == 4.0
+
+  // The cursor is on H32, which is a neighbor's again, with two stories.
+  for (keys, height, ground) in [
+    ("h ] enter enter", 5, Ground.open),
+    ("shift+enter enter", 2, Ground.open),
+    ("p enter enter", 0, Ground.park),
+    ("x enter enter", 0, Ground.open),
+  ] {
+    for key in keys.words() { tab.press(key) }
+    plan = saved_study(tab).plan
+    expect plan.height(at("H32")) == height and plan.ground[at("H32")] == ground
+  }
+
+  expect tab.is_visible("Setting up the site") and stories_added(tab) == 4.0
+}
+
+test "switching modes drops another finger's stroke, and brings back that mode's tool" {
+  set_time_limit(120s)
+  tab = open_tab("/")
+  show_plan(tab)
+  tab.click("Raise shops")
+  tab.click("Set up the site")
+  tab.click("Take from site")
+  dot = plan_dot("H12")
+  tab.finger_down(css("#model"), dot.x, dot.y)
+  expect stories_added(tab) == -5.0
+  tab.click("Done")
+  tab.finger_up()
+  expect stories_added(tab) == 0.0 and tab.is_disabled("Undo")
+  expect tab.attribute("Raise shops", "aria-pressed") == "true"
+  tab.click("Set up the site")
+  expect tab.attribute("Take from site", "aria-pressed") == "true"
+}
+
+test "in set-up too, a stroke that changes nothing says why" {
+  set_time_limit(120s)
+  tab = open_tab("/")
+  show_plan(tab)
+  tab.click("Set up the site")
+  for (tool, address, reason) in [
+    ("Add to site", "J10", "That's already in the site."),
+    ("Take from site", "F10", "That's already outside the site."),
+    ("Clear", "H10", "That's inside the site. This tool works outside the brown line."),
+    ("Raise neighbors", "F10", "Clear this ground before you build on it."),
+    ("Lower neighbors", "E17", "There are no neighbors to lower there."),
+  ] {
+    paint(tab, tool, address, address)
+    expect tab.is_visible(reason) and tab.is_disabled("Undo")
+  }
+}
+
+test "in set-up, a click on a place changes it if the tool can, and otherwise inspects it" {
+  set_time_limit(240s)
+  tab = open_tab("/")
+  show_plan(tab)
+  tab.click("Jun")
+  tab.click("Set up the site")
+  start = Example.foundry.study().plan
+  for (tool, changed) in [
+    ("Add to site", "D20"),
+    ("Take from site", "M15"),
+    ("Raise neighbors", ""),
+    ("Park", "D20"),
+    ("Playground", ""),
+  ] {
+    for address in ["M15", "D20"] {
+      paint(tab, tool, address, address)
+      expect (saved_study(tab).plan != start) == (address == changed)
+      expect tab.count(css("#place-sun")) == Int(address != changed)
+      tab.click(if address == changed { "Undo" } else { "All places" })
+    }
+  }
 }
