@@ -4,11 +4,10 @@ import ./rules/grid { all_cells }
 import ./rules/headroom { headroom_map }
 import ./rules/model
 import ./rules/places { places_of }
-import ./rules/sun { rays_of }
 
 test "each site starts with every minimum met, and floor area still to find" {
   study = each(Example.foundry, Example.courtyard, Example.wharf).study()
-  rays = rays_of(study.latitude, study.day)
+  rays = study.rays()
   for place in places_of(study.plan.ground, study.minimums) {
     expect place.minutes_of_sun(study.plan.heights(), rays) >= place.minimum
   }
@@ -20,7 +19,7 @@ test "each site starts with every minimum met, and floor area still to find" {
 test "each site's target can be reached, by building where there's most headroom" {
   set_time_limit(120s)
   var study = each(Example.foundry, Example.courtyard, Example.wharf).study()
-  rays = rays_of(study.latitude, study.day)
+  rays = study.rays()
   places = places_of(study.plan.ground, study.minimums)
   while floor_area(study.plan) < study.target {
     room = headroom_map(study.plan, places, rays)
@@ -37,11 +36,14 @@ test "each example asks for just the area of each kind that it starts with" {
   }
 }
 
-test "a saved study whose day, latitude, minimum or least area is out of range is refused" {
+test "a saved study whose day, latitude, bearing, minimum or least area is out of range is refused" {
   saved = json.encode(Example.foundry.study())
   (sound, damaged) = each(
     (`"day":79`, `"day":366`),
     (`"latitude":40.7`, `"latitude":90.1`),
+    (`"bearing":0`, `"bearing":360`),
+    (`"bearing":0`, `"bearing":-1`),
+    (`"bearing":0`, `"bearing":2.5`),
     (`"park":490`, `"park":-1`),
     (`"park":1728`, `"park":1000001`),
     (`"playground":432`, `"playground":-5`),

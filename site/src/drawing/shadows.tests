@@ -1,7 +1,7 @@
 import ../rules/grid { Cell, Heights, Stories, all_cells }
 import ../rules/samples { Degrees, Spot, scattered }
 import ../rules/shade { is_sunlit }
-import ../rules/sun { Day, Latitude, rays_of, sun_at }
+import ../rules/sun { Bearing, Day, Latitude, rays_of, sun_at }
 import ../rules/towns { town }
 import ./space { blocks_of, middle_of }
 
@@ -10,23 +10,30 @@ test "the shadows that are drawn are the ones that are counted" (
   towers: [(Spot, Stories); 8],
   degrees: Degrees,
   day: Day,
+  bearing: Bearing,
   pick: u8,
 ) {
-  expect disputed_cells(scattered(towers, []).heights(), F64(degrees), day, pick) == []
+  expect disputed_cells(scattered(towers, []).heights(), F64(degrees), day, bearing, pick) == []
 }
 
 test "they are in a town too, out to the grid's edges" (seed: u32, pick: u8) {
   set_time_limit(120s)
   study = town(seed)
-  expect disputed_cells(study.plan.heights(), study.latitude, study.day, pick) == []
+  expect disputed_cells(study.plan.heights(), study.latitude, study.day, study.bearing, pick) == []
 }
 
 // The cells that are drawn in shadow but counted as lit, or the reverse, for one ray of the day.
-fn disputed_cells(heights: Heights, latitude: Latitude, day: Day, pick: Int) -> List<Cell> {
-  rays = rays_of(latitude, day)
+fn disputed_cells(
+  heights: Heights,
+  latitude: Latitude,
+  day: Day,
+  bearing: Bearing,
+  pick: Int,
+) -> List<Cell> {
+  rays = rays_of(latitude, day, bearing)
   if rays.is_empty() { return [] }
   ray = rays[pick % rays.size]
-  sun = sun_at(latitude, day, ray.minute)
+  sun = sun_at(latitude, day, ray.minute).over_grid(bearing)
   light = Point { x: sun.east, y: sun.south, z: sun.up }
   shadows = blocks_of(heights).map(block => Shadow(block, light))
   all_cells.filter(cell => {

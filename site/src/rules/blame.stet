@@ -3,7 +3,6 @@ import ./grid { Cell, Heights, cell_count, moved }
 import ./landmarks { Building, buildings_of }
 import ./shade { Ray, Step, is_stopped, is_sunlit }
 import ./study { Study }
-import ./sun { rays_of }
 
 // `rays` is how many of the rays toward the place's cells this building stands in. Shadows overlap,
 // so `rays_alone` counts those that nothing else stops, which would come back without it.
@@ -55,7 +54,7 @@ spec fn cover_all(buildings: [Building], heights: Heights) -> Bool {
 // first.
 pub fn blames_in(study: Study, cells: [Cell]) -> List<Blame> {
   spec heights = study.plan.heights()
-  spec rays = rays_of(study.latitude, study.day)
+  spec rays = study.rays()
 
   // Every building that's named as shading a place does shade it, for just as long as it says.
   claim every blame in result {
@@ -89,8 +88,7 @@ pub fn blames_in(study: Study, cells: [Cell]) -> List<Blame> {
 
   claim every later in 1..result.size { result[later - 1].rays >= result[later].rays }
 
-  blames =
-    blame_each(cells, buildings_of(study), study.plan.heights(), rays_of(study.latitude, study.day))
+  blames = blame_each(cells, buildings_of(study), study.plan.heights(), study.rays())
   prove every blame in blames {
     (blame.rays > 0) == shades(blame.building, cells, heights, rays)
   } by {

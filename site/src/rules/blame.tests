@@ -28,7 +28,7 @@ test "in a town, the neighbors are blamed in the same way" (seed: u32, pick: u8)
 }
 
 fn blames_by_demolition(study: Study, cells: [Cell]) -> List<Blame> {
-  (heights, rays) = (study.plan.heights(), rays_of(study.latitude, study.day))
+  (heights, rays) = (study.plan.heights(), study.rays())
   var expected = List<Blame>()
   for building in buildings_of(study) {
     var alone = List.filled(cell_count, Stories(0)), without = study.plan.heights()
@@ -54,7 +54,7 @@ test "a name is blamed just when the cells that were given it shade the place" (
   day: Day,
 ) {
   study = Study { ..crowded(lots), latitude: F64(degrees), day }
-  (heights, rays) = (study.plan.heights(), rays_of(F64(degrees), day))
+  (heights, rays) = (study.plan.heights(), rays_of(F64(degrees), day, 0))
   blames = blames_in(study, [park.cell()])
   for sign in [Sign.mill, Sign.forge] {
     alone: Heights =

@@ -7,7 +7,7 @@ import ./places { Place, is_place, places_of }
 import ./plan { Plan, Use }
 import ./shade { exact_total_sun, sun_on }
 import ./study { Study, keeps_line_and_side, names_follow }
-import ./sun { minutes_per_ray, rays_of }
+import ./sun { minutes_per_ray }
 
 pub data Report { name: Text, place: Place, minutes: Int }
 
@@ -20,11 +20,11 @@ pub fn reports_of(study: Study) -> List<Report> {
   // Each has its average sun on the study's day, and is called short just when it is.
   claim every report in result {
     cells = report.place.cells
-    total = exact_total_sun(study.plan.heights(), cells, rays_of(study.latitude, study.day))
+    total = exact_total_sun(study.plan.heights(), cells, study.rays())
     report.minutes == total * 10 / cells.size and report.is_short() != report.place.is_enough(total)
   }
 
-  (heights, rays) = (study.plan.heights(), rays_of(study.latitude, study.day))
+  (heights, rays) = (study.plan.heights(), study.rays())
   named_places_of(study).map(it => Report {
     name: it.name,
     place: it.place,
@@ -34,7 +34,7 @@ pub fn reports_of(study: Study) -> List<Report> {
 
 // A minimum is for a place's average, so one that isn't short may still have some of these.
 pub fn cells_below_minimum(study: Study, place: Place) -> Int {
-  (heights, rays) = (study.plan.heights(), rays_of(study.latitude, study.day))
+  (heights, rays) = (study.plan.heights(), study.rays())
   place.cells.count(cell => sun_on(heights, cell, rays) * minutes_per_ray < place.minimum)
 }
 
@@ -43,12 +43,12 @@ pub fn headrooms_of(study: Study) -> Heights {
   claim every cell: Cell { study.plan.height(cell) + result[cell] <= 30 }
 
   places = places_of(study.plan.ground, study.minimums)
-  headroom_map(study.plan, places, rays_of(study.latitude, study.day))
+  headroom_map(study.plan, places, study.rays())
 }
 
 // The names of the places that set the cell's headroom. There are none if the height limit does.
 pub fn places_limiting(study: Study, cell: Cell) -> List<Text> {
-  (heights, rays) = (study.plan.heights(), rays_of(study.latitude, study.day))
+  (heights, rays) = (study.plan.heights(), study.rays())
   ceilings =
     named_places_of(study).map(it => (it.name, ceilings_for(it.place, heights, rays)[cell]))
   lowest = ceilings.map(it => it.1).min() else max_stories
@@ -56,14 +56,14 @@ pub fn places_limiting(study: Study, cell: Cell) -> List<Text> {
 }
 
 // Every cell of a park, a playground or a yard is in a whole place that the changed plan spares, on
-// the study's day and at its latitude.
+// the study's day, and at its latitude and bearing.
 spec fn spares_every_place(study: Study, changed: Plan) -> Bool {
   every cell: Cell {
     if study.plan.ground[cell] is :park | :playground | :yard {
       any place in places_of(study.plan.ground, study.minimums) {
         place.cells.has(cell)
           and is_place(place, study.plan.ground, study.minimums)
-          and is_spared(place, study.plan, changed, rays_of(study.latitude, study.day))
+          and is_spared(place, study.plan, changed, study.rays())
       }
     }
   }
@@ -75,7 +75,7 @@ pub proof fn shown_headroom_is_safe(study: Study, cell: Cell, use: Use, stories:
   claim spares_every_place(study, study.plan.raised(cell, use, stories))
 
   places = places_of(study.plan.ground, study.minimums)
-  rays = rays_of(study.latitude, study.day)
+  rays = study.rays()
   prove every place in places {
     is_spared(place, study.plan, study.plan.raised(cell, use, stories), rays)
   } by {
@@ -89,7 +89,7 @@ pub proof fn shown_headroom_is_the_most(study: Study, cell: Cell, use: Use, stor
   require stories == headrooms_of(study)[cell] + 1
 
   spec places = places_of(study.plan.ground, study.minimums)
-  spec rays = rays_of(study.latitude, study.day)
+  spec rays = study.rays()
   claim any place in places {
     not is_spared(place, study.plan, study.plan.raised(cell, use, stories), rays)
   }

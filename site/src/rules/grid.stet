@@ -1,5 +1,6 @@
 // The grid that everything stands on. Cells are numbered row by row from the northwest corner, so
-// columns run east and rows run south.
+// columns run east and rows run south. Those are the grid's own directions, with row A to the
+// north, and are only the true ones at a bearing of 0.
 import json { Json }
 
 pub const columns = 32

@@ -18,7 +18,7 @@ fn one_park() -> Plan {
 
 test "a park that's already short may lose nothing" {
   var plan = one_park()
-  rays = rays_of(45.0, march_20)
+  rays = rays_of(45.0, march_20, 0)
 
   // The noon ray passes 27 m above I10, where there's room for eight stories of 3.3 m.
   expect headroom_at(plan, "I10", 1440, rays) == 8
@@ -30,7 +30,7 @@ test "a park that's already short may lose nothing" {
 }
 
 test "there's nothing to lose in the polar night" {
-  expect headroom_at(one_park(), "E10", 360, rays_of(80.0, december_21)) == 30
+  expect headroom_at(one_park(), "E10", 360, rays_of(80.0, december_21, 0)) == 30
 }
 
 test "headroom is what's found by adding a story at a time" (
@@ -44,7 +44,7 @@ test "headroom is what's found by adding a story at a time" (
   plan = scattered(towers, parks)
   if not plan.can_build_on(spot.cell()) { return }
   places = places_of(plan.ground, Minimums { park: minimum })
-  rays = rays_of(F64(degrees), day)
+  rays = rays_of(F64(degrees), day, 0)
 
   before = plan.heights()
   var after = plan.heights(), added = 0

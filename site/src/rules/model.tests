@@ -101,12 +101,13 @@ fn total_minutes(stories: [Int], cells: [Cell], rays: [Ray]) -> Int {
 }
 
 pub fn average_minutes(study: Study, cells: [Cell]) -> Int {
-  total_minutes(heights(study), cells, rays_of(study.latitude, study.day)) / cells.size
+  total_minutes(heights(study), cells, rays_of(study.latitude, study.day, study.bearing))
+    / cells.size
 }
 
 // The places that so many more stories on the cell would leave short, with less sun than they had.
 pub fn harmed_by(study: Study, cell: Cell, added: Int) -> List<List<Cell>> {
-  rays = rays_of(study.latitude, study.day)
+  rays = rays_of(study.latitude, study.day, study.bearing)
   before = heights(study)
   var after = heights(study)
   after[cell] += added

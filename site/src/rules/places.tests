@@ -28,7 +28,7 @@ test "a place's sun is the average of its cells'" {
 
   // At the equator, the sun clears this wall at 9:00 from 33 m away, and at 9:23 from 27 m.
   park = Place { ground: :park, cells: [at("M10"), at("M11")], minimum: 0 }
-  expect park.minutes_of_sun(plan.heights(), rays_of(0.0, march_20)) == (540 + 520) / 2
+  expect park.minutes_of_sun(plan.heights(), rays_of(0.0, march_20, 0)) == (540 + 520) / 2
 }
 
 test "a town's places, their minimums and their sun are what a slow search finds" (seed: u32) {
@@ -37,7 +37,7 @@ test "a town's places, their minimums and their sun are what a slow search finds
   places = places_of(study.plan.ground, study.minimums)
   expect places.map(place => place.cells) == model.places(study)
 
-  (heights, rays) = (study.plan.heights(), rays_of(study.latitude, study.day))
+  (heights, rays) = (study.plan.heights(), study.rays())
   for place in places {
     expect place.minimum == model.minimum(study, place.cells)
     expect place.minutes_of_sun(heights, rays) == model.average_minutes(study, place.cells)

@@ -5,7 +5,8 @@ import ./brush { Stroke, is_untouched }
 import ./grid { Cell, cell_count }
 import ./places { Minimums }
 import ./plan { Ground, Plan }
-import ./sun { Day, Latitude }
+import ./shade { Ray }
+import ./sun { Bearing, Day, Latitude, rays_of }
 
 // `names` has a name for each cell that has one, so a name survives when a part is torn down.
 // `target` is the floor area that's asked for, or 0 if there's none.
@@ -13,6 +14,7 @@ pub data Study {
   title: Text,
   plan: Plan,
   latitude: Latitude,
+  bearing: Bearing = 0,
   day: Day = 79,
   minimums: Minimums = Minimums {},
   target: Target = 0,
@@ -21,6 +23,8 @@ pub data Study {
 }
 
 pub Study is Json { is_saved = true }
+
+pub fn Study.rays(self) -> List<Ray> { rays_of(@latitude, @day, @bearing) }
 
 pub type Target = Int where 0 <= it <= 1_000_000, "Enter an area from 0 to 1,000,000."
 

@@ -13,11 +13,24 @@ pub type Latitude = F64 where -90.0 <= it <= 90.0
 // A day of a year that has no February 29.
 pub type Day = Int where 1 <= it <= 365
 
+// The direction that row A's side of the grid faces, in degrees clockwise from north.
+pub type Bearing = Int where 0 <= it <= 359, "Enter whole degrees from 0 to 359."
+
 // A unit vector toward the sun.
 pub data Sun { east: F64, south: F64, up: F64 }
 
 pub fn Sun.is_up(self) -> Bool { @up > 0.0 }
 pub fn Sun.degrees_high(self) -> F64 { @up.atan2(@east.hypot(@south)).to_degrees() }
+
+// Turns true east and south into the grid's own.
+pub fn Sun.over_grid(self, bearing: Bearing) -> Sun {
+  turn = F64(bearing).to_radians()
+  Sun {
+    east: @east * turn.cos() + @south * turn.sin(),
+    south: @south * turn.cos() - @east * turn.sin(),
+    up: @up,
+  }
+}
 
 // How far the sun is north of the equator, in radians, by Spencer's series of 1971.
 fn declination(day: Day) -> F64 {
@@ -43,10 +56,10 @@ pub fn sun_at(latitude: Latitude, day: Day, minute: Int) -> Sun {
 }
 
 // One ray for the middle of each ten minutes in which the sun is up, in order.
-pub fn rays_of(latitude: Latitude, day: Day) -> List<Ray> {
+pub fn rays_of(latitude: Latitude, day: Day, bearing: Bearing) -> List<Ray> {
   var rays = List<Ray>()
   for minute in minutes_per_ray / 2..minutes_per_day by minutes_per_ray {
-    sun = sun_at(latitude, day, minute)
+    sun = sun_at(latitude, day, minute).over_grid(bearing)
     if sun.is_up() { rays.push(ray_toward(sun, minute)) }
   }
 

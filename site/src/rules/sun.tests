@@ -1,9 +1,9 @@
-import ./grid { whole_grid }
+import ./grid { Heights, Stories, whole_grid }
 import ./plan { Plan }
-import ./samples { Degrees, at, build, december_21, june_21, march_20 }
+import ./samples { Degrees, Spot, at, build, december_21, june_21, march_20, scattered }
 import ./shade { is_sunlit, sun_on }
 
-fn daylight_hours(latitude: Latitude, day: Day) -> F64 { F64(rays_of(latitude, day).size) / 6.0 }
+fn daylight_hours(latitude: Latitude, day: Day) -> F64 { F64(rays_of(latitude, day, 0).size) / 6.0 }
 
 test "at a solstice, the noon sun is 23.44 degrees from where it is at an equinox" {
   expect sun_at(51.5, june_21, noon).degrees_high().is_near(61.94, 0.05)
@@ -39,7 +39,7 @@ test "a long wall to the east takes the morning" {
   build(edit plan, "A16", "X16", 10)
 
   // The wall is as far off as it's high, so at the equator the sun clears it at 9:00.
-  expect sun_on(plan.heights(), at("M10"), rays_of(0.0, march_20)) == 9 * 6
+  expect sun_on(plan.heights(), at("M10"), rays_of(0.0, march_20, 0)) == 9 * 6
 }
 
 test "anywhere on any day, open ground gets every ray and built ground gets none" (
@@ -47,7 +47,7 @@ test "anywhere on any day, open ground gets every ray and built ground gets none
   day: Day,
 ) {
   var plan = Plan(whole_grid)
-  rays = rays_of(F64(degrees), day)
+  rays = rays_of(F64(degrees), day, 0)
   expect sun_on(plan.heights(), at("M10"), rays) == rays.size
   build(edit plan, "M10", "M10", 1)
   expect sun_on(plan.heights(), at("M10"), rays) == 0
@@ -89,6 +89,39 @@ test "anywhere on any day, there's one ray for the middle of each ten minutes of
   day: Day,
 ) {
   middles = List.filled_by(144, tenth => tenth * 10 + 5)
-  expect rays_of(F64(degrees), day).map(ray => ray.minute)
+  expect rays_of(F64(degrees), day, 0).map(ray => ray.minute)
     == middles.filter(minute => sun_at(F64(degrees), day, minute).up > 0.0)
+}
+
+fn azimuth(sun: Sun) -> F64 { sun.east.atan2(-sun.south).to_degrees() }
+
+test "a bearing takes itself off the sun's azimuth, and leaves its height" (
+  bearing: Bearing,
+  day: Day,
+  pick: u16,
+) {
+  sun = sun_at(40.7, day, Int(pick) % 1440)
+  turned = sun.over_grid(bearing)
+  expect (azimuth(turned) + F64(bearing) - azimuth(sun) + 180.0).floor_mod(360.0)
+    .is_near(180.0, 1e-6)
+  expect turned.degrees_high().is_near(sun.degrees_high(), 1e-9) and sun.over_grid(0) == sun
+}
+
+// If the top faces a quarter turn further, what was on the right is drawn at the top.
+fn quarter_turned(spot: Spot) -> Int { (11 - spot.column) * 32 + spot.row }
+
+test "the same towers, drawn on a grid that's turned a quarter, leave the same sun" (
+  towers: [(Spot, Stories); 8],
+  spot: Spot,
+  degrees: Degrees,
+  day: Day,
+  bearing: Bearing,
+) {
+  var turned = Plan(whole_grid)
+  for (tower, stories) in towers { turned.raise(quarter_turned(tower), :homes, stories) }
+  expect sun_on(
+    turned.heights(),
+    quarter_turned(spot),
+    rays_of(F64(degrees), day, (bearing + 90) % 360),
+  ) == sun_on(scattered(towers, []).heights(), spot.cell(), rays_of(F64(degrees), day, bearing))
 }

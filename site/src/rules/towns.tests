@@ -62,7 +62,7 @@ fn add_lot(edit study: Study, edit dice: Rng) {
   study.rename(cells, ["", "", "Mill", "Forge"][dice.below(4)])
 }
 
-// Cuts holes and notches in the site, and adds pieces to it.
+// Cuts holes and notches in the site, adds pieces to it, and turns most towns.
 fn set_up(edit study: Study, edit dice: Rng) {
   for is_inside in [false, false, true, true] {
     starts = if is_inside { all_cells } else { study.plan.site.cells() }
@@ -71,6 +71,8 @@ fn set_up(edit study: Study, edit dice: Rng) {
       study.plan.move_line(cell, is_inside)
     }
   }
+
+  if dice.chance(0.75) { study.bearing = dice.below(360) }
 }
 
 // A minimum that's far from the sun that places get would seldom limit anything. So this one is
@@ -102,6 +104,7 @@ test "the towns have what simpler plans lack" {
   expect towns.any(it => model.places(it).any(cells => crosses_the_edge(it.plan, cells)))
   expect towns.any(it => pieces(it.plan, is_inside: true) > 1)
     and towns.any(it => pieces(it.plan, is_inside: false) > 1)
+  expect towns.any(it => it.bearing == 0) and towns.any(it => it.bearing > 0)
   expect towns.any(it => it.latitude < 0.0) and towns.any(it => it.latitude > 0.0)
 
   protected = towns.flat_map(it => model.places(it).flat_map(cells => cells))

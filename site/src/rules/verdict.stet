@@ -6,7 +6,6 @@ import ./places { places_of }
 import ./plan { Ground }
 import ./shade { exact_total_sun }
 import ./study { Study }
-import ./sun { rays_of }
 
 pub data Verdict { reports: List<Report>, floor_area_to_find: Int, is_met: Bool }
 
@@ -16,7 +15,7 @@ pub fn area_to_find(study: Study, kind: Ground) -> Int {
 }
 
 spec fn no_place_is_short(study: Study) -> Bool {
-  rays = rays_of(study.latitude, study.day)
+  rays = study.rays()
   every place in places_of(study.plan.ground, study.minimums) {
     place.is_enough(exact_total_sun(study.plan.heights(), place.cells, rays))
   }

@@ -10,7 +10,7 @@ import ../rules/places { Minutes }
 import ../rules/plan { Ground, Use }
 import ../rules/shelf { Shelf }
 import ../rules/study { Study, Target }
-import ../rules/sun { Day, Latitude }
+import ../rules/sun { Bearing, Day, Latitude }
 
 // The changes that a slider makes one after another are undone together.
 type Slider = latitude | minimum(Ground)
@@ -89,6 +89,7 @@ pub fn fill(cell: Cell, use: Use) { change(it => fill_headroom(edit it, cell, us
 pub fn set_latitude(latitude: Latitude) { change(it => it.latitude = latitude, slider: :latitude) }
 pub fn rename(cells: [Cell], name: Str) { change(it => it.rename(cells, name)) }
 pub fn set_target(target: Target) { change(it => it.target = target) }
+pub fn set_bearing(bearing: Bearing) { change(it => it.bearing = bearing) }
 
 pub fn set_least_area(ground: Ground, area: Target) {
   change(it => it.least_areas.set(ground, area))

@@ -22,7 +22,11 @@ pub fn choose(chosen: Layer) { @layer = chosen }
 pub live tints = all_cells.map(cell => tint_of(cell))
 
 // The other layers are about the whole day, and one moment's shadows would muddy their colors.
-live lighting = if @layer == :shadows { some(daytime.sun_now) } else { none }
+live lighting = if @layer == :shadows {
+  some(daytime.sun_now.over_grid(survey.bearing))
+} else {
+  none
+}
 
 pub live shapes =
   shapes_of(Scene { plan: survey.plan, tints: @tints, camera: viewing.lens, sun: @lighting })

@@ -13,10 +13,11 @@ import ./painting
 pub live study = with_stroke(editing.study, painting.stroke)
 pub live plan = @study.plan
 pub live latitude = @study.latitude
+pub live bearing = @study.bearing
 pub live day = @study.day
 
 pub live heights = @plan.heights()
-pub live rays = rays_of(@latitude, @day)
+pub live rays = rays_of(@latitude, @day, @bearing)
 pub live sun_minutes = sun_map(@heights, @rays).map(count => count * minutes_per_ray)
 
 pub live verdict = verdict_of(@study)

@@ -19,12 +19,12 @@ fn open_in_plan() -> BrowserTab {
   tab
 }
 
-// The town arrives with another day, latitude and minimum, and gets its own from the controls. So
-// a figure that doesn't follow one of them is left wrong.
+// The town arrives with another day, latitude, bearing and minimum, and gets its own from the
+// controls. So a figure that doesn't follow one of them is left wrong.
 fn visit_town(tab: BrowserTab, seed: Int) -> Study {
   var shown = town(seed)
   shown.minimums.yard = min(shown.minimums.yard / 10 * 10, 960)
-  var sent = Study { ..shown, day: (shown.day + 90) % 365 + 1, latitude: 80.0 }
+  var sent = Study { ..shown, day: (shown.day + 90) % 365 + 1, latitude: 80.0, bearing: 200 }
   sent.minimums.yard = 0
   tab.press("escape")
   tab.store(:local, "study", json.encode(sent))
@@ -33,10 +33,13 @@ fn visit_town(tab: BrowserTab, seed: Int) -> Study {
     ("Day", "{shown.day}"),
     ("Latitude", "{shown.latitude}"),
     ("Yards need", "{shown.minimums.yard}"),
+    ("Bearing", "{shown.bearing}"),
   ]
-  for turn in 0..3 {
-    (label, value) = controls[(seed + turn) % 3]
+  for turn in 0..4 {
+    (label, value) = controls[(seed + turn) % 4]
+    if label == "Bearing" { tab.click("Set up the site") }
     tab.type(label, value)
+    if label == "Bearing" { tab.click("Done") }
   }
 
   expect tab.texts(css("#date, #latitude")) == [date_text(shown.day), latitude_text(shown.latitude)]

@@ -58,7 +58,8 @@ pub view YearChart(place: Place) {
   // Twelve days are too slow to follow a stroke, so this waits for it to end.
   live plan = editing.study.plan
   live heights = @plan.heights()
-  live monthly_rays = the_21st_of_each_month.map(day => rays_of(survey.latitude, day))
+  live monthly_rays =
+    the_21st_of_each_month.map(day => rays_of(survey.latitude, day, survey.bearing))
   live monthly_sun = @monthly_rays.map(rays => place.minutes_of_sun(@heights, rays))
   live months_met = @monthly_sun.count(minutes => minutes >= place.minimum)
 

@@ -35,7 +35,7 @@ view Guide() {
     "raising and lowering. Drag the sky, or drag with the right button, to turn the model."
   </p>
   <p>
-    "With the keyboard, tab to the model and move with the arrows, where up is north. "
+    "With the keyboard, tab to the model and move with the arrows, where up is toward row A. "
     "Enter starts a stroke, and Enter again ends it."
   </p>
   <h3>"Your own site"</h3>
@@ -43,6 +43,10 @@ view Guide() {
     "Choose “Set up the site” to move the line, and to change the neighbors and the ground outside "
     "it. Stories that leave the site become a neighbor's, and those that come in become homes. "
     "There, the keys for the tools choose the ones that work outside the line."
+  </p>
+  <p>
+    "The bearing is the direction that row A's side faces, in degrees clockwise from north. At 90, "
+    "the top of the plan faces east."
   </p>
   <h3>"Buildings"</h3>
   <p>

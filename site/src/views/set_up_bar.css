@@ -10,3 +10,7 @@
 
 h2 { display: flex; align-items: center; gap: 0.4rem; margin-inline-end: auto; font-size: 0.8rem; color: inherit }
 button { background: var(--card); color: var(--foreground) }
+
+label { display: flex; align-items: center; gap: 0.4rem; margin: 0; color: inherit }
+input { height: 1.8rem; min-height: 0; padding: 0 0.4rem; background: var(--card); color: var(--foreground) }
+.degrees { width: 3.2rem; text-align: end }

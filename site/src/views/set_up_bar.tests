@@ -1,8 +1,10 @@
 import test_tabs { BrowserTab, css, open_tab }
+import ../drawing/colors { site_color }
 import ../examples { Example }
 import ../rules/samples { at }
 import ../steps {
-  click, culprit_rows, goals, number_on, paint, plan_dot, saved_study, show_plan, start_on,
+  click, color_at, culprit_rows, enter, goals, number_on, paint, plan_dot, saved_study, show_plan,
+  start_on,
 }
 import ../wording { empty_site_text }
 
@@ -135,4 +137,60 @@ test "a neighbor's playground can be cleared in set-up, and not outside it" {
   tab.click("Set up the site")
   paint(tab, "Clear", "C18", "E23")
   expect saved_study(tab) == Example.foundry.study() and tab.is_disabled("Undo")
+}
+
+test "the sun and the compass follow the bearing, and the grid stays where it is" {
+  set_time_limit(120s)
+  tab = open_in_set_up()
+  rim = tab.bounding_boxes(css(".rim text"))
+  enter(tab, "Bearing", "29")
+  expect tab.texts(css(".place b"))
+    == ["5 h 23 min", "6 h 26 min", "5 h 10 min", "8 h 41 min", "9 h 56 min"]
+  expect goals(tab).has("Too little sun for 2 places") and number_on(tab, "K21") == "7"
+  expect tab.bounding_boxes(css(".rim text")) == rim
+  expect tab.attribute(css(".compass g"), "transform") == "rotate(-29)"
+
+  enter(tab, "Bearing", "331")
+  expect tab.texts(css(".place b"))[0] == "6 h 55 min"
+  for mistake in ["360", "-1", "2.5", "east", ""] {
+    tab.type("Bearing", mistake)
+    tab.press("tab")
+    expect tab.value("Bearing") == "331" and saved_study(tab).bearing == 331
+  }
+
+  tab.click("Done")
+  expect tab.texts(css("#bearing")) == ["Bearing 331°"]
+  tab.click("Undo")
+  expect tab.texts(css("#bearing")) == ["Bearing 29°"]
+  tab.click("Undo")
+  expect tab.count(css("#bearing")) == 0 and tab.is_disabled("Undo")
+}
+
+test "a wall's shadow swings around it with the bearing, in the picture and in both charts" {
+  set_time_limit(120s)
+  tab = open_tab("/")
+  start_on(tab, :blank)
+  show_plan(tab)
+  paint(tab, "Park", "O15", "O15")
+  tab.type("Stories a stroke", "10")
+  paint(tab, "Raise offices", "N18", "P18")
+  tab.type("Time", "720")
+  tab.click(css(".place"))
+  tab.click("Set up the site")
+  for (bearing, sun, shaded) in [
+    (0, "9 h 10 min", "L18"),
+    (90, "9 h", "N15"),
+    (180, "9 h 10 min", "R18"),
+    (270, "12 h", "N21"),
+  ] {
+    enter(tab, "Bearing", "{bearing}")
+    expect tab.texts(css("#place-sun b")) == [sun]
+    expect tab.name_of(css("#year-chart rect:nth-of-type(3)")) == "March 21: {sun}"
+    expect tab.texts(css("#share-now"))
+      == ["{if bearing == 90 { 0 } else { 100 }}% of it is in the sun at 12:05."]
+    expect ["L18", "N15", "R18", "N21"].filter(it => color_at(tab, plan_dot(it)) != site_color)
+      == [shaded]
+  }
+
+  expect tab.is_visible("No building shades it on this day.")
 }

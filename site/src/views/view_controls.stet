@@ -1,10 +1,16 @@
 // The buttons that move the camera, and the compass that follows it.
 import icons { Icon }
 import ../state/daytime
+import ../state/painting
+import ../state/survey
 import ../state/viewing
 
 pub view ViewControls() {
   <div class="row view-controls">
+    // In set-up, its field shows it.
+    if survey.bearing != 0 and not painting.is_setting_up {
+      <small id="bearing">"Bearing {survey.bearing}°"</small>
+    }
     <Compass/>
     <div class="segmented" role="group" aria-label="View">
       <button class="small" aria-pressed={not viewing.is_plan} on.click={viewing.show_model()}>
@@ -42,7 +48,8 @@ pub view ViewControls() {
   </div>
 }
 
-// The sun is at the rim when it's on the horizon, and in the middle when it's overhead.
+// It points to true north. The sun is at the rim when it's on the horizon, and in the middle when
+// it's overhead.
 view Compass() {
   <svg
     class="compass"
@@ -50,7 +57,7 @@ view Compass() {
     role="img"
     aria-label="Compass, with the sun's position"
   >
-    <g transform="rotate({viewing.angle.turn.to_fixed(0)})">
+    <g transform="rotate({(viewing.angle.turn - F64(survey.bearing)).to_fixed(0)})">
       <circle class="dial" r="22"/>
       <path d="M0 -17 L5 7 L0 3 L-5 7 Z"/>
       <text y="-26">"N"</text>
