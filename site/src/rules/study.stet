@@ -141,6 +141,23 @@ pub fn Study.replan(edit self, take plan: Plan) {
   @plan = plan
 }
 
+// A study from a file may have a longer title, which it keeps until it's given another.
+pub const most_title_chars = 40
+
+pub fn is_too_long(title: Str) -> Bool { unicode.trim(title).char_count() > most_title_chars }
+
+// A title that's blank or too long leaves the old one.
+pub fn Study.retitle(edit self, title: Str) {
+  claim identical(self, Study { ..old self, title: @title })
+  claim if unicode.trim(title).is_empty() or unicode.trim(title).char_count() > 40 {
+    @title == old @title
+  } else {
+    @title == unicode.trim(title)
+  }
+
+  if not unicode.trim(title).is_empty() and not is_too_long(title) { @title = unicode.trim(title) }
+}
+
 // A blank name takes the old one away.
 pub fn Study.rename(edit self, cells: [Cell], name: Str) {
   // Floor area, sun and headroom are worked out from the other fields, which don't change.

@@ -88,6 +88,7 @@ pub fn paint(stroke: Stroke) -> Int {
 pub fn fill(cell: Cell, use: Use) { change(it => fill_headroom(edit it, cell, use)) }
 pub fn set_latitude(latitude: Latitude) { change(it => it.latitude = latitude, slider: :latitude) }
 pub fn rename(cells: [Cell], name: Str) { change(it => it.rename(cells, name)) }
+pub fn retitle(title: Str) { change(it => it.retitle(title)) }
 pub fn set_target(target: Target) { change(it => it.target = target) }
 pub fn set_bearing(bearing: Bearing) { change(it => it.bearing = bearing) }
 

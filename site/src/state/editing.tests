@@ -4,7 +4,7 @@ import test_tabs { BrowserTab, css, open_tab }
 import ../examples { Example }
 import ../rules/samples { at, build }
 import ../rules/study { LeastAreas }
-import ../steps { click, dot_at, saved_study, stories_added }
+import ../steps { click, dot_at, drag, saved_study, stories_added }
 
 with test_tabs
 
@@ -28,10 +28,19 @@ type Change =
   | least_area
   | minimum
   | latitude
+  | line
+  | bearing
+  | title
   | day
   | undo
   | redo
   | start_over
+
+fn in_set_up(tab: BrowserTab, steps: fn()) {
+  tab.click("Set up the site")
+  steps()
+  tab.click("Done")
+}
 
 fn make(tab: BrowserTab, change: Change) {
   match change {
@@ -45,6 +54,9 @@ fn make(tab: BrowserTab, change: Change) {
       tab.type("Yards need", "10")
     }
     :latitude => tab.type("Latitude", "10")
+    :line => in_set_up(tab, () => drag(tab, dot_at("X1"), dot_at("H16")))
+    :bearing => in_set_up(tab, () => tab.type("Bearing", "29"))
+    :title => in_set_up(tab, () => tab.type("Title", "Mine"))
     :day => tab.click("Jun")
     :undo => tab.press_in(css("#model"), "ctrl+z")
     :redo => tab.press_in(css("#model"), "ctrl+shift+z")
@@ -72,7 +84,7 @@ fn prepare(tab: BrowserTab) {
 }
 
 test "any change, and then Undo, saves the same whether or not the tab heard of another's save" {
-  set_time_limit(240s)
+  set_time_limit(400s)
   tab = open_tab("/")
   var newer = Example.foundry.study()
   newer.plan.raise(at("J24"), :offices, 5)
@@ -92,6 +104,14 @@ test "any change, and then Undo, saves the same whether or not the tab heard of 
   }
 }
 
+fn leave(tab: BrowserTab, way: Str) {
+  match way {
+    "reload" => tab.reload()
+    "close" => tab.close()
+    else => tab.hide()
+  }
+}
+
 test "what's in any text field is saved, however the page is left" {
   set_time_limit(240s)
   way = each("reload", "close", "hide")
@@ -106,16 +126,27 @@ test "what's in any text field is saved, however the page is left" {
     click(tab, dot_at("R13"))
     expect tab.count(css("input:not([type=range], [type=file]), textarea")) == 5
     tab.type(field, "42")
-    match way {
-      "reload" => tab.reload()
-      "close" => tab.close()
-      else => tab.hide()
-    }
+    leave(tab, way)
   }
 
   kept = saved_study(open_tab("/"))
   expect kept.target == 42 and kept.names.get(at("R13")) == "42"
   expect kept.least_areas == LeastAreas { park: 42, playground: 42, yard: 42 }
+}
+
+test "so is what's in set-up's fields" {
+  set_time_limit(240s)
+  way = each("reload", "close", "hide")
+  for field in ["Title", "Bearing"] {
+    tab = open_tab("/")
+    tab.click("Set up the site")
+    expect tab.count(css(".set-up input")) == 2
+    tab.type(field, "42")
+    leave(tab, way)
+  }
+
+  kept = saved_study(open_tab("/"))
+  expect kept.title == "42" and kept.bearing == 42
 }
 
 data Version { study: Study, was_opened: Bool = false }

@@ -14,3 +14,9 @@ button { background: var(--card); color: var(--foreground) }
 label { display: flex; align-items: center; gap: 0.4rem; margin: 0; color: inherit }
 input { height: 1.8rem; min-height: 0; padding: 0 0.4rem; background: var(--card); color: var(--foreground) }
 .degrees { width: 3.2rem; text-align: end }
+.title { flex: 1 1 10rem; max-width: 22rem }
+.title input { flex: 1; width: 0; min-width: 0 }
+
+@media (max-width: 600px) {
+  label { order: 1 }
+}

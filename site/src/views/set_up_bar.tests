@@ -69,6 +69,68 @@ test "a site can be emptied, and one of my own drawn with a neighbor in its corn
   expect ["M17", "N17", "Q17"].map(it => number_on(tab, it)) == ["0", "1", "7"]
 }
 
+test "my own site keeps its line, bearing and title in a download and in the site menu" {
+  set_time_limit(240s)
+  figures = css("#sites, #bearing, #floor-area, #ratio, .place b, .numbers")
+  tab = open_in_set_up()
+  start_on(tab, :blank)
+  paint(tab, "Take from site", "A1", "X32")
+  draw_own_site(tab)
+  tab.click("Set up the site")
+  enter(tab, "Bearing", "29")
+  enter(tab, "Title", " Mott Street ")
+  expect tab.texts(css(".place b")) == ["8 h 9 min", "5 h 48 min"] and number_on(tab, "Q17") == "6"
+  enter(tab, "Title", " ")
+  expect tab.value("Title") == "Mott Street"
+  tab.click("Done")
+  (mine, shown) = (saved_study(tab), tab.texts(figures))
+  tab.click("Download")
+  file = tab.downloads()[0]
+  expect file.name == "Mott Street.json"
+
+  start_on(tab, :foundry)
+  tab.click(css("#sites"))
+  tab.click("Back to Mott Street, 9,216 m²")
+  expect saved_study(tab) == mine and tab.texts(figures) == shown
+  start_on(tab, :foundry)
+  tab.add_file(file.name, "application/json", file.body)
+  tab.type("Open", file.name)
+  expect saved_study(tab) == mine and tab.texts(figures) == shown
+}
+
+test "a title has up to 40 characters, and is a step to undo" {
+  set_time_limit(120s)
+  tab = open_in_set_up()
+  for mistake in ["", "\u{a0}\u{3000}", "x".repeat(41)] {
+    enter(tab, "Title", mistake)
+    expect tab.value("Title") == "Foundry Block" and tab.is_disabled("Undo")
+  }
+
+  expect tab.is_visible("A title can have up to 40 characters.")
+  longest = "🌇é".repeat(20)
+  enter(tab, "Title", " {longest} ")
+  expect tab.texts(css("#sites")) == [longest] and tab.value("Title") == longest
+  tab.click("Undo")
+  expect tab.texts(css("#sites")) == ["Foundry Block"] and tab.value("Title") == "Foundry Block"
+}
+
+test "an entry that a press on the model ends doesn't move the model, and set-up fits a phone" {
+  set_time_limit(120s)
+  tab = open_in_set_up()
+  for width in [360, 700, 1280] {
+    tab.resize(width, 800)
+    for (field, text) in [("Title", "W".repeat(40)), ("Title", "i"), ("Bearing", "{width % 360}")] {
+      tab.type(field, text)
+      before = tab.bounding_box(css("#model"))
+      dot = plan_dot("M16")
+      tab.finger_down(css("#model"), dot.x, dot.y)
+      expect (width, text, tab.bounding_box(css("#model"))) == (width, text, before)
+      expect not tab.overflows_horizontally(css("html"))
+      tab.cancel_touch()
+    }
+  }
+}
+
 test "offices that leave the site are a neighbor's, and come back as homes" {
   set_time_limit(120s)
   tab = open_in_set_up()

@@ -5,13 +5,14 @@ import widgets/menus
 import ../examples { Example }
 import ../rules/areas { floor_area }
 import ../state/editing
+import ../state/painting
 import ../state/sites
 
 pub view SiteMenu() {
   <menus.Menu id="sites" popup_label="Start over on">
     view label() {
       <Icon name={icons.map_pin}/>
-      <span class="study-title">{editing.study.title}</span>
+      <span class="study-title" class.steady={painting.is_setting_up}>{editing.study.title}</span>
       <Icon name={icons.chevron_down}/>
     }
     for example in Example.all {
