@@ -1,5 +1,5 @@
 // What a plan yields: floor area in square meters, and an estimate of apartments.
-import ./grid { Cell, Stories, all_cells, cell_area, max_stories }
+import ./grid { Cell, Stories, all_cells, cell_area, cell_count, max_stories }
 import ./plan { Ground, Plan, Use }
 
 // An average apartment's floor area, with its share of the stairs, corridors and walls.
@@ -18,8 +18,26 @@ pub fn floor_area(plan: Plan) -> Int {
 
 // Every story inside the line counts, whoever built it, and none that's outside.
 pub proof fn floor_area_follows_the_line(plan: Plan) {
-  claim floor_area(plan)
-    == 36 * all_cells.sum(cell => if plan.site.has(cell) { plan.height(cell) } else { 0 })
+  claim floor_area(plan) == 36 * stories_inside(plan, cell_count)
+
+  stacks_are_inside(plan, cell_count)
+}
+
+// The stories that stand inside the line, on the first so many cells.
+spec fn stories_inside(plan: Plan, count: Int) -> Int {
+  require 0 <= count <= cell_count
+
+  if count == 0 { return 0 }
+  stories_inside(plan, count - 1)
+    + if plan.site.has(count - 1) { plan.height(count - 1) } else { 0 }
+}
+
+proof fn stacks_are_inside(plan: Plan, count: Int) {
+  require 0 <= count <= cell_count
+  claim plan.stacks[..count].sum(stack => stack.shops + stack.offices + stack.homes)
+    == stories_inside(plan, count)
+
+  if count > 0 { stacks_are_inside(plan, count - 1) }
 }
 
 pub fn site_area(plan: Plan) -> Int { plan.site.cells().size * cell_area }
