@@ -38,7 +38,8 @@ as it is through Undo or a change of study. Its tools use the same brushes, and 
   site may be any shape, with holes, in pieces or empty. An empty one has no ratio.
 - A cell that crosses keeps its ground, height and name. Stories that leave become a neighbor's, and
   those that come in become homes, whatever they once were. The page says how much floor area that is.
-- The line parts buildings, and doesn't part places. It's dashed where a building hides it.
+- The line parts buildings, and doesn't part places. It's dashed where a building hides it, and a
+  dash that would meet a number is left out.
 - **The surroundings.** "Raise neighbors" and "Lower neighbors" work on open ground, between 0 and 30
   stories. Park, Playground, Yard, Street and Clear replace whatever is on a cell. All of these
   change only cells outside the line, and names are kept and lost as on the site.

@@ -8,6 +8,7 @@ import ./colors {
   Color, board_color, color_of_use, plaster_color, outside_color, site_color, site_line_color,
   street_color,
 }
+import ./marks { Bounds }
 import ./shadows { Shadow, shaded_parts }
 import ./space { Point, block_on, blocks_of, level_of }
 import ./walls { Side, Wall, wall_of }
@@ -27,8 +28,15 @@ pub data Shape {
 }
 
 // A cell's tint takes the place of its ground's or its roof's own color. With no sun, the model
-// is plain plaster and casts no shadows, so that the tints stand out.
-pub data Scene { plan: Plan, tints: List<Color?>, camera: Camera, sun: Sun? }
+// is plain plaster and casts no shadows, so that the tints stand out. `numbers` are the rooms of
+// those that will be written over it.
+pub data Scene {
+  plan: Plan,
+  tints: List<Color?>,
+  camera: Camera,
+  sun: Sun?,
+  numbers: List<Bounds> = [],
+}
 
 type Painter { scene: Scene, light: Point, shadows: List<Shadow>, shapes: List<Shape> = [] }
 
@@ -76,12 +84,26 @@ fn Painter.add_ground(edit self) {
 // Its white border sets it off from any color.
 fn Painter.add_site_line(edit self) {
   boundary = boundary_of(@scene.plan, @scene.camera.eye)
-  for (sides, width) in [(boundary.hidden, 2.0), (boundary.in_sight, 3.5)] {
+  dashes = boundary.hidden.filter(dash => not @meets_a_number(dash))
+  for (sides, width) in [(dashes, 2.0), (boundary.in_sight, 3.5)] {
     // Each goes a little past its ends, to close the corners.
     outlines = @flatten(sides.map(it => it.part(-0.05, 1.05)).map(it => [it.from, it.to]))
     @shapes.push(Shape { outlines, edge: "white", edge_width: width * 1.7 })
     @shapes.push(Shape { outlines, edge: site_line_color.css(), edge_width: width })
   }
+}
+
+// A dash may cross a roof, where it would read as a part of the number.
+fn Painter.meets_a_number(self, dash: Wall) -> Bool {
+  (a, b) = (@scene.camera.project(dash.from), @scene.camera.project(dash.to))
+  span = Bounds {
+    left: min(a.x, b.x),
+    right: max(a.x, b.x),
+    top: min(a.y, b.y),
+    bottom: max(a.y, b.y),
+  }
+
+  @scene.numbers.any(room => room.overlaps(span))
 }
 
 // The lines around the protected places, which tell two of one color apart.

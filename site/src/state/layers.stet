@@ -28,8 +28,13 @@ live lighting = if @layer == :shadows {
   none
 }
 
-pub live shapes =
-  shapes_of(Scene { plan: survey.plan, tints: @tints, camera: viewing.lens, sun: @lighting })
+pub live shapes = shapes_of(Scene {
+  plan: survey.plan,
+  tints: @tints,
+  camera: viewing.lens,
+  sun: @lighting,
+  numbers: @numbers.map(mark => mark.room()),
+})
 
 fn tint_of(cell: Cell) -> Color? {
   if shows_headroom(cell) { return color_of_headroom(survey.headrooms[cell]) }

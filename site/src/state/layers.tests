@@ -84,3 +84,15 @@ test "the line is drawn around the site and around a hole in it, in plan and in 
     expect is_line_between(tab, dot_at(a), dot_at(b))
   }
 }
+
+test "a dash of the line gives way to a number on the roof that hides it" {
+  set_time_limit(120s)
+  tab = open_tab("/")
+
+  // In a smaller window, a dash's middle pixel is blended with its white border.
+  tab.resize(2560, 1700)
+  expect is_line_between(tab, dot_at("I6"), dot_at("I7"))
+  tab.click("Headroom")
+  expect not is_line_between(tab, dot_at("I6"), dot_at("I7"))
+  expect is_line_between(tab, dot_at("G12"), dot_at("H12"))
+}
