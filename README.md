@@ -23,8 +23,8 @@ tried in Chromium.
 - **Meet the brief.** Each of three made-up sites asks for more floor area without leaving any place
   short of sun, or the site with less park or playground. There's a blank sheet too, and you can
   change the target, the least areas and the minimums.
-- **Set up the site** to study a plot of your own: draw its line, build what's around it, and give it
-  a bearing and a title.
+- **Set up the site** to study a plot of your own: draw its line, build what's around it, and give
+  it a bearing and a title.
 
 The open study is saved in the browser. So are the last ten that an example or a file has replaced,
 which the site menu leads back to. Download a study to keep it for good or pass it on.
@@ -32,24 +32,26 @@ which the site menu leads back to. Download a study to keep it for good or pass 
 ## Setting up the site
 
 Set-up alone changes the site's line and what's beyond it. It's off when the page opens, and stays
-as it is through Undo or a change of study. Its tools use the same brushes, and a stroke is one Undo.
+as it is through Undo or a change of study. Its tools use the same brushes, and a stroke is one
+Undo.
 
-- **The line.** "Add to site" and "Take from site" move cells across it, and Shift swaps the two. The
-  site may be any shape, with holes, in pieces or empty. An empty one has no ratio.
+- **The line.** "Add to site" and "Take from site" move cells across it, and Shift swaps the two.
+  The site may be any shape, with holes, in pieces or empty. An empty one has no ratio.
 - A cell that crosses keeps its ground, height and name. Stories that leave become a neighbor's, and
-  those that come in become homes, whatever they once were. The page says how much floor area that is.
+  those that come in become homes, whatever they once were. The page says how much floor area that
+  is.
 - The line parts buildings, and doesn't part places. It's dashed where a building hides it, and a
   dash that would meet a number is left out.
-- **The surroundings.** "Raise neighbors" and "Lower neighbors" work on open ground, between 0 and 30
-  stories. Park, Playground, Yard, Street and Clear replace whatever is on a cell. All of these
+- **The surroundings.** "Raise neighbors" and "Lower neighbors" work on open ground, between 0 and
+  30 stories. Park, Playground, Yard, Street and Clear replace whatever is on a cell. All of these
   change only cells outside the line, and names are kept and lost as on the site.
 - **The bearing** is the direction that row A's side faces, in whole degrees clockwise from north,
   from 0 to 359. It's entered, refused, saved and undone as the target is. Everything about the sun
   follows it, while the grid stays where it is on the screen and the compass points to true north.
 - **The title** has up to 40 characters, not counting spaces at its ends, which are dropped. A blank
   or a longer one leaves the old one. The site menu and the download's name use it.
-- Each mode remembers its own tool. In set-up, P and X lay a park and clear outside the line, and H, O
-  and S all choose "Raise neighbors". Switching modes drops a stroke that's under way.
+- Each mode remembers its own tool. In set-up, P and X lay a park and clear outside the line, and H,
+  O and S all choose "Raise neighbors". Switching modes drops a stroke that's under way.
 - The view holds still during a stroke. In set-up it leaves room for 30 stories on every cell, and
   otherwise for 30 on the site and for the neighbors as they stand.
 - A study that was saved before there was set-up opens with the same line and a bearing of 0.
@@ -65,7 +67,8 @@ is short of sun on the chosen day, and the site has the least area of each kind 
   places don't count, and no kind counts for another. Exactly the least area is enough.
 - A least area is entered, refused, saved and undone as the target is, and 0 asks for none. Each
   example asks for what it starts with. A study that was saved without least areas asks for none.
-- The brief has no day of its own, so the verdict names the chosen one: "The brief is met on June 21".
+- The brief has no day of its own, so the verdict names the chosen one: "The brief is met on June
+  21".
 - A minimum is for a place's average, so a place can pass with some of its cells below it. Its
   details count those, and a cell that gets exactly the minimum isn't one of them.
 - "No place is protected yet" has no tick, and doesn't itself keep the brief from being met.
@@ -106,64 +109,77 @@ page can't panic.
 
 | Rule | Claims, in site/src/rules |
 |-|-|
-| Floor area is exactly the sum of painted stories times the cell area. | areas.stet |
+| Floor area is exactly the sum of painted stories times the cell area. That's 36 m² for each story inside the line, and none for those outside. | areas.stet |
 | The apartments are as many as fit in the homes' floor area, at 85 m² each. | areas.stet |
-| Adding height, to one cell or to many, never increases the sun on any ground cell. So a stroke that raises gives no cell more sun, and any other stroke takes none. | shade.stet, brush.stet |
+| Adding height, to one cell or to many, never increases the sun on any ground cell. So at every bearing, a stroke that raises my stories or a neighbor's gives no cell more sun, and any other stroke takes none. | shade.stet, brush.stet |
 | Every cell of a park, a playground or a yard is in exactly one place, and no other cell is. A place is one piece of one kind of ground, reaches as far as that ground does, and has that kind's minimum. If its cells have given names, it's shown by one that begins with one of those. | places.stet, patches.stet, landmarks.stet, findings.stet |
-| A place's sun is the average of its cells', rounded down, on the study's day and at its latitude. It's called short just when that's below its minimum. | findings.stet |
+| A place's sun is the average of its cells', rounded down, on the study's day, and at its latitude and bearing. It's called short just when that's below its minimum. | findings.stet |
 | The brief is met just when there's a target, the floor area reaches it, no place is short of sun on the study's day, and the site has the least area of park, of playground and of yard. So it's never met with none of a kind that it asks for. | verdict.stet, areas.stet |
-| Building one cell up to its headroom never drops a protected place below its minimum, and takes nothing from one that's already below. That covers every place, on the study's day and at its latitude. | findings.stet, headroom.stet |
+| Building one cell up to its headroom never drops a protected place below its minimum, and takes nothing from one that's already below. That covers every place, on the study's day, and at its latitude and bearing. | findings.stet, headroom.stet |
 | Headroom isn't understated. On a cell that can be built on, one story more would pass the height limit or take too much from some place. Any other cell has none. | findings.stet, headroom.stet |
 | Filling a cell adds all of its headroom in the chosen use, builds nothing else, and spares every place. | findings.stet |
-| A stroke paints each cell that it covers on the site just once, by the brush's stories, as far as the height limit and the ground allow. Every other cell, the neighbors and the study's settings stay as they were. | brush.stet, study.stet |
+| A stroke paints each cell that it covers on its tool's side of the line just once, by the brush's stories, as far as the height limit and the ground allow. Every other cell and the study's settings stay as they were. | brush.stet, study.stet |
+| "Add to site" and "Take from site" move the cells that they cover across the line, and change no cell's ground, height, name or sun. Stories that come in are homes, and those that leave are a neighbor's. | brush.stet, study.stet |
+| Outside set-up, the toolkit only makes strokes of the site's own paints. Neither those nor a fill change the line or anything beyond it. No stroke on the surroundings changes the line or anything inside it. That goes for the cells' names too. | toolkit.stet, study.stet, findings.stet |
+| Retitling changes only the title. One that's blank, or over 40 characters without the spaces at its ends, leaves the old one. | study.stet |
 | A click covers just what's under the tip, and a box just what's between its corners. Any other stroke keeps what it has covered and reaches the pointer. That it keeps to the line, with no gaps, is only tested. | brush.stet |
-| No story is painted on a protected place, on a street or outside the site. | plan.stet |
+| No story stands on a protected place or a street. None of mine is outside the line, and no neighbor's is inside it. | plan.stet |
 | Every cell that's built on is in exactly one building, which is joined and parted as described above, and is as tall as its tallest cell. If it has a given name, it's shown by one that begins with that. | landmarks.stet |
 | The buildings that are listed as shading a place are all those that stop some of its sun, each once, with the worst first. Each one's rays are counted exactly, both in all and alone. | blame.stet |
 | After a stroke or a fill, a cell keeps its name if it's still built on, or still the same bare ground. Any other cell has none, such as one that's newly built. | study.stet, findings.stet |
 | Renaming changes the names of the cells that it's given, and nothing else in the study. The places don't depend on names either, so it changes nothing that floor area, sun or headroom is worked out from. | study.stet, landmarks.stet |
 
-The compiler also checks six claims in app.stet, which cover every handler. `headroom_map` and
+The compiler also checks eight claims in app.stet, which cover every handler. `headroom_map` and
 `ceilings_for` are only called for a whole study. Apart from setting up an example, nothing calls
-`Plan.raise` but a stroke or a fill, nothing calls `Plan.lower` or `Plan.lay` but a stroke, and
-nothing calls `Plan.surround`, which sets out the neighbors. Undo, the site menu, a file and another
+`Plan.raise` but a stroke or a fill, and nothing but a stroke calls `Plan.lower`, `Plan.lay`,
+`Plan.surround`, `Plan.change_neighbor` or `Plan.move_line`. Undo, the site menu, a file and another
 tab replace the whole study, so those claims say nothing about them.
 
 ### Where the proofs stop, and what's only tested
 
-Many of these tests use generated *towns* (rules/towns.tests), which have a site anywhere on the
-grid, neighbors, streets, and every kind of place with a tight minimum of its own. Their places, sun
-and headroom are compared with a slow model (rules/model.tests) that shares only the day's rays
-with the code.
+Many of these tests use generated *towns* (rules/towns.tests), which have a site of any shape
+anywhere on the grid, a bearing, neighbors, streets, and every kind of place with a tight minimum of
+its own. Their places, sun and headroom, and set-up's strokes on them, are compared with a slow
+model (rules/model.tests) that shares only the day's rays with the code.
 
 - **The sun's position and its rays** are taken for granted by the proofs, which would hold for any
   rays. They're compared with textbook angles and day lengths, and with an almanac on every day.
+  So that the bearing turns them the right way is only tested: against the sun's azimuth, against
+  the same towers on a grid that's turned a quarter, and by the shadows that are drawn.
 - **What counts as shade** is taken for granted too. It's compared with cases worked by hand, and on
   generated plans and towns with the shadow volumes that are drawn, which use other geometry.
-- **Which cells are inside a rectangle,** such as the site or a box, is a definition that the code
-  and the claims share. It's compared with other arithmetic.
+- **Which cells are inside a rectangle,** such as a box or an old study's site, is a definition that
+  the code and the claims share. It's compared with other arithmetic.
 - **That the page hands the rules the right study, cell and stroke,** and shows their answers. Page
-  tests open towns, set the day, the latitude and a minimum by their controls, read back the floor
-  area, the sun, the headroom and the buildings that shade a place, and fill a cell. Fixed cases
-  cover the cell under the pointer, the cells that a rename is given, and Undo.
-- **That the page shows the verdict, and how much is still to find,** is read back on towns that have
-  just enough of everything, or too little of one thing.
+  tests open towns, set the day, the latitude, the bearing and a minimum by their controls, read
+  back the floor area, the sun, the headroom and the buildings that shade a place, and fill a cell.
+  Fixed cases cover the cell under the pointer, the cells that a rename is given, and Undo.
+- **That the page takes its strokes from the toolkit,** shows its mode, and drops a stroke when that
+  changes, has fixed cases. So do the floor area that's said to cross the line, the compass, the
+  empty site and the view's holding still.
+- **Where the line is drawn** is compared with the towns' own cells, and read back from the pixels.
+- **That the page shows the verdict, and how much is still to find,** is read back on towns that
+  have just enough of everything, or too little of one thing.
 - **Which places are named as limiting a cell, how many cells are below a minimum, and the year's
   chart,** are compared with the slow model on the page. The day's chart and each use's floor area
   have cases worked by hand.
 - **That a building's time alone is the sun that would come back without it** is compared with
   tearing each one down, on generated plans and towns.
-- **The names that the page makes up,** and the addresses that it adds, have plain tests. That no two
-  buildings, and no two places, are shown by one name is tested on generated lots.
-- **That work isn't lost** has no claim. Page tests make each kind of change in a tab that has missed
-  another's save, compare Undo with a model, go back to studies that were replaced, and leave the page
-  with text in each field. If two tabs save within a few milliseconds, one change may still be lost.
-- **That a study without least areas still opens** is tested from a file, the browser and the site
-  menu, and `stet check` compares the saved types with those in saved/.
+- **The names that the page makes up,** and the addresses that it adds, have plain tests. That no
+  two buildings, and no two places, are shown by one name is tested on generated lots.
+- **That work isn't lost** has no claim. Page tests make each kind of change in a tab that has
+  missed another's save, compare Undo with a model, go back to studies that were replaced, and leave
+  the page with text in each field. If two tabs save within a few milliseconds, one change may still
+  be lost.
+- **That an older study still opens,** with a rectangle for a site and no bearing or least areas, is
+  tested from a file, the browser and the site menu. `stet check` compares the saved types with
+  those in saved/, but takes it on trust that `PlanV1`'s claims are the ones that a plan used to
+  have.
 - **That no numbers run together** is measured in the browser, on varied sites, layers, views, zooms
   and widths. Claims in drawing/marks.stet prove that the rooms kept for the cells' and the rim's
-  numbers don't overlap, that none is moved, and that one is left out only for one that's shown. That
-  the digits stay in their room, that labels give way, and that Plan shows them all is only tested.
+  numbers don't overlap, that none is moved, and that one is left out only for one that's shown.
+  That the digits stay in their room, that labels give way, and that Plan shows them all is only
+  tested.
 - **That no label covers a headroom number** is measured in the browser, on varied sites, names,
   views and widths. A claim in drawing/tags.stet has every label pass the layout's own check for
   overlap, but doesn't say that the check is right, or that the text stays inside its box. That
@@ -175,7 +191,8 @@ with the code.
 
 A study from a file or from the browser's storage is checked as it's read. One that has a story
 where none may stand, or a number out of range, is refused. The page says so, and offers a saved one
-as a download. A study's title and names aren't checked.
+as a download. A study's title and names aren't checked, so a file's title may be over 40
+characters.
 
 ## Limits, and what the spec left open
 
@@ -188,15 +205,16 @@ as a download. A study's title and names aren't checked.
   and The Courtyard would then start below their minimums.
 - A protected place is a patch of park, playground or yard whose cells share sides. Its sun is the
   average of its cells'. Each kind has one minimum.
-- Neighbors are protected by their yards and playgrounds. Light at their windows isn't measured, so a
-  tower may darken a neighbor that has neither. Their buildings cast shadows, but aren't floor area,
-  and only set-up changes them.
+- Neighbors are protected by their yards and playgrounds. Light at their windows isn't measured, so
+  a tower may darken a neighbor that has neither. Their buildings cast shadows, but aren't floor
+  area, and only set-up changes them.
 - Minimums and headroom are for the chosen day. The brush may go past the headroom, and the page
   then says which places are short. The examples' minimums are tight to make a puzzle, and come from
   no city's code.
 - Any shortcut drops a stroke that's under way. The keyboard turns the model but doesn't tilt it.
 - Undo leaves the chosen day alone, unless it brings back another study, which has its own. It's
   forgotten at a reload, and when another tab changes the study.
+- A build from before set-up can't read a study that this one has saved.
 - A browser that's killed can lose the last minute's changes.
 
 ## The code
