@@ -20,6 +20,7 @@ tried in Chromium.
 - **Open Headroom** to see how many more stories each cell could take by itself. Inspect a cell to
   learn which place limits it, and to fill it. No label covers a number: one that would is lifted a
   little, or else left out.
+- **Inspect one of your buildings** to see how many whole floors it could take, and to add them.
 - **Meet the brief.** Each of three made-up sites asks for more floor area without leaving any place
   short of sun, or the site with less park or playground. There's a blank sheet too, and you can
   change the target, the least areas and the minimums.
@@ -28,6 +29,25 @@ tried in Chromium.
 
 The open study is saved in the browser. So are the last ten that an example or a file has replaced,
 which the site menu leads back to. Download a study to keep it for good or pass it on.
+
+## Filling a whole building
+
+A building's headroom is the most stories that could be added to every one of its cells at once, so
+a stepped building keeps its steps. Its tallest cell stops at 30, and places are spared as they are
+for a cell. The area that's shown is 36 m² for each of those stories on each cell.
+
+- It's the same from any of the building's cells, and follows the study and a stroke that's under
+  way. The reason names each place that one more story would take too much from, unless that story
+  would pass the height limit.
+- "Fill the building with" adds just the stories shown to each of its cells, changes no other cell,
+  and adds exactly the area shown. It's one Undo, and the building keeps its given name and stays
+  selected. A full building has no such buttons.
+- A fill drops a stroke that's under way. If the building's cells or its headroom then aren't those
+  that were shown, or another tab has changed them unseen, nothing is built. A notice says so, and
+  the page shows the new figures.
+- Every cell of the selected building is marked on every layer, and the picked one more heavily.
+- A neighbor's building has no headroom or fill, and only its picked cell is marked. A building of
+  one cell shows only the cell's headroom.
 
 ## Setting up the site
 
@@ -65,6 +85,8 @@ is short of sun on the chosen day, and the site has the least area of each kind 
   or floor area. The brief shows a line for each kind that has less than its least area.
 - A kind's area is 36 m² for each of its cells inside the site, in any number of places. Neighbors'
   places don't count, and no kind counts for another. Exactly the least area is enough.
+- A target is a whole number from 0 to 1,000,000. Anything else, even a blank, leaves the old one,
+  and a notice gives the range.
 - A least area is entered, refused, saved and undone as the target is, and 0 asks for none. Each
   example asks for what it starts with. A study that was saved without least areas asks for none.
 - The brief has no day of its own, so the verdict names the chosen one: "The brief is met on June
