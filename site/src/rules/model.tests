@@ -107,10 +107,15 @@ pub fn average_minutes(study: Study, cells: [Cell]) -> Int {
 
 // The places that so many more stories on the cell would leave short, with less sun than they had.
 pub fn harmed_by(study: Study, cell: Cell, added: Int) -> List<List<Cell>> {
+  harmed_by_all(study, [cell], added)
+}
+
+// The same, with so many more on each of the cells.
+pub fn harmed_by_all(study: Study, cells: [Cell], added: Int) -> List<List<Cell>> {
   rays = rays_of(study.latitude, study.day, study.bearing)
   before = heights(study)
   var after = heights(study)
-  after[cell] += added
+  for cell in cells { after[cell] += added }
   places(study).filter(place => {
     left = total_minutes(after, place, rays)
     left < minimum(study, place) * place.size and left < total_minutes(before, place, rays)
@@ -124,4 +129,38 @@ pub fn is_headroom(study: Study, cell: Cell, added: Int) -> Bool {
   top <= 30
     and harmed_by(study, cell, added).is_empty()
     and (top == 30 or not harmed_by(study, cell, added + 1).is_empty())
+}
+
+// The cells of the designer's building that stands on this one, if any does, in reading order.
+pub fn my_building(study: Study, cell: Cell) -> List<Cell> {
+  stories = heights(study)
+  alike = List
+    .filled_by(768, it => Cell(it))
+    .filter(it => is_on_site(study, it) and stories[it] > 0)
+    .filter(it => study.names.get(it) == study.names.get(cell))
+  var found = alike.filter(it => it == cell)
+  loop {
+    grown = alike.filter(a => found.any(b => (a % 32 - b % 32).abs() + (a / 32 - b / 32).abs() <= 1))
+    if grown == found { return found }
+    found = grown
+  }
+}
+
+// Adds a story to all of the cells at a time, until one more would be too many.
+pub fn headroom_of_all(study: Study, cells: [Cell]) -> Int {
+  stories = heights(study)
+  var added = 0
+  while cells.all(cell => stories[cell] + added < 30)
+    and harmed_by_all(study, cells, added + 1).is_empty() {
+    added += 1
+  }
+
+  added
+}
+
+// The places that keep the cells from taking one more story than this, unless their height does.
+pub fn limits_of_all(study: Study, cells: [Cell], added: Int) -> List<List<Cell>> {
+  stories = heights(study)
+  if cells.any(cell => stories[cell] + added == 30) { return [] }
+  harmed_by_all(study, cells, added + 1)
 }
