@@ -40,6 +40,11 @@ pub fn paint(tab: BrowserTab, tool: Str, from: Str, to: Str) {
   drag(tab, plan_dot(from), plan_dot(to))
 }
 
+pub fn inspect(tab: BrowserTab, address: Str) {
+  tab.click("Inspect and turn")
+  click(tab, plan_dot(address))
+}
+
 pub fn enter(tab: BrowserTab, field: Str, text: Str) {
   tab.type(field, text)
   tab.press("enter")

@@ -1,5 +1,6 @@
 // The cell that's being inspected, and what it's a part of. It follows the study as that changes.
 import ../rules/blame { Blame, blames_in }
+import ../rules/building_room { BuildingRoom, building_room_at, places_limiting_building }
 import ../rules/findings { places_limiting }
 import ../rules/grid { Cell }
 import ../rules/landmarks { buildings_of }
@@ -24,6 +25,15 @@ pub live blames: List<Blame> = if @report is some(found) {
 }
 
 pub live limits: List<Text> = @cell.map(chosen => places_limiting(survey.study, chosen)) else []
+
+pub live building_room: BuildingRoom? = if @cell is some(chosen) and @building is not none {
+  building_room_at(survey.study, chosen)
+} else {
+  none
+}
+
+pub live building_limits: List<Text> =
+  @building_room.map(room => places_limiting_building(survey.study, room)) else []
 
 pub fn fill_headroom(use: Use) {
   chosen = @cell else return

@@ -1,4 +1,5 @@
-// One cell, the building that it's a part of, and how much more it could take.
+// One cell, the building that it's a part of, and how much more each could take.
+import ../rules/building_room { BuildingRoom }
 import ../rules/grid { Cell, address_of, cell_area, max_stories, story_meters }
 import ../rules/landmarks { Building }
 import ../rules/plan { Use }
@@ -26,6 +27,19 @@ pub view GroundFacts(cell: Cell) {
   </p>
 }
 
+pub view BuildingHeadroom(room: BuildingRoom) {
+  <h3>"Headroom of the building"</h3>
+  <p id="building-headroom">
+    if room.stories == 0 {
+      "This building is full. "
+    } else {
+      "This building could take " <b>"{stories_text(room.stories)} more"</b>
+      ", or {room.area.with_commas()} m². "
+    }
+    {reason_text(selection.building_limits)}
+  </p>
+}
+
 pub view CellHeadroom(cell: Cell) {
   room = survey.headrooms[cell]
 
@@ -36,11 +50,7 @@ pub view CellHeadroom(cell: Cell) {
     } else {
       "By itself, this cell could take " <b>"{stories_text(room)} more"</b> ". "
     }
-    if selection.limits.is_empty() {
-      "Buildings stop at {max_stories} stories."
-    } else {
-      "Another story would leave too little sun for {selection.limits.join(" and ")}."
-    }
+    {reason_text(selection.limits)}
   </p>
   if room > 0 {
     <div class="row" role="group" aria-label="Fill the headroom" style.gap="0.3rem">
@@ -56,4 +66,9 @@ pub view CellHeadroom(cell: Cell) {
       }
     </div>
   }
+}
+
+fn reason_text(limits: [Text]) -> Text {
+  if limits.is_empty() { return "Buildings stop at {max_stories} stories." }
+  "Another story would leave too little sun for {limits.join(" and ")}."
 }

@@ -4,7 +4,7 @@ import ../rules/grid { Cell, address_of }
 import ../state/editing
 import ../state/selection
 import ../state/survey
-import ./cell_details { BuildingFacts, CellHeadroom, GroundFacts }
+import ./cell_details { BuildingFacts, BuildingHeadroom, CellHeadroom, GroundFacts }
 import ./place_details { PlaceDetails }
 import ./place_list { PlaceList }
 
@@ -19,6 +19,7 @@ pub view Inspector() {
       if selection.building is some(building) {
         <Title><Name name={building.name} cells={building.cells}/></Title>
         <BuildingFacts building={building}/>
+        if selection.building_room is some(room) { <BuildingHeadroom room={room}/> }
       } else {
         <Title><p class="name">"{survey.plan.ground[cell].label} at {address_of(cell)}"</p></Title>
         <GroundFacts cell={cell}/>

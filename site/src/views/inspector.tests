@@ -1,5 +1,5 @@
 import test_tabs { BrowserTab, css, open_tab }
-import ../steps { click, culprit_rows, drag, plan_dot, show_plan }
+import ../steps { click, culprit_rows, drag, inspect, plan_dot, show_plan }
 
 with test_tabs
 
@@ -9,11 +9,6 @@ fn open_with_homes_on_j7() -> BrowserTab {
   show_plan(tab)
   click(tab, plan_dot("J7"))
   tab
-}
-
-fn inspect(tab: BrowserTab, address: Str) {
-  tab.click("Inspect and turn")
-  click(tab, plan_dot(address))
 }
 
 fn name_on(tab: BrowserTab, address: Str) -> Text {
