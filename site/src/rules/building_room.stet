@@ -2,6 +2,7 @@
 import ./grid { Cell, Heights, Stories, cell_area, max_stories }
 import ./landmarks { buildings_of, named_places_of }
 import ./places { Place, places_of }
+import ./plan { Plan, Use }
 import ./shade { Ray, total_sun }
 import ./study { Study }
 
@@ -26,6 +27,17 @@ pub fn places_limiting_building(study: Study, room: BuildingRoom) -> List<Text> 
 
   higher = lifted(heights, room.cells, room.stories + 1)
   named_places_of(study).filter(it => is_harmed(it.place, heights, higher, rays)).map(it => it.name)
+}
+
+// What "Fill the building with" does. It builds nothing unless what was shown is still true.
+pub fn fill_building(edit study: Study, cell: Cell, shown: BuildingRoom, use: Use) {
+  if building_room_at(study, cell) != shown { return }
+  study.replan(all_raised(study.plan, shown.cells, use, shown.stories))
+}
+
+fn all_raised(take plan: Plan, cells: [Cell], use: Use, stories: Stories) -> Plan {
+  for cell in cells { plan.raise(cell, use, stories) }
+  plan
 }
 
 // Height never adds sun, so the answer can be found by halving.

@@ -3,7 +3,6 @@ import ./findings { headrooms_of, reports_of }
 import ./grid { all_cells, whole_grid }
 import ./model
 import ./places { Minimums, Minutes }
-import ./plan { Plan }
 import ./samples { at, build, december_21, lay }
 import ./towns { town }
 
@@ -71,4 +70,28 @@ test "in a town, a building's headroom is what's found by adding a floor at a ti
   limits = model.limits_of_all(study, cells, stories)
   expect places_limiting_building(study, room)
     == reports_of(study).filter(it => limits.has(it.place.cells)).map(it => it.name)
+}
+
+test "in a town, a fill adds what's shown to each of the building's cells, and harms no place" (
+  seed: u32,
+  pick: u8,
+  use: Use,
+) {
+  set_time_limit(120s)
+  before = town(seed)
+  cell = picked_cell(before, pick)
+  shown = building_room_at(before, cell) else return
+  var after = copy before
+  fill_building(edit after, cell, shown, use)
+
+  cells = model.my_building(before, cell)
+  for other in all_cells {
+    var expected = model.plot(before, other)
+    if cells.has(other) { expected.mine[Int(use)] += shown.stories }
+    expect model.plot(after, other) == expected
+  }
+
+  expect 36 * (model.heights(after).sum() - model.heights(before).sum()) == shown.area
+  expect model.harmed_by_all(before, cells, shown.stories).is_empty()
+  expect building_room_at(after, cell) == BuildingRoom { cells, stories: 0, area: 0 }
 }

@@ -4,6 +4,7 @@ import extra/undo
 import ../examples { Example, is_example }
 import ../rules/areas { floor_area }
 import ../rules/brush { Stroke }
+import ../rules/building_room { BuildingRoom, fill_building }
 import ../rules/findings { fill_headroom }
 import ../rules/grid { Cell }
 import ../rules/places { Minutes }
@@ -83,6 +84,12 @@ pub fn replace_with(other: Study) {
 pub fn paint(stroke: Stroke) -> Int {
   before = change(it => it.paint(stroke))
   floor_area(@study.plan) - floor_area(before.plan)
+}
+
+// Returns false if nothing was built.
+pub fn fill_whole(cell: Cell, shown: BuildingRoom, use: Use) -> Bool {
+  before = change(it => fill_building(edit it, cell, shown, use))
+  @study != before
 }
 
 pub fn fill(cell: Cell, use: Use) { change(it => fill_headroom(edit it, cell, use)) }

@@ -1,4 +1,5 @@
 // The cell that's being inspected, and what it's a part of. It follows the study as that changes.
+import widgets/toasts
 import ../rules/blame { Blame, blames_in }
 import ../rules/building_room { BuildingRoom, building_room_at, places_limiting_building }
 import ../rules/findings { places_limiting }
@@ -41,6 +42,14 @@ pub fn fill_headroom(use: Use) {
   // Another finger may be in the middle of a stroke, which would land on top of this.
   painting.cancel_stroke()
   editing.fill(chosen, use)
+}
+
+pub fn fill_building(shown: BuildingRoom, use: Use) {
+  chosen = @cell else return
+  painting.cancel_stroke()
+  if not editing.fill_whole(chosen, shown, use) {
+    toasts.show("The building's headroom has just changed, so nothing was built.")
+  }
 }
 
 fn is_among(cells: [Cell]) -> Bool { @cell is some(chosen) and cells.has(chosen) }

@@ -1,11 +1,17 @@
-import test_tabs { BrowserTab, css, open_tab }
+import json
+import test_tabs { BrowserTab, css, open_blank_tab, open_tab }
 import ../examples { Example }
-import ../steps { enter, inspect, paint, plan_dot, show_plan, start_on }
+import ../rules/samples { at, build }
+import ../rules/study { Study }
+import ../steps { enter, inspect, paint, plan_dot, saved_study, show_plan, start_on }
 
 with test_tabs
 
 const height_limit = "Buildings stop at 30 stories."
 const schoolyard = "Another story would leave too little sun for Schoolyard."
+
+const out_of_date = "The building's headroom has just changed, so nothing was built."
+const fill_buttons = css("button[aria-label^='Fill the building with']")
 
 fn raise_homes(tab: BrowserTab, from: Str, to: Str, stories: Int) {
   tab.type("Stories a stroke", "{stories}")
@@ -18,7 +24,13 @@ fn open_foundry() -> BrowserTab {
   tab
 }
 
-// The blank sheet, with 4 stories of homes on J10 to K12.
+fn small_block() -> Study {
+  var study = Example.blank.study()
+  build(edit study.plan, "J10", "K12", 4)
+  study
+}
+
+// Paints the same as `small_block`.
 fn open_small_block() -> BrowserTab {
   tab = open_foundry()
   start_on(tab, :blank)
@@ -28,6 +40,8 @@ fn open_small_block() -> BrowserTab {
 
 fn of_building(tab: BrowserTab) -> Text { tab.texts(css("#building-headroom")).join("") }
 fn of_cell(tab: BrowserTab) -> Text { tab.texts(css("#cell-headroom")).join("") }
+fn floor_area(tab: BrowserTab) -> Text { tab.texts(css("#floor-area"))[0] }
+fn stories_on(tab: BrowserTab, address: Str) -> Int { saved_study(tab).plan.height(at(address)) }
 fn headings(tab: BrowserTab) -> List<Text> { tab.texts(css(".details h3")) }
 
 test "a building's headroom is above the cell's, and is the same from any of its cells" {
@@ -55,8 +69,10 @@ test "a building may be full while one of its cells isn't" {
   tab = open_foundry()
   inspect(tab, "H7")
   expect tab.value("Name") == "North Terrace"
-  expect of_building(tab) == "This building is full. {schoolyard}"
+  expect of_building(tab) == "This building is full. {schoolyard}" and tab.count(fill_buttons) == 0
   expect of_cell(tab).starts_with("By itself, this cell could take 3 stories more.")
+  tab.click("Fill it with homes")
+  expect stories_on(tab, "H7") == 8 and floor_area(tab) == "19,260 m²"
 }
 
 test "a building's headroom follows the bearing" {
@@ -75,7 +91,7 @@ test "a building's headroom follows the bearing" {
     == "This building is full. Another story would leave too little sun for Anvil Playground."
 }
 
-test "a building's headroom follows the day" {
+test "a building's headroom follows the day, and a fill leaves the place that limits it its sun" {
   set_time_limit(120s)
   tab = open_foundry()
   raise_homes(tab, "K10", "L11", 2)
@@ -83,4 +99,147 @@ test "a building's headroom follows the day" {
   expect of_building(tab) == "This building could take 11 stories more, or 1,584 m². {schoolyard}"
   tab.click("Jun")
   expect of_building(tab) == "This building could take 28 stories more, or 4,032 m². {height_limit}"
+
+  tab.type("Day", "79")
+  tab.click("Fill the building with homes")
+  expect floor_area(tab) == "21,024 m²"
+    and of_building(tab) == "This building is full. {schoolyard}"
+  expect tab.is_visible("Every place has its minimum of sun")
+  tab.click("All places")
+  expect tab.texts(css(".place b"))[
+    tab.texts(css(".place .name")).find("Schoolyard") else panic("it's listed")
+  ] == "8 h 41 min"
+}
+
+test "a building's fill is one Undo, and is saved" {
+  set_time_limit(120s)
+  tab = open_small_block()
+  inspect(tab, "K12")
+  expect tab.texts(fill_buttons) == ["Homes", "Offices", "Shops"]
+  tab.click("Fill the building with offices")
+  expect floor_area(tab) == "6,480 m²"
+  expect tab.texts(css(".uses div")) == ["Homes 864 m²", "Offices 5,616 m²", "Shops 0 m²"]
+  expect of_building(tab) == "This building is full. {height_limit}"
+    and tab.count(fill_buttons) == 0
+  expect not tab.is_visible(out_of_date)
+
+  tab.click("Undo")
+  expect floor_area(tab) == "864 m²"
+  tab.click("Redo")
+  tab.reload()
+  expect floor_area(tab) == "6,480 m²"
+}
+
+test "a stepped building keeps its steps, and its lower cells can still be filled" {
+  set_time_limit(120s)
+  tab = open_small_block()
+  raise_homes(tab, "J10", "J10", 10)
+  inspect(tab, "K12")
+  tab.click("Fill the building with homes")
+  expect ["J10", "J11", "J12", "K10", "K11", "K12"].map(it => stories_on(tab, it))
+    == [30, 20, 20, 20, 20, 20]
+  expect floor_area(tab) == "4,680 m²"
+    and of_building(tab) == "This building is full. {height_limit}"
+  expect of_cell(tab) == "By itself, this cell could take 10 stories more. {height_limit}"
+  tab.click("Fill it with homes")
+  expect stories_on(tab, "K12") == 30 and floor_area(tab) == "5,040 m²"
+}
+
+test "a filled building keeps its name and stays selected, and the one beside it isn't filled" {
+  set_time_limit(120s)
+  tab = open_small_block()
+  inspect(tab, "J10")
+  enter(tab, "Name", "Ash House")
+  raise_homes(tab, "J13", "J13", 4)
+  inspect(tab, "J13")
+  expect headings(tab) == ["Headroom at J13"] and tab.count(fill_buttons) == 0
+
+  inspect(tab, "J12")
+  tab.click("Fill the building with shops")
+  expect tab.value("Name") == "Ash House"
+  expect tab.texts(css("#facts")) == ["30 stories, 99.0 m, with 6,480 m² of floor."]
+  expect stories_on(tab, "J13") == 4 and floor_area(tab) == "6,624 m²"
+}
+
+test "the part of a building that has left the site has no headroom, and isn't filled" {
+  set_time_limit(120s)
+  tab = open_small_block()
+  tab.click("Set up the site")
+  paint(tab, "Take from site", "J12", "K12")
+  tab.click("Done")
+  inspect(tab, "J12")
+  expect tab.value("Name") == "Neighbor at J12"
+  expect headings(tab).is_empty() and tab.count(css(".details [role=group]")) == 0
+
+  inspect(tab, "J10")
+  expect of_building(tab) == "This building could take 26 stories more, or 3,744 m². {height_limit}"
+  tab.click("Fill the building with shops")
+  expect floor_area(tab) == "4,320 m²" and stories_on(tab, "J12") == 4
+}
+
+test "a building is filled by a finger, on a phone" {
+  set_time_limit(120s)
+  tab = open_blank_tab()
+  tab.add_touch_screen()
+  tab.resize(360, 740)
+  tab.visit("/")
+  tab.store(:local, "study", json.encode(small_block()))
+  show_plan(tab)
+  tab.tap("Inspect and turn")
+  tab.finger_down(css("#model"), plan_dot("K12").x, plan_dot("K12").y)
+  tab.finger_up()
+  expect not tab.overflows_horizontally(css("html, .findings"))
+  tab.tap("Fill the building with shops")
+  expect floor_area(tab) == "6,480 m²"
+}
+
+test "a building is filled by the keyboard" {
+  set_time_limit(120s)
+  tab = open_tab("/")
+  tab.store(:local, "study", json.encode(small_block()))
+
+  // The first arrow puts the cursor on M17.
+  for key in ["i", "up", "up", "up", "left", "left", "left", "left", "left", "enter"] {
+    tab.press_in(css("#model"), key)
+  }
+
+  tab.focus("Name")
+  for key in ["tab", "tab", "enter"] { tab.press(key) }
+  expect tab.texts(css(".uses div"))[1] == "Offices 5,616 m²" and tab.is_focused(css(".findings"))
+  tab.press("ctrl+z")
+  expect floor_area(tab) == "864 m²"
+}
+
+test "a building's fill drops another finger's stroke, and never adds other than what was shown" {
+  set_time_limit(120s)
+  tab = open_small_block()
+  inspect(tab, "K12")
+  tab.click("Raise homes")
+  tab.finger_down(css("#model"), plan_dot("J10").x, plan_dot("J10").y)
+  expect tab.texts(css("#building-headroom b")) == ["22 stories more"]
+  tab.click("Fill the building with homes")
+  tab.finger_up()
+  expect floor_area(tab) == "864 m²" and tab.is_visible(out_of_date)
+  expect tab.texts(css("#building-headroom b")) == ["26 stories more"]
+
+  // This stroke makes no difference to the building.
+  tab.finger_down(css("#model"), plan_dot("A1").x, plan_dot("A1").y)
+  expect floor_area(tab) == "1,008 m²"
+  tab.click("Fill the building with homes")
+  tab.finger_up()
+  expect floor_area(tab) == "6,480 m²"
+}
+
+test "a tab that missed another's save keeps that work, and fills only the building that it showed" {
+  set_time_limit(120s)
+  (added, is_filled) = each(("A1", true), ("J10", false), ("J13", false))
+  tab = open_small_block()
+  inspect(tab, "K12")
+  var newer = small_block()
+  build(edit newer.plan, added, added, 4)
+  tab.store(:local, "study", json.encode(newer), is_heard: false)
+  tab.click("Fill the building with shops")
+  if is_filled { build(edit newer.plan, "J10", "K12", 26, use: :shops) }
+  expect saved_study(tab) == newer and tab.is_visible(out_of_date) != is_filled
+  expect floor_area(tab) == if is_filled { "6,624 m²" } else { "1,008 m²" }
 }

@@ -38,6 +38,13 @@ pub view BuildingHeadroom(room: BuildingRoom) {
     }
     {reason_text(selection.building_limits)}
   </p>
+  if room.stories > 0 {
+    <Fill
+      words="Fill the building with"
+      aria-label="Fill the building's headroom"
+      on.choose={selection.fill_building(room, value)}
+    />
+  }
 }
 
 pub view CellHeadroom(cell: Cell) {
@@ -53,19 +60,23 @@ pub view CellHeadroom(cell: Cell) {
     {reason_text(selection.limits)}
   </p>
   if room > 0 {
-    <div class="row" role="group" aria-label="Fill the headroom" style.gap="0.3rem">
-      "Fill it with"
-      for use in Use.all.reversed() {
-        <button
-          class="small"
-          aria-label="Fill it with {use.name}"
-          on.click={selection.fill_headroom(use)}
-        >
-          {use.label}
-        </button>
-      }
-    </div>
+    <Fill
+      words="Fill it with"
+      aria-label="Fill the headroom"
+      on.choose={selection.fill_headroom(value)}
+    />
   }
+}
+
+view Fill(words: Str, on.choose: Use, ...div) {
+  <div class="row" role="group" style.gap="0.3rem" ...>
+    {words}
+    for use in Use.all.reversed() {
+      <button class="small" aria-label="{words} {use.name}" on.click={on.choose(use)}>
+        {use.label}
+      </button>
+    }
+  </div>
 }
 
 fn reason_text(limits: [Text]) -> Text {

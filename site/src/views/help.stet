@@ -73,4 +73,8 @@ view Guide() {
     "This is how many more stories one cell could take on the chosen day, if nothing else changed, "
     "up to {max_stories} in all. A place that's already short of sun may not lose any more."
   </p>
+  <p>
+    "Inspect one of your buildings to see its own headroom, which is how many stories could be "
+    "added to all of its cells at once. Filling it keeps its steps."
+  </p>
 }
