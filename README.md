@@ -45,7 +45,8 @@ for a cell. The area that's shown is 36 m² for each of those stories on each ce
 - A fill drops a stroke that's under way. If the building's cells or its headroom then aren't those
   that were shown, or another tab has changed them unseen, nothing is built. A notice says so, and
   the page shows the new figures.
-- Every cell of the selected building is marked on every layer, and the picked one more heavily.
+- Every cell of the selected building is marked on every layer, and the picked one more heavily. A
+  roof that's hidden has a faint, dashed mark.
 - A neighbor's building has no headroom or fill, and only its picked cell is marked. A building of
   one cell shows only the cell's headroom.
 

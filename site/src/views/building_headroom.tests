@@ -1,9 +1,11 @@
 import json
 import test_tabs { BrowserTab, css, open_blank_tab, open_tab }
+import ../drawing/camera { Dot }
 import ../examples { Example }
-import ../rules/samples { at, build }
+import ../rules/grid { address_of }
+import ../rules/samples { at, between, build }
 import ../rules/study { Study }
-import ../steps { enter, inspect, paint, plan_dot, saved_study, show_plan, start_on }
+import ../steps { click, dot_at, enter, inspect, paint, plan_dot, saved_study, show_plan, start_on }
 
 with test_tabs
 
@@ -242,4 +244,57 @@ test "a tab that missed another's save keeps that work, and fills only the build
   if is_filled { build(edit newer.plan, "J10", "K12", 26, use: :shops) }
   expect saved_study(tab) == newer and tab.is_visible(out_of_date) != is_filled
   expect floor_area(tab) == if is_filled { "6,624 m²" } else { "1,008 m²" }
+}
+
+// The middle of each roof that's marked as a part of the selected building.
+fn marks(tab: BrowserTab, target: Str = ".selected-building polygon") -> List<Dot> {
+  if tab.count(css(target)) == 0 { return [] }
+  model = tab.bounding_box(css("#model"))
+  scale = camera.picture_width / model.width
+  tab.bounding_boxes(css(target)).map(it => Dot {
+    x: (it.x + it.width / 2.0 - model.x) * scale,
+    y: (it.y + it.height / 2.0 - model.y) * scale,
+  })
+}
+
+fn are_on(found: [Dot], expected: [Dot]) -> Bool {
+  found.size == expected.size
+    and expected.all(a => found.any(b => (a.x - b.x).hypot(a.y - b.y) < 1.0))
+}
+
+test "every cell of the selected building is marked on every layer, and the mark follows the study" {
+  set_time_limit(120s)
+  cells = ["J10", "J11", "J12", "K10", "K11", "K12"].map(it => plan_dot(it))
+  tab = open_small_block()
+  raise_homes(tab, "M10", "M12", 4)
+  expect marks(tab).is_empty()
+  inspect(tab, "K12")
+  for layer in ["Sun hours", "Headroom", "Shadows"] {
+    tab.click(layer)
+    expect are_on(marks(tab), cells) and are_on(marks(tab, ".selected"), [plan_dot("K12")])
+  }
+
+  tab.click("Set up the site")
+  paint(tab, "Take from site", "J10", "J12")
+  expect are_on(marks(tab), cells[3..])
+
+  // On a neighbor's building or bare ground, only the cell is marked.
+  for address in ["J11", "L11"] {
+    inspect(tab, address)
+    expect marks(tab).is_empty() and are_on(marks(tab, ".selected"), [plan_dot(address)])
+  }
+}
+
+test "in 3D each mark is on its own roof, and one that's behind a tower is faint" {
+  set_time_limit(120s)
+  tab = open_tab("/")
+  tab.click("Inspect and turn")
+  click(tab, dot_at("J24", stories: 15))
+  roofs = between("H22", "M26").cells().map(cell => {
+    dot_at(address_of(cell), stories: if between("I23", "K25").has(cell) { 15 } else { 2 })
+  })
+
+  expect are_on(marks(tab), roofs)
+  expect tab.count(css(".behind[data-roof=H23]")) == 1
+  expect tab.count(css(".behind:is([data-roof=J24], [data-roof=L26])")) == 0
 }

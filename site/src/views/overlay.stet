@@ -1,6 +1,6 @@
 // The words and marks that lie over the model.
 import ../drawing/marks { Mark }
-import ../drawing/space { Point, block_on, level_of }
+import ../drawing/space { Point, block_on, level_of, middle_of }
 import ../drawing/walls { Side, wall_of }
 import ../rules/brush { Brush, Stroke }
 import ../rules/grid { Cell, address_of }
@@ -64,10 +64,25 @@ pub view Cursor(cell: Cell) {
 pub view Selected() {
   cell = selection.cell else return
 
+  if selection.building is some(building) and not building.is_neighbor { <Roofs cells={building.cells}/> }
   if selection.report is none {
     <polygon class="selected" points={points_of(block_on(cell, survey.heights[cell]).roof())}/>
     if survey.headrooms[cell] > 0 { <Ghost cell={cell}/> }
   }
+}
+
+// A roof that's hidden is marked faintly, so that what stands before it doesn't seem to be selected.
+view Roofs(cells: List<Cell>) {
+  <g class="selected-building" class.clear={layers.layer == :headroom}>
+    for cell in cells {
+      stories = survey.heights[cell]
+      <polygon
+        data-roof={address_of(cell)}
+        class.behind={not viewing.is_in_sight(middle_of(cell, stories))}
+        points={points_of(block_on(cell, stories).roof())}
+      />
+    }
+  </g>
 }
 
 // One cell's headroom, as a column of glass.
