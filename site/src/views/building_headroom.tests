@@ -191,6 +191,8 @@ test "a building is filled by a finger, on a phone" {
   tab.finger_down(css("#model"), plan_dot("K12").x, plan_dot("K12").y)
   tab.finger_up()
   expect not tab.overflows_horizontally(css("html, .findings"))
+  rows = tab.bounding_boxes(fill_buttons).map(it => it.y)
+  expect rows == [rows[0], rows[0], rows[0]]
   tab.tap("Fill the building with shops")
   expect floor_area(tab) == "6,480 m²"
 }

@@ -68,14 +68,17 @@ pub view CellHeadroom(cell: Cell) {
   }
 }
 
+// Where the line is too short, the buttons go to the next one together.
 view Fill(words: Str, on.choose: Use, ...div) {
   <div class="row" role="group" style.gap="0.3rem" ...>
     {words}
-    for use in Use.all.reversed() {
-      <button class="small" aria-label="{words} {use.name}" on.click={on.choose(use)}>
-        {use.label}
-      </button>
-    }
+    <div class="row" style.gap="0.3rem">
+      for use in Use.all.reversed() {
+        <button class="small" aria-label="{words} {use.name}" on.click={on.choose(use)}>
+          {use.label}
+        </button>
+      }
+    </div>
   </div>
 }
 
