@@ -29,7 +29,13 @@ claim never uses headroom.ceilings_for except [findings.headrooms_of, findings.p
 
 // Outside the examples, stories go up only by a stroke or a fill, and only a stroke changes the
 // line or what's beyond it.
-claim never uses Plan.raise except [Stroke.painted_on, findings.fill_headroom, building_room.fill_building, Example.study]
+claim never uses Plan.raise except [
+  Stroke.painted_on,
+  findings.fill_headroom,
+  building_room.fill_building,
+  Example.study,
+]
+
 claim never uses Plan.surround except [Stroke.painted_on, Example.study]
 claim never uses Plan.change_neighbor except [Stroke.painted_on]
 claim never uses Plan.move_line except [Stroke.painted_on]

@@ -140,7 +140,8 @@ pub fn my_building(study: Study, cell: Cell) -> List<Cell> {
     .filter(it => study.names.get(it) == study.names.get(cell))
   var found = alike.filter(it => it == cell)
   loop {
-    grown = alike.filter(a => found.any(b => (a % 32 - b % 32).abs() + (a / 32 - b / 32).abs() <= 1))
+    grown =
+      alike.filter(a => found.any(b => (a % 32 - b % 32).abs() + (a / 32 - b / 32).abs() <= 1))
     if grown == found { return found }
     found = grown
   }
@@ -151,7 +152,7 @@ pub fn headroom_of_all(study: Study, cells: [Cell]) -> Int {
   stories = heights(study)
   var added = 0
   while cells.all(cell => stories[cell] + added < 30)
-    and harmed_by_all(study, cells, added + 1).is_empty() {
+      and harmed_by_all(study, cells, added + 1).is_empty() {
     added += 1
   }
 

@@ -64,14 +64,17 @@ pub view Cursor(cell: Cell) {
 pub view Selected() {
   cell = selection.cell else return
 
-  if selection.building is some(building) and not building.is_neighbor { <Roofs cells={building.cells}/> }
+  if selection.building is some(building) and not building.is_neighbor {
+    <Roofs cells={building.cells}/>
+  }
   if selection.report is none {
     <polygon class="selected" points={points_of(block_on(cell, survey.heights[cell]).roof())}/>
     if survey.headrooms[cell] > 0 { <Ghost cell={cell}/> }
   }
 }
 
-// A roof that's hidden is marked faintly, so that what stands before it doesn't seem to be selected.
+// A roof that's hidden is marked faintly, so that what stands before it doesn't seem to be
+// selected.
 view Roofs(cells: List<Cell>) {
   <g class="selected-building" class.clear={layers.layer == :headroom}>
     for cell in cells {
