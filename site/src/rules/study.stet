@@ -26,7 +26,8 @@ pub Study is Json { is_saved = true }
 
 pub fn Study.rays(self) -> List<Ray> { rays_of(@latitude, @day, @bearing) }
 
-pub type Target = Int where 0 <= it <= 1_000_000, "Enter an area from 0 to 1,000,000."
+pub const most_area = 1_000_000
+pub type Target = Int where 0 <= it <= most_area, "Enter an area from 0 to 1,000,000."
 
 // The square meters of each kind of place that the site has to have, or 0 if none are asked for.
 pub data LeastAreas is Json { park: Target = 0, playground: Target = 0, yard: Target = 0 }

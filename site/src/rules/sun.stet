@@ -13,8 +13,10 @@ pub type Latitude = F64 where -90.0 <= it <= 90.0
 // A day of a year that has no February 29.
 pub type Day = Int where 1 <= it <= 365
 
+pub const most_bearing = 359
+
 // The direction that row A's side of the grid faces, in degrees clockwise from north.
-pub type Bearing = Int where 0 <= it <= 359, "Enter whole degrees from 0 to 359."
+pub type Bearing = Int where 0 <= it <= most_bearing, "Enter whole degrees from 0 to 359."
 
 // A unit vector toward the sun.
 pub data Sun { east: F64, south: F64, up: F64 }

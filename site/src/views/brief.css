@@ -7,7 +7,7 @@ header, label, .goal { display: flex; align-items: center; gap: 0.4rem; margin: 
 header { justify-content: space-between }
 header label { flex: none }
 label, legend { color: var(--muted-foreground); font-size: 0.8rem; font-weight: 400 }
-input { width: 4.8rem; height: 1.7rem; min-height: 0; padding: 0 0.4rem; text-align: end }
+.area { width: 4.8rem; height: 1.7rem; min-height: 0; padding: 0 0.4rem; text-align: end }
 
 fieldset { display: flex; flex-flow: row wrap; justify-content: space-between; gap: 0.3rem; margin: 0 0 0.3rem; padding: 0; border: 0 }
 fieldset label { flex-direction: column; align-items: start; gap: 0 }

@@ -1,10 +1,12 @@
 // Weighs what's asked of a plan: enough floor area, enough of each kind of place, and enough sun.
 import icons { Icon }
 import ../rules/plan { Ground }
+import ../rules/study { most_area }
 import ../rules/verdict { area_to_find }
 import ../state/editing
 import ../state/survey
 import ../wording { date_text }
+import ./number_field { NumberField }
 
 pub view Brief() {
   live missing_area = survey.verdict.floor_area_to_find
@@ -21,11 +23,12 @@ pub view Brief() {
       </h2>
       <label>
         "Target"
-        <input
-          inputmode="numeric"
-          aria-label="Target"
-          value={survey.study.target}
-          on.change={editing.set_target(value)}
+        <NumberField
+          class="area"
+          label="Target"
+          number={survey.study.target}
+          most={most_area}
+          on.enter={editing.set_target(value)}
         />
         "m²"
       </label>
@@ -68,11 +71,12 @@ view LeastAreas() {
       if not ground.is_protected { continue }
       <label>
         {ground.label}
-        <input
-          inputmode="numeric"
-          aria-label="Least area of {ground.name}"
-          value={survey.study.least_areas.get(ground)}
-          on.change={editing.set_least_area(ground, value)}
+        <NumberField
+          class="area"
+          label="Least area of {ground.name}"
+          number={survey.study.least_areas.get(ground)}
+          most={most_area}
+          on.enter={editing.set_least_area(ground, value)}
         />
       </label>
     }

@@ -2,8 +2,10 @@
 import icons { Icon }
 import widgets/toasts
 import ../rules/study { is_too_long, most_title_chars }
+import ../rules/sun { most_bearing }
 import ../state/editing
 import ../state/painting
+import ./number_field { NumberField }
 
 pub view SetUpBar() {
   <section class="set-up" aria-label="Set-up">
@@ -14,12 +16,12 @@ pub view SetUpBar() {
     </label>
     <label data-tip="The direction that row A's side faces, clockwise from north">
       "Bearing"
-      <input
+      <NumberField
         class="degrees"
-        inputmode="numeric"
-        aria-label="Bearing"
-        value={editing.study.bearing}
-        on.change={editing.set_bearing(value)}
+        label="Bearing"
+        number={editing.study.bearing}
+        most={most_bearing}
+        on.enter={editing.set_bearing(value)}
       />
       "°"
     </label>
