@@ -16,7 +16,7 @@ fn park_and_row(minimum: Minutes) -> Study {
 
 fn answer(study: Study, address: Str) -> (Int, List<Text>) {
   room = building_room_at(study, at(address)) else panic("no building of mine is there")
-  (room.stories, places_limiting_building(study, room))
+  (room.stories, room.limits)
 }
 
 test "a building may take nothing from a park that's already short" {
@@ -64,12 +64,11 @@ test "in a town, a building's headroom is what's found by adding a floor at a ti
   }
 
   stories = model.headroom_of_all(study, cells)
-  room = BuildingRoom { cells, stories, area: 36 * stories * cells.size }
+  harmed = model.limits_of_all(study, cells, stories)
+  limits = reports_of(study).filter(it => harmed.has(it.place.cells)).map(it => it.name)
+  room = BuildingRoom { cells, stories, limits }
   expect [cell, cells[0], cells[cells.size - 1]].all(it => building_room_at(study, it) == room)
-
-  limits = model.limits_of_all(study, cells, stories)
-  expect places_limiting_building(study, room)
-    == reports_of(study).filter(it => limits.has(it.place.cells)).map(it => it.name)
+  expect room.area() == 36 * stories * cells.size
 }
 
 test "in a town, a fill adds what's shown to each of the building's cells, and harms no place" (
@@ -91,7 +90,7 @@ test "in a town, a fill adds what's shown to each of the building's cells, and h
     expect model.plot(after, other) == expected
   }
 
-  expect 36 * (model.heights(after).sum() - model.heights(before).sum()) == shown.area
+  expect 36 * (model.heights(after).sum() - model.heights(before).sum()) == shown.area()
   expect model.harmed_by_all(before, cells, shown.stories).is_empty()
-  expect building_room_at(after, cell) == BuildingRoom { cells, stories: 0, area: 0 }
+  expect building_room_at(after, cell) == BuildingRoom { ..shown, stories: 0 }
 }

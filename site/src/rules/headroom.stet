@@ -34,7 +34,7 @@ pub fn ceilings_for(place: Place, heights: Heights, rays: [Ray]) -> Heights {
   tally_of(heights, place.cells, rays).map(counts => highest_within(counts, spare))
 }
 
-fn highest_within(counts: [Int], spare: Int) -> Stories {
+pub fn highest_within(counts: [Int], spare: Int) -> Stories {
   proved require counts.size > max_stories and spare >= 0
   claim every stories in 0..=result { counts[..stories].sum() <= spare }
   claim result == max_stories or counts[..result + 1].sum() > spare

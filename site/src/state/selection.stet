@@ -1,7 +1,7 @@
 // The cell that's being inspected, and what it's a part of. It follows the study as that changes.
 import widgets/toasts
 import ../rules/blame { Blame, blames_in }
-import ../rules/building_room { BuildingRoom, building_room_at, places_limiting_building }
+import ../rules/building_room { BuildingRoom, building_room_at }
 import ../rules/findings { places_limiting }
 import ../rules/grid { Cell }
 import ../rules/landmarks { buildings_of }
@@ -32,9 +32,6 @@ pub live building_room: BuildingRoom? = if @cell is some(chosen) and @building i
 } else {
   none
 }
-
-pub live building_limits: List<Text> =
-  @building_room.map(room => places_limiting_building(survey.study, room)) else []
 
 pub fn fill_headroom(use: Use) {
   chosen = @cell else return

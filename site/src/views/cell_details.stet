@@ -34,9 +34,9 @@ pub view BuildingHeadroom(room: BuildingRoom) {
       "This building is full. "
     } else {
       "This building could take " <b>"{stories_text(room.stories)} more"</b>
-      ", or {room.area.with_commas()} m². "
+      ", or {room.area().with_commas()} m². "
     }
-    {reason_text(selection.building_limits)}
+    {reason_text(room.limits)}
   </p>
   if room.stories > 0 {
     <Fill
