@@ -3,12 +3,16 @@ import test_tabs { BrowserTab, css, open_tab }
 import ../drawing/camera { Camera, Dot, plan_angle }
 import ../drawing/space { middle_of }
 import ../rules/blame { blames_in }
+import ../rules/building_room { building_room_at }
 import ../rules/findings { reports_of }
 import ../rules/grid { Cell, address_of, all_cells }
+import ../rules/landmarks { buildings_of }
 import ../rules/model
 import ../rules/towns { town }
 import ../steps { click, culprit_rows, saved_study, show_plan }
-import ../wording { average_text, below_minimum_text, date_text, hours_text, latitude_text }
+import ../wording {
+  average_text, below_minimum_text, date_text, hours_text, latitude_text, stories_text,
+}
 
 with test_tabs
 
@@ -136,4 +140,43 @@ test "in a town, the year's chart is for the latitude that's shown, on either si
   }
 
   expect latitudes.any(it => it < -10.0) and latitudes.any(it => it > 10.0)
+}
+
+test "in a town, a building's headroom and its reason are shown, and a fill adds just that" {
+  set_time_limit(240s)
+  tab = open_in_plan()
+  var limited = 0
+  for seed in 30..48 {
+    before = visit_town(tab, seed)
+
+    // Most buildings are full or free to rise to 30, so one that's neither comes first.
+    rooms = buildings_of(before).filter_map(it => building_room_at(before, it.cells[0]))
+    picked = rooms.max_by(it => it.stories > 0 and not it.limits.is_empty()) else continue
+    cell = picked.cells[picked.cells.size - 1]
+    cells = model.my_building(before, cell)
+    stories = model.headroom_of_all(before, cells)
+    harmed = model.limits_of_all(before, cells, stories)
+    names = reports_of(before).filter(it => harmed.has(it.place.cells)).map(it => it.name)
+    reason = if names.is_empty() {
+      "Buildings stop at 30 stories."
+    } else {
+      "Another story would leave too little sun for {names.join(" and ")}."
+    }
+
+    click(tab, dot_of(before, cell))
+    if stories > 0 {
+      area = (36 * stories * cells.size).with_commas()
+      expect tab.texts(css("#building-headroom"))
+        == ["This building could take {stories_text(stories)} more, or {area} m². {reason}"]
+      tab.click("Fill the building with shops")
+      if not names.is_empty() { limited += 1 }
+    }
+
+    expect tab.texts(css("#building-headroom")) == ["This building is full. {reason}"]
+    stood = model.heights(before)
+    expect model.heights(saved_study(tab))
+      == all_cells.map(it => stood[it] + if cells.has(it) { stories } else { 0 })
+  }
+
+  expect limited >= 2
 }
