@@ -57,7 +57,7 @@ pub fn places_limiting(study: Study, cell: Cell) -> List<Text> {
 
 // Every cell of a park, a playground or a yard is in a whole place that the changed plan spares, on
 // the study's day, and at its latitude and bearing.
-spec fn spares_every_place(study: Study, changed: Plan) -> Bool {
+pub spec fn spares_every_place(study: Study, changed: Plan) -> Bool {
   every cell: Cell {
     if study.plan.ground[cell] is :park | :playground | :yard {
       any place in places_of(study.plan.ground, study.minimums) {
