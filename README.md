@@ -141,9 +141,13 @@ page can't panic.
 | Building one cell up to its headroom never drops a protected place below its minimum, and takes nothing from one that's already below. That covers every place, on the study's day, and at its latitude and bearing. | findings.stet, headroom.stet |
 | Headroom isn't understated. On a cell that can be built on, one story more would pass the height limit or take too much from some place. Any other cell has none. | findings.stet, headroom.stet |
 | Filling a cell adds all of its headroom in the chosen use, builds nothing else, and spares every place. | findings.stet |
+| Each of my buildings of two or more cells has a headroom, which is the same from any of its cells. Nothing else has one. | building_room.stet |
+| Adding up to that many stories to all of its cells stays within the height limit, never drops a protected place below its minimum, and takes nothing from one that's already below. | building_room.stet, lift.stet |
+| A building's headroom isn't understated. One story more would pass the height limit, and then no place is named, or else would take too much from just the places that are named. | building_room.stet, lift.stet |
+| Filling a building adds just the stories shown to each of its cells, in the chosen use, and spares every place. No other cell changes, nor any name or setting, and the floor area grows by exactly the area shown. If the cells or stories shown are no longer the building's, it changes nothing. | building_room.stet |
 | A stroke paints each cell that it covers on its tool's side of the line just once, by the brush's stories, as far as the height limit and the ground allow. Every other cell and the study's settings stay as they were. | brush.stet, study.stet |
 | "Add to site" and "Take from site" move the cells that they cover across the line, and change no cell's ground, height, name or sun. Stories that come in are homes, and those that leave are a neighbor's. | brush.stet, study.stet |
-| Outside set-up, the toolkit only makes strokes of the site's own paints. Neither those nor a fill change the line or anything beyond it. No stroke on the surroundings changes the line or anything inside it. That goes for the cells' names too. | toolkit.stet, study.stet, findings.stet |
+| Outside set-up, the toolkit only makes strokes of the site's own paints. Neither those nor a fill change the line or anything beyond it. No stroke on the surroundings changes the line or anything inside it. That goes for the cells' names too. | toolkit.stet, study.stet, findings.stet, building_room.stet |
 | Retitling changes only the title. One that's blank, or over 40 characters without the spaces at its ends, leaves the old one. | study.stet |
 | A click covers just what's under the tip, and a box just what's between its corners. Any other stroke keeps what it has covered and reaches the pointer. That it keeps to the line, with no gaps, is only tested. | brush.stet |
 | No story stands on a protected place or a street. None of mine is outside the line, and no neighbor's is inside it. | plan.stet |
@@ -154,9 +158,9 @@ page can't panic.
 
 The compiler also checks eight claims in app.stet, which cover every handler. `headroom_map` and
 `ceilings_for` are only called for a whole study. Apart from setting up an example, nothing calls
-`Plan.raise` but a stroke or a fill, and nothing but a stroke calls `Plan.lower`, `Plan.lay`,
-`Plan.surround`, `Plan.change_neighbor` or `Plan.move_line`. Undo, the site menu, a file and another
-tab replace the whole study, so those claims say nothing about them.
+`Plan.raise` but a stroke, a cell's fill or a building's, and nothing but a stroke calls
+`Plan.lower`, `Plan.lay`, `Plan.surround`, `Plan.change_neighbor` or `Plan.move_line`. Undo, the
+site menu, a file and another tab replace the whole study, so those claims say nothing about them.
 
 ### Where the proofs stop, and what's only tested
 
@@ -177,6 +181,10 @@ model (rules/model.tests) that shares only the day's rays with the code.
   tests open towns, set the day, the latitude, the bearing and a minimum by their controls, read
   back the floor area, the sun, the headroom and the buildings that shade a place, and fill a cell.
   Fixed cases cover the cell under the pointer, the cells that a rename is given, and Undo.
+- **That the page prints a building's headroom, and hands those figures to its fill,** is compared
+  with the slow model on towns. Fixed cases cover the marks on its roofs, Undo, a finger, the
+  keyboard, a stroke that's under way and a tab that has missed another's save.
+- **That a refused bearing, target or least area gives its range** has fixed cases.
 - **That the page takes its strokes from the toolkit,** shows its mode, and drops a stroke when that
   changes, has fixed cases. So do the floor area that's said to cross the line, the compass, the
   empty site and the view's holding still.
