@@ -51,7 +51,8 @@ test "the headroom numbers beside Furnace Tower don't run together, and each can
   click(tab, dot_at("K21"))
   expect tab.texts(css(".details h3, #cell-headroom b")) == ["Headroom at K21", "13 stories more"]
   click(tab, dot_at("L22", stories: 2))
-  expect tab.texts(css(".details h3, #cell-headroom b")) == ["Headroom at L22", "15 stories more"]
+  expect tab.texts(css(".details h3, #cell-headroom b"))
+    == ["Headroom of the building", "Headroom at L22", "15 stories more"]
 }
 
 fn run_together_on_any_layer(tab: BrowserTab) -> List<Text> {
