@@ -127,40 +127,49 @@ count as one,** so name a building before you build beside it.
 
 ### Proved
 
-These hold for every study. A proof covers the calls that return, so none of them says that the
-page can't panic.
+These hold for every study, with three limits that they share:
+
+- "Sun" is what this page samples, at the middle of each cell every 10 minutes. It's for the study's
+  chosen day, latitude and bearing, so a place that's safe on that day may be short on another.
+- They're about the calculations. That the page hands them what you see and do, and shows their
+  answers, is only tested.
+- None of them says that the page can't stop with an error.
+
+A change *spares* a place if the place still has its minimum of sun, or was already short and loses
+none.
 
 | Rule | Claims, in site/src/rules |
 |-|-|
 | Floor area is exactly the sum of painted stories times the cell area. That's 36 m² for each story inside the line, and none for those outside. | areas.stet |
 | The apartments are as many as fit in the homes' floor area, at 85 m² each. | areas.stet |
-| Adding height, to one cell or to many, never increases the sun on any ground cell. So at every bearing, a stroke that raises my stories or a neighbor's gives no cell more sun, and any other stroke takes none. | shade.stet, brush.stet |
-| Every cell of a park, a playground or a yard is in exactly one place, and no other cell is. A place is one piece of one kind of ground, reaches as far as that ground does, and has that kind's minimum. If its cells have given names, it's shown by one that begins with one of those. | places.stet, patches.stet, landmarks.stet, findings.stet |
-| A place's sun is the average of its cells', rounded down, on the study's day, and at its latitude and bearing. It's called short just when that's below its minimum. | findings.stet |
-| The brief is met just when there's a target, the floor area reaches it, no place is short of sun on the study's day, and the site has the least area of park, of playground and of yard. So it's never met with none of a kind that it asks for. | verdict.stet, areas.stet |
-| Building one cell up to its headroom never drops a protected place below its minimum, and takes nothing from one that's already below. That covers every place, on the study's day, and at its latitude and bearing. | findings.stet, headroom.stet |
-| Headroom isn't understated. On a cell that can be built on, one story more would pass the height limit or take too much from some place. Any other cell has none. | findings.stet, headroom.stet |
-| Filling a cell adds all of its headroom in the chosen use, builds nothing else, and spares every place. | findings.stet |
-| Each of my buildings of two or more cells has a headroom, which is the same from any of its cells. Nothing else has one. | building_room.stet |
-| Adding up to that many stories to all of its cells stays within the height limit, never drops a protected place below its minimum, and takes nothing from one that's already below. | building_room.stet, lift.stet |
-| A building's headroom isn't understated. One story more would pass the height limit, and then no place is named, or else would take too much from just the places that are named. | building_room.stet, lift.stet |
-| Filling a building adds just the stories shown to each of its cells, in the chosen use, and spares every place. No other cell changes, nor any name or setting, and the floor area grows by exactly the area shown. If the cells or stories shown are no longer the building's, it changes nothing. | building_room.stet |
-| A stroke paints each cell that it covers on its tool's side of the line just once, by the brush's stories, as far as the height limit and the ground allow. Every other cell and the study's settings stay as they were. | brush.stet, study.stet |
+| Adding height, to one cell or to many, never increases the sun on any ground cell. So a stroke that raises your stories or a neighbor's gives no cell more sun. No other stroke takes sun away. | shade.stet, brush.stet |
+| Every cell of a park, a playground or a yard is in exactly one place, and no other cell is. A place is one whole patch of one kind of ground, and has that kind's minimum. | places.stet, patches.stet |
+| A place's sun is the average of its cells', rounded down. It's called short just when that's below its minimum. | findings.stet |
+| The brief is met just when there's a target, the floor area reaches it, no place is short of sun, and the site has the least area of park, of playground and of yard. So it's never met with none of a kind that it asks for. | verdict.stet, areas.stet |
+| Building one cell up to its headroom spares every place, so it never drops one below its minimum. | findings.stet, headroom.stet |
+| A cell's headroom isn't understated: one story more would pass the height limit, or take too much sun from some place. A cell that you can't build on has none. | findings.stet, headroom.stet |
+| Filling a cell adds all of the headroom that it has at that moment, in the chosen use. It builds nothing else, and spares every place. | findings.stet |
+| Each of your buildings of two or more cells has a headroom as a whole, which is the same from any of its cells. No other building has one. | building_room.stet |
+| Raising all of a building's cells by up to its headroom stays within the height limit, and spares every place. | building_room.stet, lift.stet |
+| A building's headroom isn't understated: one story more would pass the height limit, or else take too much sun from exactly the places that are named. | building_room.stet, lift.stet |
+| Filling a building adds its headroom to each of its cells, in the chosen use, and spares every place. The floor area grows by 36 m² for each story added, and no other cell, name or setting changes. If the page asks for cells or stories that are no longer the building's, nothing is built. That it asks for the ones you were shown is only tested. | building_room.stet |
+| A stroke paints each cell that it covers just once, if that cell is on its tool's side of the line. It raises or lowers by the brush's stories, as far as the height limit and the ground allow. No other cell or setting changes. | brush.stet, study.stet |
 | "Add to site" and "Take from site" move the cells that they cover across the line, and change no cell's ground, height, name or sun. Stories that come in are homes, and those that leave are a neighbor's. | brush.stet, study.stet |
-| Outside set-up, the toolkit only makes strokes of the site's own paints. Neither those nor a fill change the line or anything beyond it. No stroke on the surroundings changes the line or anything inside it. That goes for the cells' names too. | toolkit.stet, study.stet, findings.stet, building_room.stet |
+| Outside set-up, no stroke changes the line or anything beyond it, and a fill never does. In set-up, a stroke on the surroundings leaves the line and all that's inside it. That goes for names too. | toolkit.stet, study.stet, findings.stet, building_room.stet |
 | Retitling changes only the title. One that's blank, or over 40 characters without the spaces at its ends, leaves the old one. | study.stet |
-| A click covers just what's under the tip, and a box just what's between its corners. Any other stroke keeps what it has covered and reaches the pointer. That it keeps to the line, with no gaps, is only tested. | brush.stet |
-| No story stands on a protected place or a street. None of mine is outside the line, and no neighbor's is inside it. | plan.stet |
-| Every cell that's built on is in exactly one building, which is joined and parted as described above, and is as tall as its tallest cell. If it has a given name, it's shown by one that begins with that. | landmarks.stet |
-| The buildings that are listed as shading a place are all those that stop some of its sun, each once, with the worst first. Each one's rays are counted exactly, both in all and alone. | blame.stet |
-| After a stroke or a fill, a cell keeps its name if it's still built on, or still the same bare ground. Any other cell has none, such as one that's newly built. | study.stet, findings.stet |
-| Renaming changes the names of the cells that it's given, and nothing else in the study. The places don't depend on names either, so it changes nothing that floor area, sun or headroom is worked out from. | study.stet, landmarks.stet |
+| A click covers just what's under the brush, and a box just what's between its corners. Any other stroke keeps what it has covered and reaches the pointer. That it follows the pointer's path, with no gaps, is only tested. | brush.stet |
+| No story stands on a protected place or a street. None of yours is outside the line, and no neighbor's is inside it. | plan.stet |
+| Every cell that's built on is in exactly one building, as "What counts as one building" describes. A building is as tall as its tallest cell. | landmarks.stet |
+| The name that's shown for a building or a place begins with the name you gave it, if you gave one. Where named places have been joined, it begins with one of their names. | landmarks.stet, findings.stet |
+| A place lists just the buildings that shade it, each once, with the worst first. The shade that each casts is counted exactly, both in all and where no other shadow falls. Turning those counts into minutes is only tested. | blame.stet |
+| After a stroke or a fill, a cell keeps its name if it's still built on, or still the same bare ground. Any other cell has none, such as one that's newly built. | study.stet, findings.stet, building_room.stet |
+| Renaming changes only names, so it changes no floor area, sun or cell's headroom. It can change a building's headroom, by joining it to another. That the page renames just the selected building or place is only tested. | study.stet, landmarks.stet |
 
-The compiler also checks eight claims in app.stet, which cover every handler. `headroom_map` and
-`ceilings_for` are only called for a whole study. Apart from setting up an example, nothing calls
-`Plan.raise` but a stroke, a cell's fill or a building's, and nothing but a stroke calls
-`Plan.lower`, `Plan.lay`, `Plan.surround`, `Plan.change_neighbor` or `Plan.move_line`. Undo, the
-site menu, a file and another tab replace the whole study, so those claims say nothing about them.
+The compiler also checks eight claims in app.stet, which cover every control on the page. A cell's
+headroom is only ever worked out for a whole study, with all of its places. Apart from making the
+examples, only a stroke or a fill adds your stories, and only a stroke lowers them, lays ground,
+changes a neighbor or moves the line. Undo, the site menu, a file and another tab replace the whole
+study, so those claims say nothing about them.
 
 ### Where the proofs stop, and what's only tested
 
@@ -183,7 +192,8 @@ model (rules/model.tests) that shares only the day's rays with the code.
   Fixed cases cover the cell under the pointer, the cells that a rename is given, and Undo.
 - **That the page prints a building's headroom, and hands those figures to its fill,** is compared
   with the slow model on towns. Fixed cases cover the marks on its roofs, Undo, a finger, the
-  keyboard, a stroke that's under way and a tab that has missed another's save.
+  keyboard, a stroke that's under way and a tab that has missed another's save. A name or a bearing
+  that's still being typed isn't covered, and can change what's built (REVIEWS.md).
 - **That a refused bearing, target or least area gives its range** has fixed cases.
 - **That the page takes its strokes from the toolkit,** shows its mode, and drops a stroke when that
   changes, has fixed cases. So do the floor area that's said to cross the line, the compass, the
@@ -201,7 +211,7 @@ model (rules/model.tests) that shares only the day's rays with the code.
 - **That work isn't lost** has no claim. Page tests make each kind of change in a tab that has
   missed another's save, compare Undo with a model, go back to studies that were replaced, and leave
   the page with text in each field. If two tabs save within a few milliseconds, one change may still
-  be lost.
+  be lost. Going back to a study can push another out of the site menu too soon (REVIEWS.md).
 - **That an older study still opens,** with a rectangle for a site and no bearing or least areas, is
   tested from a file, the browser and the site menu. `stet check` compares the saved types with
   those in saved/, but takes it on trust that `PlanV1`'s claims are the ones that a plan used to
@@ -209,8 +219,8 @@ model (rules/model.tests) that shares only the day's rays with the code.
 - **That no numbers run together** is measured in the browser, on varied sites, layers, views, zooms
   and widths. Claims in drawing/marks.stet prove that the rooms kept for the cells' and the rim's
   numbers don't overlap, that none is moved, and that one is left out only for one that's shown.
-  That the digits stay in their room, that labels give way, and that Plan shows them all is only
-  tested.
+  That its check for overlap is right, that the digits stay in their room, that labels give way, and
+  that Plan shows them all is only tested.
 - **That no label covers a headroom number** is measured in the browser, on varied sites, names,
   views and widths. A claim in drawing/tags.stet has every label pass the layout's own check for
   overlap, but doesn't say that the check is right, or that the text stays inside its box. That
