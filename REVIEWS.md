@@ -68,3 +68,64 @@ These are known, or look deliberate, but could hurt someone.
   filled the storage, and opened the blank sheet over an edited Foundry Block. The page said "Your
   changes couldn't be saved on this device", and the menu offered the old study. After a reload the
   blank sheet was open, and the old study was gone.
+
+## 2027-01-08, a second review, of 363508e
+
+The code is the same as above. I drove the built page in Chromium, and looked where the first review
+didn't. The phone was Chromium's emulation, with touch events.
+
+- I compared 60 places in 20 random studies with a model of my own, which shares only the sun's
+  declination with the page. The "For" and "Alone" times, the day's chart and the cells below the
+  minimum agreed, as did the year's chart for 20 of them. So did the cell under the pointer at 600
+  points, on turned, tilted and zoomed views. A list of 132 shading buildings scrolled to them all.
+- I found nothing wrong with decimal commas, names of odd spaces, shortcuts in fields and behind the
+  help, a drag that leaves the model, downloads with odd titles opened again, one file opened twice,
+  the browser's Back button, blocked storage or dark mode. The model held still during a stroke at
+  nine window sizes.
+- A killed browser lost 40 to 50 seconds of work, and kept the site menu. Of two strokes ended at
+  the same instant in two tabs, one was lost, and 5 ms apart both were kept. README.md allows both.
+- I didn't try another browser, a real phone or a screen reader.
+
+### Bugs, worst first
+
+**4. On a phone, scrolling the page can change a minimum, the latitude or the day.**
+
+- *Input:* Open a fresh Foundry Block on a touch screen of 390 by 844, and scroll to the bottom. Put
+  a finger on the track of "Parks need", a fifth of the way along, at (168, 743). Swipe straight
+  down by 110 pixels, to scroll back up.
+- *Right answer:* The page scrolls, and the study doesn't change. The finger never moved along the
+  slider, and a phone has to scroll past these sliders to reach the findings.
+- *What it did:* The page scrolled, which took the slider almost off the screen. "Parks need" fell
+  from 8 h 10 min to 2 h 40 min, and was saved with no notice. The brief still said "Every place has
+  its minimum of sun", but now of a minimum that nobody chose. Undo is the only way back to the old
+  figure, and a reload forgets it.
+- *Likewise:* A swipe straight up from a fifth of the way along Latitude moved the site from 40.7° N
+  to 60.2° S. One from Day turned March 20 into March 2, which Undo doesn't take back. Both
+  outlasted a reload.
+
+**5. One damaged study in the site menu takes all the others with it, and nothing is said.** This
+needs damaged storage. I made that by hand, and found no way to make it from the page.
+
+- *Input:* Three times, raise some cells on Foundry Block and choose Foundry Block in the site menu,
+  so that the menu leads back to three studies. In the browser's console, put one number of one of
+  them out of range, and reload:
+  `localStorage.shelf = localStorage.shelf.replace('"latitude":40.7', '"latitude":91')`
+- *Right answer:* The page says so, and offers what was saved as a download. README.md promises that
+  for a study "from the browser's storage", and the page does it when the open study has the same
+  damage. The two sound studies should still be within reach.
+- *What it did:* All three left the menu, with no notice and no download. When an example next
+  replaced a study, the menu began again with that one alone. The old text stays in storage as
+  `shelf.unread`, but nothing on the page leads to it.
+
+### For the owner to decide
+
+- **A pinch on the model paints.** On a phone, in Plan on Foundry Block, put one finger on Q23 and
+  another on K12, and spread them. Nothing zooms, and the first finger's stroke is saved. It built
+  864 m² with the tool that the page opens with, and tore down 1,728 m² with Clear. A test asks that
+  a second finger be ignored, but cells are 10 pixels wide there, which invites a pinch.
+- **A fill can wall in a neighbor that has no yard.** On the blank sheet, raise 2 stories on J10 to
+  K14, lay a park on T10 to V14, and take J10 to J14 from the site. K12's building is offered 28
+  stories more, hard against the neighbor's south side, and after the fill "Every place has its
+  minimum of sun". README.md names this gap, but SPEC.md speaks of the sun left to neighbors.
+- **With forced colors,** as in Windows' high contrast, the legend's colors and a place's gauge
+  aren't drawn. The model keeps its colors, and so has no key.
