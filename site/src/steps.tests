@@ -1,12 +1,12 @@
 // Steps that the page tests share.
 import json
-import test_tabs { BrowserTab, css, wait }
+import test_tabs { BrowserTab, css, role, wait }
 import ./drawing/camera { Angle, Camera, Dot, model_angle, plan_angle }
 import ./drawing/colors { Color }
 import ./drawing/space { middle_of }
 import ./examples { Example }
 import ./rules/plan { Plan }
-import ./rules/samples { at, between }
+import ./rules/samples { at, between, build }
 import ./rules/study { Study }
 
 pub const culprit_rows = css(".culprits tbody tr:has(.culprit-name)")
@@ -97,3 +97,34 @@ pub fn set_up_wall_and_park(tab: BrowserTab) {
   tab.type("Stories a stroke", "10")
   drag(tab, plan_dot("O18"), plan_dot("Q18"))
 }
+
+// The site menu's lines that lead back to a study, without their first two words.
+pub fn ways_back(tab: BrowserTab) -> List<Text> {
+  tab.click(css("#sites"))
+  lines = tab.texts(role(:menuitem)).filter_map(line => Text(try line.strip_prefix("Back to ")))
+  tab.press("escape")
+  lines
+}
+
+pub fn go_back_to(tab: BrowserTab, title: Str) {
+  tab.click(css("#sites"))
+  tab.click(css("[role=menuitem]", showing: "Back to {title},"))
+}
+
+// Foundry Block with two more stories on K10, and a title of its own.
+pub fn scheme(title: Str) -> Study {
+  var study = Study { ..Example.foundry.study(), title }
+  build(edit study.plan, "K10", "K10", 2)
+  study
+}
+
+// Paints the same as `scheme`, on a Foundry Block that's shown in plan, and starts on another.
+pub fn make_scheme(tab: BrowserTab, title: Str) {
+  click(tab, plan_dot("K10"))
+  tab.click("Set up the site")
+  enter(tab, "Title", title)
+  tab.click("Done")
+  start_on(tab, :foundry)
+}
+
+pub fn lines_of_schemes(titles: [Str]) -> List<Text> { titles.map(title => "{title}, 19,224 m²") }
