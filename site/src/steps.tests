@@ -1,12 +1,13 @@
 // Steps that the page tests share.
 import json
-import test_tabs { BrowserTab, css, role, wait }
+import test_tabs { BrowserTab, css, open_blank_tab, role, wait }
 import ./drawing/camera { Angle, Camera, Dot, model_angle, plan_angle }
 import ./drawing/colors { Color }
 import ./drawing/space { middle_of }
 import ./examples { Example }
 import ./rules/plan { Plan }
 import ./rules/samples { at, between, build }
+import ./rules/shelf { Shelf }
 import ./rules/study { Study }
 
 pub const culprit_rows = css(".culprits tbody tr:has(.culprit-name)")
@@ -128,3 +129,17 @@ pub fn make_scheme(tab: BrowserTab, title: Str) {
 }
 
 pub fn lines_of_schemes(titles: [Str]) -> List<Text> { titles.map(title => "{title}, 19,224 m²") }
+
+pub fn menu_text(studies: List<Study>) -> Text { json.fill(`{"studies": ?}`, studies) }
+
+pub fn open_with_menu(study: Study, menu: List<Study>) -> BrowserTab {
+  tab = open_blank_tab()
+  tab.store(:local, "study", json.encode(study))
+  tab.store(:local, "shelf", menu_text(menu))
+  tab.visit("/")
+  tab
+}
+
+pub fn saved_menu(tab: BrowserTab) -> List<Study> {
+  json.try_decode<Shelf>(tab.stored(:local, "shelf") else "")?.studies else panic("no menu is saved")
+}

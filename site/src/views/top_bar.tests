@@ -1,7 +1,11 @@
-import test_tabs { css, open_tab }
+import json
+import random
+import test_tabs { BrowserTab, css, open_tab }
+import ../examples { Example }
+import ../rules/study { Study, Target }
 import ../steps {
-  click, go_back_to, lines_of_schemes, make_scheme, plan_dot, saved_study, scheme, show_plan,
-  ways_back,
+  click, enter, go_back_to, lines_of_schemes, make_scheme, open_with_menu, plan_dot, saved_menu,
+  saved_study, scheme, show_plan, start_on, ways_back,
 }
 
 with test_tabs
@@ -50,4 +54,115 @@ test "with ten studies in the menu, going back loses none, and nor do its Undo a
   tab.reload()
   expect tab.texts(css("#sites, #floor-area")) == ["Foundry Block", "19,224 m²"]
   expect ways_back(tab).sorted() == all_ten.sorted()
+}
+
+type Arrival = edit_of(target: Int) | from_menu | from_elsewhere
+
+// A step of Undo's: the study that it led to, and how.
+data Visit { title: Text, arrival: Arrival }
+
+// What the page should have. Studies are told apart by their titles, and the
+// blank sheet is never worked on.
+data Desk { menu: List<Text>, latest: Map<Text, Study>, visits: List<Visit>, now: Int = 0 }
+
+fn Desk.title(self) -> Text { @visits[@now].title }
+fn Desk.is_on_work(self) -> Bool { @title() != "Blank sheet" }
+
+fn Desk.record(edit self, take visit: Visit) {
+  @visits.truncate(@now + 1)
+  @visits.push(visit)
+  @now += 1
+}
+
+fn Desk.pass_to(edit self, title: Str, keeps_last: Bool) {
+  @menu.retain(other => other != title)
+  if keeps_last and @is_on_work() { @menu.insert(0, @title()) }
+}
+
+fn Desk.open(edit self, take study: Study) {
+  arrival: Arrival = if @menu.has(study.title) { :from_menu } else { :from_elsewhere }
+  @pass_to(study.title, true)
+  if arrival == :from_elsewhere { @menu.truncate(10) }
+  @record(Visit { title: study.title, arrival })
+  @latest[copy study.title] = study
+}
+
+fn Desk.step_to(edit self, to: Int) {
+  (later, title) = (max(@now, to), copy @visits[to].title)
+  match copy @visits[later].arrival {
+    :edit_of(target) => {
+      @visits[later].arrival = :edit_of(@latest[title].target)
+      @latest[title].target = Target(target)
+    }
+    :from_menu => @pass_to(title, true)
+    :from_elsewhere => @pass_to(title, to > @now)
+  }
+
+  @now = to
+}
+
+fn open_as_file(tab: BrowserTab, study: Study, name: Str) {
+  tab.add_file(name, "application/json", json.encode(study).bytes)
+  tab.type("Open", name)
+}
+
+test "in any run of steps, the menu has each study that was left, once and as it was left" {
+  set_time_limit(400s)
+  var dice = random.new(each(0, 1))
+  titles = List.filled_by(10, number => "S{number}")
+  var desk = Desk {
+    menu: titles,
+    latest: Map.of(titles + ["Mine"], title => (title, scheme(title))),
+    visits: [Visit { title: "Mine", arrival: :from_elsewhere }],
+  }
+
+  tab = open_with_menu(scheme("Mine"), titles.map(title => scheme(title)))
+  for turn in 1..=70 {
+    roll = dice.below(16)
+    listed = copy desk.latest[desk.menu[if roll < 2 { 0 } else { dice.below(desk.menu.size) }]]
+    match roll {
+      0..=3 => {
+        go_back_to(tab, listed.title)
+        desk.open(listed)
+      }
+      4 | 5 => {
+        study = if roll == 4 { listed } else { scheme("F{turn}") }
+        open_as_file(tab, study, "{turn}.json")
+        desk.open(study)
+      }
+      6 if desk.is_on_work() => {
+        start_on(tab, :blank)
+        desk.open(Example.blank.study())
+      }
+      7 if desk.is_on_work() => {
+        enter(tab, "Target", "{turn}")
+        desk.record(Visit {
+          title: desk.title(),
+          arrival: :edit_of(desk.latest[desk.title()].target),
+        })
+
+        desk.latest[desk.title()].target = turn
+      }
+      8..=10 if desk.is_on_work() => {
+        tab.type("Day", "{100 + turn}")
+        desk.latest[desk.title()].day = 100 + turn
+      }
+      11..=13 if desk.now > 0 => for _ in 0..min(desk.now, roll - 10) {
+        tab.click("Undo")
+        desk.step_to(desk.now - 1)
+      }
+      _ if desk.now + 1 < desk.visits.size => {
+        tab.click("Redo")
+        desk.step_to(desk.now + 1)
+      }
+      else => continue
+    }
+
+    expect (turn, saved_menu(tab).map(it => it.title)) == (turn, desk.menu)
+    expect saved_menu(tab) == desk.menu.map(title => desk.latest[title])
+    expect saved_study(tab) == desk.latest[desk.title()]
+  }
+
+  tab.reload()
+  expect ways_back(tab) == lines_of_schemes(desk.menu.map(title => title[..]))
 }
