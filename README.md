@@ -27,8 +27,23 @@ tried in Chromium.
 - **Set up the site** to study a plot of your own: draw its line, build what's around it, and give
   it a bearing and a title.
 
-The open study is saved in the browser. So are the last ten that an example or a file has replaced,
-which the site menu leads back to. Download a study to keep it for good or pass it on.
+The open study is saved in the browser. So are the last ten that you left, which the site menu leads
+back to. Download a study to keep it for good or pass it on.
+
+## The site menu
+
+A sound study leaves the menu only by being opened, or as the oldest of more than ten when an example
+or a file replaces your work.
+
+- Going back is a swap. The study that you choose leaves the menu, and the one that you were on goes
+  to its top, unless that's an example with nothing changed but its day. So a study has one line,
+  however often you go back to it and change it.
+- Undo and Redo of going back swap too, and open a study on the day that it was last left on.
+- Undo of opening an example or a file takes your work out of the menu again, and Redo puts it back.
+  The file doesn't enter the menu, and an oldest study that was dropped doesn't return.
+- A file that's the same as one of the menu's studies opens that study.
+- Going back never drops a study. So a tab that has missed another's save, and goes back to a line
+  that's no longer there, can leave more than ten until an example or a file next replaces your work.
 
 ## Filling a whole building
 
@@ -164,12 +179,13 @@ none.
 | A place lists just the buildings that shade it, each once, with the worst first. The shade that each casts is counted exactly, both in all and where no other shadow falls. Turning those counts into minutes is only tested. | blame.stet |
 | After a stroke or a fill, a cell keeps its name if it's still built on, or still the same bare ground. Any other cell has none, such as one that's newly built. | study.stet, findings.stet, building_room.stet |
 | Renaming changes only names, so it changes no floor area, sun or cell's headroom. It can change a building's headroom, by joining it to another. That the page renames just the selected building or place is only tested. | study.stet, landmarks.stet |
+| A swap in the site menu puts the study that's left first, takes out the one that's opened, and keeps all of the others. That they keep their order is only tested. Cutting the menu to ten keeps the first ten. | shelf.stet |
 
-The compiler also checks eight claims in app.stet, which cover every control on the page. A cell's
+The compiler also checks nine claims in app.stet, which cover every control on the page. A cell's
 headroom is only ever worked out for a whole study, with all of its places. Apart from making the
 examples, only a stroke or a fill adds your stories, and only a stroke lowers them, lays ground,
 changes a neighbor or moves the line. Undo, the site menu, a file and another tab replace the whole
-study, so those claims say nothing about them.
+study, so those claims say nothing about them. Only opening an example or a file cuts the menu to ten.
 
 ### Where the proofs stop, and what's only tested
 
@@ -211,7 +227,9 @@ model (rules/model.tests) that shares only the day's rays with the code.
 - **That work isn't lost** has no claim. Page tests make each kind of change in a tab that has
   missed another's save, compare Undo with a model, go back to studies that were replaced, and leave
   the page with text in each field. If two tabs save within a few milliseconds, one change may still
-  be lost. Going back to a study can push another out of the site menu too soon (REVIEWS.md).
+  be lost.
+- **That the page hands the site menu the studies that you opened and left** is compared with a model,
+  over runs of going back, files, examples, changes, Undo and Redo.
 - **That an older study still opens,** with a rectangle for a site and no bearing or least areas, is
   tested from a file, the browser and the site menu. `stet check` compares the saved types with
   those in saved/, but takes it on trust that `PlanV1`'s claims are the ones that a plan used to

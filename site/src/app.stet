@@ -8,7 +8,9 @@ import ./rules/building_room
 import ./rules/findings
 import ./rules/headroom
 import ./rules/plan { Plan }
+import ./rules/shelf { Shelf }
 import ./state/commands
+import ./state/editing
 import ./state/layers
 import ./state/painting
 import ./views/brief { Brief }
@@ -43,6 +45,9 @@ claim never uses Plan.move_line except [Stroke.painted_on]
 // Nothing but a stroke takes stories down, or lays other ground over a place.
 claim never uses Plan.lower except [Stroke.painted_on]
 claim never uses Plan.lay except [Stroke.painted_on, Example.study]
+
+// Only an example or a file can push a study out of the site menu.
+claim never uses Shelf.keep_latest_ten except [editing.replace_with]
 
 view Page() {
   <div class="app" on.keydown={commands.hear(event)}>

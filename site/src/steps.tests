@@ -141,5 +141,6 @@ pub fn open_with_menu(study: Study, menu: List<Study>) -> BrowserTab {
 }
 
 pub fn saved_menu(tab: BrowserTab) -> List<Study> {
-  json.try_decode<Shelf>(tab.stored(:local, "shelf") else "")?.studies else panic("no menu is saved")
+  json.try_decode<Shelf>(tab.stored(:local, "shelf") else "")?.studies
+    else panic("no menu is saved")
 }

@@ -5,11 +5,51 @@ import ./study { Study }
 // A study takes some 40 KB, and the browser has room for 5 MB.
 const most_studies = 10
 
-pub data Shelf { studies: List<Study> = [] }
+pub type Shelf { pub readonly studies: List<Study> = [] }
 pub Shelf is Json { is_saved = true }
 
-pub fn Shelf.put(edit self, take study: Study) {
-  @studies.retain(other => other != study)
-  @studies.truncate(most_studies - 1)
-  @studies.insert(0, study)
+pub fn Shelf.new() -> Shelf { Shelf {} }
+
+// Whether a swap took a study off the shelf, and whether it added one.
+pub data Swap { took: Bool = false, added: Bool = false }
+
+pub fn Swap.reversed(self) -> Swap { Swap { took: @added, added: @took } }
+
+// Takes off the study that's opened, and puts on the one that's left.
+pub fn Shelf.swap(edit self, opened: Study?, left: Study?) -> Swap {
+  // The one that's left comes first. The rest were there before, and are neither of the two.
+  claim left is none or identical(@studies.first(), left)
+  claim every place, study in @studies {
+    (place == 0 and left is not none)
+      or (study != opened and study != left and (old @studies).has(study))
+  }
+
+  // No study is lost but the one that's opened.
+  claim every study in old @studies { study == opened or @studies.has(study) }
+
+  // A swap that takes one off needs no more room.
+  claim if opened is some(study) and (old @studies).has(study) {
+    @studies.size <= old @studies.size
+  }
+
+  done = Swap {
+    took: opened is some(study) and @studies.has(study),
+    added: left is some(study) and not @studies.has(study),
+  }
+
+  @studies.retain(other => other != opened and other != left)
+  if left is some(study) { @studies.insert(0, study) }
+  done
+}
+
+pub fn Shelf.keep_latest_ten(edit self) {
+  claim identical(@studies, (old @studies)[..min(10, old @studies.size)])
+
+  @studies.truncate(most_studies)
+}
+
+// The study as it's kept here, where it may have been left on another day since.
+pub fn Shelf.latest_of(self, study: Study) -> Study {
+  if @studies.has(study) { return study }
+  @studies.first_where(it => it == Study { ..copy study, day: it.day }) else study
 }

@@ -9,15 +9,17 @@ import ../rules/findings { fill_headroom }
 import ../rules/grid { Cell }
 import ../rules/places { Minutes }
 import ../rules/plan { Ground, Use }
-import ../rules/shelf { Shelf }
+import ../rules/shelf { Shelf, Swap }
 import ../rules/study { Study, Target }
 import ../rules/sun { Bearing, Day, Latitude }
 
 // The changes that a slider makes one after another are undone together.
 type Slider = latitude | minimum(Ground)
 
-// `opening` counts the studies that were opened before this one, which tells them apart.
-data Step { study: Study, opening: Int }
+// `number` counts the studies that were opened before this one, which tells them apart. `swap` is
+// what opening it did to the shelf, which Undo reverses.
+data Opening { number: Int = 0, swap: Swap = Swap {} }
+data Step { study: Study, opening: Opening }
 
 const study_key = "study"
 
@@ -26,11 +28,11 @@ pub live study = @saved.value
 pub live is_unreadable = @saved.is_unreadable
 
 // Undo doesn't outlast the tab, so work that's replaced by another study is kept here too.
-live shelved = storage.slot("shelf", Shelf {})
+live shelved = storage.slot("shelf", Shelf())
 pub live earlier_studies = @shelved.value.studies.filter(it => it != @study)
 
 var history = undo.History<Step>.new(max_steps: 200)
-var opening = 0
+var opening = Opening {}
 var last_slider: Slider? = none
 
 pub live can_undo = @history.can_undo()
@@ -72,12 +74,38 @@ fn forget_history() {
   @last_slider = none
 }
 
+// Opens an example or a file.
 pub fn replace_with(other: Study) {
+  (opened, left) = open(other) else return
+  @opening.swap = @shelved.change(it => {
+    swap = it.swap(opened, left)
+    if left is not none { it.keep_latest_ten() }
+    swap
+  })
+}
+
+pub fn go_back_to(earlier: Study) {
+  (opened, left) = open(latest_of(earlier)) else return
+  @opening.swap = @shelved.change(it => it.swap(opened, left))
+}
+
+// Returns the study to take off the shelf and the one to put on it, unless it was open already.
+fn open(other: Study) -> (Study?, Study?)? {
   before = save(it => it = other)
-  if before == other { return }
+  if before == other { return none }
   record(before)
-  @opening += 1
-  if not is_example(before) { @shelved.change(it => it.put(before)) }
+  @opening = Opening { number: @opening.number + 1 }
+  (study_if_saved(), if is_example(before) { none } else { before })
+}
+
+// A study that couldn't be saved as the open one stays on the shelf, or a reload would lose it.
+fn study_if_saved() -> Study? {
+  if @saved.has_failed { none } else { @study }
+}
+
+fn latest_of(earlier: Study) -> Study {
+  @shelved.read_again()
+  @shelved.value.latest_of(earlier)
 }
 
 // Returns the floor area that's gained, which is negative for a loss.
@@ -112,20 +140,33 @@ pub fn set_day(day: Day) { _ = save(it => it.day = day) }
 
 pub fn step_back() {
   var restored = Step { study: @study, opening: @opening }
-  if @history.undo(edit restored) { restore(restored) }
+  if @history.undo(edit restored) { restore(restored, @opening.swap.reversed()) }
 }
 
 pub fn step_forward() {
   var restored = Step { study: @study, opening: @opening }
-  if @history.redo(edit restored) { restore(restored) }
+  if @history.redo(edit restored) { restore(restored, restored.opening.swap) }
 }
 
-fn restore(restored: Step) {
+// `swap` is what to do to the shelf, if the step leads to another study.
+fn restore(restored: Step, swap: Swap) {
   shown = copy @study
-  day = if restored.opening == @opening { shown.day } else { restored.study.day }
+  is_same_study = restored.opening.number == @opening.number
+  next = if is_same_study {
+    Study { ..restored.study, day: shown.day }
+  } else if swap.took {
+    latest_of(restored.study)
+  } else {
+    restored.study
+  }
+
   @opening = restored.opening
   @last_slider = none
 
   // The history leads to the study that's shown, so it's no guide to a newer one.
-  _ = save(it => if it == shown { it = Study { ..restored.study, day } })
+  before = save(it => if it == shown { it = next })
+  if is_same_study or before != shown { return }
+  opened = if swap.took { study_if_saved() } else { none }
+  left: Study? = if swap.added { shown } else { none }
+  _ = @shelved.change(it => it.swap(opened, left))
 }

@@ -11,13 +11,21 @@ import ./selection
 const most_file_bytes = 2_000_000
 
 pub fn start_on(study: Study) {
+  leave_for(study)
+  editing.replace_with(study)
+}
+
+pub fn go_back_to(study: Study) {
+  leave_for(study)
+  editing.go_back_to(study)
+}
+
+fn leave_for(study: Study) {
   pointing.cancel()
   selection.select(none)
   if (Study { ..study, day: editing.study.day }) != editing.study {
     toasts.show("Opened {study.title}. Undo brings back what you had.")
   }
-
-  editing.replace_with(study)
 }
 
 pub action open_file(file: File) {

@@ -20,7 +20,7 @@ pub view SiteMenu() {
     }
     if not editing.earlier_studies.is_empty() { <hr/> }
     for index, study in editing.earlier_studies key index {
-      <menus.MenuItem on.click={sites.start_on(study)}>
+      <menus.MenuItem on.click={sites.go_back_to(study)}>
         "Back to {study.title}, {floor_area(study.plan).with_commas()} m²"
       </menus.MenuItem>
     }

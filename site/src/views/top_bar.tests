@@ -4,8 +4,8 @@ import test_tabs { BrowserTab, css, open_tab }
 import ../examples { Example }
 import ../rules/study { Study, Target }
 import ../steps {
-  click, enter, go_back_to, lines_of_schemes, make_scheme, open_with_menu, plan_dot, saved_menu,
-  saved_study, scheme, show_plan, start_on, ways_back,
+  click, enter, go_back_to, lines_of_schemes, make_scheme, menu_text, open_with_menu, plan_dot,
+  saved_menu, saved_study, scheme, show_plan, start_on, ways_back,
 }
 
 with test_tabs
@@ -165,4 +165,54 @@ test "in any run of steps, the menu has each study that was left, once and as it
 
   tab.reload()
   expect ways_back(tab) == lines_of_schemes(desk.menu.map(title => title[..]))
+}
+
+test "Undo takes a study from the menu on the day that it was last left on" {
+  set_time_limit(120s)
+  tab = open_with_menu(scheme("A"), [scheme("B")])
+  for title in ["B", "A"] { go_back_to(tab, title) }
+  tab.click("Jun")
+  for _ in 0..2 { tab.click("Undo") }
+  expect saved_study(tab) == Study { ..scheme("A"), day: 172 } and saved_menu(tab) == [scheme("B")]
+}
+
+test "making the same scheme again, and undoing that, leaves the first in the menu" {
+  set_time_limit(120s)
+  tab = open_with_menu(Example.foundry.study(), [scheme("Foundry Block"), scheme("B")])
+  show_plan(tab)
+  click(tab, plan_dot("K10"))
+  go_back_to(tab, "B")
+  for _ in 0..2 { tab.click("Undo") }
+  expect ways_back(tab) == lines_of_schemes(["B", "Foundry Block"])
+}
+
+test "a menu that was saved with the open study in it, and copies on other days, loses none" {
+  set_time_limit(120s)
+  in_june = Study { ..scheme("B"), day: 172 }
+  tab = open_with_menu(scheme("A"), [in_june, scheme("A"), scheme("B")])
+  expect ways_back(tab) == lines_of_schemes(["B", "B"])
+  tab.click(css("#sites"))
+  tab.click(css("[role=menuitem]:last-child"))
+  expect saved_study(tab) == scheme("B") and saved_menu(tab) == [scheme("A"), in_june]
+}
+
+test "going back in a tab that missed another's swap pushes nothing out of a full menu" {
+  set_time_limit(120s)
+  others = List.filled_by(9, number => scheme("S{number}"))
+  tab = open_with_menu(scheme("A"), [scheme("B")] + others)
+  changed = Study { ..scheme("B"), target: 7 }
+  tab.store(:local, "study", json.encode(changed), is_heard: false)
+  tab.store(:local, "shelf", menu_text([scheme("A")] + others), is_heard: false)
+  go_back_to(tab, "B")
+  expect saved_study(tab) == scheme("B") and saved_menu(tab) == [changed, scheme("A")] + others
+}
+
+test "a study that's gone back to while the browser can't save is still there after a reload" {
+  set_time_limit(120s)
+  tab = open_with_menu(Example.blank.study(), [scheme("B")])
+  tab.set_storage_full(true)
+  go_back_to(tab, "B")
+  expect tab.texts(css("#sites")) == ["B"]
+  tab.reload()
+  expect ([saved_study(tab)] + saved_menu(tab)).has(scheme("B"))
 }
