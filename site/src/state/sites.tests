@@ -6,7 +6,10 @@ import ../examples { Example }
 import ../rules/samples { build, lay }
 import ../rules/study { LeastAreas }
 import ../rules/towns { town }
-import ../steps { click, dot_at, least_areas, point_at, saved_study, stories_added }
+import ../steps {
+  click, dot_at, least_areas, lines_of_schemes, make_scheme, point_at, saved_study, scheme,
+  show_plan, stories_added, ways_back,
+}
 
 with test_tabs
 
@@ -222,4 +225,31 @@ test "whatever can't be read, and whenever it comes, it can be downloaded even a
     tab.click("Download it")
     expect tab.downloads()[turn].text() == damaged[turn / 2]
   }
+}
+
+const unreadable_in_menu = "A study that was saved in the site menu can't be read."
+
+test "a damaged study leaves the others in the site menu, and can be downloaded" {
+  set_time_limit(240s)
+  tab = open_tab("/")
+  show_plan(tab)
+  for title in ["A", "B", "C"] { make_scheme(tab, title) }
+  sound = json.encode(scheme("B"))
+  damaged = sound.replace(`"latitude":40.7`, `"latitude":91`)
+  tab.store(
+    :local,
+    "shelf",
+    (tab.stored(:local, "shelf") else "").replace(sound, damaged),
+    is_heard: false,
+  )
+  tab.reload()
+  expect ways_back(tab) == lines_of_schemes(["C", "A"]) and tab.is_visible(unreadable_in_menu)
+  tab.click("Download it")
+  expect tab.downloads()[0].text().contains(damaged)
+
+  show_plan(tab)
+  make_scheme(tab, "D")
+  tab.reload()
+  expect ways_back(tab) == lines_of_schemes(["D", "C", "A"])
+    and not tab.is_visible(unreadable_in_menu)
 }
