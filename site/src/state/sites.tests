@@ -1,14 +1,15 @@
 import codec
 import json
+import random
 import sha256
-import test_tabs { css, open_blank_tab, open_tab, role, wait }
+import test_tabs { css, in_row, open_blank_tab, open_tab, role, wait }
 import ../examples { Example }
 import ../rules/samples { build, lay }
 import ../rules/study { LeastAreas }
 import ../rules/towns { town }
 import ../steps {
-  click, dot_at, least_areas, lines_of_schemes, make_scheme, point_at, saved_study, scheme,
-  show_plan, stories_added, ways_back,
+  click, dot_at, least_areas, lines_of_schemes, make_scheme, menu_text, point_at, saved_menu,
+  saved_study, scheme, show_plan, stories_added, ways_back,
 }
 
 with test_tabs
@@ -252,4 +253,68 @@ test "a damaged study leaves the others in the site menu, and can be downloaded"
   tab.reload()
   expect ways_back(tab) == lines_of_schemes(["D", "C", "A"])
     and not tab.is_visible(unreadable_in_menu)
+}
+
+// Ways to spoil a study's text that leave the menu's as JSON.
+fn spoiled(text: Str) -> List<Text> {
+  [
+    text.replace(`"day":`, `"day":999`),
+    text.replace("open", "pond"),
+    text.replace(`"homes":13`, `"homes":99`),
+    text.replace(`"title":`, `"heading":`),
+    text.replace(`"day":`, `"day":1,"day":`),
+    text.replace(`"title":"`, `"title":"\ud800`),
+    "[".repeat(200) + "]".repeat(200),
+    "null",
+  ]
+}
+
+test "whichever of the menu's studies are damaged, and however, the rest stay and all is offered" {
+  set_time_limit(400s)
+  var dice = random.new(0)
+  tab = open_tab("/")
+  for turn in 0..12 {
+    var texts = List<Text>(), sound = List<Study>()
+    count = 1 + dice.below(5)
+    damaged_place = dice.below(count)
+    for place in 0..count {
+      study = scheme("S{turn}.{place}")
+      if place == damaged_place or dice.below(4) == 0 {
+        texts.push(spoiled(json.encode(study))[(turn + place - damaged_place).floor_mod(8)])
+      } else {
+        texts.push(json.encode(study))
+        sound.push(study)
+      }
+    }
+
+    // The damage is there at a reload, or comes from another tab, which this one may not hear.
+    stored = `{"studies": [` + texts.join(", ") + "]}"
+    tab.store(:local, "study", json.encode(scheme("Mine")))
+    tab.store(:local, "shelf", stored, is_heard: turn % 3 == 1)
+    if turn % 3 == 0 { tab.reload() }
+    if turn % 3 != 2 {
+      expect ways_back(tab) == lines_of_schemes(sound.map(it => it.title[..]))
+      expect tab.is_visible(unreadable_in_menu)
+    }
+
+    steps.start_on(tab, :blank)
+    wait(1m)
+    expect saved_menu(tab) == [scheme("Mine")] + sound
+    tab.click("Download it")
+    expect tab.downloads()[turn].text() == stored and not tab.is_visible(unreadable_in_menu)
+  }
+}
+
+test "a menu that can't be read at all is offered too, beside an open study that can't be" {
+  set_time_limit(120s)
+  sound = menu_text([scheme("A")])
+  stored = each(sound[..sound.size / 2], sound.replace("studies", "stud1es"), "[]", `{"studies":5}`)
+  tab = open_blank_tab()
+  tab.store(:local, "study", "?")
+  tab.store(:local, "shelf", stored)
+  tab.visit("/")
+  expect tab.is_visible(unreadable_notice) and tab.is_visible(unreadable_in_menu)
+  expect ways_back(tab).is_empty()
+  for notice in [unreadable_in_menu, unreadable_notice] { tab.click(in_row(notice, "Download it")) }
+  expect tab.downloads().map(it => it.text()) == [stored, "?"]
 }
