@@ -44,6 +44,9 @@ or a file replaces your work.
 - A file that's the same as one of the menu's studies opens that study.
 - Going back never drops a study. So a tab that has missed another's save, and goes back to a line
   that's no longer there, can leave more than ten until an example or a file next replaces your work.
+- A damaged study is left out, and the others stay in their order. If the menu's text isn't JSON at
+  all, none can be read. Either way a notice offers all of that text, as it was stored, until it's
+  answered. It comes again at each reload, until the menu next changes and is saved without the damage.
 
 ## Filling a whole building
 
@@ -250,7 +253,7 @@ model (rules/model.tests) that shares only the day's rays with the code.
 
 A study from a file or from the browser's storage is checked as it's read. One that has a story
 where none may stand, or a number out of range, is refused. The page says so, and offers a saved one
-as a download. A study's title and names aren't checked, so a file's title may be over 40
+as a download. Each of the site menu's studies is checked by itself. A study's title and names aren't checked, so a file's title may be over 40
 characters.
 
 ## Limits, and what the spec left open

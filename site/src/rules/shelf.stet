@@ -5,10 +5,30 @@ import ./study { Study }
 // A study takes some 40 KB, and the browser has room for 5 MB.
 const most_studies = 10
 
-pub type Shelf { pub readonly studies: List<Study> = [] }
-pub Shelf is Json { is_saved = true }
+// `damaged_text` is what the shelf was read from, if any of that couldn't be read.
+pub type Shelf { pub readonly studies: List<Study> = [], pub readonly damaged_text: Text? = none }
+
+pub Shelf is Json {
+  is_saved = true
+  skip damaged_text
+}
 
 pub fn Shelf.new() -> Shelf { Shelf {} }
+
+// A damaged study takes no other with it.
+pub fn read_shelf(text: Str) -> Shelf? {
+  // Text that has lost its list would read as an empty shelf.
+  if json.try_decode<Shelf>(text) is some(whole) and not whole.studies.is_empty() { return whole }
+
+  texts = texts_of_studies(text) catch _ { return Shelf { damaged_text: text } }
+  studies = texts.filter_map(it => json.try_decode<Study>(it))
+  Shelf { studies, damaged_text: if studies.size < texts.size { text } else { none } }
+}
+
+fn texts_of_studies(text: Str) -> List<Text> {
+  outline = json.parse_with(text, json.Options { max_depth: 2, keep_deeper_raw: true })
+  outline.at("studies").list(it => Text(it.raw().text()))
+}
 
 // Whether a swap took a study off the shelf, and whether it added one.
 pub data Swap { took: Bool = false, added: Bool = false }

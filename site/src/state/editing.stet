@@ -9,7 +9,7 @@ import ../rules/findings { fill_headroom }
 import ../rules/grid { Cell }
 import ../rules/places { Minutes }
 import ../rules/plan { Ground, Use }
-import ../rules/shelf { Shelf, Swap }
+import ../rules/shelf { Shelf, Swap, read_shelf }
 import ../rules/study { Study, Target }
 import ../rules/sun { Bearing, Day, Latitude }
 
@@ -28,8 +28,9 @@ pub live study = @saved.value
 pub live is_unreadable = @saved.is_unreadable
 
 // Undo doesn't outlast the tab, so work that's replaced by another study is kept here too.
-live shelved = storage.slot("shelf", Shelf())
+live shelved = storage.slot("shelf", Shelf(), from_text: read_shelf)
 pub live earlier_studies = @shelved.value.studies.filter(it => it != @study)
+pub live damaged_menu_text = @shelved.value.damaged_text
 
 var history = undo.History<Step>.new(max_steps: 200)
 var opening = Opening {}

@@ -46,15 +46,26 @@ pub fn download() {
 task watch_for_unreadable {
   run while editing.is_unreadable
 
-  offer_unreadable(editing.saved_text() else return)
+  offer_unreadable(
+    "The study that was last saved here can't be read, so this is another.",
+    File([editing.saved_text() else return], "Unreadable study.json"),
+  )
+}
+
+task watch_for_damaged_menu {
+  restart on editing.damaged_menu_text
+
+  offer_unreadable(
+    "A study that was saved in the site menu can't be read.",
+    File([editing.damaged_menu_text else return], "Unreadable site menu.json"),
+  )
 }
 
 // The next change is saved over the text, so the offer keeps a copy and stays until it's answered.
-action offer_unreadable(text: Text) {
-  queue if running
+action offer_unreadable(notice: Text, file: File) {
+  overlap if running
 
-  notice = "The study that was last saved here can't be read, so this is another."
   if await toasts.show_with_button(notice, "Download it", kind: :error, duration: 0s) {
-    Files.download(File([text], "Unreadable study.json"))
+    Files.download(file)
   }
 }

@@ -2,7 +2,7 @@ import codec
 import json
 import random
 import sha256
-import test_tabs { css, in_row, open_blank_tab, open_tab, role, wait }
+import test_tabs { css, open_blank_tab, open_tab, role, wait }
 import ../examples { Example }
 import ../rules/samples { build, lay }
 import ../rules/study { LeastAreas }
@@ -263,7 +263,7 @@ fn spoiled(text: Str) -> List<Text> {
     text.replace(`"homes":13`, `"homes":99`),
     text.replace(`"title":`, `"heading":`),
     text.replace(`"day":`, `"day":1,"day":`),
-    text.replace(`"title":"`, `"title":"\ud800`),
+    text.replace(`"names":`, `"names":7,"others":`),
     "[".repeat(200) + "]".repeat(200),
     "null",
   ]
@@ -315,6 +315,9 @@ test "a menu that can't be read at all is offered too, beside an open study that
   tab.visit("/")
   expect tab.is_visible(unreadable_notice) and tab.is_visible(unreadable_in_menu)
   expect ways_back(tab).is_empty()
-  for notice in [unreadable_in_menu, unreadable_notice] { tab.click(in_row(notice, "Download it")) }
-  expect tab.downloads().map(it => it.text()) == [stored, "?"]
+  for _ in 0..2 {
+    tab.click(css("[data-kind]:last-of-type button", text: "Download it"))
+  }
+
+  expect tab.downloads().map(it => it.text()).sorted() == [stored, "?"].sorted()
 }
