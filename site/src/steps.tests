@@ -144,3 +144,11 @@ pub fn saved_menu(tab: BrowserTab) -> List<Study> {
   json.try_decode<Shelf>(tab.stored(:local, "shelf") else "")?.studies
     else panic("no menu is saved")
 }
+
+pub fn open_on_phone() -> BrowserTab {
+  tab = open_blank_tab()
+  tab.add_touch_screen()
+  tab.resize(390, 844)
+  tab.visit("/")
+  tab
+}
