@@ -48,6 +48,14 @@ or a file replaces your work.
   all, none can be read. Either way a notice offers all of that text, as it was stored, until it's
   answered. It comes again at each reload, until the menu next changes and is saved without the damage.
 
+## Scrolling and double clicks
+
+Scrolling the page never changes the study.
+
+- A swipe that scrolls from a slider leaves it, Undo and Redo as they were. So does a finger that
+  lands on one to stop the page gliding. A finger sets a slider as it lifts, or once it has gone 20
+  pixels along it. The mouse and the keys set it at once.
+
 ## Filling a whole building
 
 A building's headroom is the most stories that could be added to every one of its cells at once, so
@@ -233,6 +241,8 @@ model (rules/model.tests) that shares only the day's rays with the code.
   be lost.
 - **That the page hands the site menu the studies that you opened and left** is compared with a model,
   over runs of going back, files, examples, changes, Undo and Redo.
+- **That a scroll sets no slider** is tested on each of them, with Chromium's touch events and not on
+  a real phone. So are a tap, a drag, the mouse and the keys.
 - **That an older study still opens,** with a rectangle for a site and no bearing or least areas, is
   tested from a file, the browser and the site menu. `stet check` compares the saved types with
   those in saved/, but takes it on trust that `PlanV1`'s claims are the ones that a plan used to

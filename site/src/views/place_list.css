@@ -23,5 +23,5 @@ small { color: var(--muted-foreground); text-align: end; font-size: 0.78rem }
 .tick { position: absolute; inset-block: -3px; width: 2px; margin-left: -1px; background: var(--foreground) }
 
 .minimum { display: grid; grid-template-columns: 7.2rem minmax(0, 1fr) 5rem; align-items: center; gap: 0.4rem; min-height: 1.7rem }
-.minimum input { width: 100%; min-width: 0; margin: 0 }
+.minimum :global(input) { width: 100%; min-width: 0; margin: 0 }
 .minimum output { text-align: end; white-space: nowrap }

@@ -7,6 +7,7 @@ import ../state/editing
 import ../state/selection
 import ../state/survey
 import ../wording { date_text, hours_text }
+import ./slider { Slider }
 
 pub view PlaceList() {
   <section class="places">
@@ -72,15 +73,14 @@ pub view Minimum(ground: Ground) {
 
   <div class="minimum">
     <span>"{ground.label}s need"</span>
-    <input
-      type="range"
+    <Slider
       aria-label="{ground.label}s need"
       aria-valuetext={hours_text(@minutes)}
       min="0"
       max={16 * 60}
       step="10"
-      value={@minutes}
-      on.input={editing.set_minimum(ground, value)}
+      setting={@minutes}
+      on.set={editing.set_minimum(ground, value)}
     />
     <output>{hours_text(@minutes)}</output>
   </div>

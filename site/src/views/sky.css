@@ -10,7 +10,7 @@
 .control { flex: 1 1 8.5rem; min-width: 0; display: grid; grid-template: auto auto 2.1rem / minmax(0, 1fr); gap: 0.2rem 0.8rem }
 .control p { display: flex; align-items: baseline; gap: 0.4rem; white-space: nowrap }
 .control small { color: var(--muted-foreground); overflow: hidden; text-overflow: ellipsis }
-.control input, .control select, .segmented { width: 100%; min-width: 0; min-height: 0; margin: 0 }
+.control :global(input), .control select, .segmented { width: 100%; min-width: 0; min-height: 0; margin: 0 }
 .segmented button { flex: 1; padding-inline: 0 }
 
 .time { flex: 2 1 12rem; grid-template-columns: auto minmax(0, 1fr) }

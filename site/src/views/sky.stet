@@ -5,6 +5,7 @@ import ../state/daytime
 import ../state/editing
 import ../state/survey
 import ../wording { clock_text, date_text, hours_text, latitude_text }
+import ./slider { Slider }
 
 table Season | day: Day | label: Str {
   march      | 79       | "Mar"
@@ -46,15 +47,14 @@ view TimeOfDay() {
         }
       </small>
     </p>
-    <input
-      type="range"
+    <Slider
       aria-label="Time"
       aria-valuetext={clock_text(daytime.minute)}
       min="0"
       max={minutes_per_day}
       step="5"
-      value={daytime.minute}
-      on.input={daytime.set_minute(value)}
+      setting={daytime.minute}
+      on.set={daytime.set_minute(value)}
     />
     <SunPath/>
     <button
@@ -102,14 +102,13 @@ view DayOfYear() {
         }
       </small>
     </p>
-    <input
-      type="range"
+    <Slider
       aria-label="Day"
       aria-valuetext={date_text(survey.day)}
       min="1"
       max="365"
-      value={survey.day}
-      on.input={editing.set_day(value)}
+      setting={survey.day}
+      on.set={editing.set_day(value)}
     />
     <div class="segmented" role="group" aria-label="Equinoxes and solstices">
       for season in Season.all {
@@ -130,15 +129,14 @@ view SiteLatitude() {
 
   <div class="control">
     <p><output id="latitude">{latitude_text(survey.latitude)}</output><small>"latitude"</small></p>
-    <input
-      type="range"
+    <Slider
       aria-label="Latitude"
       aria-valuetext={latitude_text(survey.latitude)}
       min="-90"
       max="90"
       step="0.1"
-      value={survey.latitude}
-      on.input={editing.set_latitude(value)}
+      setting={survey.latitude}
+      on.set={editing.set_latitude(value)}
     />
     <select
       aria-label="City"

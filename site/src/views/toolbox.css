@@ -11,7 +11,7 @@
 .group { display: grid; align-content: start; gap: 0.2rem }
 .group h2 { margin-bottom: 0.25rem }
 .group p { margin-top: 0.5rem }
-.group input, .segmented { width: 100%; min-width: 0; margin: 0 }
+.group :global(input), .segmented { width: 100%; min-width: 0; margin: 0 }
 .segmented button { flex: 1; padding-inline: 0 }
 .pair { display: grid; grid-template-columns: 1fr auto; gap: 0.2rem }
 

@@ -7,6 +7,7 @@ import ../rules/plan { Ground, Use }
 import ../state/painting
 import ../wording { stories_text }
 import ./place_list { GroundIcon }
+import ./slider { Slider }
 import ./swatch { Swatch }
 
 pub view Toolbox() {
@@ -85,13 +86,12 @@ view BrushSettings() {
       }
     </div>
     <p><output>{stories_text(painting.stories)}</output>" a stroke"</p>
-    <input
-      type="range"
+    <Slider
       aria-label="Stories a stroke"
       min="1"
       max={max_stories}
-      value={painting.stories}
-      on.input={painting.choose_stories(value)}
+      setting={painting.stories}
+      on.set={painting.choose_stories(value)}
     />
   </div>
 }

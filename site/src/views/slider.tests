@@ -125,3 +125,21 @@ test "after such a swipe, a tap, a drag, the mouse and the keys each still set a
     }
   }
 }
+
+test "a finger that stops the page's glide isn't a tap, and nor is a touch that's interrupted" {
+  set_time_limit(120s)
+  tab = open_with_redo()
+  bring_into_view(tab, "Latitude")
+  shown = readings(tab)
+  touch(tab, "Latitude", 0.2, [])
+  tab.cancel_touch()
+
+  // A test's swipe leaves no glide, so this stands for a scroll that hasn't ended.
+  tab.fire_event(css(".findings"), "scroll")
+  swipe(tab, "Latitude", 0.2, [])
+  expect readings(tab) == shown and tab.is_disabled("Undo")
+
+  tab.fire_event(css(".findings"), "scrollend")
+  swipe(tab, "Latitude", 0.99, [])
+  expect tab.texts(css("#latitude")) == ["90.0° N"]
+}
