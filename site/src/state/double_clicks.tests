@@ -1,5 +1,11 @@
-import test_tabs { BrowserTab, css, open_tab }
-import ../steps { plan_dot, point_at, show_plan, start_on }
+import json
+import random
+import test_tabs { BrowserTab, css, open_tab, role, wait }
+import ../rules/study { Study }
+import ../steps {
+  menu_text, open_on_phone, plan_dot, point_at, saved_menu, saved_study, scheme, show_plan,
+  start_on, stories_added,
+}
 
 with test_tabs
 
@@ -35,4 +41,108 @@ test "a double click in the site menu builds nothing, and one on the model is tw
   point_at(tab, plan_dot("J10"))
   tab.double_click(css("#model"))
   expect floor_area(tab) == "144 m²"
+}
+
+// The controls that go when they're pressed, and so leave something else under the pointer.
+type Vanishing = place | menu_line | all_places | done | help
+
+// Starts again, with every such control of this kind showing, and returns what they match.
+fn show(tab: BrowserTab, kind: Vanishing) -> Text {
+  tab.store(:local, "study", json.encode(scheme("Mine")))
+  tab.store(:local, "shelf", menu_text(["A", "B", "C"].map(title => scheme(title))))
+  tab.reload()
+  show_plan(tab)
+  match kind {
+    :place => {
+      tab.hover(css(".place:last-child"))
+      css(".place")
+    }
+    :menu_line => {
+      tab.click(css("#sites"))
+      role(:menuitem)
+    }
+    :all_places => {
+      tab.click(css(".place:last-child"))
+      "All places"
+    }
+    :done => {
+      tab.click("Set up the site")
+      tab.hover("Done")
+      "Done"
+    }
+    :help => {
+      tab.click("Help")
+      tab.hover(css(".help footer button"))
+      css(".help footer button")
+    }
+  }
+}
+
+fn press(tab: BrowserTab, x: F64, y: F64, is_finger: Bool, is_double: Bool) {
+  page = css("body")
+  corner = tab.bounding_box(page)
+  if not is_finger {
+    tab.point_at(page, x - corner.x, y - corner.y)
+    if is_double { return tab.double_click(page) }
+    tab.pointer_down()
+    return tab.pointer_up()
+  }
+
+  // A finger doesn't come down twice on just the same spot.
+  for slip in if is_double { [0.0, 6.0][..] } else { [0.0][..] } {
+    moved = tab.bounding_box(page)
+    tab.finger_down(page, x + slip - moved.x, y - moved.y)
+    tab.finger_up()
+  }
+}
+
+test "on any control that goes when it's pressed, a double click or tap does just what one does" {
+  set_time_limit(600s)
+  is_finger = each(false, true)
+  tab = if is_finger { open_on_phone() } else { open_wide() }
+  var dice = random.new(0)
+  for (kind, count) in [
+    (Vanishing.place, 5),
+    (:menu_line, 7),
+    (:all_places, 1),
+    (:done, 1),
+    (:help, 1),
+  ] {
+    for number in 0..count {
+      (across, down) = (0.4 + 0.35 * dice.float(), 0.3 + 0.5 * dice.float())
+      var outcomes = List<(Text, Study, List<Study>)>()
+      for is_double in [false, true] {
+        box = tab.bounding_boxes(show(tab, kind))[number]
+        wait(1s)
+        press(tab, box.x + across * box.width, box.y + down * box.height, is_finger, is_double)
+        outcomes.push((tab.screen(), saved_study(tab), saved_menu(tab)))
+      }
+
+      expect (kind, number, outcomes[0] == outcomes[1]) == (kind, number, true)
+    }
+  }
+}
+
+test "a press that comes a moment later acts on what has come under the pointer" {
+  set_time_limit(120s)
+  is_finger = each(false, true)
+  tab = open_wide()
+  press(tab, 1245.0, 500.0, is_finger, false)
+  wait(600ms)
+  press(tab, 1245.0, 500.0, is_finger, false)
+  expect tab.texts(css(".minimum output")) == ["30 min"]
+}
+
+test "quick presses on one control all count, and so do two quick taps on the model" {
+  set_time_limit(120s)
+  tab = open_wide()
+  show_plan(tab)
+  for _ in 0..2 {
+    tab.finger_down(css("#model"), plan_dot("K10").x, plan_dot("K10").y)
+    tab.finger_up()
+  }
+
+  expect stories_added(tab) == 4.0
+  tab.double_click("Undo")
+  expect stories_added(tab) == 0.0
 }
