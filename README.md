@@ -50,11 +50,14 @@ or a file replaces your work.
 
 ## Scrolling and double clicks
 
-Scrolling the page never changes the study.
+Scrolling the page never changes the study, and nor does opening a place's details.
 
 - A swipe that scrolls from a slider leaves it, Undo and Redo as they were. So does a finger that
   lands on one to stop the page gliding. A finger sets a slider as it lifts, or once it has gone 20
   pixels along it. The mouse and the keys set it at once.
+- A double click or tap on anything that goes when it's pressed, such as a place in the list or a line
+  of the site menu, does just what one does. A press on the same spot counts again after half a
+  second. Quick presses on a control that stays all count, so two on the model are two strokes.
 
 ## Filling a whole building
 
@@ -243,6 +246,8 @@ model (rules/model.tests) that shares only the day's rays with the code.
   over runs of going back, files, examples, changes, Undo and Redo.
 - **That a scroll sets no slider** is tested on each of them, with Chromium's touch events and not on
   a real phone. So are a tap, a drag, the mouse and the keys.
+- **That a double click or tap does what one does** is compared with a single one, on each place, each
+  line of the site menu and three other buttons.
 - **That an older study still opens,** with a rectangle for a site and no bearing or least areas, is
   tested from a file, the browser and the site menu. `stet check` compares the saved types with
   those in saved/, but takes it on trust that `PlanV1`'s claims are the ones that a plan used to

@@ -10,6 +10,7 @@ import ./rules/headroom
 import ./rules/plan { Plan }
 import ./rules/shelf { Shelf }
 import ./state/commands
+import ./state/double_clicks
 import ./state/editing
 import ./state/layers
 import ./state/painting
@@ -50,7 +51,7 @@ claim never uses Plan.lay except [Stroke.painted_on, Example.study]
 claim never uses Shelf.keep_latest_ten except [editing.replace_with]
 
 view Page() {
-  <div class="app" on.keydown={commands.hear(event)}>
+  <div class="app" on.mount={double_clicks.listen()} on.keydown={commands.hear(event)}>
     <header>
       <h1><Icon name={icons.sun}/>"Block Heights and Sunlight"</h1>
       <SiteMenu/>

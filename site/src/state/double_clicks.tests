@@ -78,8 +78,8 @@ fn show(tab: BrowserTab, kind: Vanishing) -> Text {
   }
 }
 
-fn press(tab: BrowserTab, x: F64, y: F64, is_finger: Bool, is_double: Bool) {
-  page = css("body")
+// The point is in the window, and `page` is anything that's around it.
+fn press(tab: BrowserTab, page: Str, x: F64, y: F64, is_finger: Bool, is_double: Bool) {
   corner = tab.bounding_box(page)
   if not is_finger {
     tab.point_at(page, x - corner.x, y - corner.y)
@@ -90,8 +90,9 @@ fn press(tab: BrowserTab, x: F64, y: F64, is_finger: Bool, is_double: Bool) {
 
   // A finger doesn't come down twice on just the same spot.
   for slip in if is_double { [0.0, 6.0][..] } else { [0.0][..] } {
-    moved = tab.bounding_box(page)
-    tab.finger_down(page, x + slip - moved.x, y - moved.y)
+    under = if tab.count(page) > 0 { page } else { css("body") }
+    moved = tab.bounding_box(under)
+    tab.finger_down(under, x + slip - moved.x, y - moved.y)
     tab.finger_up()
   }
 }
@@ -114,7 +115,15 @@ test "on any control that goes when it's pressed, a double click or tap does jus
       for is_double in [false, true] {
         box = tab.bounding_boxes(show(tab, kind))[number]
         wait(1s)
-        press(tab, box.x + across * box.width, box.y + down * box.height, is_finger, is_double)
+        page = css(if kind == :help { ".help" } else { "body" })
+        press(
+          tab,
+          page,
+          box.x + across * box.width,
+          box.y + down * box.height,
+          is_finger,
+          is_double,
+        )
         outcomes.push((tab.screen(), saved_study(tab), saved_menu(tab)))
       }
 
@@ -127,9 +136,9 @@ test "a press that comes a moment later acts on what has come under the pointer"
   set_time_limit(120s)
   is_finger = each(false, true)
   tab = open_wide()
-  press(tab, 1245.0, 500.0, is_finger, false)
+  press(tab, css("body"), 1245.0, 500.0, is_finger, false)
   wait(600ms)
-  press(tab, 1245.0, 500.0, is_finger, false)
+  press(tab, css("body"), 1245.0, 500.0, is_finger, false)
   expect tab.texts(css(".minimum output")) == ["30 min"]
 }
 

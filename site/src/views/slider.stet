@@ -11,7 +11,7 @@ pub view Slider<T: Json + Copy + Owned>(setting: T, on.set: T, ...input) {
   var is_holding = false
   var held: T? = none
 
-  // The press that may yet set the slider.
+  // The press that may yet set the slider. The second half of a double tap never becomes one.
   var press: PointerEvent? = none
 
   fn hear(text: Str) {
