@@ -24,7 +24,7 @@ pub fn listen() {
 fn hear_pointer(event: browser.PointerEvent) {
   slip = if event.pointer_type == "mouse" { mouse_slip } else { finger_slip }
   @is_dropping = wait_for_second_half.running and is_stray(event, slip)
-  if @is_dropping { event.stop_propagation() }
+  if @is_dropping { event.stop_propagation() } else { wait_for_second_half.stop() }
 }
 
 // Someone may have set their double click to be slower. Its stroke has begun by now.
@@ -57,7 +57,7 @@ action wait_for_second_half() {
 
   await sleep(0s)
   await next_draw()
-  await sleep(longest_gap)
+  if @last is some(click) and click.has_lost_control() { await sleep(longest_gap) }
 }
 
 // Whether the press is where the last click was, on something that has taken its control's place.
@@ -65,7 +65,11 @@ fn is_stray(event: MouseEvent, slip: F64) -> Bool {
   click = @last else return false
   (event.client_x - click.x).hypot(event.client_y - click.y) <= slip
     and not click.control.contains(control_of(event))
-    and not click.control.contains(document.element_from_point(click.x, click.y))
+    and click.has_lost_control()
+}
+
+fn Click.has_lost_control(self) -> Bool {
+  not @control.contains(document.element_from_point(@x, @y))
 }
 
 fn control_of(event: Event) -> Element? {
