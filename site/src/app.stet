@@ -14,6 +14,7 @@ import ./state/double_clicks
 import ./state/editing
 import ./state/layers
 import ./state/painting
+import ./state/scrolling
 import ./views/brief { Brief }
 import ./views/help { Help }
 import ./views/inspector { Inspector }
@@ -50,8 +51,13 @@ claim never uses Plan.lay except [Stroke.painted_on, Example.study]
 // Only an example or a file can push a study out of the site menu.
 claim never uses Shelf.keep_latest_ten except [editing.replace_with]
 
+fn listen() {
+  double_clicks.listen()
+  scrolling.listen()
+}
+
 view Page() {
-  <div class="app" on.mount={double_clicks.listen()} on.keydown={commands.hear(event)}>
+  <div class="app" on.mount={listen()} on.keydown={commands.hear(event)}>
     <header>
       <h1><Icon name={icons.sun}/>"Block Heights and Sunlight"</h1>
       <SiteMenu/>

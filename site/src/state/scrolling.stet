@@ -2,14 +2,23 @@
 import browser
 
 // Not every browser says when a scroll ends.
-const longest_gap_ms = 200.0
+const longest_gap = 200ms
 
-var last_moved: F64? = none
+// The browser took the last touch for itself. Other scrolls, as when the layout shifts, don't
+// glide.
+var was_swiped = false
 
-pub fn is_gliding(now: F64) -> Bool { @last_moved is some(then) and now - then < longest_gap_ms }
+pub fn is_gliding() -> Bool { glide.running }
 
-task follow_scrolls {
-  document.on_scroll(event => @last_moved = event.time_stamp, capture: true)
-  document.on_scrollend(_ => @last_moved = none, capture: true)
-  await sleep(forever)
+action glide() {
+  restart if running
+
+  await sleep(longest_gap)
+}
+
+pub fn listen() {
+  document.on_pointercancel(_ => @was_swiped = true, capture: true)
+  document.on_pointerup(_ => @was_swiped = false, capture: true)
+  document.on_scroll(_ => if @was_swiped { glide() }, capture: true)
+  document.on_scrollend(_ => glide.stop(), capture: true)
 }

@@ -47,7 +47,7 @@ pub view Slider<T: Json + Copy + Owned>(setting: T, on.set: T, ...input) {
     on.touchstart={@is_holding = true}
     on.touchend={end_touch()}
     on.touchcancel={end_touch()}
-    on.pointerdown={@press = if scrolling.is_gliding(event.time_stamp) { none } else { event }}
+    on.pointerdown={@press = if scrolling.is_gliding() { none } else { event }}
     on.pointermove={follow(event)}
     on.pointerup={let_go()}
     on.pointercancel={@press = none}

@@ -1,5 +1,5 @@
 import random
-import test_tabs { BrowserTab, css }
+import test_tabs { BrowserTab, css, wait }
 import ../steps { enter, open_on_phone, saved_study }
 
 with test_tabs
@@ -140,6 +140,18 @@ test "a finger that stops the page's glide isn't a tap, and nor is a touch that'
   expect readings(tab) == shown and tab.is_disabled("Undo")
 
   tab.fire_event(css(".findings"), "scrollend")
+  swipe(tab, "Latitude", 0.99, [])
+  expect tab.texts(css("#latitude")) == ["90.0° N"]
+
+  // A browser may not say when it has ended.
+  swipe(tab, "Latitude", 0.5, [(0.0, 40.0)])
+  tab.fire_event(css(".findings"), "scroll")
+  wait(300ms)
+  swipe(tab, "Latitude", 0.01, [])
+  expect tab.texts(css("#latitude")) == ["90.0° S"]
+
+  // No swipe began this one.
+  tab.fire_event(css(".findings"), "scroll")
   swipe(tab, "Latitude", 0.99, [])
   expect tab.texts(css("#latitude")) == ["90.0° N"]
 }
