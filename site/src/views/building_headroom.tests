@@ -13,6 +13,7 @@ const height_limit = "Buildings stop at 30 stories."
 const schoolyard = "Another story would leave too little sun for Schoolyard."
 
 const out_of_date = "The building's headroom has just changed, so nothing was built."
+const cell_out_of_date = "The cell's headroom has just changed, so nothing was built."
 const fill_buttons = css("button[aria-label^='Fill the building with']")
 
 fn raise_homes(tab: BrowserTab, from: Str, to: Str, stories: Int) {
@@ -246,6 +247,70 @@ test "a tab that missed another's save keeps that work, and fills only the build
   if is_filled { build(edit newer.plan, "J10", "K12", 26, use: :shops) }
   expect saved_study(tab) == newer and tab.is_visible(out_of_date) != is_filled
   expect floor_area(tab) == if is_filled { "6,624 m²" } else { "1,008 m²" }
+}
+
+fn press(tab: BrowserTab, button: Str, is_finger: Bool) {
+  if is_finger { tab.tap(button) } else { tab.click(button) }
+}
+
+fn figures(tab: BrowserTab) -> List<Text> {
+  tab.texts(css("#building-headroom b, #cell-headroom b"))
+}
+
+test "a name that's still being typed is taken, and the fill goes ahead only if it joins nothing" {
+  set_time_limit(120s)
+  (name, is_finger) = (each("Ash House", "Oak House"), each(false, true))
+  tab = open_small_block()
+  inspect(tab, "J10")
+  enter(tab, "Name", "Ash House")
+  raise_homes(tab, "J13", "K13", 4)
+  inspect(tab, "J13")
+  expect of_building(tab).contains("26 stories more, or 1,872 m².")
+  tab.type("Name", name)
+  press(tab, "Fill the building with shops", is_finger)
+  expect tab.value("Name") == name and saved_study(tab).names.get(at("K13")) == name
+  if name == "Oak House" {
+    expect floor_area(tab) == "3,024 m²" and not tab.is_visible(out_of_date)
+    return
+  }
+
+  expect floor_area(tab) == "1,152 m²" and tab.is_visible(out_of_date)
+  expect of_building(tab).contains("26 stories more, or 7,488 m².")
+  press(tab, "Fill the building with shops", is_finger)
+  expect floor_area(tab) == "8,640 m²"
+}
+
+test "a bearing that's still being typed is taken, and neither fill builds the figure that it changes" {
+  set_time_limit(120s)
+  (button, notice) =
+    each(("Fill the building with homes", out_of_date), ("Fill it with homes", cell_out_of_date))
+  tab = open_foundry()
+  raise_homes(tab, "K10", "L11", 2)
+  tab.click("Set up the site")
+  inspect(tab, "L11")
+  expect figures(tab) == ["11 stories more", "14 stories more"]
+  tab.type("Bearing", "10")
+  tab.tap(button)
+  expect saved_study(tab).bearing == 10
+    and floor_area(tab) == "19,440 m²"
+    and tab.is_visible(notice)
+  expect figures(tab) == ["7 stories more", "8 stories more"]
+}
+
+test "a cell's fill builds nothing when the stroke that it drops had changed its figure" {
+  set_time_limit(120s)
+  tab = open_foundry()
+  start_on(tab, :blank)
+  raise_homes(tab, "J10", "J10", 4)
+  inspect(tab, "J10")
+  tab.click("Raise homes")
+  tab.type("Stories a stroke", "20")
+  tab.finger_down(css("#model"), plan_dot("J10").x, plan_dot("J10").y)
+  expect figures(tab) == ["6 stories more"]
+  tab.click("Fill it with homes")
+  tab.finger_up()
+  expect floor_area(tab) == "144 m²" and tab.is_visible(cell_out_of_date)
+  expect figures(tab) == ["26 stories more"]
 }
 
 // The middle of each roof that's marked as a part of the selected building.
