@@ -32,8 +32,8 @@ back to. Download a study to keep it for good or pass it on.
 
 ## The site menu
 
-A sound study leaves the menu only by being opened, or as the oldest of more than ten when an example
-or a file replaces your work.
+A sound study leaves the menu only by being opened, or as the oldest of more than ten when an
+example or a file replaces your work.
 
 - Going back is a swap. The study that you choose leaves the menu, and the one that you were on goes
   to its top, unless that's an example with nothing changed but its day. So a study has one line,
@@ -43,10 +43,12 @@ or a file replaces your work.
   The file doesn't enter the menu, and an oldest study that was dropped doesn't return.
 - A file that's the same as one of the menu's studies opens that study.
 - Going back never drops a study. So a tab that has missed another's save, and goes back to a line
-  that's no longer there, can leave more than ten until an example or a file next replaces your work.
+  that's no longer there, can leave more than ten until an example or a file next replaces your
+  work.
 - A damaged study is left out, and the others stay in their order. If the menu's text isn't JSON at
   all, none can be read. Either way a notice offers all of that text, as it was stored, until it's
-  answered. It comes again at each reload, until the menu next changes and is saved without the damage.
+  answered. It comes again at each reload, until the menu next changes and is saved without the
+  damage.
 
 ## Scrolling and double clicks
 
@@ -55,8 +57,8 @@ Scrolling the page never changes the study, and nor does opening a place's detai
 - A swipe that scrolls from a slider leaves it, Undo and Redo as they were. So does a finger that
   lands on one to stop the page gliding. A finger sets a slider as it lifts, or once it has gone 20
   pixels along it. The mouse and the keys set it at once.
-- A double click or tap on anything that goes when it's pressed, such as a place in the list or a line
-  of the site menu, does just what one does. A press on the same spot counts again after half a
+- A double click or tap on anything that goes when it's pressed, such as a place in the list or a
+  line of the site menu, does just what one does. A press on the same spot counts again after half a
   second. Quick presses on a control that stays all count, so two on the model are two strokes.
 
 ## Filling a whole building
@@ -71,9 +73,10 @@ for a cell. The area that's shown is 36 m² for each of those stories on each ce
 - "Fill the building with" adds just the stories shown to each of its cells, changes no other cell,
   and adds exactly the area shown. It's one Undo, and the building keeps its given name and stays
   selected. A full building has no such buttons.
-- A fill drops a stroke that's under way. If the building's cells or its headroom then aren't those
-  that were shown, or another tab has changed them unseen, nothing is built. A notice says so, and
-  the page shows the new figures.
+- Either fill, a building's or a cell's, builds exactly the stories shown on the cells shown, or
+  nothing. It first takes what's typed in a field, and drops a stroke that's under way. If its cells
+  or stories then aren't those that were shown when the press began, whatever changed them, nothing
+  is built. A notice says so, and the page shows the new figures.
 - Every cell of the selected building is marked on every layer, and the picked one more heavily. A
   roof that's hidden has a faint, dashed mark.
 - A neighbor's building has no headroom or fill, and only its picked cell is marked. A building of
@@ -177,7 +180,7 @@ none.
 | The brief is met just when there's a target, the floor area reaches it, no place is short of sun, and the site has the least area of park, of playground and of yard. So it's never met with none of a kind that it asks for. | verdict.stet, areas.stet |
 | Building one cell up to its headroom spares every place, so it never drops one below its minimum. | findings.stet, headroom.stet |
 | A cell's headroom isn't understated: one story more would pass the height limit, or take too much sun from some place. A cell that you can't build on has none. | findings.stet, headroom.stet |
-| Filling a cell adds all of the headroom that it has at that moment, in the chosen use. It builds nothing else, and spares every place. | findings.stet |
+| Filling a cell adds all of its headroom, in the chosen use. It builds nothing else, and spares every place. If the page asks for stories that are no longer the cell's headroom, nothing is built. That it asks for the cell and the stories that you were shown is only tested. | findings.stet |
 | Each of your buildings of two or more cells has a headroom as a whole, which is the same from any of its cells. No other building has one. | building_room.stet |
 | Raising all of a building's cells by up to its headroom stays within the height limit, and spares every place. | building_room.stet, lift.stet |
 | A building's headroom isn't understated: one story more would pass the height limit, or else take too much sun from exactly the places that are named. | building_room.stet, lift.stet |
@@ -199,7 +202,8 @@ The compiler also checks nine claims in app.stet, which cover every control on t
 headroom is only ever worked out for a whole study, with all of its places. Apart from making the
 examples, only a stroke or a fill adds your stories, and only a stroke lowers them, lays ground,
 changes a neighbor or moves the line. Undo, the site menu, a file and another tab replace the whole
-study, so those claims say nothing about them. Only opening an example or a file cuts the menu to ten.
+study, so those claims say nothing about them. Only opening an example or a file cuts the menu to
+ten.
 
 ### Where the proofs stop, and what's only tested
 
@@ -222,8 +226,9 @@ model (rules/model.tests) that shares only the day's rays with the code.
   Fixed cases cover the cell under the pointer, the cells that a rename is given, and Undo.
 - **That the page prints a building's headroom, and hands those figures to its fill,** is compared
   with the slow model on towns. Fixed cases cover the marks on its roofs, Undo, a finger, the
-  keyboard, a stroke that's under way and a tab that has missed another's save. A name or a bearing
-  that's still being typed isn't covered, and can change what's built (REVIEWS.md).
+  keyboard, a stroke that's under way and a tab that has missed another's save.
+- **That either fill goes by what was shown as the press began** is tried by mouse, finger and space
+  bar, with a name or a bearing still being typed, and with another tab's save in mid-press.
 - **That a refused bearing, target or least area gives its range** has fixed cases.
 - **That the page takes its strokes from the toolkit,** shows its mode, and drops a stroke when that
   changes, has fixed cases. So do the floor area that's said to cross the line, the compass, the
@@ -242,12 +247,12 @@ model (rules/model.tests) that shares only the day's rays with the code.
   missed another's save, compare Undo with a model, go back to studies that were replaced, and leave
   the page with text in each field. If two tabs save within a few milliseconds, one change may still
   be lost.
-- **That the page hands the site menu the studies that you opened and left** is compared with a model,
-  over runs of going back, files, examples, changes, Undo and Redo.
-- **That a scroll sets no slider** is tested on each of them, with Chromium's touch events and not on
-  a real phone. So are a tap, a drag, the mouse and the keys.
-- **That a double click or tap does what one does** is compared with a single one, on each place, each
-  line of the site menu and three other buttons.
+- **That the page hands the site menu the studies that you opened and left** is compared with a
+  model, over runs of going back, files, examples, changes, Undo and Redo.
+- **That a scroll sets no slider** is tested on each of them, with Chromium's touch events and not
+  on a real phone. So are a tap, a drag, the mouse and the keys.
+- **That a double click or tap does what one does** is compared with a single one, on each place,
+  each line of the site menu and three other buttons.
 - **That an older study still opens,** with a rectangle for a site and no bearing or least areas, is
   tested from a file, the browser and the site menu. `stet check` compares the saved types with
   those in saved/, but takes it on trust that `PlanV1`'s claims are the ones that a plan used to
@@ -268,8 +273,8 @@ model (rules/model.tests) that shares only the day's rays with the code.
 
 A study from a file or from the browser's storage is checked as it's read. One that has a story
 where none may stand, or a number out of range, is refused. The page says so, and offers a saved one
-as a download. Each of the site menu's studies is checked by itself. A study's title and names aren't checked, so a file's title may be over 40
-characters.
+as a download. Each of the site menu's studies is checked by itself. A study's title and names
+aren't checked, so a file's title may be over 40 characters.
 
 ## Limits, and what the spec left open
 

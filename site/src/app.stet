@@ -12,6 +12,7 @@ import ./rules/shelf { Shelf }
 import ./state/commands
 import ./state/double_clicks
 import ./state/editing
+import ./state/filling
 import ./state/layers
 import ./state/painting
 import ./state/scrolling
@@ -53,6 +54,7 @@ claim never uses Shelf.keep_latest_ten except [editing.replace_with]
 
 fn listen() {
   double_clicks.listen()
+  filling.listen()
   scrolling.listen()
 }
 

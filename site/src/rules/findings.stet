@@ -97,24 +97,30 @@ pub proof fn shown_headroom_is_the_most(study: Study, cell: Cell, use: Use, stor
   headroom_is_the_most(study.plan, places, rays, cell, use, stories)
 }
 
-// What "Fill it with" does.
-pub fn fill_headroom(edit study: Study, cell: Cell, use: Use) {
-  claim spares_every_place(old study, study.plan)
+// What "Fill it with" does. It builds nothing unless the stories shown are still the cell's
+// headroom.
+pub fn fill_headroom(edit study: Study, cell: Cell, shown: Stories, use: Use) {
+  spec is_true = shown == headrooms_of(old study)[cell]
+  claim is_true or identical(study, old study)
+  claim if is_true { spares_every_place(old study, study.plan) }
 
-  // The cell gets all of its headroom, and no other cell or setting changes.
-  spec room = headrooms_of(old study)[cell]
-  claim study.plan.stacks[cell].stories_of(use)
-    == (old study).plan.stacks[cell].stories_of(use) + room
-  claim identical(study, Study {
-    ..old study,
-    plan: (old study).plan.raised(cell, use, room),
-    names: study.names,
-  })
+  // The cell gets just the stories shown, and no other cell or setting changes.
+  claim if is_true {
+    study.plan.stacks[cell].stories_of(use) == (old study).plan.stacks[cell].stories_of(use) + shown
+  }
+
+  claim if is_true {
+    identical(study, Study {
+      ..old study,
+      plan: (old study).plan.raised(cell, use, shown),
+      names: study.names,
+    })
+  }
 
   claim names_follow(old study, study)
   claim keeps_line_and_side(old study, study, false)
 
-  stories = headrooms_of(study)[cell]
-  proof shown_headroom_is_safe(study, cell, use, stories)
-  study.replan(study.plan.raised(cell, use, stories))
+  if shown != headrooms_of(study)[cell] { return }
+  proof shown_headroom_is_safe(study, cell, use, shown)
+  study.replan(study.plan.raised(cell, use, shown))
 }

@@ -6,7 +6,7 @@ import ../rules/areas { floor_area }
 import ../rules/brush { Stroke }
 import ../rules/building_room { BuildingRoom, fill_building }
 import ../rules/findings { fill_headroom }
-import ../rules/grid { Cell }
+import ../rules/grid { Cell, Stories }
 import ../rules/places { Minutes }
 import ../rules/plan { Ground, Use }
 import ../rules/shelf { Shelf, Swap, read_shelf }
@@ -115,13 +115,17 @@ pub fn paint(stroke: Stroke) -> Int {
   floor_area(@study.plan) - floor_area(before.plan)
 }
 
-// Returns false if nothing was built.
+// Each fill returns false if nothing was built.
+pub fn fill(cell: Cell, shown: Stories, use: Use) -> Bool {
+  before = change(it => fill_headroom(edit it, cell, shown, use))
+  @study != before
+}
+
 pub fn fill_whole(cell: Cell, shown: BuildingRoom, use: Use) -> Bool {
   before = change(it => fill_building(edit it, cell, shown, use))
   @study != before
 }
 
-pub fn fill(cell: Cell, use: Use) { change(it => fill_headroom(edit it, cell, use)) }
 pub fn set_latitude(latitude: Latitude) { change(it => it.latitude = latitude, slider: :latitude) }
 pub fn rename(cells: [Cell], name: Str) { change(it => it.rename(cells, name)) }
 pub fn retitle(title: Str) { change(it => it.retitle(title)) }

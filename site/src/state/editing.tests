@@ -86,9 +86,10 @@ fn prepare(tab: BrowserTab) {
 test "any change, and then Undo, saves the same whether or not the tab heard of another's save" {
   set_time_limit(400s)
   tab = open_tab("/")
-  var newer = Example.foundry.study()
-  newer.plan.raise(at("J24"), :offices, 5)
   for change in Change.all {
+    // A fill builds nothing if the save that it missed has changed its figure.
+    var newer = Example.foundry.study()
+    newer.plan.raise(at(if change == :fill { "J23" } else { "J24" }), :offices, 5)
     var outcomes = List<List<Study>>()
     for is_heard in [true, false] {
       prepare(tab)
@@ -101,6 +102,7 @@ test "any change, and then Undo, saves the same whether or not the tab heard of 
 
     expect (change, outcomes[0] == outcomes[1]) == (change, true)
     expect outcomes[0][1].plan == newer.plan
+    if change == :fill { expect outcomes[1][0].plan.height(at("J24")) == 30 }
   }
 }
 

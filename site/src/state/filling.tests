@@ -7,7 +7,7 @@ import ../rules/grid { Cell, Stories }
 import ../rules/samples { at, build }
 import ../rules/study { Study }
 import ../rules/sun { Bearing }
-import ../steps { inspect, saved_study, show_plan }
+import ../steps { inspect, open_with_menu, plan_dot, saved_study, show_plan }
 
 with test_tabs
 
@@ -98,7 +98,7 @@ test "whatever comes between, a fill builds just what was shown as the press beg
       inspect(tab, address)
       wait(10s)
       expect tab.texts(css(if is_whole { "#building-headroom b" } else { "#cell-headroom b" }))
-        == ["{stories} stories more"]
+        == ["{stories.with_noun("story", "stories")} more"]
 
       var expected = upset(before, renamed, by)
       if by is :typed(field, text) { tab.type(field, text) }
@@ -121,7 +121,7 @@ test "whatever comes between, a fill builds just what was shown as the press beg
   expect 4 <= built <= 18
 }
 
-test "a press that's taken off a fill's button builds nothing, and leaves the next one alone" {
+test "a press that's taken or scrolled off a fill's button builds nothing, and leaves the next one alone" {
   set_time_limit(120s)
   tab = open_tab("/")
   tab.store(:local, "study", json.encode(three_buildings()))
@@ -133,7 +133,33 @@ test "a press that's taken off a fill's button builds nothing, and leaves the ne
   tab.pointer_up()
   expect saved_study(tab) == three_buildings() and tab.count(css("[data-kind]")) == 0
 
+  tab.resize(1280, 600)
+  tab.hover("Fill the building with homes")
+  tab.pointer_down()
+  was_at = tab.bounding_box("Fill the building with homes")
+  tab.scroll_by("Fill the building with homes", 0.0, 100.0)
+  expect not tab.bounding_box("Fill the building with homes").overlaps(was_at)
+  tab.pointer_up()
+  expect saved_study(tab) == three_buildings()
+
   tab.press_in("Fill it with homes", "enter")
   expect saved_study(tab).plan.height(at("L11")) > 2
     and saved_study(tab).plan.height(at("K10")) == 2
+}
+
+test "a fill builds nothing if a finger picks another cell in mid-press, even one with the same room" {
+  set_time_limit(120s)
+  var study = Example.blank.study()
+  build(edit study.plan, "J10", "J11", 4)
+  build(edit study.plan, "M10", "M11", 4)
+  tab = open_with_menu(study, [])
+  show_plan(tab)
+  inspect(tab, "J10")
+  press_through(tab, each("Fill it with homes", "Fill the building with homes"), :mouse, () => {
+    tab.finger_down(css("#model"), plan_dot("M10").x, plan_dot("M10").y)
+    tab.finger_up()
+  })
+
+  expect tab.is_visible("Headroom at M10") and saved_study(tab) == study
+  expect tab.count(css("[data-kind]"), showing: "so nothing was built.") == 1
 }

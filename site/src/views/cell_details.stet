@@ -1,8 +1,10 @@
 // One cell, the building that it's a part of, and how much more each could take.
+import browser
 import ../rules/building_room { BuildingRoom }
 import ../rules/grid { Cell, address_of, cell_area, max_stories, story_meters }
 import ../rules/landmarks { Building }
 import ../rules/plan { Use }
+import ../state/filling { Holder, Offer }
 import ../state/selection
 import ../state/survey
 import ../wording { date_text, hours_text, stories_text }
@@ -42,7 +44,7 @@ pub view BuildingHeadroom(room: BuildingRoom) {
     <Fill
       words="Fill the building with"
       aria-label="Fill the building's headroom"
-      on.choose={selection.fill_building(room, value)}
+      offer={:building(room)}
     />
   }
 }
@@ -60,26 +62,43 @@ pub view CellHeadroom(cell: Cell) {
     {reason_text(selection.limits)}
   </p>
   if room > 0 {
-    <Fill
-      words="Fill it with"
-      aria-label="Fill the headroom"
-      on.choose={selection.fill_headroom(value)}
-    />
+    <Fill words="Fill it with" aria-label="Fill the headroom" offer={:cell(cell, room)}/>
   }
 }
 
 // Where the line is too short, the buttons go to the next one together.
-view Fill(words: Str, on.choose: Use, ...div) {
+view Fill(words: Str, offer: Offer, ...div) {
   <div class="row" role="group" style.gap="0.3rem" ...>
     {words}
     <div class="row" style.gap="0.3rem">
       for use in Use.all.reversed() {
-        <button class="small" aria-label="{words} {use.name}" on.click={on.choose(use)}>
-          {use.label}
-        </button>
+        <FillButton offer={offer} use={use} aria-label="{words} {use.name}"/>
       }
     </div>
   </div>
+}
+
+// The focus stays where it is until the click. Leaving a field sooner would save what's typed
+// there, and change the figure or move the button in mid-press. An `on.pointerdown` would leave it
+// too.
+view FillButton(offer: Offer, use: Use, ...button) {
+  fn listen(button: Element) {
+    button.on_pointerdown(event => if event.button == 0 {
+      begin(button, :pointer(event.pointer_id))
+    })
+
+    button.on_keydown(event => if event.key is " " | "Enter" and not event.repeat {
+      begin(button, :key)
+    })
+
+    button.on_mousedown(event => event.prevent_default())
+    button.on_click(_ => click(button))
+  }
+
+  fn begin(button: Element, holder: Holder) { filling.begin_press(offer, use, button, holder) }
+  fn click(button: Element) { filling.click(offer, use, button) }
+
+  <button class="small" on.mount={listen(element)} ...>{use.label}</button>
 }
 
 fn reason_text(limits: [Text]) -> Text {

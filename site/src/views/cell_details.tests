@@ -58,7 +58,7 @@ test "the glass column reaches as high as the cell could be built" {
   expect ((levels[0] + levels[2]) / 2.0).is_near(dot_at("J24", stories: 30).y, 0.01)
 }
 
-test "a fill drops the stroke that another finger has under way, and takes no account of it" {
+test "a fill drops the stroke that another finger has under way, and never builds on the strength of it" {
   set_time_limit(120s)
   tab = open_tab("/")
   show_plan(tab)
@@ -72,5 +72,8 @@ test "a fill drops the stroke that another finger has under way, and takes no ac
   expect stories_added(tab) == -2.0
   tab.click("Fill it with homes")
   tab.finger_up()
+  expect stories_added(tab) == 0.0
+    and tab.is_visible("The cell's headroom has just changed, so nothing was built.")
+  tab.click("Fill it with homes")
   expect stories_added(tab) == 2.0 and tab.is_visible("Every place has its minimum of sun")
 }
