@@ -243,10 +243,10 @@ model (rules/model.tests) that shares only the day's rays with the code.
   tearing each one down, on generated plans and towns.
 - **The names that the page makes up,** and the addresses that it adds, have plain tests. That no
   two buildings, and no two places, are shown by one name is tested on generated lots.
-- **That work isn't lost** has no claim. Page tests make each kind of change in a tab that has
-  missed another's save, compare Undo with a model, go back to studies that were replaced, and leave
-  the page with text in each field. If two tabs save within a few milliseconds, one change may still
-  be lost.
+- **That work isn't lost** has no claim beyond the site menu's. Page tests make each kind of change
+  in a tab that has missed another's save, compare Undo with a model, go back to studies that were
+  replaced, damage the menu's studies, and leave the page with text in each field. If two tabs save
+  within a few milliseconds, one change may still be lost.
 - **That the page hands the site menu the studies that you opened and left** is compared with a
   model, over runs of going back, files, examples, changes, Undo and Redo.
 - **That a scroll sets no slider** is tested on each of them, with Chromium's touch events and not
