@@ -298,6 +298,12 @@ aren't checked, so a file's title may be over 40 characters.
   forgotten at a reload, and when another tab changes the study.
 - A build from before set-up can't read a study that this one has saved.
 - A browser that's killed can lose the last minute's changes.
+- Undo goes back at most 200 steps.
+- A file of more than 2,000,000 bytes is refused, as one that isn't a study is.
+- With the browser's storage nearly full, opening an example can lose the study that it replaces.
+- A pinch on the model paints with its first finger.
+- With forced colors, the legend's colors and the gauges aren't drawn.
+- A double click on a fill that's refused builds the new figure with its second half.
 
 ## The code
 
