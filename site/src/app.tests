@@ -1,5 +1,5 @@
 import test_tabs { css, open_tab }
-import ./steps { drag, plan_dot, show_plan }
+import ./steps { drag, floor_area, paint, plan_dot, show_plan, start_on }
 
 with test_tabs
 
@@ -7,7 +7,7 @@ with test_tabs
 test "the first screen totals the example" {
   tab = open_tab("/")
   expect tab.texts(css(".uses div")) == ["Homes 10,476 m²", "Offices 3,888 m²", "Shops 4,788 m²"]
-  expect tab.texts(css("#floor-area")) == ["19,152 m²"]
+  expect floor_area(tab) == "19,152 m²"
   expect tab.texts(css("#ratio")) == ["2.22 × the site's area"]
   expect tab.texts(css("#apartments")) == ["≈ 123"]
 
@@ -26,8 +26,7 @@ test "the page fits a phone, with a place's details open too" {
 test "a sheet that's all park has the whole midnight sun, and one that's all towers is totaled" {
   set_time_limit(120s)
   tab = open_tab("/")
-  tab.click(css("#sites"))
-  tab.click("Blank sheet")
+  start_on(tab, :blank)
   show_plan(tab)
   tab.type("City", "Tromsø")
   tab.click("Jun")
@@ -35,8 +34,7 @@ test "a sheet that's all park has the whole midnight sun, and one that's all tow
   drag(tab, plan_dot("A1"), plan_dot("X32"))
   expect tab.texts(css("#floor-area, #apartments")) == ["829,440 m²", "≈ 9,758"]
 
-  tab.click("Park")
-  drag(tab, plan_dot("A1"), plan_dot("X32"))
+  paint(tab, "Park", "A1", "X32")
   tab.click(css(".place"))
   expect tab.texts(css("#place-sun b")) == ["24 h"]
     and tab.is_visible("No building shades it on this day.")

@@ -1,6 +1,6 @@
 // Steps that the page tests share.
 import json
-import test_tabs { BrowserTab, css, open_blank_tab, role, wait }
+import test_tabs { BrowserTab, css, open_blank_tab, open_tab, role, wait }
 import ./drawing/camera { Angle, Camera, Dot, model_angle, plan_angle }
 import ./drawing/colors { Color }
 import ./drawing/space { middle_of }
@@ -25,6 +25,12 @@ pub fn show_plan(tab: BrowserTab) {
   wait(1s)
 }
 
+pub fn open_in_plan() -> BrowserTab {
+  tab = open_tab("/")
+  show_plan(tab)
+  tab
+}
+
 pub fn point_at(tab: BrowserTab, dot: Dot) { tab.point_at(css("#model"), dot.x, dot.y) }
 
 pub fn drag(tab: BrowserTab, from: Dot, to: Dot) {
@@ -46,6 +52,11 @@ pub fn inspect(tab: BrowserTab, address: Str) {
   click(tab, plan_dot(address))
 }
 
+pub fn inspect_in_3d(tab: BrowserTab, address: Str, stories: Int = 0) {
+  tab.click("Inspect and turn")
+  click(tab, dot_at(address, stories: stories))
+}
+
 pub fn enter(tab: BrowserTab, field: Str, text: Str) {
   tab.type(field, text)
   tab.press("enter")
@@ -58,9 +69,18 @@ pub fn start_on(tab: BrowserTab, example: Example) {
 
 pub fn goals(tab: BrowserTab) -> List<Text> { tab.texts(css(".brief .goal")) }
 
+pub const notice_selector = ":is(.toast, #notices > *)"
+
+// What the page's notices say, and any of Stet's own, without the × that dismisses each.
+pub fn notices(tab: BrowserTab) -> List<Text> {
+  tab.texts(css(notice_selector)).map(text => Text(text.strip_suffix(" ×") else text))
+}
+
+pub fn floor_area(tab: BrowserTab) -> Text { tab.texts(css("#floor-area")).join("") }
+
 // How many stories have been added to Foundry Block, going by the floor area that's shown.
 pub fn stories_added(tab: BrowserTab) -> F64 {
-  shown = tab.texts(css("#floor-area"))[0].replace(",", "").replace(" m²", "")
+  shown = floor_area(tab).replace(",", "").replace(" m²", "")
   ((shown.to_float() else panic("the floor area isn't a number")) - 19_152.0) / 36.0
 }
 
@@ -90,8 +110,7 @@ pub fn number_on(tab: BrowserTab, address: Str) -> Text {
 pub fn set_up_wall_and_park(tab: BrowserTab) {
   show_plan(tab)
   tab.type("Latitude", "0")
-  tab.click("Clear")
-  drag(tab, plan_dot("H7"), plan_dot("S26"))
+  paint(tab, "Clear", "H7", "S26")
   tab.click("Park")
   click(tab, plan_dot("O12"))
   tab.click("Raise offices")

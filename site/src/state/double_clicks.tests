@@ -3,8 +3,8 @@ import random
 import test_tabs { BrowserTab, css, open_tab, role, wait }
 import ../rules/study { Study }
 import ../steps {
-  menu_text, open_on_phone, plan_dot, point_at, saved_menu, saved_study, scheme, show_plan,
-  start_on, stories_added,
+  floor_area, menu_text, open_on_phone, plan_dot, point_at, saved_menu, saved_study, scheme,
+  show_plan, start_on, stories_added,
 }
 
 with test_tabs
@@ -14,8 +14,6 @@ fn open_wide() -> BrowserTab {
   tab.resize(1440, 900)
   tab
 }
-
-fn floor_area(tab: BrowserTab) -> Text { tab.texts(css("#floor-area"))[0] }
 
 test "a double click on a place opens its details, and leaves its minimum" {
   tab = open_wide()

@@ -4,7 +4,7 @@ import test_tabs { BrowserTab, css, open_tab }
 import ../examples { Example }
 import ../rules/samples { at, build }
 import ../rules/study { LeastAreas }
-import ../steps { click, dot_at, drag, saved_study, stories_added }
+import ../steps { click, dot_at, drag, enter, inspect_in_3d, saved_study, start_on, stories_added }
 
 with test_tabs
 
@@ -60,10 +60,7 @@ fn make(tab: BrowserTab, change: Change) {
     :day => tab.click("Jun")
     :undo => tab.press_in(css("#model"), "ctrl+z")
     :redo => tab.press_in(css("#model"), "ctrl+shift+z")
-    :start_over => {
-      tab.click(css("#sites"))
-      tab.click("Blank sheet")
-    }
+    :start_over => start_on(tab, :blank)
   }
 
   tab.focus(css("#model"))
@@ -72,14 +69,10 @@ fn make(tab: BrowserTab, change: Change) {
 // Leaves Furnace Tower selected, with a step to undo and one to redo.
 fn prepare(tab: BrowserTab) {
   tab.store(:local, "study", json.encode(Example.foundry.study()))
-  for target in ["1", "2"] {
-    tab.type("Target", target)
-    tab.press("enter")
-  }
+  for target in ["1", "2"] { enter(tab, "Target", target) }
 
   tab.click("Undo")
-  tab.click("Inspect and turn")
-  click(tab, dot_at("J24", stories: 15))
+  inspect_in_3d(tab, "J24", stories: 15)
   tab.click("Raise homes")
 }
 
@@ -166,13 +159,11 @@ test "in any run of changes, Undo and Redo move the day only as they pass to ano
       versions[now].study.day = 100 + turn
     } else if roll <= 2 {
       next = if roll == 1 {
-        tab.type("Target", "{turn}")
-        tab.press("enter")
+        enter(tab, "Target", "{turn}")
         Study { ..was, target: turn }
       } else {
         example = Example.all[dice.below(Example.all.size)]
-        tab.click(css("#sites"))
-        tab.click(example.label)
+        start_on(tab, example)
         example.study()
       }
 

@@ -7,7 +7,7 @@ import ../rules/grid { Cell, Stories }
 import ../rules/samples { at, build }
 import ../rules/study { Study }
 import ../rules/sun { Bearing }
-import ../steps { inspect, open_with_menu, plan_dot, saved_study, show_plan }
+import ../steps { inspect, notices, open_with_menu, plan_dot, saved_study, show_plan }
 
 with test_tabs
 
@@ -42,6 +42,10 @@ fn figure_of(study: Study, cell: Cell, is_whole: Bool) -> (List<Cell>, Stories) 
   if not is_whole { return ([cell], headrooms_of(study)[cell]) }
   room = building_room_at(study, cell) else panic("it's a building of several cells")
   (room.cells, room.stories)
+}
+
+fn refusals(tab: BrowserTab) -> Int {
+  notices(tab).count(it => it.contains("so nothing was built."))
 }
 
 fn press_through(tab: BrowserTab, button: Str, hand: Hand, meanwhile: fn()) {
@@ -112,8 +116,7 @@ test "whatever comes between, a fill builds just what was shown as the press beg
         built += 1
       }
 
-      notices = tab.count(css("[data-kind]"), showing: "so nothing was built.")
-      expect (by, hand, saved_study(tab) == expected, notices)
+      expect (by, hand, saved_study(tab) == expected, refusals(tab))
         == (by, hand, true, if goes_ahead { 0 } else { 1 })
     }
   }
@@ -131,7 +134,7 @@ test "a press that's taken or scrolled off a fill's button builds nothing, and l
   tab.pointer_down()
   tab.point_at(css("#facts"), 5.0, 5.0)
   tab.pointer_up()
-  expect saved_study(tab) == three_buildings() and tab.count(css("[data-kind]")) == 0
+  expect saved_study(tab) == three_buildings() and notices(tab).is_empty()
 
   tab.resize(1280, 600)
   tab.hover("Fill the building with homes")
@@ -161,5 +164,5 @@ test "a fill builds nothing if a finger picks another cell in mid-press, even on
   })
 
   expect tab.is_visible("Headroom at M10") and saved_study(tab) == study
-  expect tab.count(css("[data-kind]"), showing: "so nothing was built.") == 1
+  expect refusals(tab) == 1
 }

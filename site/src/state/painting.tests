@@ -3,7 +3,7 @@ import ../examples { Example }
 import ../rules/plan { Ground }
 import ../rules/samples { at }
 import ../steps {
-  click, dot_at, drag, paint, plan_dot, point_at, saved_study, show_plan, stories_added,
+  click, dot_at, drag, open_in_plan, plan_dot, point_at, saved_study, stories_added,
 }
 
 with test_tabs
@@ -66,8 +66,7 @@ test "a slider's changes are undone together, and the day is left alone" {
 
 test "set-up's tools work by finger and by keyboard, and Shift does the opposite" {
   set_time_limit(120s)
-  tab = open_tab("/")
-  show_plan(tab)
+  tab = open_in_plan()
   tab.click("Set up the site")
   (from, to) = (plan_dot("H31"), plan_dot("I32"))
   tab.finger_down(css("#model"), from.x, from.y)
@@ -97,8 +96,7 @@ test "set-up's tools work by finger and by keyboard, and Shift does the opposite
 
 test "switching modes drops another finger's stroke, and brings back that mode's tool" {
   set_time_limit(120s)
-  tab = open_tab("/")
-  show_plan(tab)
+  tab = open_in_plan()
   tab.click("Raise shops")
   tab.click("Set up the site")
   tab.click("Take from site")
@@ -115,8 +113,7 @@ test "switching modes drops another finger's stroke, and brings back that mode's
 
 test "in set-up too, a stroke that changes nothing says why" {
   set_time_limit(120s)
-  tab = open_tab("/")
-  show_plan(tab)
+  tab = open_in_plan()
   tab.click("Set up the site")
   for (tool, address, reason) in [
     ("Add to site", "J10", "That's already in the site."),
@@ -125,15 +122,14 @@ test "in set-up too, a stroke that changes nothing says why" {
     ("Raise neighbors", "F10", "Clear this ground before you build on it."),
     ("Lower neighbors", "E17", "There are no neighbors to lower there."),
   ] {
-    paint(tab, tool, address, address)
+    steps.paint(tab, tool, address, address)
     expect tab.is_visible(reason) and tab.is_disabled("Undo")
   }
 }
 
 test "in set-up, a click on a place changes it if the tool can, and otherwise inspects it" {
   set_time_limit(240s)
-  tab = open_tab("/")
-  show_plan(tab)
+  tab = open_in_plan()
   tab.click("Jun")
   tab.click("Set up the site")
   start = Example.foundry.study().plan
@@ -145,7 +141,7 @@ test "in set-up, a click on a place changes it if the tool can, and otherwise in
     ("Playground", ""),
   ] {
     for address in ["M15", "D20"] {
-      paint(tab, tool, address, address)
+      steps.paint(tab, tool, address, address)
       expect (saved_study(tab).plan != start) == (address == changed)
       expect tab.count(css("#place-sun")) == Int(address != changed)
       tab.click(if address == changed { "Undo" } else { "All places" })

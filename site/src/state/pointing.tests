@@ -2,14 +2,13 @@ import random
 import test_tabs { BrowserTab, css, open_tab }
 import ../rules/grid { Cell, address_of, all_cells, moved }
 import ../rules/samples { at }
-import ../steps { plan_dot, point_at, saved_study, show_plan, stories_added }
+import ../steps { open_in_plan, plan_dot, point_at, saved_study, show_plan, stories_added }
 
 with test_tabs
 
 test "a nudge of the mouse doesn't carry off a stroke that the keyboard is making" {
   set_time_limit(120s)
-  tab = open_tab("/")
-  show_plan(tab)
+  tab = open_in_plan()
   tab.click("Cell")
   point_at(tab, plan_dot("S17"))
   tab.press_in(css("#model"), "enter")
@@ -24,8 +23,7 @@ const arrows: List<(Text, Int, Int)> = [
 
 test "a keyboard's stroke paints just the cells that its arrows go over, whatever the mouse does" {
   set_time_limit(240s)
-  tab = open_tab("/")
-  show_plan(tab)
+  tab = open_in_plan()
   tab.click("Cell")
   tab.click("Street")
   var dice = random.new(0), cell: Cell = at("M16")
@@ -59,8 +57,7 @@ fn is_cursor_in_view(tab: BrowserTab) -> Bool {
 
 test "the keyboard can see the west edge of a model that's zoomed" {
   set_time_limit(120s)
-  tab = open_tab("/")
-  show_plan(tab)
+  tab = open_in_plan()
   tab.click("Zoom")
   tab.focus(css("#model"))
   for _ in 0..17 { tab.press("left") }

@@ -1,7 +1,7 @@
 import test_tabs { css, open_tab }
 import ../rules/samples { at }
 import ../steps {
-  click, culprit_rows, dot_at, drag, plan_dot, saved_study, set_up_wall_and_park, show_plan,
+  click, culprit_rows, dot_at, drag, open_in_plan, plan_dot, saved_study, set_up_wall_and_park,
   stories_added,
 }
 
@@ -65,8 +65,7 @@ test "a building's shade is averaged over the place" {
 }
 
 test "a click on a neighbor's playground inspects it, though the brush is laying parks" {
-  tab = open_tab("/")
-  show_plan(tab)
+  tab = open_in_plan()
   tab.click("Park")
   click(tab, plan_dot("D20"))
   expect tab.count(css("#place-sun")) == 1 and tab.value("Name") == "Schoolyard"
@@ -74,8 +73,7 @@ test "a click on a neighbor's playground inspects it, though the brush is laying
 
 test "with any tool, a click on a place either changes its ground or inspects it" {
   set_time_limit(240s)
-  tab = open_tab("/")
-  show_plan(tab)
+  tab = open_in_plan()
   tab.click("Jun")
   tools = ["Raise homes", "Lower shops", "Park", "Playground", "Yard", "Street", "Clear"]
   for tool in tools {

@@ -8,8 +8,8 @@ import ../rules/samples { build, lay }
 import ../rules/study { LeastAreas }
 import ../rules/towns { town }
 import ../steps {
-  click, dot_at, least_areas, lines_of_schemes, make_scheme, menu_text, point_at, saved_menu,
-  saved_study, scheme, show_plan, stories_added, ways_back,
+  click, dot_at, floor_area, least_areas, lines_of_schemes, make_scheme, menu_text, notice_selector,
+  open_in_plan, point_at, saved_menu, saved_study, scheme, show_plan, stories_added, ways_back,
 }
 
 with test_tabs
@@ -35,9 +35,8 @@ test "painting goes on when the browser can't save" {
 test "a blank sheet is empty, and Undo brings back the work that it replaced" {
   tab = open_tab("/")
   click(tab, dot_at("S19"))
-  tab.click(css("#sites"))
-  tab.click("Blank sheet")
-  expect tab.texts(css("#floor-area")) == ["0 m²"] and tab.is_visible("No place is protected yet")
+  steps.start_on(tab, :blank)
+  expect floor_area(tab) == "0 m²" and tab.is_visible("No place is protected yet")
   tab.click("Undo")
   expect stories_added(tab) == 2.0
 }
@@ -78,8 +77,7 @@ test "a downloaded study opens again, and a damaged one changes nothing" {
 test "Undo brings back the day of the study that was replaced" {
   tab = open_tab("/")
   tab.click("Dec")
-  tab.click(css("#sites"))
-  tab.click("Blank sheet")
+  steps.start_on(tab, :blank)
   expect tab.texts(css("#date")) == ["March 20"]
   tab.click("Undo")
   expect tab.texts(css("#sites, #date")) == ["Foundry Block", "December 21"]
@@ -89,8 +87,7 @@ test "work that an example replaced can be had back after a reload" {
   set_time_limit(120s)
   tab = open_tab("/")
   click(tab, dot_at("S19"))
-  tab.click(css("#sites"))
-  tab.click("Blank sheet")
+  steps.start_on(tab, :blank)
   tab.reload()
   tab.click(css("#sites"))
   tab.click("Back to Foundry Block, 19,224 m²")
@@ -110,16 +107,12 @@ test "each study that's been replaced can be had back whole, whatever has become
       tab.type("Open", "{turn}.json")
     }
 
-    if turn % 3 == 2 {
-      tab.click(css("#sites"))
-      tab.click(Example.all[turn % Example.all.size].label)
-    }
+    if turn % 3 == 2 { steps.start_on(tab, Example.all[turn % Example.all.size]) }
   }
 
   tab.reload()
   for study in towns {
-    tab.click(css("#sites"))
-    tab.click(css("[role=menuitem]", showing: "Back to {study.title},"))
+    steps.go_back_to(tab, study.title)
     expect saved_study(tab) == study
   }
 
@@ -232,8 +225,7 @@ const unreadable_in_menu = "A study that was saved in the site menu can't be rea
 
 test "a damaged study leaves the others in the site menu, and can be downloaded" {
   set_time_limit(240s)
-  tab = open_tab("/")
-  show_plan(tab)
+  tab = open_in_plan()
   for title in ["A", "B", "C"] { make_scheme(tab, title) }
   sound = json.encode(scheme("B"))
   damaged = sound.replace(`"latitude":40.7`, `"latitude":91`)
@@ -316,7 +308,7 @@ test "a menu that can't be read at all is offered too, beside an open study that
   expect tab.is_visible(unreadable_notice) and tab.is_visible(unreadable_in_menu)
   expect ways_back(tab).is_empty()
   for _ in 0..2 {
-    tab.click(css("[data-kind]:last-of-type button", text: "Download it"))
+    tab.click(css("{notice_selector}:last-of-type button", text: "Download it"))
   }
 
   expect tab.downloads().map(it => it.text()).sorted() == [stored, "?"].sorted()

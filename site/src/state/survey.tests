@@ -9,16 +9,15 @@ import ../rules/grid { Cell, address_of, all_cells }
 import ../rules/landmarks { buildings_of }
 import ../rules/model
 import ../rules/towns { town }
-import ../steps { click, culprit_rows, saved_study, show_plan }
+import ../steps { click, culprit_rows, floor_area, open_in_plan, saved_study }
 import ../wording {
   average_text, below_minimum_text, date_text, hours_text, latitude_text, stories_text,
 }
 
 with test_tabs
 
-fn open_in_plan() -> BrowserTab {
-  tab = open_tab("/")
-  show_plan(tab)
+fn open_to_inspect() -> BrowserTab {
+  tab = open_in_plan()
   tab.click("Inspect and turn")
   tab
 }
@@ -56,12 +55,12 @@ fn dot_of(shown: Study, cell: Cell) -> Dot {
 
 test "a town's floor area, sun and headroom are shown for the day and latitude that are shown" {
   set_time_limit(240s)
-  tab = open_in_plan()
+  tab = open_to_inspect()
   tab.click("Headroom")
   for seed in 0..8 {
     shown = visit_town(tab, seed)
     stories = model.heights(shown).sum() - shown.plan.existing.sum()
-    expect tab.texts(css("#floor-area")) == ["{(stories * 36).with_commas()} m²"]
+    expect floor_area(tab) == "{(stories * 36).with_commas()} m²"
 
     places = model.places(shown)
     expect tab.texts(css(".place b"))
@@ -78,7 +77,7 @@ test "a town's floor area, sun and headroom are shown for the day and latitude t
 
 test "in a town, a fill takes all of a cell's headroom, and the places that limit it are named" {
   set_time_limit(240s)
-  tab = open_in_plan()
+  tab = open_to_inspect()
   var limited = 0
   for seed in 8..20 {
     before = visit_town(tab, seed)
@@ -105,7 +104,7 @@ test "in a town, a fill takes all of a cell's headroom, and the places that limi
 
 test "in a town, a place lists the buildings that shade it, and a cell has its own sun" {
   set_time_limit(240s)
-  tab = open_in_plan()
+  tab = open_to_inspect()
   for seed in 20..26 {
     shown = visit_town(tab, seed)
     cells = model.places(shown).last() else panic("each of these towns has a place")
@@ -125,7 +124,7 @@ test "in a town, a place lists the buildings that shade it, and a cell has its o
 
 test "in a town, the year's chart is for the latitude that's shown, on either side of the equator" {
   set_time_limit(240s)
-  tab = open_in_plan()
+  tab = open_to_inspect()
   var latitudes = List<F64>()
   for seed in 20..26 {
     shown = visit_town(tab, seed)
@@ -144,7 +143,7 @@ test "in a town, the year's chart is for the latitude that's shown, on either si
 
 test "in a town, a building's headroom and its reason are shown, and a fill adds just that" {
   set_time_limit(240s)
-  tab = open_in_plan()
+  tab = open_to_inspect()
   var limited = 0
   for seed in 30..48 {
     before = visit_town(tab, seed)

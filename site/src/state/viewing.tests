@@ -2,7 +2,9 @@ import test_tabs { css, open_tab, wait }
 import ../drawing/camera { Dot, model_angle }
 import ../drawing/space { middle_of }
 import ../rules/samples { at }
-import ../steps { click, dot_at, drag, plan_dot, point_at, saved_study, stories_added }
+import ../steps {
+  click, dot_at, drag, open_in_plan, plan_dot, point_at, saved_study, stories_added,
+}
 
 with test_tabs
 
@@ -18,8 +20,7 @@ test "two quick turns add up, and the plan puts north back at the top" {
 }
 
 test "the brush lands on the same cells in the plan, and when zoomed" {
-  tab = open_tab("/")
-  steps.show_plan(tab)
+  tab = open_in_plan()
 
   // Two of these six cells are in the park.
   drag(tab, plan_dot("J19"), plan_dot("L20"))

@@ -5,7 +5,7 @@ import ../rules/model
 import ../rules/plan { Ground }
 import ../rules/study { Study }
 import ../rules/towns { town }
-import ../steps { enter, goals, least_areas, paint, show_plan, start_on }
+import ../steps { enter, floor_area, goals, least_areas, open_in_plan, paint, show_plan, start_on }
 import ../wording { date_text }
 
 with test_tabs
@@ -18,12 +18,11 @@ fn areas_to_find(tab: BrowserTab) -> List<Text> {
 
 test "building over the park and the playground doesn't meet the brief" {
   set_time_limit(120s)
-  tab = open_tab("/")
-  show_plan(tab)
+  tab = open_in_plan()
   paint(tab, "Clear", "K12", "S19")
   tab.type("Stories a stroke", "4")
   paint(tab, "Raise homes", "K12", "P19")
-  expect tab.texts(css("#floor-area")) == ["26,064 m²"]
+  expect floor_area(tab) == "26,064 m²"
   expect heading(tab) == "The brief"
   expect goals(tab) == [
     "The floor area is reached",
@@ -42,8 +41,7 @@ test "building over the park and the playground doesn't meet the brief" {
 
 test "a park may be moved, but a yard doesn't make up for it" {
   set_time_limit(120s)
-  tab = open_tab("/")
-  show_plan(tab)
+  tab = open_in_plan()
   paint(tab, "Clear", "K12", "K19")
   expect areas_to_find(tab) == ["288 m² of park still to find"]
   paint(tab, "Yard", "Q16", "R19")
@@ -136,11 +134,10 @@ test "having no place earns no tick, and doesn't keep the brief from being met" 
 
 test "the verdict names its day, since a plan that fails in March may pass in June" {
   set_time_limit(120s)
-  tab = open_tab("/")
-  show_plan(tab)
+  tab = open_in_plan()
   tab.type("Stories a stroke", "9")
   paint(tab, "Raise homes", "P22", "S26")
-  expect tab.texts(css("#floor-area")) == ["25,632 m²"] and heading(tab) == "The brief"
+  expect floor_area(tab) == "25,632 m²" and heading(tab) == "The brief"
   expect goals(tab) == ["The floor area is reached", "Too little sun for 2 places"]
   width = tab.bounding_box(css(".brief header label")).width
   tab.click("Jun")

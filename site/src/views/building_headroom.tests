@@ -5,7 +5,10 @@ import ../examples { Example }
 import ../rules/grid { address_of }
 import ../rules/samples { at, between, build }
 import ../rules/study { Study }
-import ../steps { click, dot_at, enter, inspect, paint, plan_dot, saved_study, show_plan, start_on }
+import ../steps {
+  dot_at, enter, floor_area, inspect, inspect_in_3d, open_in_plan, paint, plan_dot, saved_study,
+  show_plan, start_on,
+}
 
 with test_tabs
 
@@ -21,12 +24,6 @@ fn raise_homes(tab: BrowserTab, from: Str, to: Str, stories: Int) {
   paint(tab, "Raise homes", from, to)
 }
 
-fn open_foundry() -> BrowserTab {
-  tab = open_tab("/")
-  show_plan(tab)
-  tab
-}
-
 fn small_block() -> Study {
   var study = Example.blank.study()
   build(edit study.plan, "J10", "K12", 4)
@@ -35,7 +32,7 @@ fn small_block() -> Study {
 
 // Paints the same as `small_block`.
 fn open_small_block() -> BrowserTab {
-  tab = open_foundry()
+  tab = open_in_plan()
   start_on(tab, :blank)
   raise_homes(tab, "J10", "K12", 4)
   tab
@@ -43,7 +40,6 @@ fn open_small_block() -> BrowserTab {
 
 fn of_building(tab: BrowserTab) -> Text { tab.texts(css("#building-headroom")).join("") }
 fn of_cell(tab: BrowserTab) -> Text { tab.texts(css("#cell-headroom")).join("") }
-fn floor_area(tab: BrowserTab) -> Text { tab.texts(css("#floor-area"))[0] }
 fn stories_on(tab: BrowserTab, address: Str) -> Int { saved_study(tab).plan.height(at(address)) }
 fn headings(tab: BrowserTab) -> List<Text> { tab.texts(css(".details h3")) }
 
@@ -69,7 +65,7 @@ test "a building's headroom is above the cell's, and is the same from any of its
 
 test "a building may be full while one of its cells isn't" {
   set_time_limit(120s)
-  tab = open_foundry()
+  tab = open_in_plan()
   inspect(tab, "H7")
   expect tab.value("Name") == "North Terrace"
   expect of_building(tab) == "This building is full. {schoolyard}" and tab.count(fill_buttons) == 0
@@ -80,7 +76,7 @@ test "a building may be full while one of its cells isn't" {
 
 test "a building's headroom follows the bearing" {
   set_time_limit(120s)
-  tab = open_foundry()
+  tab = open_in_plan()
   raise_homes(tab, "R10", "R11", 2)
   inspect(tab, "R10")
   expect of_building(tab)
@@ -96,7 +92,7 @@ test "a building's headroom follows the bearing" {
 
 test "a building's headroom follows the day, and a fill leaves the place that limits it its sun" {
   set_time_limit(120s)
-  tab = open_foundry()
+  tab = open_in_plan()
   raise_homes(tab, "K10", "L11", 2)
   inspect(tab, "L11")
   expect of_building(tab) == "This building could take 11 stories more, or 1,584 m². {schoolyard}"
@@ -284,7 +280,7 @@ test "a bearing that's still being typed is taken, and neither fill builds the f
   set_time_limit(120s)
   (button, notice) =
     each(("Fill the building with homes", out_of_date), ("Fill it with homes", cell_out_of_date))
-  tab = open_foundry()
+  tab = open_in_plan()
   raise_homes(tab, "K10", "L11", 2)
   tab.click("Set up the site")
   inspect(tab, "L11")
@@ -299,7 +295,7 @@ test "a bearing that's still being typed is taken, and neither fill builds the f
 
 test "a cell's fill builds nothing when the stroke that it drops had changed its figure" {
   set_time_limit(120s)
-  tab = open_foundry()
+  tab = open_in_plan()
   start_on(tab, :blank)
   raise_homes(tab, "J10", "J10", 4)
   inspect(tab, "J10")
@@ -355,8 +351,7 @@ test "every cell of the selected building is marked on every layer, and the mark
 test "in 3D each mark is on its own roof, and one that's behind a tower is faint" {
   set_time_limit(120s)
   tab = open_tab("/")
-  tab.click("Inspect and turn")
-  click(tab, dot_at("J24", stories: 15))
+  inspect_in_3d(tab, "J24", stories: 15)
   roofs = between("H22", "M26").cells().map(cell => {
     dot_at(address_of(cell), stories: if between("I23", "K25").has(cell) { 15 } else { 2 })
   })

@@ -1,5 +1,8 @@
 import test_tabs { css, open_tab }
-import ../steps { click, dot_at, plan_dot, set_up_wall_and_park, show_plan, stories_added }
+import ../steps {
+  click, dot_at, inspect, inspect_in_3d, open_in_plan, plan_dot, set_up_wall_and_park,
+  stories_added,
+}
 
 with test_tabs
 
@@ -7,8 +10,7 @@ test "filling a cell's headroom keeps every minimum, and one story more doesn't"
   set_time_limit(120s)
   tab = open_tab("/")
   set_up_wall_and_park(tab)
-  tab.click("Inspect and turn")
-  click(tab, plan_dot("O17"))
+  inspect(tab, "O17")
   expect tab.texts(css("#cell-headroom")) == [
     "By itself, this cell could take 9 stories more. Another story would leave too little sun for Park at O12.",
   ]
@@ -26,8 +28,7 @@ test "filling a cell's headroom keeps every minimum, and one story more doesn't"
 
 test "a neighbor has no headroom to fill" {
   tab = open_tab("/")
-  tab.click("Inspect and turn")
-  click(tab, dot_at("J24", stories: 15))
+  inspect_in_3d(tab, "J24", stories: 15)
   expect tab.has_text(css("#cell-headroom"), "15 stories more. Buildings stop at 30 stories.")
   click(tab, dot_at("R30", stories: 2))
   expect tab.value("Name") == "Bus Depot" and tab.count(css("#cell-headroom")) == 0
@@ -36,10 +37,8 @@ test "a neighbor has no headroom to fill" {
 test "headroom protects the neighbors' playgrounds and yards too" {
   set_time_limit(120s)
   (address, place) = each(("H12", "Schoolyard"), ("P26", "Cottage gardens"))
-  tab = open_tab("/")
-  show_plan(tab)
-  tab.click("Inspect and turn")
-  click(tab, plan_dot(address))
+  tab = open_in_plan()
+  inspect(tab, address)
   tab.click("Fill it with offices")
   expect tab.is_visible("Every place has its minimum of sun")
 
@@ -51,8 +50,7 @@ test "headroom protects the neighbors' playgrounds and yards too" {
 
 test "the glass column reaches as high as the cell could be built" {
   tab = open_tab("/")
-  tab.click("Inspect and turn")
-  click(tab, dot_at("J24", stories: 15))
+  inspect_in_3d(tab, "J24", stories: 15)
   points = tab.attribute(css(".ghost-column polygon:last-child"), "points") else ""
   levels = points.words().list().filter_map(point => (try point.cut(',').1).to_float())
   expect ((levels[0] + levels[2]) / 2.0).is_near(dot_at("J24", stories: 30).y, 0.01)
@@ -60,10 +58,8 @@ test "the glass column reaches as high as the cell could be built" {
 
 test "a fill drops the stroke that another finger has under way, and never builds on the strength of it" {
   set_time_limit(120s)
-  tab = open_tab("/")
-  show_plan(tab)
-  tab.click("Inspect and turn")
-  click(tab, plan_dot("H12"))
+  tab = open_in_plan()
+  inspect(tab, "H12")
 
   // H12 has room for two stories, and would seem to have more with this stroke's two taken off it.
   tab.click("Lower homes")

@@ -1,12 +1,13 @@
 import test_tabs { BrowserTab, css, open_tab }
-import ../steps { click, culprit_rows, drag, inspect, plan_dot, show_plan }
+import ../steps {
+  click, culprit_rows, drag, enter, inspect, open_in_plan, paint, plan_dot, show_plan, start_on,
+}
 
 with test_tabs
 
 // J7 lies between North Terrace, which has H12, and Pattern Works, which has P8.
 fn open_with_homes_on_j7() -> BrowserTab {
-  tab = open_tab("/")
-  show_plan(tab)
+  tab = open_in_plan()
   click(tab, plan_dot("J7"))
   tab
 }
@@ -23,8 +24,7 @@ fn building_on(tab: BrowserTab, address: Str) -> Text {
 
 fn rename(tab: BrowserTab, address: Str, name: Str) {
   inspect(tab, address)
-  tab.type("Name", name)
-  tab.press("enter")
+  enter(tab, "Name", name)
 }
 
 test "a new building between two others leaves each its own name, floor area and shade" {
@@ -97,11 +97,9 @@ test "a building joins the one whose name it's given, until Undo" {
 test "a building whose name is blanked joins an unnamed one, and the sun is the same" {
   set_time_limit(120s)
   tab = open_tab("/")
-  tab.click(css("#sites"))
-  tab.click("Blank sheet")
+  start_on(tab, :blank)
   show_plan(tab)
-  tab.click("Park")
-  drag(tab, plan_dot("J10"), plan_dot("K13"))
+  paint(tab, "Park", "J10", "K13")
   tab.click("Raise homes")
   tab.type("Stories a stroke", "4")
   drag(tab, plan_dot("M8"), plan_dot("N11"))
@@ -125,10 +123,8 @@ test "a building whose name is blanked joins an unnamed one, and the sun is the 
 
 test "a new park is part of the named one that it touches" {
   set_time_limit(120s)
-  tab = open_tab("/")
-  show_plan(tab)
-  tab.click("Park")
-  drag(tab, plan_dot("Q16"), plan_dot("S19"))
+  tab = open_in_plan()
+  paint(tab, "Park", "Q16", "S19")
   expect tab.count(css(".place")) == 5
   expect name_on(tab, "S19") == "Foundry Green"
   expect tab.texts(css("#place-sun b")) == ["8 h 33 min"]
@@ -137,8 +133,7 @@ test "a new park is part of the named one that it touches" {
 test "a name that's left half typed doesn't spread along the next stroke" {
   set_time_limit(120s)
   (named, other) = each(("R17", "R19"), ("R19", "R17"))
-  tab = open_tab("/")
-  show_plan(tab)
+  tab = open_in_plan()
   click(tab, plan_dot(named))
   click(tab, plan_dot(other))
   inspect(tab, named)

@@ -6,7 +6,7 @@ import ../rules/grid { cell_count }
 import ../rules/landmarks { buildings_of }
 import ../rules/places { places_of }
 import ../rules/study { Study }
-import ../steps { click, dot_at, drag, number_on, show_plan }
+import ../steps { click, dot_at, drag, inspect_in_3d, number_on, show_plan }
 
 with test_tabs
 
@@ -87,8 +87,7 @@ fn are_names_on_their_plates(tab: BrowserTab) -> Bool {
 test "a name in capitals stays on its plate" {
   set_time_limit(120s)
   tab = open_tab("/")
-  tab.click("Inspect and turn")
-  click(tab, dot_at("J24", stories: 15))
+  inspect_in_3d(tab, "J24", stories: 15)
   tab.type("Name", "MUSEUM OF MODERN ART")
   click(tab, dot_at("M15"))
   expect tab.texts(css(".tone-culprit text")).has("MUSEUM OF MODERN ART")

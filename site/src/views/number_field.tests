@@ -2,11 +2,9 @@ import json
 import test_tabs { BrowserTab, css, open_blank_tab, open_tab, wait }
 import ../examples { Example }
 import ../rules/study { Study }
-import ../steps { enter, saved_study }
+import ../steps { enter, notices, saved_study }
 
 with test_tabs
-
-fn notices(tab: BrowserTab) -> List<Text> { tab.texts(css(".toast, #notices > *")) }
 
 test "a refused bearing, target or least area says what's allowed, and leaves the old one" {
   set_time_limit(120s)
@@ -20,7 +18,7 @@ test "a refused bearing, target or least area says what's allowed, and leaves th
     for mistake in [too_much, "-5", "2.5", "lots", "", "99999999999999999999"] {
       enter(tab, field, mistake)
       tab.press("tab")
-      expect notices(tab) == ["{field}: Enter a whole number from {range}. ×"]
+      expect notices(tab) == ["{field}: Enter a whole number from {range}."]
       expect tab.value(field) == kept and tab.is_disabled("Undo")
       wait(6s)
     }

@@ -8,7 +8,7 @@ import ../examples { Example }
 import ../rules/grid { address_of, all_cells }
 import ../rules/study { Study }
 import ../rules/towns { town }
-import ../steps { click, dot_at, drag, number_on, show_plan }
+import ../steps { click, dot_at, drag, inspect_in_3d, number_on, open_in_plan, show_plan }
 
 with test_tabs
 
@@ -47,8 +47,7 @@ test "the headroom numbers beside Furnace Tower don't run together, and each can
   expect run_together(tab, css(".numbers text")) == []
   expect number_on(tab, "K21") == "" or number_on(tab, "L22") == ""
 
-  tab.click("Inspect and turn")
-  click(tab, dot_at("K21"))
+  inspect_in_3d(tab, "K21")
   expect tab.texts(css(".details h3, #cell-headroom b")) == ["Headroom at K21", "13 stories more"]
   click(tab, dot_at("L22", stories: 2))
   expect tab.texts(css(".details h3, #cell-headroom b"))
@@ -107,8 +106,7 @@ test "no numbers run together, whatever the site, the layer, the view, the zoom 
 }
 
 test "a label that no number is in the way of keeps both of its lines in plan" {
-  tab = open_tab("/")
-  show_plan(tab)
+  tab = open_in_plan()
   expect tab.texts(css(".label text")).size == 10
 }
 

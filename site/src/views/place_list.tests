@@ -1,5 +1,5 @@
 import test_tabs { css, open_tab }
-import ../steps { click, plan_dot, set_up_wall_and_park }
+import ../steps { click, enter, plan_dot, set_up_wall_and_park }
 
 with test_tabs
 
@@ -28,8 +28,7 @@ test "the brief is met only with both the floor area and the sun" {
   set_up_wall_and_park(tab)
   tab.type("Least area of park", "36")
   tab.type("Least area of playground", "0")
-  tab.type("Target", "1116")
-  tab.press("enter")
+  enter(tab, "Target", "1116")
   expect tab.is_visible("36 m² of floor area still to find")
     and tab.texts(css(".brief h2")) == ["The brief"]
   tab.type("Stories a stroke", "1")

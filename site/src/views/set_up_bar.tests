@@ -3,16 +3,15 @@ import ../drawing/colors { site_color }
 import ../examples { Example }
 import ../rules/samples { at }
 import ../steps {
-  click, color_at, culprit_rows, enter, goals, number_on, paint, plan_dot, saved_study, show_plan,
-  start_on,
+  click, color_at, culprit_rows, enter, goals, notices, number_on, open_in_plan, paint, plan_dot,
+  saved_study, show_plan, start_on,
 }
 import ../wording { empty_site_text }
 
 with test_tabs
 
 fn open_in_set_up() -> BrowserTab {
-  tab = open_tab("/")
-  show_plan(tab)
+  tab = open_in_plan()
   tab.click("Headroom")
   tab.click("Set up the site")
   tab
@@ -54,7 +53,7 @@ test "a site can be emptied, and one of my own drawn with a neighbor in its corn
   expect totals(tab) == ["0 m²"] and tab.count(css(".numbers text")) == 0
   expect not tab.is_visible("Setting up the site") and tab.is_visible(empty_site_text)
   click(tab, plan_dot("M16"))
-  expect tab.has_text(css(".toasts"), empty_site_text)
+  expect notices(tab).has(empty_site_text)
 
   tab.click("Set up the site")
   draw_own_site(tab)

@@ -4,16 +4,15 @@ import test_tabs { BrowserTab, css, open_tab }
 import ../examples { Example }
 import ../rules/study { Study, Target }
 import ../steps {
-  click, enter, go_back_to, lines_of_schemes, make_scheme, menu_text, open_with_menu, plan_dot,
-  saved_menu, saved_study, scheme, show_plan, start_on, ways_back,
+  click, enter, go_back_to, lines_of_schemes, make_scheme, menu_text, open_in_plan, open_with_menu,
+  plan_dot, saved_menu, saved_study, scheme, show_plan, start_on, ways_back,
 }
 
 with test_tabs
 
 test "going back and forth between two schemes, on other days, leaves one line for each" {
   set_time_limit(240s)
-  tab = open_tab("/")
-  show_plan(tab)
+  tab = open_in_plan()
   for title in ["A", "B", "C"] { make_scheme(tab, title) }
   for day in [21, 52, 111, 141, 172] {
     for title in ["B", "C"] {
@@ -37,8 +36,7 @@ test "going back and forth between two schemes, on other days, leaves one line f
 
 test "with ten studies in the menu, going back loses none, and nor do its Undo and Redo" {
   set_time_limit(240s)
-  tab = open_tab("/")
-  show_plan(tab)
+  tab = open_in_plan()
   for number in 0..10 { make_scheme(tab, "S{number}") }
   all_ten = List.filled_by(10, place => "S{9 - place}, 19,224 m²")
   swapped = ["Foundry Block, 19,224 m²"] + all_ten[..9]
