@@ -42,6 +42,40 @@ pub fn drag(tab: BrowserTab, from: Dot, to: Dot) {
 
 pub fn click(tab: BrowserTab, dot: Dot) { drag(tab, dot, dot) }
 
+// The finger stays down until `tab.finger_up()`.
+pub fn put_finger(tab: BrowserTab, dot: Dot, finger: Int = 1) {
+  tab.finger_down(css("#model"), dot.x, dot.y, finger: finger)
+}
+
+pub fn tap(tab: BrowserTab, dot: Dot) {
+  put_finger(tab, dot)
+  tab.finger_up()
+}
+
+pub type Hand = mouse | finger | space_bar
+
+// `meanwhile` runs while the button is held down.
+pub fn press(tab: BrowserTab, button: Str, hand: Hand, meanwhile: fn()) {
+  match hand {
+    :mouse => {
+      tab.hover(button)
+      tab.pointer_down()
+    }
+    :finger => tab.finger_down(button, 20.0, 10.0)
+    :space_bar => {
+      tab.focus(button)
+      tab.key_down("space")
+    }
+  }
+
+  meanwhile()
+  match hand {
+    :mouse => tab.pointer_up()
+    :finger => tab.finger_up()
+    :space_bar => tab.key_up("space")
+  }
+}
+
 pub fn paint(tab: BrowserTab, tool: Str, from: Str, to: Str) {
   tab.click(tool)
   drag(tab, plan_dot(from), plan_dot(to))
@@ -82,6 +116,16 @@ pub fn floor_area(tab: BrowserTab) -> Text { tab.texts(css("#floor-area")).join(
 pub fn stories_added(tab: BrowserTab) -> F64 {
   shown = floor_area(tab).replace(",", "").replace(" m²", "")
   ((shown.to_float() else panic("the floor area isn't a number")) - 19_152.0) / 36.0
+}
+
+// Saves it as another tab would, which this one may not hear.
+pub fn store_study(tab: BrowserTab, study: Study, is_heard: Bool = true) {
+  tab.store(:local, "study", json.encode(study), is_heard: is_heard)
+}
+
+pub fn open_file(tab: BrowserTab, text: Str) {
+  tab.add_file("study.json", "application/json", text.bytes)
+  tab.type("Open", "study.json")
 }
 
 pub fn saved_study(tab: BrowserTab) -> Study {
@@ -151,10 +195,14 @@ pub fn lines_of_schemes(titles: [Str]) -> List<Text> { titles.map(title => "{tit
 
 pub fn menu_text(studies: List<Study>) -> Text { json.fill(`{"studies": ?}`, studies) }
 
+pub fn store_menu(tab: BrowserTab, studies: List<Study>, is_heard: Bool = true) {
+  tab.store(:local, "shelf", menu_text(studies), is_heard: is_heard)
+}
+
 pub fn open_with_menu(study: Study, menu: List<Study>) -> BrowserTab {
   tab = open_blank_tab()
-  tab.store(:local, "study", json.encode(study))
-  tab.store(:local, "shelf", menu_text(menu))
+  store_study(tab, study)
+  store_menu(tab, menu)
   tab.visit("/")
   tab
 }
@@ -162,6 +210,12 @@ pub fn open_with_menu(study: Study, menu: List<Study>) -> BrowserTab {
 pub fn saved_menu(tab: BrowserTab) -> List<Study> {
   json.try_decode<Shelf>(tab.stored(:local, "shelf") else "")?.studies
     else panic("no menu is saved")
+}
+
+pub fn open_wide() -> BrowserTab {
+  tab = open_tab("/")
+  tab.resize(1440, 900)
+  tab
 }
 
 pub fn open_on_phone() -> BrowserTab {

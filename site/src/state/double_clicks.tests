@@ -1,19 +1,12 @@
-import json
 import random
 import test_tabs { BrowserTab, css, open_tab, role, wait }
 import ../rules/study { Study }
 import ../steps {
-  floor_area, menu_text, open_on_phone, plan_dot, point_at, saved_menu, saved_study, scheme,
-  show_plan, start_on, stories_added,
+  floor_area, open_on_phone, open_wide, plan_dot, point_at, saved_menu, saved_study, scheme,
+  show_plan, start_on, store_menu, store_study, stories_added, tap,
 }
 
 with test_tabs
-
-fn open_wide() -> BrowserTab {
-  tab = open_tab("/")
-  tab.resize(1440, 900)
-  tab
-}
 
 test "a double click on a place opens its details, and leaves its minimum" {
   tab = open_wide()
@@ -46,8 +39,8 @@ type Vanishing = place | menu_line | all_places | done | help
 
 // Starts again, with every such control of this kind showing, and returns what they match.
 fn show(tab: BrowserTab, kind: Vanishing) -> Text {
-  tab.store(:local, "study", json.encode(scheme("Mine")))
-  tab.store(:local, "shelf", menu_text(["A", "B", "C"].map(title => scheme(title))))
+  store_study(tab, scheme("Mine"))
+  store_menu(tab, ["A", "B", "C"].map(title => scheme(title)))
   tab.reload()
   show_plan(tab)
   match kind {
@@ -77,7 +70,7 @@ fn show(tab: BrowserTab, kind: Vanishing) -> Text {
 }
 
 // The point is in the window, and `page` is anything that's around it.
-fn press(tab: BrowserTab, page: Str, x: F64, y: F64, is_finger: Bool, is_double: Bool) {
+fn click_or_tap_at(tab: BrowserTab, page: Str, x: F64, y: F64, is_finger: Bool, is_double: Bool) {
   corner = tab.bounding_box(page)
   if not is_finger {
     tab.point_at(page, x - corner.x, y - corner.y)
@@ -114,7 +107,7 @@ test "on any control that goes when it's pressed, a double click or tap does jus
         box = tab.bounding_boxes(show(tab, kind))[number]
         wait(1s)
         page = css(if kind == :help { ".help" } else { "body" })
-        press(
+        click_or_tap_at(
           tab,
           page,
           box.x + across * box.width,
@@ -134,9 +127,9 @@ test "a press that comes a moment later acts on what has come under the pointer"
   set_time_limit(120s)
   is_finger = each(false, true)
   tab = open_wide()
-  press(tab, css("body"), 1245.0, 500.0, is_finger, false)
+  click_or_tap_at(tab, css("body"), 1245.0, 500.0, is_finger, false)
   wait(600ms)
-  press(tab, css("body"), 1245.0, 500.0, is_finger, false)
+  click_or_tap_at(tab, css("body"), 1245.0, 500.0, is_finger, false)
   expect tab.texts(css(".minimum output")) == ["30 min"]
 }
 
@@ -144,10 +137,7 @@ test "quick presses on one control all count, and so do two quick taps on the mo
   set_time_limit(120s)
   tab = open_wide()
   show_plan(tab)
-  for _ in 0..2 {
-    tab.finger_down(css("#model"), plan_dot("K10").x, plan_dot("K10").y)
-    tab.finger_up()
-  }
+  for _ in 0..2 { tap(tab, plan_dot("K10")) }
 
   expect stories_added(tab) == 4.0
   tab.double_click("Undo")

@@ -1,10 +1,11 @@
-import json
 import random
 import test_tabs { BrowserTab, css, open_tab }
 import ../examples { Example }
 import ../rules/samples { at, build }
 import ../rules/study { LeastAreas }
-import ../steps { click, dot_at, drag, enter, inspect_in_3d, saved_study, start_on, stories_added }
+import ../steps {
+  click, dot_at, drag, enter, inspect_in_3d, saved_study, start_on, store_study, stories_added,
+}
 
 with test_tabs
 
@@ -13,7 +14,7 @@ test "a tab that missed another's save doesn't erase it by trying another day" {
   tab = open_tab("/")
   var newer = Example.foundry.study()
   build(edit newer.plan, "S19", "S19", 5)
-  tab.store(:local, "study", json.encode(newer), is_heard: false)
+  store_study(tab, newer, is_heard: false)
   tab.click("Jun")
   tab.reload()
   expect stories_added(tab) == 5.0
@@ -68,7 +69,7 @@ fn make(tab: BrowserTab, change: Change) {
 
 // Leaves Furnace Tower selected, with a step to undo and one to redo.
 fn prepare(tab: BrowserTab) {
-  tab.store(:local, "study", json.encode(Example.foundry.study()))
+  store_study(tab, Example.foundry.study())
   for target in ["1", "2"] { enter(tab, "Target", target) }
 
   tab.click("Undo")
@@ -86,7 +87,7 @@ test "any change, and then Undo, saves the same whether or not the tab heard of 
     var outcomes = List<List<Study>>()
     for is_heard in [true, false] {
       prepare(tab)
-      tab.store(:local, "study", json.encode(newer), is_heard: is_heard)
+      store_study(tab, newer, is_heard: is_heard)
       make(tab, change)
       changed = saved_study(tab)
       for _ in 0..2 { make(tab, :undo) }

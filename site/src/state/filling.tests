@@ -1,4 +1,3 @@
-import json
 import test_tabs { BrowserTab, css, open_tab, wait }
 import ../examples { Example }
 import ../rules/building_room { building_room_at }
@@ -7,15 +6,15 @@ import ../rules/grid { Cell, Stories }
 import ../rules/samples { at, build }
 import ../rules/study { Study }
 import ../rules/sun { Bearing }
-import ../steps { inspect, notices, open_with_menu, plan_dot, saved_study, show_plan }
+import ../steps {
+  Hand, inspect, notices, open_with_menu, plan_dot, saved_study, show_plan, store_study, tap,
+}
 
 with test_tabs
 
 // What comes between reading a fill's figure and its being built. Text is typed before the press,
 // and another tab saves in the middle of it.
 type Upset = typed(field: Str, text: Str) | saved(address: Str, stories: Int, is_heard: Bool)
-
-type Hand = mouse | finger | space_bar
 
 // A building of four cells and one of a single cell, which both touch Ash House.
 fn three_buildings() -> Study {
@@ -48,27 +47,6 @@ fn refusals(tab: BrowserTab) -> Int {
   notices(tab).count(it => it.contains("so nothing was built."))
 }
 
-fn press_through(tab: BrowserTab, button: Str, hand: Hand, meanwhile: fn()) {
-  match hand {
-    :mouse => {
-      tab.hover(button)
-      tab.pointer_down()
-    }
-    :finger => tab.finger_down(button, 20.0, 10.0)
-    :space_bar => {
-      tab.focus(button)
-      tab.key_down("space")
-    }
-  }
-
-  meanwhile()
-  match hand {
-    :mouse => tab.pointer_up()
-    :finger => tab.finger_up()
-    :space_bar => tab.key_up("space")
-  }
-}
-
 // Some of these leave the figure as it was, and some move the button or take it away.
 const upsets: List<Upset> = [
   :typed("Name", "Ash House"),
@@ -98,7 +76,7 @@ test "whatever comes between, a fill builds just what was shown as the press beg
     for hand in Hand.all {
       // The keyboard has left the field before it can begin a press.
       if hand == :space_bar and by is :typed(_, _) { continue }
-      tab.store(:local, "study", json.encode(before))
+      store_study(tab, before)
       inspect(tab, address)
       wait(10s)
       expect tab.texts(css(if is_whole { "#building-headroom b" } else { "#cell-headroom b" }))
@@ -106,8 +84,8 @@ test "whatever comes between, a fill builds just what was shown as the press beg
 
       var expected = upset(before, renamed, by)
       if by is :typed(field, text) { tab.type(field, text) }
-      press_through(tab, button, hand, () => if by is :saved(_, _, is_heard) {
-        tab.store(:local, "study", json.encode(expected), is_heard: is_heard)
+      steps.press(tab, button, hand, () => if by is :saved(_, _, is_heard) {
+        store_study(tab, expected, is_heard: is_heard)
       })
 
       goes_ahead = figure_of(expected, cell, is_whole) == (cells, stories)
@@ -127,7 +105,7 @@ test "whatever comes between, a fill builds just what was shown as the press beg
 test "a press that's taken or scrolled off a fill's button builds nothing, and leaves the next one alone" {
   set_time_limit(120s)
   tab = open_tab("/")
-  tab.store(:local, "study", json.encode(three_buildings()))
+  store_study(tab, three_buildings())
   show_plan(tab)
   inspect(tab, "L11")
   tab.hover("Fill the building with homes")
@@ -158,11 +136,8 @@ test "a fill builds nothing if a finger picks another cell in mid-press, even on
   tab = open_with_menu(study, [])
   show_plan(tab)
   inspect(tab, "J10")
-  press_through(tab, each("Fill it with homes", "Fill the building with homes"), :mouse, () => {
-    tab.finger_down(css("#model"), plan_dot("M10").x, plan_dot("M10").y)
-    tab.finger_up()
-  })
-
+  button = each("Fill it with homes", "Fill the building with homes")
+  steps.press(tab, button, :mouse, () => tap(tab, plan_dot("M10")))
   expect tab.is_visible("Headroom at M10") and saved_study(tab) == study
   expect refusals(tab) == 1
 }

@@ -3,7 +3,7 @@ import ../examples { Example }
 import ../rules/plan { Ground }
 import ../rules/samples { at }
 import ../steps {
-  click, dot_at, drag, open_in_plan, plan_dot, point_at, saved_study, stories_added,
+  click, dot_at, drag, open_in_plan, plan_dot, point_at, put_finger, saved_study, stories_added,
 }
 
 with test_tabs
@@ -46,9 +46,8 @@ test "a stroke that changes nothing says why, and leaves nothing to undo" {
 
 test "a second finger is ignored, and a touch that's interrupted paints nothing" {
   tab = open_tab("/")
-  (first, second) = (dot_at("S19"), dot_at("S17"))
-  tab.finger_down(css("#model"), first.x, first.y)
-  tab.finger_down(css("#model"), second.x, second.y, finger: 2)
+  put_finger(tab, dot_at("S19"))
+  put_finger(tab, dot_at("S17"), finger: 2)
   tab.finger_up(finger: 2)
   expect stories_added(tab) == 2.0
   tab.cancel_touch()
@@ -68,8 +67,8 @@ test "set-up's tools work by finger and by keyboard, and Shift does the opposite
   set_time_limit(120s)
   tab = open_in_plan()
   tab.click("Set up the site")
-  (from, to) = (plan_dot("H31"), plan_dot("I32"))
-  tab.finger_down(css("#model"), from.x, from.y)
+  put_finger(tab, plan_dot("H31"))
+  to = plan_dot("I32")
   tab.finger_move(css("#model"), to.x, to.y)
   expect stories_added(tab) == 8.0 and tab.is_disabled("Undo")
   tab.finger_up()
@@ -100,8 +99,7 @@ test "switching modes drops another finger's stroke, and brings back that mode's
   tab.click("Raise shops")
   tab.click("Set up the site")
   tab.click("Take from site")
-  dot = plan_dot("H12")
-  tab.finger_down(css("#model"), dot.x, dot.y)
+  put_finger(tab, plan_dot("H12"))
   expect stories_added(tab) == -5.0
   tab.click("Done")
   tab.finger_up()

@@ -9,7 +9,8 @@ import ../rules/study { LeastAreas }
 import ../rules/towns { town }
 import ../steps {
   click, dot_at, floor_area, least_areas, lines_of_schemes, make_scheme, menu_text, notice_selector,
-  open_in_plan, point_at, saved_menu, saved_study, scheme, show_plan, stories_added, ways_back,
+  open_in_plan, point_at, saved_menu, saved_study, scheme, show_plan, store_study, stories_added,
+  ways_back,
 }
 
 with test_tabs
@@ -62,15 +63,9 @@ test "a downloaded study opens again, and a damaged one changes nothing" {
   expect file.name == "Foundry Block.json"
   tab.click("Undo")
 
-  tab.add_file(
-    "bad.json",
-    "application/json",
-    file.text().replace(`"homes":13`, `"homes":99`).bytes,
-  )
-  tab.type("Open", "bad.json")
+  steps.open_file(tab, file.text().replace(`"homes":13`, `"homes":99`))
   expect tab.is_visible("That file isn't a study from this page.") and stories_added(tab) == 0.0
-  tab.add_file("good.json", "application/json", file.body)
-  tab.type("Open", "good.json")
+  steps.open_file(tab, file.text())
   expect stories_added(tab) == 2.0
 }
 
@@ -101,10 +96,9 @@ test "each study that's been replaced can be had back whole, whatever has become
   for turn, study in towns {
     // It comes from a file or from another tab, and goes for the next file or for an example.
     if turn % 3 == 0 {
-      tab.store(:local, "study", json.encode(study), is_heard: turn == 0)
+      store_study(tab, study, is_heard: turn == 0)
     } else {
-      tab.add_file("{turn}.json", "application/json", json.encode(study).bytes)
-      tab.type("Open", "{turn}.json")
+      steps.open_file(tab, json.encode(study))
     }
 
     if turn % 3 == 2 { steps.start_on(tab, Example.all[turn % Example.all.size]) }
@@ -160,8 +154,7 @@ test "such a study opens from a file, from the browser and from the site menu" {
   match each("file", "browser", "menu") {
     "file" => {
       tab.visit("/")
-      tab.add_file("old.json", "application/json", old_text(study).bytes)
-      tab.type("Open", "old.json")
+      steps.open_file(tab, old_text(study))
     }
     "browser" => {
       tab.store(:local, "study", old_text(study))
@@ -281,7 +274,7 @@ test "whichever of the menu's studies are damaged, and however, the rest stay an
 
     // The damage is there at a reload, or comes from another tab, which this one may not hear.
     stored = `{"studies": [` + texts.join(", ") + "]}"
-    tab.store(:local, "study", json.encode(scheme("Mine")))
+    store_study(tab, scheme("Mine"))
     tab.store(:local, "shelf", stored, is_heard: turn % 3 == 1)
     if turn % 3 == 0 { tab.reload() }
     if turn % 3 != 2 {

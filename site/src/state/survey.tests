@@ -1,4 +1,3 @@
-import json
 import test_tabs { BrowserTab, css, open_tab }
 import ../drawing/camera { Camera, Dot, plan_angle }
 import ../drawing/space { middle_of }
@@ -9,7 +8,7 @@ import ../rules/grid { Cell, address_of, all_cells }
 import ../rules/landmarks { buildings_of }
 import ../rules/model
 import ../rules/towns { town }
-import ../steps { click, culprit_rows, floor_area, open_in_plan, saved_study }
+import ../steps { click, culprit_rows, floor_area, open_in_plan, saved_study, store_study }
 import ../wording {
   average_text, below_minimum_text, date_text, hours_text, latitude_text, stories_text,
 }
@@ -30,7 +29,7 @@ fn visit_town(tab: BrowserTab, seed: Int) -> Study {
   var sent = Study { ..shown, day: (shown.day + 90) % 365 + 1, latitude: 80.0, bearing: 200 }
   sent.minimums.yard = 0
   tab.press("escape")
-  tab.store(:local, "study", json.encode(sent))
+  store_study(tab, sent)
 
   controls = [
     ("Day", "{shown.day}"),

@@ -1,11 +1,13 @@
-import json
 import test_tabs { BrowserTab, css, open_tab }
 import ../examples { Example }
 import ../rules/model
 import ../rules/plan { Ground }
 import ../rules/study { Study }
 import ../rules/towns { town }
-import ../steps { enter, floor_area, goals, least_areas, open_in_plan, paint, show_plan, start_on }
+import ../steps {
+  enter, floor_area, goals, least_areas, open_file, open_in_plan, paint, show_plan, start_on,
+  store_study,
+}
 import ../wording { date_text }
 
 with test_tabs
@@ -63,11 +65,9 @@ test "a neighbor's playground doesn't count, and a least area outlasts a reload 
   tab.click("Download")
   text = tab.downloads()[0].text()
   start_on(tab, :foundry)
-  tab.add_file("bad.json", "application/json", text.replace(":433", ":-5").bytes)
-  tab.type("Open", "bad.json")
+  open_file(tab, text.replace(":433", ":-5"))
   expect tab.is_visible("That file isn't a study from this page.") and areas_to_find(tab) == []
-  tab.add_file("good.json", "application/json", text.bytes)
-  tab.type("Open", "good.json")
+  open_file(tab, text)
   expect areas_to_find(tab) == line
 }
 
@@ -184,7 +184,7 @@ test "in any town, the brief is met with just enough of everything, and not with
   for seed in 0..8 {
     for miss in misses {
       study = missing(miss, seed)
-      tab.store(:local, "study", json.encode(study))
+      store_study(tab, study)
 
       // A town that has nothing built on its site is left with no target.
       verdict = if miss == :nothing and study.target > 0 {

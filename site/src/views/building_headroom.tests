@@ -6,8 +6,8 @@ import ../rules/grid { address_of }
 import ../rules/samples { at, between, build }
 import ../rules/study { Study }
 import ../steps {
-  dot_at, enter, floor_area, inspect, inspect_in_3d, open_in_plan, paint, plan_dot, saved_study,
-  show_plan, start_on,
+  Hand, dot_at, enter, floor_area, inspect, inspect_in_3d, open_in_plan, paint, plan_dot, press,
+  put_finger, saved_study, show_plan, start_on, store_study, tap,
 }
 
 with test_tabs
@@ -182,11 +182,10 @@ test "a building is filled by a finger, on a phone" {
   tab.add_touch_screen()
   tab.resize(360, 740)
   tab.visit("/")
-  tab.store(:local, "study", json.encode(small_block()))
+  store_study(tab, small_block())
   show_plan(tab)
   tab.tap("Inspect and turn")
-  tab.finger_down(css("#model"), plan_dot("K12").x, plan_dot("K12").y)
-  tab.finger_up()
+  tap(tab, plan_dot("K12"))
   expect not tab.overflows_horizontally(css("html, .findings"))
   rows = tab.bounding_boxes(fill_buttons).map(it => it.y)
   expect rows == [rows[0], rows[0], rows[0]]
@@ -197,7 +196,7 @@ test "a building is filled by a finger, on a phone" {
 test "a building is filled by the keyboard" {
   set_time_limit(120s)
   tab = open_tab("/")
-  tab.store(:local, "study", json.encode(small_block()))
+  store_study(tab, small_block())
 
   // The first arrow puts the cursor on M17.
   for key in ["i", "up", "up", "up", "left", "left", "left", "left", "left", "enter"] {
@@ -216,7 +215,7 @@ test "a building's fill drops another finger's stroke, and never adds other than
   tab = open_small_block()
   inspect(tab, "K12")
   tab.click("Raise homes")
-  tab.finger_down(css("#model"), plan_dot("J10").x, plan_dot("J10").y)
+  put_finger(tab, plan_dot("J10"))
   expect tab.texts(css("#building-headroom b")) == ["22 stories more"]
   tab.click("Fill the building with homes")
   tab.finger_up()
@@ -224,7 +223,7 @@ test "a building's fill drops another finger's stroke, and never adds other than
   expect tab.texts(css("#building-headroom b")) == ["26 stories more"]
 
   // This stroke makes no difference to the building.
-  tab.finger_down(css("#model"), plan_dot("A1").x, plan_dot("A1").y)
+  put_finger(tab, plan_dot("A1"))
   expect floor_area(tab) == "1,008 m²"
   tab.click("Fill the building with homes")
   tab.finger_up()
@@ -238,15 +237,11 @@ test "a tab that missed another's save keeps that work, and fills only the build
   inspect(tab, "K12")
   var newer = small_block()
   build(edit newer.plan, added, added, 4)
-  tab.store(:local, "study", json.encode(newer), is_heard: false)
+  store_study(tab, newer, is_heard: false)
   tab.click("Fill the building with shops")
   if is_filled { build(edit newer.plan, "J10", "K12", 26, use: :shops) }
   expect saved_study(tab) == newer and tab.is_visible(out_of_date) != is_filled
   expect floor_area(tab) == if is_filled { "6,624 m²" } else { "1,008 m²" }
-}
-
-fn press(tab: BrowserTab, button: Str, is_finger: Bool) {
-  if is_finger { tab.tap(button) } else { tab.click(button) }
 }
 
 fn figures(tab: BrowserTab) -> List<Text> {
@@ -255,7 +250,7 @@ fn figures(tab: BrowserTab) -> List<Text> {
 
 test "a name that's still being typed is taken, and the fill goes ahead only if it joins nothing" {
   set_time_limit(120s)
-  (name, is_finger) = (each("Ash House", "Oak House"), each(false, true))
+  (name, hand) = (each("Ash House", "Oak House"), each(Hand.mouse, Hand.finger))
   tab = open_small_block()
   inspect(tab, "J10")
   enter(tab, "Name", "Ash House")
@@ -263,7 +258,7 @@ test "a name that's still being typed is taken, and the fill goes ahead only if 
   inspect(tab, "J13")
   expect of_building(tab).contains("26 stories more, or 1,872 m².")
   tab.type("Name", name)
-  press(tab, "Fill the building with shops", is_finger)
+  press(tab, "Fill the building with shops", hand, () => {})
   expect tab.value("Name") == name and saved_study(tab).names.get(at("K13")) == name
   if name == "Oak House" {
     expect floor_area(tab) == "3,024 m²" and not tab.is_visible(out_of_date)
@@ -272,7 +267,7 @@ test "a name that's still being typed is taken, and the fill goes ahead only if 
 
   expect floor_area(tab) == "1,152 m²" and tab.is_visible(out_of_date)
   expect of_building(tab).contains("26 stories more, or 7,488 m².")
-  press(tab, "Fill the building with shops", is_finger)
+  press(tab, "Fill the building with shops", hand, () => {})
   expect floor_area(tab) == "8,640 m²"
 }
 
@@ -301,7 +296,7 @@ test "a cell's fill builds nothing when the stroke that it drops had changed its
   inspect(tab, "J10")
   tab.click("Raise homes")
   tab.type("Stories a stroke", "20")
-  tab.finger_down(css("#model"), plan_dot("J10").x, plan_dot("J10").y)
+  put_finger(tab, plan_dot("J10"))
   expect figures(tab) == ["6 stories more"]
   tab.click("Fill it with homes")
   tab.finger_up()

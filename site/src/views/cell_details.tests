@@ -1,6 +1,6 @@
 import test_tabs { css, open_tab }
 import ../steps {
-  click, dot_at, inspect, inspect_in_3d, open_in_plan, plan_dot, set_up_wall_and_park,
+  click, dot_at, inspect, inspect_in_3d, open_in_plan, plan_dot, put_finger, set_up_wall_and_park,
   stories_added,
 }
 
@@ -63,8 +63,7 @@ test "a fill drops the stroke that another finger has under way, and never build
 
   // H12 has room for two stories, and would seem to have more with this stroke's two taken off it.
   tab.click("Lower homes")
-  dot = plan_dot("H12")
-  tab.finger_down(css("#model"), dot.x, dot.y)
+  put_finger(tab, plan_dot("H12"))
   expect stories_added(tab) == -2.0
   tab.click("Fill it with homes")
   tab.finger_up()

@@ -1,6 +1,7 @@
 import test_tabs { BrowserTab, css, open_tab }
 import ../steps {
   click, culprit_rows, drag, enter, inspect, open_in_plan, paint, plan_dot, show_plan, start_on,
+  tap,
 }
 
 with test_tabs
@@ -141,13 +142,7 @@ test "a name that's left half typed doesn't spread along the next stroke" {
   tab.type("Name", "Lodge")
   gap = plan_dot("R18")
   uses_finger = each(false, true)
-  if uses_finger {
-    tab.finger_down(css("#model"), gap.x, gap.y)
-    tab.finger_up()
-  } else {
-    click(tab, gap)
-  }
-
+  if uses_finger { tap(tab, gap) } else { click(tab, gap) }
   expect building_on(tab, named) == "Lodge: 2 stories, 6.6 m, with 72 m² of floor."
 }
 

@@ -1,4 +1,3 @@
-import json
 import random
 import test_tabs { BrowserTab, css, open_tab }
 import ../examples { Example }
@@ -6,7 +5,7 @@ import ../rules/grid { cell_count }
 import ../rules/landmarks { buildings_of }
 import ../rules/places { places_of }
 import ../rules/study { Study }
-import ../steps { click, dot_at, drag, inspect_in_3d, number_on, show_plan }
+import ../steps { click, dot_at, drag, inspect_in_3d, number_on, show_plan, store_study }
 
 with test_tabs
 
@@ -64,7 +63,7 @@ test "no label covers a headroom number, whatever the site, the names, the view 
   var labels_seen = 0, dice = random.new(0)
   for seed in 0..16 {
     study = varied(Example.all[seed % Example.all.size], seed)
-    tab.store(:local, "study", json.encode(study))
+    store_study(tab, study)
     expect tab.has_text(css("#sites"), study.title)
     drag(tab, Dot { x: 500.0, y: 350.0 }, Dot { x: 1000.0 * dice.float(), y: 700.0 * dice.float() })
     expect covering_labels(tab) == []
@@ -107,7 +106,7 @@ test "the longest names, in letters of any width, stay on their plates and insid
       study.rename(place.cells, letter.repeat(40))
     }
 
-    tab.store(:local, "study", json.encode(study))
+    store_study(tab, study)
     for address in ["S19", "M15"] {
       click(tab, dot_at(address))
       expect not tab.overflows_horizontally(css("html, .findings, .culprit-name"))

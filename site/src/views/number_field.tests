@@ -1,8 +1,7 @@
-import json
 import test_tabs { BrowserTab, css, open_blank_tab, open_tab, wait }
 import ../examples { Example }
 import ../rules/study { Study }
-import ../steps { enter, notices, saved_study }
+import ../steps { enter, notices, saved_study, store_study }
 
 with test_tabs
 
@@ -47,10 +46,10 @@ test "a field follows Undo and another tab, but keeps what's being typed" {
   tab.tap("Undo")
   expect tab.value("Target") == "1"
 
-  tab.store(:local, "study", json.encode(Study { ..Example.foundry.study(), target: 3 }))
+  store_study(tab, Study { ..Example.foundry.study(), target: 3 })
   expect tab.value("Target") == "3"
   tab.type("Target", "4")
-  tab.store(:local, "study", json.encode(Study { ..Example.foundry.study(), target: 5 }))
+  store_study(tab, Study { ..Example.foundry.study(), target: 5 })
   expect tab.value("Target") == "4"
   tab.press("enter")
   expect saved_study(tab).target == 4 and tab.value("Target") == "4"

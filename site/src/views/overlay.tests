@@ -1,4 +1,3 @@
-import json
 import random
 import test_tabs { BoundingBox, BrowserTab, css, open_tab, wait }
 import ../drawing/camera { Angle, Camera, Dot, model_angle }
@@ -8,7 +7,9 @@ import ../examples { Example }
 import ../rules/grid { address_of, all_cells }
 import ../rules/study { Study }
 import ../rules/towns { town }
-import ../steps { click, dot_at, drag, inspect_in_3d, number_on, open_in_plan, show_plan }
+import ../steps {
+  click, dot_at, drag, inspect_in_3d, number_on, open_in_plan, show_plan, store_study,
+}
 
 with test_tabs
 
@@ -93,7 +94,7 @@ test "no numbers run together, whatever the site, the layer, the view, the zoom 
 
   var dice = random.new(width)
   for study in Example.all.map(example => example.study()) + [dense(width), town(0), town(2)] {
-    tab.store(:local, "study", json.encode(study))
+    store_study(tab, study)
     show_plan(tab)
     expect run_together_on_any_layer(tab) == []
     for is_zoomed in [false, true, false] {
@@ -116,7 +117,7 @@ test "a plan shows every number, however it's turned" {
   tab.click("Inspect and turn")
   tab.click("Headroom")
   for (example, count) in [(Example.foundry, 180), (Example.blank, 768)] {
-    tab.store(:local, "study", json.encode(example.study()))
+    store_study(tab, example.study())
     show_plan(tab)
     for _ in 0..6 {
       expect tab.count(css(".numbers text")) == count and tab.count(css(".rim text")) == 32 + 24
@@ -130,7 +131,7 @@ test "each number in sight stands on its cell, unless one that's shown is in its
   study = each(Example.foundry.study(), dense(0))
   tab = open_tab("/")
   tab.set_frame_rate(4)
-  tab.store(:local, "study", json.encode(study))
+  store_study(tab, study)
   tab.click("Headroom")
 
   var left_out = 0

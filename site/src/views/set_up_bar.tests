@@ -3,8 +3,8 @@ import ../drawing/colors { site_color }
 import ../examples { Example }
 import ../rules/samples { at }
 import ../steps {
-  click, color_at, culprit_rows, enter, goals, notices, number_on, open_in_plan, paint, plan_dot,
-  saved_study, show_plan, start_on,
+  click, color_at, culprit_rows, enter, goals, notices, number_on, open_file, open_in_plan, paint,
+  plan_dot, put_finger, saved_study, show_plan, start_on,
 }
 import ../wording { empty_site_text }
 
@@ -92,8 +92,7 @@ test "my own site keeps its line, bearing and title in a download and in the sit
   tab.click("Back to Mott Street, 9,216 m²")
   expect saved_study(tab) == mine and tab.texts(figures) == shown
   start_on(tab, :foundry)
-  tab.add_file(file.name, "application/json", file.body)
-  tab.type("Open", file.name)
+  open_file(tab, file.text())
   expect saved_study(tab) == mine and tab.texts(figures) == shown
 }
 
@@ -121,8 +120,7 @@ test "an entry that a press on the model ends doesn't move the model, and set-up
     for (field, text) in [("Title", "W".repeat(40)), ("Title", "i"), ("Bearing", "{width % 360}")] {
       tab.type(field, text)
       before = tab.bounding_box(css("#model"))
-      dot = plan_dot("M16")
-      tab.finger_down(css("#model"), dot.x, dot.y)
+      put_finger(tab, plan_dot("M16"))
       expect (width, text, tab.bounding_box(css("#model"))) == (width, text, before)
       expect not tab.overflows_horizontally(css("html"))
       tab.cancel_touch()

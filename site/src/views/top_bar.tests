@@ -4,8 +4,9 @@ import test_tabs { BrowserTab, css, open_tab }
 import ../examples { Example }
 import ../rules/study { Study, Target }
 import ../steps {
-  click, enter, go_back_to, lines_of_schemes, make_scheme, menu_text, open_in_plan, open_with_menu,
-  plan_dot, saved_menu, saved_study, scheme, show_plan, start_on, ways_back,
+  click, enter, go_back_to, lines_of_schemes, make_scheme, open_file, open_in_plan, open_with_menu,
+  plan_dot, saved_menu, saved_study, scheme, show_plan, start_on, store_menu, store_study,
+  ways_back,
 }
 
 with test_tabs
@@ -99,11 +100,6 @@ fn Desk.step_to(edit self, to: Int) {
   @now = to
 }
 
-fn open_as_file(tab: BrowserTab, study: Study, name: Str) {
-  tab.add_file(name, "application/json", json.encode(study).bytes)
-  tab.type("Open", name)
-}
-
 test "in any run of steps, the menu has each study that was left, once and as it was left" {
   set_time_limit(400s)
   var dice = random.new(each(0, 1))
@@ -125,7 +121,7 @@ test "in any run of steps, the menu has each study that was left, once and as it
       }
       4 | 5 => {
         study = if roll == 4 { listed } else { scheme("F{turn}") }
-        open_as_file(tab, study, "{turn}.json")
+        open_file(tab, json.encode(study))
         desk.open(study)
       }
       6 if desk.is_on_work() => {
@@ -199,8 +195,8 @@ test "going back in a tab that missed another's swap pushes nothing out of a ful
   others = List.filled_by(9, number => scheme("S{number}"))
   tab = open_with_menu(scheme("A"), [scheme("B")] + others)
   changed = Study { ..scheme("B"), target: 7 }
-  tab.store(:local, "study", json.encode(changed), is_heard: false)
-  tab.store(:local, "shelf", menu_text([scheme("A")] + others), is_heard: false)
+  store_study(tab, changed, is_heard: false)
+  store_menu(tab, [scheme("A")] + others, is_heard: false)
   go_back_to(tab, "B")
   expect saved_study(tab) == scheme("B") and saved_menu(tab) == [changed, scheme("A")] + others
 }
