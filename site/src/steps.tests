@@ -128,6 +128,10 @@ pub fn open_file(tab: BrowserTab, text: Str) {
   tab.type("Open", "study.json")
 }
 
+pub fn stories_on(tab: BrowserTab, address: Str) -> Int {
+  saved_study(tab).plan.height(at(address))
+}
+
 pub fn saved_study(tab: BrowserTab) -> Study {
   json.try_decode<Study>(tab.stored(:local, "study") else "") else panic("no study is saved")
 }
@@ -225,3 +229,35 @@ pub fn open_on_phone() -> BrowserTab {
   tab.visit("/")
   tab
 }
+
+pub fn raise_homes(tab: BrowserTab, from: Str, to: Str, stories: Int) {
+  tab.type("Stories a stroke", "{stories}")
+  paint(tab, "Raise homes", from, to)
+}
+
+pub fn small_block() -> Study {
+  var study = Example.blank.study()
+  build(edit study.plan, "J10", "K12", 4)
+  study
+}
+
+// Paints the same as `small_block`.
+pub fn open_small_block() -> BrowserTab {
+  tab = open_in_plan()
+  start_on(tab, :blank)
+  raise_homes(tab, "J10", "K12", 4)
+  tab
+}
+
+// What a cell's details show.
+pub const height_limit = "Buildings stop at 30 stories."
+pub const schoolyard = "Another story would leave too little sun for Schoolyard."
+pub const fill_buttons = css("button[aria-label^='Fill the building with']")
+
+pub fn details_headings(tab: BrowserTab) -> List<Text> { tab.texts(css(".details h3")) }
+
+pub fn headroom_of_building(tab: BrowserTab) -> Text {
+  tab.texts(css("#building-headroom")).join("")
+}
+
+pub fn headroom_of_cell(tab: BrowserTab) -> Text { tab.texts(css("#cell-headroom")).join("") }

@@ -1,30 +1,11 @@
 import test_tabs { css, open_tab }
 import ../steps {
-  click, dot_at, inspect, inspect_in_3d, open_in_plan, plan_dot, put_finger, set_up_wall_and_park,
-  stories_added,
+  click, details_headings, dot_at, enter, fill_buttons, floor_area, headroom_of_building,
+  headroom_of_cell, height_limit, inspect, inspect_in_3d, open_in_plan, open_small_block,
+  raise_homes, schoolyard, stories_on,
 }
 
 with test_tabs
-
-test "filling a cell's headroom keeps every minimum, and one story more doesn't" {
-  set_time_limit(120s)
-  tab = open_tab("/")
-  set_up_wall_and_park(tab)
-  inspect(tab, "O17")
-  expect tab.texts(css("#cell-headroom")) == [
-    "By itself, this cell could take 9 stories more. Another story would leave too little sun for Park at O12.",
-  ]
-
-  tab.click("Fill it with homes")
-  expect tab.texts(css("#facts")) == ["10 stories, 33.0 m, with 1,404 m² of floor."]
-  expect tab.is_visible("Every place has its minimum of sun")
-    and not tab.is_visible("Fill it with homes")
-
-  tab.click("Raise homes")
-  tab.type("Stories a stroke", "1")
-  click(tab, plan_dot("O17"))
-  expect tab.is_visible("Too little sun for Park at O12")
-}
 
 test "a neighbor has no headroom to fill" {
   tab = open_tab("/")
@@ -34,41 +15,53 @@ test "a neighbor has no headroom to fill" {
   expect tab.value("Name") == "Bus Depot" and tab.count(css("#cell-headroom")) == 0
 }
 
-test "headroom protects the neighbors' playgrounds and yards too" {
+test "a building's headroom is above the cell's, and is the same from any of its cells" {
   set_time_limit(120s)
-  (address, place) = each(("H12", "Schoolyard"), ("P26", "Cottage gardens"))
-  tab = open_in_plan()
-  inspect(tab, address)
-  tab.click("Fill it with offices")
-  expect tab.is_visible("Every place has its minimum of sun")
+  tab = open_small_block()
+  inspect(tab, "K12")
+  expect details_headings(tab) == ["Headroom of the building", "Headroom at K12"]
+  expect headroom_of_building(tab)
+    == "This building could take 26 stories more, or 5,616 m². {height_limit}"
+  expect tab.texts(css("#building-headroom b")) == ["26 stories more"]
 
-  tab.click("Raise homes")
-  tab.type("Stories a stroke", "1")
-  click(tab, plan_dot(address))
-  expect tab.is_visible("Too little sun for {place}")
+  raise_homes(tab, "J10", "J10", 10)
+  for address in ["J10", "K12"] {
+    inspect(tab, address)
+    expect headroom_of_building(tab)
+      == "This building could take 16 stories more, or 3,456 m². {height_limit}"
+  }
+
+  expect headroom_of_cell(tab) == "By itself, this cell could take 26 stories more. {height_limit}"
+  raise_homes(tab, "J10", "J10", 15)
+  expect headroom_of_building(tab)
+    == "This building could take 1 story more, or 216 m². {height_limit}"
 }
 
-test "the glass column reaches as high as the cell could be built" {
-  tab = open_tab("/")
-  inspect_in_3d(tab, "J24", stories: 15)
-  points = tab.attribute(css(".ghost-column polygon:last-child"), "points") else ""
-  levels = points.words().list().filter_map(point => (try point.cut(',').1).to_float())
-  expect ((levels[0] + levels[2]) / 2.0).is_near(dot_at("J24", stories: 30).y, 0.01)
-}
-
-test "a fill drops the stroke that another finger has under way, and never builds on the strength of it" {
+test "a building may be full while one of its cells isn't" {
   set_time_limit(120s)
   tab = open_in_plan()
-  inspect(tab, "H12")
+  inspect(tab, "H7")
+  expect tab.value("Name") == "North Terrace"
+  expect headroom_of_building(tab) == "This building is full. {schoolyard}"
+    and tab.count(fill_buttons) == 0
+  expect headroom_of_cell(tab).starts_with("By itself, this cell could take 3 stories more.")
+  tab.click("Fill it with homes")
+  expect stories_on(tab, "H7") == 8 and floor_area(tab) == "19,260 m²"
+}
 
-  // H12 has room for two stories, and would seem to have more with this stroke's two taken off it.
-  tab.click("Lower homes")
-  put_finger(tab, plan_dot("H12"))
-  expect stories_added(tab) == -2.0
-  tab.click("Fill it with homes")
-  tab.finger_up()
-  expect stories_added(tab) == 0.0
-    and tab.is_visible("The cell's headroom has just changed, so nothing was built.")
-  tab.click("Fill it with homes")
-  expect stories_added(tab) == 2.0 and tab.is_visible("Every place has its minimum of sun")
+test "a building's headroom follows the bearing" {
+  set_time_limit(120s)
+  tab = open_in_plan()
+  raise_homes(tab, "R10", "R11", 2)
+  inspect(tab, "R10")
+  expect headroom_of_building(tab)
+    == "This building could take 2 stories more, or 144 m². Another story would leave too little sun for Foundry Green."
+
+  tab.click("Set up the site")
+  enter(tab, "Bearing", "90")
+  expect headroom_of_building(tab)
+    == "This building could take 28 stories more, or 2,016 m². {height_limit}"
+  enter(tab, "Bearing", "180")
+  expect headroom_of_building(tab)
+    == "This building is full. Another story would leave too little sun for Anvil Playground."
 }

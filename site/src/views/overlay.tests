@@ -5,10 +5,12 @@ import ../drawing/shadows { Shadow }
 import ../drawing/space { blocks_of, middle_of }
 import ../examples { Example }
 import ../rules/grid { address_of, all_cells }
+import ../rules/samples { between }
 import ../rules/study { Study }
 import ../rules/towns { town }
 import ../steps {
-  click, dot_at, drag, inspect_in_3d, number_on, open_in_plan, show_plan, store_study,
+  click, dot_at, drag, inspect, inspect_in_3d, number_on, open_in_plan, open_small_block, paint,
+  plan_dot, raise_homes, show_plan, store_study,
 }
 
 with test_tabs
@@ -166,4 +168,65 @@ test "each number in sight stands on its cell, unless one that's shown is in its
   }
 
   expect left_out > 0
+}
+
+// The middle of each roof that's marked as a part of the selected building.
+fn roof_marks(tab: BrowserTab, target: Str = ".selected-building polygon") -> List<Dot> {
+  if tab.count(css(target)) == 0 { return [] }
+  model = tab.bounding_box(css("#model"))
+  scale = camera.picture_width / model.width
+  tab.bounding_boxes(css(target)).map(it => Dot {
+    x: (it.x + it.width / 2.0 - model.x) * scale,
+    y: (it.y + it.height / 2.0 - model.y) * scale,
+  })
+}
+
+fn are_on(found: [Dot], expected: [Dot]) -> Bool {
+  found.size == expected.size
+    and expected.all(a => found.any(b => (a.x - b.x).hypot(a.y - b.y) < 1.0))
+}
+
+test "every cell of the selected building is marked on every layer, and the mark follows the study" {
+  set_time_limit(120s)
+  cells = ["J10", "J11", "J12", "K10", "K11", "K12"].map(it => plan_dot(it))
+  tab = open_small_block()
+  raise_homes(tab, "M10", "M12", 4)
+  expect roof_marks(tab).is_empty()
+  inspect(tab, "K12")
+  for layer in ["Sun hours", "Headroom", "Shadows"] {
+    tab.click(layer)
+    expect are_on(roof_marks(tab), cells)
+      and are_on(roof_marks(tab, ".selected"), [plan_dot("K12")])
+  }
+
+  tab.click("Set up the site")
+  paint(tab, "Take from site", "J10", "J12")
+  expect are_on(roof_marks(tab), cells[3..])
+
+  // On a neighbor's building or bare ground, only the cell is marked.
+  for address in ["J11", "L11"] {
+    inspect(tab, address)
+    expect roof_marks(tab).is_empty() and are_on(roof_marks(tab, ".selected"), [plan_dot(address)])
+  }
+}
+
+test "in 3D each of a building's marks is on its own roof, and one that's behind a tower is faint" {
+  set_time_limit(120s)
+  tab = open_tab("/")
+  inspect_in_3d(tab, "J24", stories: 15)
+  roofs = between("H22", "M26").cells().map(cell => {
+    dot_at(address_of(cell), stories: if between("I23", "K25").has(cell) { 15 } else { 2 })
+  })
+
+  expect are_on(roof_marks(tab), roofs)
+  expect tab.count(css(".behind[data-roof=H23]")) == 1
+  expect tab.count(css(".behind:is([data-roof=J24], [data-roof=L26])")) == 0
+}
+
+test "the glass column reaches as high as the cell could be built" {
+  tab = open_tab("/")
+  inspect_in_3d(tab, "J24", stories: 15)
+  points = tab.attribute(css(".ghost-column polygon:last-child"), "points") else ""
+  levels = points.words().list().filter_map(point => (try point.cut(',').1).to_float())
+  expect ((levels[0] + levels[2]) / 2.0).is_near(dot_at("J24", stories: 30).y, 0.01)
 }
