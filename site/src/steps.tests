@@ -105,6 +105,9 @@ pub fn goals(tab: BrowserTab) -> List<Text> { tab.texts(css(".brief .goal")) }
 
 pub const notice_selector = ":is(.toast, #notices > *)"
 
+pub const unreadable_notice =
+  "The study that was last saved here can't be read, so this is another."
+
 // What the page's notices say, and any of Stet's own, without the × that dismisses each.
 pub fn notices(tab: BrowserTab) -> List<Text> {
   tab.texts(css(notice_selector)).map(text => Text(text.strip_suffix(" ×") else text))

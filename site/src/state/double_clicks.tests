@@ -1,5 +1,5 @@
 import random
-import test_tabs { BrowserTab, css, open_tab, role, wait }
+import test_tabs { BrowserTab, css, role, wait }
 import ../rules/study { Study }
 import ../steps {
   floor_area, open_on_phone, open_wide, plan_dot, point_at, saved_menu, saved_study, scheme,

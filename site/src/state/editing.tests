@@ -1,24 +1,9 @@
-import random
 import test_tabs { BrowserTab, css, open_tab }
 import ../examples { Example }
-import ../rules/samples { at, build }
-import ../rules/study { LeastAreas }
-import ../steps {
-  click, dot_at, drag, enter, inspect_in_3d, saved_study, start_on, store_study, stories_added,
-}
+import ../rules/samples { at }
+import ../steps { click, dot_at, drag, enter, inspect_in_3d, saved_study, start_on, store_study }
 
 with test_tabs
-
-test "a tab that missed another's save doesn't erase it by trying another day" {
-  set_time_limit(120s)
-  tab = open_tab("/")
-  var newer = Example.foundry.study()
-  build(edit newer.plan, "S19", "S19", 5)
-  store_study(tab, newer, is_heard: false)
-  tab.click("Jun")
-  tab.reload()
-  expect stories_added(tab) == 5.0
-}
 
 // Each way that the page has of changing the study.
 type Change =
@@ -98,96 +83,4 @@ test "any change, and then Undo, saves the same whether or not the tab heard of 
     expect outcomes[0][1].plan == newer.plan
     if change == :fill { expect outcomes[1][0].plan.height(at("J24")) == 30 }
   }
-}
-
-fn leave(tab: BrowserTab, way: Str) {
-  match way {
-    "reload" => tab.reload()
-    "close" => tab.close()
-    else => tab.hide()
-  }
-}
-
-test "what's in any text field is saved, however the page is left" {
-  set_time_limit(240s)
-  way = each("reload", "close", "hide")
-  for field in [
-    "Name",
-    "Target",
-    "Least area of park",
-    "Least area of playground",
-    "Least area of yard",
-  ] {
-    tab = open_tab("/")
-    click(tab, dot_at("R13"))
-    expect tab.count(css("input:not([type=range], [type=file]), textarea")) == 5
-    tab.type(field, "42")
-    leave(tab, way)
-  }
-
-  kept = saved_study(open_tab("/"))
-  expect kept.target == 42 and kept.names.get(at("R13")) == "42"
-  expect kept.least_areas == LeastAreas { park: 42, playground: 42, yard: 42 }
-}
-
-test "so is what's in set-up's fields" {
-  set_time_limit(240s)
-  way = each("reload", "close", "hide")
-  for field in ["Title", "Bearing"] {
-    tab = open_tab("/")
-    tab.click("Set up the site")
-    expect tab.count(css(".set-up input")) == 2
-    tab.type(field, "42")
-    leave(tab, way)
-  }
-
-  kept = saved_study(open_tab("/"))
-  expect kept.title == "42" and kept.bearing == 42
-}
-
-data Version { study: Study, was_opened: Bool = false }
-
-test "in any run of changes, Undo and Redo move the day only as they pass to another study" {
-  set_time_limit(240s)
-  tab = open_tab("/")
-  var versions: List<Version> = [Version { study: Example.foundry.study() }], now = 0
-  var dice = random.new(0), studies_passed = 0
-  for turn in 1..=80 {
-    was = copy versions[now].study
-    roll = dice.below(6)
-    if roll == 0 or turn == 1 {
-      tab.type("Day", "{100 + turn}")
-      versions[now].study.day = 100 + turn
-    } else if roll <= 2 {
-      next = if roll == 1 {
-        enter(tab, "Target", "{turn}")
-        Study { ..was, target: turn }
-      } else {
-        example = Example.all[dice.below(Example.all.size)]
-        start_on(tab, example)
-        example.study()
-      }
-
-      if next == was { continue }
-      versions.truncate(now + 1)
-      versions.push(Version { study: next, was_opened: roll == 2 })
-      now += 1
-    } else {
-      to = if roll == 3 { now + 1 } else { now - 1 }
-      if not 0 <= to < versions.size { continue }
-      tab.click(if to > now { "Redo" } else { "Undo" })
-      if versions[max(now, to)].was_opened {
-        studies_passed += 1
-      } else {
-        versions[to].study.day = was.day
-      }
-
-      now = to
-    }
-
-    expect saved_study(tab).day == versions[now].study.day
-    expect saved_study(tab) == versions[now].study
-  }
-
-  expect studies_passed >= 8
 }

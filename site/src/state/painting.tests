@@ -54,15 +54,6 @@ test "a second finger is ignored, and a touch that's interrupted paints nothing"
   expect stories_added(tab) == 0.0 and tab.is_disabled("Undo")
 }
 
-test "a slider's changes are undone together, and the day is left alone" {
-  tab = open_tab("/")
-  tab.type("Latitude", "10")
-  tab.type("Latitude", "20")
-  tab.click("Jun")
-  tab.click("Undo")
-  expect tab.texts(css("#date, #latitude")) == ["June 21", "40.7° N"] and tab.is_disabled("Undo")
-}
-
 test "set-up's tools work by finger and by keyboard, and Shift does the opposite" {
   set_time_limit(120s)
   tab = open_in_plan()

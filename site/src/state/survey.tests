@@ -1,4 +1,4 @@
-import test_tabs { BrowserTab, css, open_tab }
+import test_tabs { BrowserTab, css }
 import ../drawing/camera { Camera, Dot, plan_angle }
 import ../drawing/space { middle_of }
 import ../rules/blame { blames_in }

@@ -5,8 +5,8 @@ import ../rules/plan { Ground }
 import ../rules/study { Study }
 import ../rules/towns { town }
 import ../steps {
-  enter, floor_area, goals, least_areas, open_file, open_in_plan, paint, show_plan, start_on,
-  store_study,
+  click, enter, floor_area, goals, least_areas, open_file, open_in_plan, paint, plan_dot,
+  set_up_wall_and_park, show_plan, start_on, store_study,
 }
 import ../wording { date_text }
 
@@ -16,6 +16,31 @@ fn heading(tab: BrowserTab) -> Text { tab.texts(css(".brief h2")).join("") }
 
 fn areas_to_find(tab: BrowserTab) -> List<Text> {
   goals(tab).filter(goal => goal.contains("m² of") and not goal.contains("floor area"))
+}
+
+test "the brief is met only with both the floor area and the sun" {
+  set_time_limit(120s)
+  tab = open_tab("/")
+  set_up_wall_and_park(tab)
+  tab.type("Least area of park", "36")
+  tab.type("Least area of playground", "0")
+  enter(tab, "Target", "1116")
+  expect tab.is_visible("36 m² of floor area still to find")
+    and tab.texts(css(".brief h2")) == ["The brief"]
+  tab.type("Stories a stroke", "1")
+  click(tab, plan_dot("O18"))
+  expect tab.texts(css(".brief h2")) == ["The brief is met on March 20"]
+  click(tab, plan_dot("O18"))
+  expect tab.texts(css(".brief h2")) == ["The brief"]
+}
+
+test "a target that isn't an area is turned down" {
+  tab = open_tab("/")
+  for mistake in ["-5", "lots", ""] {
+    tab.type("Target", mistake)
+    tab.press("tab")
+    expect tab.is_visible("5,848 m² of floor area still to find") and tab.is_disabled("Undo")
+  }
 }
 
 test "building over the park and the playground doesn't meet the brief" {

@@ -157,12 +157,3 @@ test "names change no floor area, sun or headroom" {
   tab.click("All places")
   expect before.size == 7 and tab.texts(figures) == before
 }
-
-test "a name that's still in its field outlasts a reload" {
-  set_time_limit(120s)
-  tab = open_tab("/")
-  tab.click(css(".place", showing: "Foundry Green"))
-  tab.type("Name", "Ada's Lawn")
-  tab.reload()
-  expect tab.texts(css(".place .name"))[3] == "Ada's Lawn"
-}

@@ -1,4 +1,4 @@
-import test_tabs { BrowserTab, css, open_blank_tab, open_tab, wait }
+import test_tabs { open_blank_tab, open_tab, wait }
 import ../examples { Example }
 import ../rules/study { Study }
 import ../steps { enter, notices, saved_study, store_study }

@@ -1,15 +1,53 @@
 import json
 import random
-import test_tabs { BrowserTab, css, open_tab }
+import test_tabs { css, open_blank_tab, open_tab, role, wait }
 import ../examples { Example }
 import ../rules/study { Study, Target }
+import ../rules/towns { town }
 import ../steps {
-  click, enter, go_back_to, lines_of_schemes, make_scheme, open_file, open_in_plan, open_with_menu,
-  plan_dot, saved_menu, saved_study, scheme, show_plan, start_on, store_menu, store_study,
-  ways_back,
+  click, dot_at, enter, go_back_to, lines_of_schemes, make_scheme, menu_text, notice_selector,
+  open_file, open_in_plan, open_with_menu, plan_dot, saved_menu, saved_study, scheme, show_plan,
+  start_on, store_menu, store_study, stories_added, unreadable_notice, ways_back,
 }
 
 with test_tabs
+
+test "work that an example replaced can be had back after a reload" {
+  set_time_limit(120s)
+  tab = open_tab("/")
+  click(tab, dot_at("S19"))
+  start_on(tab, :blank)
+  tab.reload()
+  tab.click(css("#sites"))
+  tab.click("Back to Foundry Block, 19,224 m²")
+  expect stories_added(tab) == 2.0
+}
+
+test "each study that's been replaced can be had back whole, whatever has become of Undo" {
+  set_time_limit(240s)
+  tab = open_tab("/")
+  towns = List.filled_by(6, seed => town(seed))
+  for turn, study in towns {
+    // It comes from a file or from another tab, and goes for the next file or for an example.
+    if turn % 3 == 0 {
+      store_study(tab, study, is_heard: turn == 0)
+    } else {
+      open_file(tab, json.encode(study))
+    }
+
+    if turn % 3 == 2 { start_on(tab, Example.all[turn % Example.all.size]) }
+  }
+
+  tab.reload()
+  for study in towns {
+    go_back_to(tab, study.title)
+    expect saved_study(tab) == study
+  }
+
+  // The examples weren't worked on, and the open study needs no way back.
+  tab.click(css("#sites"))
+  expect tab.count(role(:menuitem), showing: "Back to") == towns.size - 1
+}
 
 test "going back and forth between two schemes, on other days, leaves one line for each" {
   set_time_limit(240s)
@@ -209,4 +247,97 @@ test "a study that's gone back to while the browser can't save is still there af
   expect tab.texts(css("#sites")) == ["B"]
   tab.reload()
   expect ([saved_study(tab)] + saved_menu(tab)).has(scheme("B"))
+}
+
+const unreadable_in_menu = "A study that was saved in the site menu can't be read."
+
+test "a damaged study leaves the others in the site menu, and can be downloaded" {
+  set_time_limit(240s)
+  tab = open_in_plan()
+  for title in ["A", "B", "C"] { make_scheme(tab, title) }
+  sound = json.encode(scheme("B"))
+  damaged = sound.replace(`"latitude":40.7`, `"latitude":91`)
+  tab.store(
+    :local,
+    "shelf",
+    (tab.stored(:local, "shelf") else "").replace(sound, damaged),
+    is_heard: false,
+  )
+  tab.reload()
+  expect ways_back(tab) == lines_of_schemes(["C", "A"]) and tab.is_visible(unreadable_in_menu)
+  tab.click("Download it")
+  expect tab.downloads()[0].text().contains(damaged)
+
+  show_plan(tab)
+  make_scheme(tab, "D")
+  tab.reload()
+  expect ways_back(tab) == lines_of_schemes(["D", "C", "A"])
+    and not tab.is_visible(unreadable_in_menu)
+}
+
+// Ways to spoil a study's text that leave the menu's as JSON.
+fn spoiled(text: Str) -> List<Text> {
+  [
+    text.replace(`"day":`, `"day":999`),
+    text.replace("open", "pond"),
+    text.replace(`"homes":13`, `"homes":99`),
+    text.replace(`"title":`, `"heading":`),
+    text.replace(`"day":`, `"day":1,"day":`),
+    text.replace(`"names":`, `"names":7,"others":`),
+    "[".repeat(200) + "]".repeat(200),
+    "null",
+  ]
+}
+
+test "whichever of the menu's studies are damaged, and however, the rest stay and all is offered" {
+  set_time_limit(400s)
+  var dice = random.new(0)
+  tab = open_tab("/")
+  for turn in 0..12 {
+    var texts = List<Text>(), sound = List<Study>()
+    count = 1 + dice.below(5)
+    damaged_place = dice.below(count)
+    for place in 0..count {
+      study = scheme("S{turn}.{place}")
+      if place == damaged_place or dice.below(4) == 0 {
+        texts.push(spoiled(json.encode(study))[(turn + place - damaged_place).floor_mod(8)])
+      } else {
+        texts.push(json.encode(study))
+        sound.push(study)
+      }
+    }
+
+    // The damage is there at a reload, or comes from another tab, which this one may not hear.
+    stored = `{"studies": [` + texts.join(", ") + "]}"
+    store_study(tab, scheme("Mine"))
+    tab.store(:local, "shelf", stored, is_heard: turn % 3 == 1)
+    if turn % 3 == 0 { tab.reload() }
+    if turn % 3 != 2 {
+      expect ways_back(tab) == lines_of_schemes(sound.map(it => it.title[..]))
+      expect tab.is_visible(unreadable_in_menu)
+    }
+
+    start_on(tab, :blank)
+    wait(1m)
+    expect saved_menu(tab) == [scheme("Mine")] + sound
+    tab.click("Download it")
+    expect tab.downloads()[turn].text() == stored and not tab.is_visible(unreadable_in_menu)
+  }
+}
+
+test "a menu that can't be read at all is offered too, beside an open study that can't be" {
+  set_time_limit(120s)
+  sound = menu_text([scheme("A")])
+  stored = each(sound[..sound.size / 2], sound.replace("studies", "stud1es"), "[]", `{"studies":5}`)
+  tab = open_blank_tab()
+  tab.store(:local, "study", "?")
+  tab.store(:local, "shelf", stored)
+  tab.visit("/")
+  expect tab.is_visible(unreadable_notice) and tab.is_visible(unreadable_in_menu)
+  expect ways_back(tab).is_empty()
+  for _ in 0..2 {
+    tab.click(css("{notice_selector}:last-of-type button", text: "Download it"))
+  }
+
+  expect tab.downloads().map(it => it.text()).sorted() == [stored, "?"].sorted()
 }

@@ -1,0 +1,81 @@
+import random
+import test_tabs { css, open_tab }
+import ../examples { Example }
+import ../rules/study { Study }
+import ../steps { click, dot_at, enter, floor_area, saved_study, start_on, stories_added }
+
+with test_tabs
+
+test "a slider's changes are undone together, and the day is left alone" {
+  tab = open_tab("/")
+  tab.type("Latitude", "10")
+  tab.type("Latitude", "20")
+  tab.click("Jun")
+  tab.click("Undo")
+  expect tab.texts(css("#date, #latitude")) == ["June 21", "40.7° N"] and tab.is_disabled("Undo")
+}
+
+test "a blank sheet is empty, and Undo brings back the work that it replaced" {
+  tab = open_tab("/")
+  click(tab, dot_at("S19"))
+  start_on(tab, :blank)
+  expect floor_area(tab) == "0 m²" and tab.is_visible("No place is protected yet")
+  tab.click("Undo")
+  expect stories_added(tab) == 2.0
+}
+
+test "Undo brings back the day of the study that was replaced" {
+  tab = open_tab("/")
+  tab.click("Dec")
+  start_on(tab, :blank)
+  expect tab.texts(css("#date")) == ["March 20"]
+  tab.click("Undo")
+  expect tab.texts(css("#sites, #date")) == ["Foundry Block", "December 21"]
+}
+
+data Version { study: Study, was_opened: Bool = false }
+
+test "in any run of changes, Undo and Redo move the day only as they pass to another study" {
+  set_time_limit(240s)
+  tab = open_tab("/")
+  var versions: List<Version> = [Version { study: Example.foundry.study() }], now = 0
+  var dice = random.new(0), studies_passed = 0
+  for turn in 1..=80 {
+    was = copy versions[now].study
+    roll = dice.below(6)
+    if roll == 0 or turn == 1 {
+      tab.type("Day", "{100 + turn}")
+      versions[now].study.day = 100 + turn
+    } else if roll <= 2 {
+      next = if roll == 1 {
+        enter(tab, "Target", "{turn}")
+        Study { ..was, target: turn }
+      } else {
+        example = Example.all[dice.below(Example.all.size)]
+        start_on(tab, example)
+        example.study()
+      }
+
+      if next == was { continue }
+      versions.truncate(now + 1)
+      versions.push(Version { study: next, was_opened: roll == 2 })
+      now += 1
+    } else {
+      to = if roll == 3 { now + 1 } else { now - 1 }
+      if not 0 <= to < versions.size { continue }
+      tab.click(if to > now { "Redo" } else { "Undo" })
+      if versions[max(now, to)].was_opened {
+        studies_passed += 1
+      } else {
+        versions[to].study.day = was.day
+      }
+
+      now = to
+    }
+
+    expect saved_study(tab).day == versions[now].study.day
+    expect saved_study(tab) == versions[now].study
+  }
+
+  expect studies_passed >= 8
+}
