@@ -16,7 +16,10 @@ test "the shadows that are drawn are the ones that are counted" (
   expect disputed_cells(scattered(towers, []).heights(), F64(degrees), day, bearing, pick) == []
 }
 
-test "they are in a town too, out to the grid's edges" (seed: u32, pick: u8) {
+test "in a town, the shadows that are drawn are the ones that are counted, out to the grid's edges" (
+  seed: u32,
+  pick: u8,
+) {
   set_time_limit(120s)
   study = town(seed)
   expect disputed_cells(study.plan.heights(), study.latitude, study.day, study.bearing, pick) == []

@@ -18,7 +18,10 @@ test "a building's blame is what's found by standing it alone, and by tearing it
   expect blames_in(study, cells) == blames_by_demolition(study, cells)
 }
 
-test "in a town, the neighbors are blamed in the same way" (seed: u32, pick: u8) {
+test "in a town, a neighbor's blame is what's found by standing it alone, and by tearing it down" (
+  seed: u32,
+  pick: u8,
+) {
   set_time_limit(120s)
   study = town(seed)
   places = model.places(study)

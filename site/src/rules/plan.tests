@@ -38,7 +38,7 @@ test "a saved plan that has a building on a park is refused" {
   expect json.try_decode<Plan>(saved.replace("open", "park")) is none
 }
 
-test "so is one that has a story off the site, a neighbor on it, a tower too high or a cell missing" {
+test "a saved plan is refused for a story off the site, a neighbor on it, a tower too high or a missing cell" {
   var plan = Plan(between("A1", "A1"))
   plan.raise(0, :homes, 3)
   plan.surround(1, :open, 5)

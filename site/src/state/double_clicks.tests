@@ -123,7 +123,7 @@ test "on any control that goes when it's pressed, a double click or tap does jus
   }
 }
 
-test "a press that comes a moment later acts on what has come under the pointer" {
+test "a press that comes over half a second after a click acts on what has come under the pointer" {
   set_time_limit(120s)
   is_finger = each(false, true)
   tab = open_wide()

@@ -213,7 +213,7 @@ fn figures(tab: BrowserTab) -> List<Text> {
   tab.texts(css("#building-headroom b, #cell-headroom b"))
 }
 
-test "a name that's still being typed is taken, and the fill goes ahead only if it joins nothing" {
+test "a building's fill takes a name that's still being typed, and goes ahead only if that joins nothing" {
   set_time_limit(120s)
   (name, hand) = (each("Ash House", "Oak House"), each(Hand.mouse, Hand.finger))
   tab = open_small_block()

@@ -100,7 +100,7 @@ test "switching modes drops another finger's stroke, and brings back that mode's
   expect tab.attribute("Take from site", "aria-pressed") == "true"
 }
 
-test "in set-up too, a stroke that changes nothing says why" {
+test "in set-up, a stroke that changes nothing says why" {
   set_time_limit(120s)
   tab = open_in_plan()
   tab.click("Set up the site")

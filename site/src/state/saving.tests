@@ -56,7 +56,7 @@ test "a saved study that can't be read isn't swapped for an example without a wo
   expect tab.is_visible(unreadable_notice)
 }
 
-test "whatever can't be read, and whenever it comes, it can be downloaded even after a stroke" {
+test "a saved study that can't be read can be downloaded, whenever it comes and even after a stroke" {
   set_time_limit(240s)
   sound = json.encode(Example.foundry.study())
   damaged = [sound[..sound.size / 2], sound.replace("open", "pond"), "[]"]

@@ -325,7 +325,7 @@ test "whichever of the menu's studies are damaged, and however, the rest stay an
   }
 }
 
-test "a menu that can't be read at all is offered too, beside an open study that can't be" {
+test "when neither the site menu nor the open study can be read, both are offered as downloads" {
   set_time_limit(120s)
   sound = menu_text([scheme("A")])
   stored = each(sound[..sound.size / 2], sound.replace("studies", "stud1es"), "[]", `{"studies":5}`)

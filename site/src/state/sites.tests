@@ -54,7 +54,7 @@ test "a study from before there were least areas is read as it was, and asks for
   expect json.try_decode<Study>(old_text(study)) == Study { ..study, least_areas: LeastAreas {} }
 }
 
-test "such a study opens from a file, from the browser and from the site menu" {
+test "a study from before there were least areas opens from a file, from the browser and from the site menu" {
   set_time_limit(120s)
   var study = Example.foundry.study()
   lay(edit study.plan, "K12", "S19", :open)

@@ -44,7 +44,7 @@ test "what's in any text field is saved, however the page is left" {
   expect kept.least_areas == LeastAreas { park: 42, playground: 42, yard: 42 }
 }
 
-test "so is what's in set-up's fields" {
+test "what's in set-up's fields is saved, however the page is left" {
   set_time_limit(240s)
   way = each("reload", "close", "hide")
   for field in ["Title", "Bearing"] {

@@ -24,7 +24,7 @@ test "a refused bearing, target or least area says what's allowed, and leaves th
   }
 }
 
-test "the ends of each range are taken with no notice, and so is a number with commas" {
+test "a bearing or a target at either end of its range is taken with no notice, even with commas" {
   set_time_limit(120s)
   tab = open_tab("/")
   tab.click("Set up the site")

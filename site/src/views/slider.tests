@@ -96,7 +96,7 @@ test "no swipe that scrolls the page moves any slider, or touches what's saved, 
   }
 }
 
-test "after such a swipe, a tap, a drag, the mouse and the keys each still set any slider" {
+test "a tap, a drag, the mouse and the keys each set any slider, even after a swipe from it" {
   set_time_limit(400s)
   tab = open_with_redo()
   for slider in sliders {
