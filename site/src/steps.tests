@@ -225,6 +225,12 @@ pub fn open_wide() -> BrowserTab {
   tab
 }
 
+pub fn open_wide_in_plan() -> BrowserTab {
+  tab = open_wide()
+  show_plan(tab)
+  tab
+}
+
 pub fn open_on_phone() -> BrowserTab {
   tab = open_blank_tab()
   tab.add_touch_screen()

@@ -1,5 +1,8 @@
 import test_tabs { css, open_tab, role }
-import ../steps { click, dot_at, point_at, stories_added }
+import ../steps {
+  click, dot_at, floor_area, height_limit, notices, open_wide_in_plan, plan_dot, point_at, start_on,
+  stories_added,
+}
 
 with test_tabs
 
@@ -30,6 +33,28 @@ test "the keyboard can inspect and paint, and a stroke that's left open is dropp
   expect stories_added(tab) == 9.0
   tab.press("tab")
   expect stories_added(tab) == 6.0
+}
+
+test "the keys choose the tool, the layer and the view, and keep a stroke from 1 to 30 stories" {
+  set_time_limit(120s)
+  stories = css(".toolbox output")
+  tab = open_wide_in_plan()
+  start_on(tab, :blank)
+  for _ in 0..3 { tab.press_in(css("#model"), "[") }
+  expect tab.texts(stories) == ["1 story"]
+  tab.type("Stories a stroke", "29")
+  for _ in 0..2 { tab.press_in(css("#model"), "]") }
+  expect tab.texts(stories) == ["30 stories"]
+
+  for key in ["s", "3"] { tab.press(key) }
+  expect tab.attribute(role(:tab, "Headroom"), "aria-selected") == "true"
+  for _ in 0..2 { click(tab, plan_dot("J10")) }
+  expect tab.texts(css(".uses div"))[2] == "Shops 1,080 m²" and notices(tab).has(height_limit)
+  tab.click("Undo")
+  expect floor_area(tab) == "0 m²"
+
+  tab.press_in(css("#model"), "v")
+  expect tab.attribute("3D", "aria-pressed") == "true"
 }
 
 test "typing a name doesn't run shortcuts" {

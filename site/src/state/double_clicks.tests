@@ -2,8 +2,8 @@ import random
 import test_tabs { BrowserTab, css, role, wait }
 import ../rules/study { Study }
 import ../steps {
-  floor_area, open_on_phone, open_wide, plan_dot, point_at, saved_menu, saved_study, scheme,
-  show_plan, start_on, store_menu, store_study, stories_added, tap,
+  floor_area, open_on_phone, open_wide, open_wide_in_plan, plan_dot, point_at, saved_menu,
+  saved_study, scheme, show_plan, start_on, store_menu, store_study, stories_added, tap,
 }
 
 with test_tabs
@@ -20,8 +20,7 @@ test "a double click on a place opens its details, and leaves its minimum" {
 
 test "a double click in the site menu builds nothing, and one on the model is two strokes" {
   set_time_limit(120s)
-  tab = open_wide()
-  show_plan(tab)
+  tab = open_wide_in_plan()
   tab.click(css("#sites"))
   tab.double_click("Blank sheet")
   expect floor_area(tab) == "0 m²"
@@ -135,8 +134,7 @@ test "a press that comes over half a second after a click acts on what has come 
 
 test "quick presses on one control all count, and so do two quick taps on the model" {
   set_time_limit(120s)
-  tab = open_wide()
-  show_plan(tab)
+  tab = open_wide_in_plan()
   for _ in 0..2 { tap(tab, plan_dot("K10")) }
 
   expect stories_added(tab) == 4.0

@@ -7,16 +7,32 @@ import ../rules/samples { at, build }
 import ../rules/study { Study }
 import ../rules/sun { Bearing }
 import ../steps {
-  Hand, details_headings, enter, fill_buttons, floor_area, headroom_of_building, headroom_of_cell,
-  height_limit, inspect, notices, open_in_plan, open_small_block, open_with_menu, paint, plan_dot,
-  put_finger, raise_homes, saved_study, schoolyard, set_up_wall_and_park, show_plan, small_block,
-  start_on, store_study, stories_added, stories_on, tap,
+  Hand, details_headings, enter, fill_buttons, floor_area, goals, headroom_of_building,
+  headroom_of_cell, height_limit, inspect, notices, open_in_plan, open_small_block,
+  open_wide_in_plan, open_with_menu, paint, plan_dot, put_finger, raise_homes, saved_study,
+  schoolyard, set_up_wall_and_park, show_plan, small_block, start_on, store_study, stories_added,
+  stories_on, tap,
 }
 
 with test_tabs
 
 const building_out_of_date = "The building's headroom has just changed, so nothing was built."
 const cell_out_of_date = "The cell's headroom has just changed, so nothing was built."
+
+// This is README.md's example.
+test "filling a new building brings the floor area nearer the target, and leaves every place its sun" {
+  set_time_limit(120s)
+  tab = open_wide_in_plan()
+  paint(tab, "Raise homes", "K10", "L11")
+  expect floor_area(tab) == "19,440 m²"
+  inspect(tab, "L11")
+  expect headroom_of_building(tab)
+    == "This building could take 11 stories more, or 1,584 m². {schoolyard}"
+  tab.click("Fill the building with homes")
+  expect floor_area(tab) == "21,024 m²"
+  expect goals(tab)
+    == ["3,976 m² of floor area still to find", "Every place has its minimum of sun"]
+}
 
 test "filling a cell's headroom keeps every minimum, and one story more doesn't" {
   set_time_limit(120s)

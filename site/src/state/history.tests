@@ -1,8 +1,11 @@
 import random
-import test_tabs { css, open_tab }
+import test_tabs { BrowserTab, css, open_tab }
 import ../examples { Example }
 import ../rules/study { Study }
-import ../steps { click, dot_at, enter, floor_area, saved_study, start_on, stories_added }
+import ../steps {
+  click, dot_at, enter, floor_area, open_wide, open_wide_in_plan, saved_study, start_on,
+  stories_added,
+}
 
 with test_tabs
 
@@ -13,6 +16,40 @@ test "a slider's changes are undone together, and the day is left alone" {
   tab.click("Jun")
   tab.click("Undo")
   expect tab.texts(css("#date, #latitude")) == ["June 21", "40.7° N"] and tab.is_disabled("Undo")
+}
+
+// What the sliders show for parks, playgrounds and yards.
+fn minimums(tab: BrowserTab) -> List<Text> { tab.texts(css(".minimum output")) }
+
+test "a slider's changes are one step across a change of day, and not across another slider's" {
+  set_time_limit(120s)
+  tab = open_wide_in_plan()
+  for minutes in ["400", "300"] { tab.type("Parks need", minutes) }
+  tab.click("Jun")
+  tab.type("Parks need", "200")
+  tab.type("Yards need", "100")
+  tab.type("Parks need", "60")
+
+  for (parks, yards) in [
+    ("3 h 20 min", "1 h 40 min"),
+    ("3 h 20 min", "5 h 30 min"),
+    ("8 h 10 min", "5 h 30 min"),
+  ] {
+    tab.click("Undo")
+    expect minimums(tab) == [parks, "8 h 40 min", yards]
+  }
+
+  expect tab.is_disabled("Undo") and tab.texts(css("#date")) == ["June 21"]
+}
+
+test "Undo goes back just 200 steps" {
+  set_time_limit(400s)
+  tab = open_wide()
+  start_on(tab, :blank)
+  tab.reload()
+  for target in 1..=201 { enter(tab, "Target", "{target}") }
+  for _ in 0..200 { tab.click("Undo") }
+  expect tab.is_disabled("Undo") and tab.value("Target") == "1"
 }
 
 test "a blank sheet is empty, and Undo brings back the work that it replaced" {

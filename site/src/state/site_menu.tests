@@ -5,9 +5,10 @@ import ../examples { Example }
 import ../rules/study { Study, Target }
 import ../rules/towns { town }
 import ../steps {
-  click, dot_at, enter, go_back_to, lines_of_schemes, make_scheme, menu_text, notice_selector,
-  open_file, open_in_plan, open_with_menu, plan_dot, saved_menu, saved_study, scheme, show_plan,
-  start_on, store_menu, store_study, stories_added, unreadable_notice, ways_back,
+  click, dot_at, enter, floor_area, go_back_to, lines_of_schemes, make_scheme, menu_text,
+  notice_selector, open_file, open_in_plan, open_wide_in_plan, open_with_menu, plan_dot, saved_menu,
+  saved_study, scheme, show_plan, start_on, store_menu, store_study, stories_added,
+  unreadable_notice, ways_back,
 }
 
 with test_tabs
@@ -91,6 +92,21 @@ test "with ten studies in the menu, going back loses none, and nor do its Undo a
   tab.reload()
   expect tab.texts(css("#sites, #floor-area")) == ["Foundry Block", "19,224 m²"]
   expect ways_back(tab).sorted() == all_ten.sorted()
+}
+
+test "an example drops the oldest of eleven studies from the menu, and Undo doesn't bring it back" {
+  set_time_limit(240s)
+  tab = open_wide_in_plan()
+  for number in 0..10 { make_scheme(tab, "S{number}") }
+  nine = List.filled_by(9, place => "S{9 - place}, 19,224 m²")
+
+  click(tab, plan_dot("L11"))
+  start_on(tab, :blank)
+  expect ways_back(tab) == ["Foundry Block, 19,224 m²"] + nine
+  tab.click("Undo")
+  expect floor_area(tab) == "19,224 m²" and ways_back(tab) == nine
+  tab.click("Redo")
+  expect floor_area(tab) == "0 m²" and ways_back(tab) == ["Foundry Block, 19,224 m²"] + nine
 }
 
 type Arrival = edit_of(target: Int) | from_menu | from_elsewhere

@@ -6,7 +6,9 @@ import ../examples { Example }
 import ../rules/samples { build, lay }
 import ../rules/study { LeastAreas }
 import ../rules/towns { town }
-import ../steps { click, dot_at, least_areas, stories_added }
+import ../steps {
+  click, dot_at, floor_area, least_areas, notices, open_wide_in_plan, plan_dot, stories_added,
+}
 
 with test_tabs
 
@@ -22,6 +24,22 @@ test "a downloaded study opens again, and a damaged one changes nothing" {
   expect tab.is_visible("That file isn't a study from this page.") and stories_added(tab) == 0.0
   steps.open_file(tab, file.text())
   expect stories_added(tab) == 2.0
+}
+
+test "a file of 2,000,000 bytes opens, and one of a byte more is refused" {
+  set_time_limit(120s)
+  tab = open_wide_in_plan()
+  click(tab, plan_dot("K10"))
+  tab.click("Download")
+  text = tab.downloads()[0].text()
+  tab.click("Undo")
+
+  steps.open_file(tab, text + " ".repeat(2_000_001 - text.size))
+  expect notices(tab) == ["That file isn't a study from this page."]
+  expect floor_area(tab) == "19,152 m²"
+  steps.open_file(tab, text + " ".repeat(2_000_000 - text.size))
+  expect notices(tab).has("Opened Foundry Block. Undo brings back what you had.")
+  expect floor_area(tab) == "19,224 m²"
 }
 
 // A study's text as the page wrote it while a site had to be a rectangle. At first there were no

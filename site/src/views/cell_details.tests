@@ -2,10 +2,22 @@ import test_tabs { css, open_tab }
 import ../steps {
   click, details_headings, dot_at, enter, fill_buttons, floor_area, headroom_of_building,
   headroom_of_cell, height_limit, inspect, inspect_in_3d, open_in_plan, open_small_block,
-  raise_homes, schoolyard, stories_on,
+  open_wide_in_plan, raise_homes, schoolyard, stories_on,
 }
 
 with test_tabs
+
+test "a street has its sun and no headroom, and open ground on the site has both" {
+  set_time_limit(120s)
+  facts = css(".details .name, #facts")
+  tab = open_wide_in_plan()
+  inspect(tab, "F10")
+  expect tab.texts(facts) == ["Street at F10", "It gets 2 h of sun on March 20."]
+  expect details_headings(tab).is_empty()
+  inspect(tab, "K10")
+  expect tab.texts(facts) == ["Open ground at K10", "It gets 6 h of sun on March 20."]
+  expect headroom_of_cell(tab) == "By itself, this cell could take 13 stories more. {schoolyard}"
+}
 
 test "a neighbor has no headroom to fill" {
   tab = open_tab("/")
