@@ -7,15 +7,15 @@ import ./rules/brush { Stroke }
 import ./rules/building_room
 import ./rules/findings
 import ./rules/headroom
+import ./rules/menu { Menu }
 import ./rules/plan { Plan }
-import ./rules/shelf { Shelf }
 import ./state/commands
 import ./state/double_clicks
-import ./state/editing
 import ./state/filling
 import ./state/layers
 import ./state/painting
 import ./state/scrolling
+import ./state/sites
 import ./views/brief { Brief }
 import ./views/help { Help }
 import ./views/inspector { Inspector }
@@ -50,7 +50,7 @@ claim never uses Plan.lower except [Stroke.painted_on]
 claim never uses Plan.lay except [Stroke.painted_on, Example.study]
 
 // Only an example or a file can push a study out of the site menu.
-claim never uses Shelf.keep_latest_ten except [editing.replace_with]
+claim never uses Menu.keep_latest_ten except [sites.start_on]
 
 fn listen() {
   double_clicks.listen()

@@ -5,9 +5,9 @@ import ./drawing/camera { Angle, Camera, Dot, model_angle, plan_angle }
 import ./drawing/colors { Color }
 import ./drawing/space { middle_of }
 import ./examples { Example }
+import ./rules/menu { Menu }
 import ./rules/plan { Plan }
 import ./rules/samples { at, between, build }
-import ./rules/shelf { Shelf }
 import ./rules/study { Study }
 
 pub const culprit_rows = css(".culprits tbody tr:has(.culprit-name)")
@@ -215,8 +215,7 @@ pub fn open_with_menu(study: Study, menu: List<Study>) -> BrowserTab {
 }
 
 pub fn saved_menu(tab: BrowserTab) -> List<Study> {
-  json.try_decode<Shelf>(tab.stored(:local, "shelf") else "")?.studies
-    else panic("no menu is saved")
+  json.try_decode<Menu>(tab.stored(:local, "shelf") else "")?.studies else panic("no menu is saved")
 }
 
 pub fn open_wide() -> BrowserTab {

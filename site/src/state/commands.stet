@@ -1,7 +1,7 @@
 // The keyboard's shortcuts.
 import widgets/shortcuts { Command }
 import ../rules/brush { Paint }
-import ./editing
+import ./history
 import ./layers { Layer }
 import ./painting
 import ./pointing
@@ -55,8 +55,8 @@ fn perform(chosen: Action) {
     :add_stories(more) => painting.choose_stories(painting.stories + more)
     :choose_layer(layer) => layers.choose(layer)
     :switch_view => if viewing.is_plan { viewing.show_model() } else { viewing.show_plan() }
-    :undo => if not was_painting { editing.step_back() }
-    :redo => editing.step_forward()
+    :undo => if not was_painting { history.step_back() }
+    :redo => history.step_forward()
     :back_out => if not was_painting { selection.select(none) }
     :help => show_help(true)
   }

@@ -70,19 +70,20 @@ test "Undo brings back the day of the study that was replaced" {
   expect tab.texts(css("#sites, #date")) == ["Foundry Block", "December 21"]
 }
 
-data Version { study: Study, was_opened: Bool = false }
+// A version of the study, as the page should have it.
+data Expected { study: Study, was_opened: Bool = false }
 
 test "in any run of changes, Undo and Redo move the day only as they pass to another study" {
   set_time_limit(240s)
   tab = open_tab("/")
-  var versions: List<Version> = [Version { study: Example.foundry.study() }], now = 0
+  var expected: List<Expected> = [Expected { study: Example.foundry.study() }], now = 0
   var dice = random.new(0), studies_passed = 0
   for turn in 1..=80 {
-    was = copy versions[now].study
+    was = copy expected[now].study
     roll = dice.below(6)
     if roll == 0 or turn == 1 {
       tab.type("Day", "{100 + turn}")
-      versions[now].study.day = 100 + turn
+      expected[now].study.day = 100 + turn
     } else if roll <= 2 {
       next = if roll == 1 {
         enter(tab, "Target", "{turn}")
@@ -94,24 +95,24 @@ test "in any run of changes, Undo and Redo move the day only as they pass to ano
       }
 
       if next == was { continue }
-      versions.truncate(now + 1)
-      versions.push(Version { study: next, was_opened: roll == 2 })
+      expected.truncate(now + 1)
+      expected.push(Expected { study: next, was_opened: roll == 2 })
       now += 1
     } else {
       to = if roll == 3 { now + 1 } else { now - 1 }
-      if not 0 <= to < versions.size { continue }
+      if not 0 <= to < expected.size { continue }
       tab.click(if to > now { "Redo" } else { "Undo" })
-      if versions[max(now, to)].was_opened {
+      if expected[max(now, to)].was_opened {
         studies_passed += 1
       } else {
-        versions[to].study.day = was.day
+        expected[to].study.day = was.day
       }
 
       now = to
     }
 
-    expect saved_study(tab).day == versions[now].study.day
-    expect saved_study(tab) == versions[now].study
+    expect saved_study(tab).day == expected[now].study.day
+    expect saved_study(tab) == expected[now].study
   }
 
   expect studies_passed >= 8

@@ -6,6 +6,7 @@ import ../rules/plan { Plan }
 import ../rules/toolkit { Toolkit }
 import ../wording { crossing_text, empty_site_text }
 import ./editing
+import ./saving
 import ./selection
 
 pub var toolkit = Toolkit()
@@ -41,8 +42,8 @@ pub fn finish_stroke() {
   finished = @stroke.take() else return
   if is_click_on_place(finished) { return selection.select(finished.start) }
 
-  painted = finished.painted_on(editing.study.plan)
-  if painted != editing.study.plan {
+  painted = finished.painted_on(saving.study.plan)
+  if painted != saving.study.plan {
     gain = editing.paint(finished)
     if finished.brush.paint.moves_line() and gain != 0 { toasts.show(crossing_text(gain)) }
   } else if why_nothing_changed(finished, painted) is some(reason) {
@@ -53,7 +54,7 @@ pub fn finish_stroke() {
 // A click on a protected place inspects it, unless the brush would turn it into something else,
 // or move the line.
 fn is_click_on_place(finished: Stroke) -> Bool {
-  plan = editing.study.plan
+  plan = saving.study.plan
   ground = plan.ground[finished.start]
   loaded = finished.brush.paint
   would_change = match loaded {

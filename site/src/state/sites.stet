@@ -3,27 +3,35 @@ import browser
 import json
 import widgets/toasts
 import ../rules/study { Study }
-import ./editing
+import ./history
 import ./pointing
+import ./saving
 import ./selection
+import ./site_menu
 
 // A study's file is under a tenth of this.
 const most_file_bytes = 2_000_000
 
+// Opens an example or a file.
 pub fn start_on(study: Study) {
   leave_for(study)
-  editing.replace_with(study)
+  left = saving.change(it => it = study)
+  if left != study {
+    history.record_opening(left, site_menu.swap_and_keep_ten(left))
+  }
 }
 
-pub fn go_back_to(study: Study) {
-  leave_for(study)
-  editing.go_back_to(study)
+pub fn go_back_to(listed: Study) {
+  leave_for(listed)
+  study = site_menu.latest_of(listed)
+  left = saving.change(it => it = study)
+  if left != study { history.record_opening(left, site_menu.swap(left)) }
 }
 
 fn leave_for(study: Study) {
   pointing.cancel()
   selection.select(none)
-  if (Study { ..study, day: editing.study.day }) != editing.study {
+  if (Study { ..study, day: saving.study.day }) != saving.study {
     toasts.show("Opened {study.title}. Undo brings back what you had.")
   }
 }
@@ -40,24 +48,24 @@ pub action open_file(file: File) {
 }
 
 pub fn download() {
-  Files.download(File([json.encode(editing.study)], "{editing.study.title}.json"))
+  Files.download(File([json.encode(saving.study)], "{saving.study.title}.json"))
 }
 
 task watch_for_unreadable {
-  run while editing.is_unreadable
+  run while saving.is_unreadable
 
   offer_unreadable(
     "The study that was last saved here can't be read, so this is another.",
-    File([editing.saved_text() else return], "Unreadable study.json"),
+    File([saving.saved_text() else return], "Unreadable study.json"),
   )
 }
 
 task watch_for_damaged_menu {
-  restart on editing.damaged_menu_text
+  restart on site_menu.damaged_text
 
   offer_unreadable(
     "A study that was saved in the site menu can't be read.",
-    File([editing.damaged_menu_text else return], "Unreadable site menu.json"),
+    File([site_menu.damaged_text else return], "Unreadable site menu.json"),
   )
 }
 

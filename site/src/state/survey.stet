@@ -6,11 +6,11 @@ import ../rules/shade { sun_map }
 import ../rules/study { Study }
 import ../rules/sun { minutes_per_ray, rays_of }
 import ../rules/verdict { verdict_of }
-import ./editing
 import ./painting
+import ./saving
 
 // The study as it would be if the stroke ended now.
-pub live study = with_stroke(editing.study, painting.stroke)
+pub live study = with_stroke(saving.study, painting.stroke)
 pub live plan = @study.plan
 pub live latitude = @study.latitude
 pub live bearing = @study.bearing

@@ -4,8 +4,8 @@ import ../drawing/shadows { Shadow }
 import ../drawing/space { Point, blocks_of }
 import ../rules/grid { whole_grid }
 import ../rules/plan { Plan }
-import ./editing
 import ./painting
+import ./saving
 import ./survey
 
 const glide_milliseconds = 350.0
@@ -19,7 +19,7 @@ pub var is_zoomed = false
 
 // It leaves out the stroke that's under way, so the view holds still during one. In set-up, any
 // cell may get a tower.
-live framed = if painting.is_setting_up { Plan(whole_grid) } else { editing.study.plan }
+live framed = if painting.is_setting_up { Plan(whole_grid) } else { saving.study.plan }
 pub live lens = Camera(@angle, @framed)
 pub live is_plan = @goal.tilt == plan_angle.tilt
 

@@ -3,7 +3,7 @@ import ../rules/places { Place }
 import ../rules/shade { is_sunlit }
 import ../rules/sun { Day, minutes_per_ray, rays_of }
 import ../state/daytime
-import ../state/editing
+import ../state/saving
 import ../state/survey
 import ../wording { clock_text, date_text, hours_text, months }
 
@@ -56,7 +56,7 @@ pub view DayChart(place: Place) {
 
 pub view YearChart(place: Place) {
   // Twelve days are too slow to follow a stroke, so this waits for it to end.
-  live plan = editing.study.plan
+  live plan = saving.study.plan
   live heights = @plan.heights()
   live monthly_rays =
     the_21st_of_each_month.map(day => rays_of(survey.latitude, day, survey.bearing))

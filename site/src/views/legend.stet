@@ -3,10 +3,10 @@ import ../drawing/colors { Color, HeadroomBand, sun_colors }
 import ../rules/areas { floor_area }
 import ../rules/grid { Cell, address_of }
 import ../rules/plan { Use }
-import ../state/editing
 import ../state/layers
 import ../state/painting
 import ../state/pointing
+import ../state/saving
 import ../state/survey
 import ../wording { hours_text, stories_text }
 import ./swatch { Swatch }
@@ -64,7 +64,7 @@ fn hint() -> Text {
 }
 
 fn describe_stroke() -> Text {
-  gain = floor_area(survey.plan) - floor_area(editing.study.plan)
+  gain = floor_area(survey.plan) - floor_area(saving.study.plan)
   if gain == 0 { return "No change in floor area" }
   "{if gain > 0 { "Adding" } else { "Removing" }} {gain.abs().with_commas()} m²"
 }

@@ -5,6 +5,7 @@ import ../rules/study { is_too_long, most_title_chars }
 import ../rules/sun { most_bearing }
 import ../state/editing
 import ../state/painting
+import ../state/saving
 import ./number_field { NumberField }
 
 pub view SetUpBar() {
@@ -12,14 +13,14 @@ pub view SetUpBar() {
     <h2><Icon name={icons.land_plot}/>"Setting up the site"</h2>
     <label class="title">
       "Title"
-      <input value={editing.study.title} on.change={retitle(value)}/>
+      <input value={saving.study.title} on.change={retitle(value)}/>
     </label>
     <label data-tip="The direction that row A's side faces, clockwise from north">
       "Bearing"
       <NumberField
         class="degrees"
         label="Bearing"
-        number={editing.study.bearing}
+        number={saving.study.bearing}
         most={most_bearing}
         on.enter={editing.set_bearing(value)}
       />

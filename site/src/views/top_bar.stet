@@ -4,22 +4,24 @@ import uploads
 import widgets/menus
 import ../examples { Example }
 import ../rules/areas { floor_area }
-import ../state/editing
+import ../state/history
 import ../state/painting
+import ../state/saving
+import ../state/site_menu
 import ../state/sites
 
 pub view SiteMenu() {
   <menus.Menu id="sites" popup_label="Start over on">
     view label() {
       <Icon name={icons.map_pin}/>
-      <span class="study-title" class.steady={painting.is_setting_up}>{editing.study.title}</span>
+      <span class="study-title" class.steady={painting.is_setting_up}>{saving.study.title}</span>
       <Icon name={icons.chevron_down}/>
     }
     for example in Example.all {
       <menus.MenuItem on.click={sites.start_on(example.study())}>{example.label}</menus.MenuItem>
     }
-    if not editing.earlier_studies.is_empty() { <hr/> }
-    for index, study in editing.earlier_studies key index {
+    if not site_menu.studies.is_empty() { <hr/> }
+    for index, study in site_menu.studies key index {
       <menus.MenuItem on.click={sites.go_back_to(study)}>
         "Back to {study.title}, {floor_area(study.plan).with_commas()} m²"
       </menus.MenuItem>
@@ -48,8 +50,8 @@ pub view History() {
       class="ghost icon"
       aria-label="Undo"
       data-tip="Undo"
-      disabled={not editing.can_undo}
-      on.click={editing.step_back()}
+      disabled={not history.can_undo}
+      on.click={history.step_back()}
     >
       <Icon name={icons.undo_2}/>
     </button>
@@ -57,8 +59,8 @@ pub view History() {
       class="ghost icon"
       aria-label="Redo"
       data-tip="Redo"
-      disabled={not editing.can_redo}
-      on.click={editing.step_forward()}
+      disabled={not history.can_redo}
+      on.click={history.step_forward()}
     >
       <Icon name={icons.redo_2}/>
     </button>

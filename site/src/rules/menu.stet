@@ -1,28 +1,28 @@
-// The studies that have made way for others, with the latest first.
+// The site menu's studies, which have made way for others, with the latest first.
 import json { Json }
 import ./study { Study }
 
 // A study takes some 40 KB, and the browser has room for 5 MB.
 const most_studies = 10
 
-// `damaged_text` is what the shelf was read from, if any of that couldn't be read.
-pub type Shelf { pub readonly studies: List<Study> = [], pub readonly damaged_text: Text? = none }
+// `damaged_text` is what the menu was read from, if any of that couldn't be read.
+pub type Menu { pub readonly studies: List<Study> = [], pub readonly damaged_text: Text? = none }
 
-pub Shelf is Json {
+pub Menu is Json {
   is_saved = true
   skip damaged_text
 }
 
-pub fn Shelf.new() -> Shelf { Shelf {} }
+pub fn Menu.new() -> Menu { Menu {} }
 
 // A damaged study takes no other with it.
-pub fn read_shelf(text: Str) -> Shelf? {
-  // Text that has lost its list would read as an empty shelf.
-  if json.try_decode<Shelf>(text) is some(whole) and not whole.studies.is_empty() { return whole }
+pub fn read_menu(text: Str) -> Menu? {
+  // Text that has lost its list would read as an empty menu.
+  if json.try_decode<Menu>(text) is some(whole) and not whole.studies.is_empty() { return whole }
 
-  texts = texts_of_studies(text) catch _ { return Shelf { damaged_text: text } }
+  texts = texts_of_studies(text) catch _ { return Menu { damaged_text: text } }
   studies = texts.filter_map(it => json.try_decode<Study>(it))
-  Shelf { studies, damaged_text: if studies.size < texts.size { text } else { none } }
+  Menu { studies, damaged_text: if studies.size < texts.size { text } else { none } }
 }
 
 fn texts_of_studies(text: Str) -> List<Text> {
@@ -30,13 +30,15 @@ fn texts_of_studies(text: Str) -> List<Text> {
   outline.at("studies").list(it => Text(it.raw().text()))
 }
 
-// Whether a swap took a study off the shelf, and whether it added one.
-pub data Swap { took: Bool = false, added: Bool = false }
+// What a swap did: whether the study that was opened came out of the menu, and whether the one that
+// was left is new to it.
+pub data Swap { took_opened: Bool, added_left: Bool }
 
-pub fn Swap.reversed(self) -> Swap { Swap { took: @added, added: @took } }
+// Undo opens the study that was left, and leaves the one that was opened.
+pub fn Swap.reversed(self) -> Swap { Swap { took_opened: @added_left, added_left: @took_opened } }
 
-// Takes off the study that's opened, and puts on the one that's left.
-pub fn Shelf.swap(edit self, opened: Study?, left: Study?) -> Swap {
+// Takes out the study that's opened, and puts in the one that's left.
+pub fn Menu.swap(edit self, opened: Study?, left: Study?) -> Swap {
   // The one that's left comes first. The rest were there before, and are neither of the two.
   claim left is none or identical(@studies.first(), left)
   claim every place, study in @studies {
@@ -47,14 +49,14 @@ pub fn Shelf.swap(edit self, opened: Study?, left: Study?) -> Swap {
   // No study is lost but the one that's opened.
   claim every study in old @studies { study == opened or @studies.has(study) }
 
-  // A swap that takes one off needs no more room.
+  // A swap that takes one out makes the menu no longer.
   claim if opened is some(study) and (old @studies).has(study) {
     @studies.size <= old @studies.size
   }
 
   done = Swap {
-    took: opened is some(study) and @studies.has(study),
-    added: left is some(study) and not @studies.has(study),
+    took_opened: opened is some(study) and @studies.has(study),
+    added_left: left is some(study) and not @studies.has(study),
   }
 
   @studies.retain(other => other != opened and other != left)
@@ -62,14 +64,14 @@ pub fn Shelf.swap(edit self, opened: Study?, left: Study?) -> Swap {
   done
 }
 
-pub fn Shelf.keep_latest_ten(edit self) {
+pub fn Menu.keep_latest_ten(edit self) {
   claim identical(@studies, (old @studies)[..min(10, old @studies.size)])
 
   @studies.truncate(most_studies)
 }
 
 // The study as it's kept here, where it may have been left on another day since.
-pub fn Shelf.latest_of(self, study: Study) -> Study {
+pub fn Menu.latest_of(self, study: Study) -> Study {
   if @studies.has(study) { return study }
   @studies.first_where(it => it == Study { ..copy study, day: it.day }) else study
 }
