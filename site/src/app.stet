@@ -10,11 +10,9 @@ import ./rules/headroom
 import ./rules/menu { Menu }
 import ./rules/plan { Plan }
 import ./state/commands
-import ./state/double_clicks
-import ./state/filling
 import ./state/layers
 import ./state/painting
-import ./state/scrolling
+import ./state/presses
 import ./state/sites
 import ./views/brief { Brief }
 import ./views/help { Help }
@@ -52,14 +50,8 @@ claim never uses Plan.lay except [Stroke.painted_on, Example.study]
 // Only an example or a file can push a study out of the site menu.
 claim never uses Menu.keep_latest_ten except [sites.start_on]
 
-fn listen() {
-  double_clicks.listen()
-  filling.listen()
-  scrolling.listen()
-}
-
 view Page() {
-  <div class="app" on.mount={listen()} on.keydown={commands.hear(event)}>
+  <div class="app" on.mount={presses.listen()} on.keydown={commands.hear(event)}>
     <header>
       <h1><Icon name={icons.sun}/>"Block Heights and Sunlight"</h1>
       <SiteMenu/>

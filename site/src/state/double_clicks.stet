@@ -1,5 +1,6 @@
-// A click may take its control away. The rest of a double click is then dropped before anything
-// hears it. Stet drops only the click, which is too late for a slider or the model.
+// A click may take its control away. The rest of a double click is then dropped before any
+// control hears it. Stet drops only the click, which is too late for a slider or the model.
+// presses.stet hands it the events.
 import browser
 import ./pointing
 
@@ -12,23 +13,24 @@ const finger_slip = 30.0
 data Click { control: Element, x: F64, y: F64 }
 
 var last: Click? = none
+
+// From a click until a press that counts, or until it's too late for a second half.
+var is_second_half_due = false
+
+// From a stray second half's press until its click.
 var is_dropping = false
 
-pub fn listen() {
-  document.on_pointerdown(event => hear_pointer(event), capture: true)
-  document.on_mousedown(event => hear_button(event), capture: true)
-  document.on_click(event => hear_click(event), capture: true)
-}
-
 // This comes before the browser has counted the clicks, so it goes by the time.
-fn hear_pointer(event: browser.PointerEvent) {
+pub fn hear_pointer_down(event: browser.PointerEvent) {
   slip = if event.pointer_type == "mouse" { mouse_slip } else { finger_slip }
-  @is_dropping = wait_for_second_half.running and is_stray(event, slip)
-  if @is_dropping { event.stop_propagation() } else { wait_for_second_half.stop() }
+  @is_dropping = @is_second_half_due and is_stray(event, slip)
+  if @is_dropping { return event.stop_propagation() }
+  @is_second_half_due = false
+  time_out_second_half.stop()
 }
 
 // Someone may have set their double click to be slower. Its stroke has begun by now.
-fn hear_button(event: MouseEvent) {
+pub fn hear_mouse_down(event: MouseEvent) {
   if not @is_dropping and event.detail > 1 and is_stray(event, finger_slip) {
     @is_dropping = true
     pointing.cancel()
@@ -37,7 +39,7 @@ fn hear_button(event: MouseEvent) {
   if @is_dropping { drop(event) }
 }
 
-fn hear_click(event: MouseEvent) {
+pub fn hear_click(event: MouseEvent) {
   is_by_key = event.detail == 0
   if is_by_key { return }
   if @is_dropping {
@@ -48,16 +50,19 @@ fn hear_click(event: MouseEvent) {
   }
 
   @is_dropping = false
-  wait_for_second_half()
+  @is_second_half_due = true
+  time_out_second_half()
 }
 
 // The time starts once the click's work is drawn, since a press has to wait while the page is busy.
-action wait_for_second_half() {
+action time_out_second_half() {
   restart if running
 
+  // The control hasn't heard the click yet, so there's nothing to draw until the event is over.
   await sleep(0s)
   await next_draw()
   if @last is some(click) and click.has_lost_control() { await sleep(longest_gap) }
+  @is_second_half_due = false
 }
 
 // Whether the press is where the last click was, on something that has taken its control's place.

@@ -1,4 +1,5 @@
 // Pressing a fill's button. It builds what was shown as the press began, or else nothing.
+// `FillButton` and presses.stet hand it the events.
 import browser
 import widgets/toasts
 import ../rules/building_room { BuildingRoom }
@@ -13,62 +14,61 @@ pub type Offer = cell(Cell, Stories) | building(BuildingRoom)
 
 pub type Holder = pointer(id: Int) | key
 
-// `box` is where the button was. `holder` is none once only a click can finish the press.
-data Press { shown: Offer, use: Use, button: Element, box: DOMRect, holder: Holder? }
+// A press is held, then awaits its click, and then ends.
+type Stage =
+  // Letting go may fill, even if no click follows.
+  | held(Holder)
+  // It has been let go, or the page has scrolled.
+  | awaiting_click
 
-var press: Press? = none
+// `box` is where the button was.
+data Press { shown: Offer, use: Use, button: Element, box: DOMRect, stage: Stage }
+
+var current: Press? = none
 
 pub fn begin_press(shown: Offer, use: Use, button: Element, holder: Holder) {
-  @press = Press { shown, use, button, box: button.get_bounding_client_rect(), holder }
-
   // A finger that stops the page gliding gets no click, and mustn't fill without one.
-  if scrolling.is_gliding() { leave_to_click() }
+  stage: Stage = if scrolling.is_gliding() { :awaiting_click } else { :held(holder) }
+  @current = Press { shown, use, button, box: button.get_bounding_client_rect(), stage }
 }
 
-// A screen reader's click has no press before it, and a tap's goes to whatever has come under it.
-pub fn click(drawn: Offer, use: Use, button: Element) {
-  fill_unless_clicked.stop()
-  begun = @press.take() else return fill(drawn, use, button)
-  if begun.button == button { fill(begun.shown, use, button) }
+pub fn await_click() {
+  if edit @current is some(begun) { begun.stage = :awaiting_click }
 }
 
 // A change during a press may move its button or take it away, and then that gets no click. Nor
 // does the mouse, if a finger has tapped meanwhile.
-pub fn listen() {
-  document.on_pointerup(event => {
-    begun = let_go(:pointer(event.pointer_id)) else return
-    (x, y, box) = (event.client_x, event.client_y, begun.box)
-    has_stayed = box.left <= x <= box.right and box.top <= y <= box.bottom
-    is_tap =
-      event.pointer_type != "mouse" and begun.button.contains(document.element_from_point(x, y))
-    if has_stayed and not is_tap { fill_unless_clicked() }
-  })
-
-  document.on_keyup(_ => {
-    begun = let_go(:key) else return
-    if not begun.button.is_connected { fill_unless_clicked() }
-  })
-
-  // A button that's scrolled out from under the mouse hasn't been pressed.
-  document.on_wheel(_ => leave_to_click(), passive: true)
-  document.on_pointercancel(event => forget(event.pointer_id))
-  document.on_pointerdown(event => forget(event.pointer_id), capture: true)
+pub fn hear_pointer_up(event: browser.PointerEvent) {
+  begun = press_held_by(:pointer(event.pointer_id)) else return
+  await_click()
+  (x, y, box) = (event.client_x, event.client_y, begun.box)
+  has_stayed = box.left <= x <= box.right and box.top <= y <= box.bottom
+  is_tap =
+    event.pointer_type != "mouse" and begun.button.contains(document.element_from_point(x, y))
+  if has_stayed and not is_tap { fill_unless_clicked() }
 }
 
-fn leave_to_click() {
-  if edit @press is some(begun) { begun.holder = none }
+pub fn hear_key_up() {
+  begun = press_held_by(:key) else return
+  await_click()
+  if not begun.button.is_connected { fill_unless_clicked() }
 }
 
-fn let_go(holder: Holder) -> Press? {
-  if @press?.holder != holder { return none }
-  leave_to_click()
-  @press
+fn press_held_by(holder: Holder) -> Press? {
+  if @current?.stage == :held(holder) { @current } else { none }
+}
+
+// A screen reader's click has no press before it, and a tap's goes to whatever has come under it.
+pub fn end_with_click(drawn: Offer, use: Use, button: Element) {
+  fill_unless_clicked.stop()
+  begun = @current.take() else return fill(drawn, use, button)
+  if begun.button == button { fill(begun.shown, use, button) }
 }
 
 // A press that another pointer or a key is holding goes on.
-fn forget(pointer_id: Int) {
-  if @press?.holder is some(holder) and holder != :pointer(pointer_id) { return }
-  @press = none
+pub fn end_unless_held_by_other(pointer_id: Int) {
+  if @current?.stage is some(:held(holder)) and holder != :pointer(pointer_id) { return }
+  @current = none
 }
 
 // A mouse's click comes at once, if it comes at all.
@@ -76,7 +76,7 @@ action fill_unless_clicked() {
   restart if running
 
   await sleep(0s)
-  if @press is some(begun) { fill(begun.shown, begun.use, begun.button) }
+  if @current is some(begun) { fill(begun.shown, begun.use, begun.button) }
 }
 
 action fill(shown: Offer, use: Use, button: Element) {

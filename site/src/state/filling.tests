@@ -7,9 +7,9 @@ import ../rules/samples { at, build }
 import ../rules/study { Study }
 import ../rules/sun { Bearing }
 import ../steps {
-  Hand, details_headings, enter, fill_buttons, floor_area, goals, headroom_of_building,
+  Hand, click, details_headings, enter, fill_buttons, floor_area, goals, headroom_of_building,
   headroom_of_cell, height_limit, inspect, notices, open_in_plan, open_small_block,
-  open_wide_in_plan, open_with_menu, paint, plan_dot, put_finger, raise_homes, saved_study,
+  open_wide_in_plan, open_with_menu, paint, plan_dot, press, put_finger, raise_homes, saved_study,
   schoolyard, set_up_wall_and_park, show_plan, small_block, start_on, store_study, stories_added,
   stories_on, tap,
 }
@@ -50,7 +50,7 @@ test "filling a cell's headroom keeps every minimum, and one story more doesn't"
 
   tab.click("Raise homes")
   tab.type("Stories a stroke", "1")
-  steps.click(tab, plan_dot("O17"))
+  click(tab, plan_dot("O17"))
   expect tab.is_visible("Too little sun for Park at O12")
 }
 
@@ -64,7 +64,7 @@ test "headroom protects the neighbors' playgrounds and yards too" {
 
   tab.click("Raise homes")
   tab.type("Stories a stroke", "1")
-  steps.click(tab, plan_dot(address))
+  click(tab, plan_dot(address))
   expect tab.is_visible("Too little sun for {place}")
 }
 
@@ -239,7 +239,7 @@ test "a building's fill takes a name that's still being typed, and goes ahead on
   inspect(tab, "J13")
   expect headroom_of_building(tab).contains("26 stories more, or 1,872 m².")
   tab.type("Name", name)
-  steps.press(tab, "Fill the building with shops", hand, () => {})
+  press(tab, "Fill the building with shops", hand, () => {})
   expect tab.value("Name") == name and saved_study(tab).names.get(at("K13")) == name
   if name == "Oak House" {
     expect floor_area(tab) == "3,024 m²" and not tab.is_visible(building_out_of_date)
@@ -248,7 +248,7 @@ test "a building's fill takes a name that's still being typed, and goes ahead on
 
   expect floor_area(tab) == "1,152 m²" and tab.is_visible(building_out_of_date)
   expect headroom_of_building(tab).contains("26 stories more, or 7,488 m².")
-  steps.press(tab, "Fill the building with shops", hand, () => {})
+  press(tab, "Fill the building with shops", hand, () => {})
   expect floor_area(tab) == "8,640 m²"
 }
 
@@ -375,7 +375,7 @@ test "whatever upsets a press, a fill builds just what was shown as it began, or
 
       var expected = upset(before, renamed, by)
       if by is :typed(field, text) { tab.type(field, text) }
-      steps.press(tab, button, hand, () => if by is :saved(_, _, is_heard) {
+      press(tab, button, hand, () => if by is :saved(_, _, is_heard) {
         store_study(tab, expected, is_heard: is_heard)
       })
 
@@ -428,7 +428,7 @@ test "a fill builds nothing if a finger picks another cell in mid-press, even on
   show_plan(tab)
   inspect(tab, "J10")
   button = each("Fill it with homes", "Fill the building with homes")
-  steps.press(tab, button, :mouse, () => tap(tab, plan_dot("M10")))
+  press(tab, button, :mouse, () => tap(tab, plan_dot("M10")))
   expect tab.is_visible("Headroom at M10") and saved_study(tab) == study
   expect refusals(tab) == 1
 }

@@ -1,5 +1,5 @@
 // Whether the page is still gliding after a swipe. A finger that stops it isn't meant as a tap.
-import browser
+// presses.stet hands it the events.
 
 // Not every browser says when a scroll ends.
 const longest_gap = 200ms
@@ -16,9 +16,11 @@ action glide() {
   await sleep(longest_gap)
 }
 
-pub fn listen() {
-  document.on_pointercancel(_ => @was_swiped = true, capture: true)
-  document.on_pointerup(_ => @was_swiped = false, capture: true)
-  document.on_scroll(_ => if @was_swiped { glide() }, capture: true)
-  document.on_scrollend(_ => glide.stop(), capture: true)
+pub fn hear_pointer_cancel() { @was_swiped = true }
+pub fn hear_pointer_up() { @was_swiped = false }
+
+pub fn hear_scroll() {
+  if @was_swiped { glide() }
 }
+
+pub fn hear_scroll_end() { glide.stop() }

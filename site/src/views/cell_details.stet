@@ -80,7 +80,7 @@ view Fill(words: Str, offer: Offer, ...div) {
 
 // The focus stays where it is until the click. Leaving a field sooner would save what's typed
 // there, and change the figure or move the button in mid-press. An `on.pointerdown` would leave it
-// too.
+// too. state/presses.stet says who else hears the press.
 view FillButton(offer: Offer, use: Use, ...button) {
   fn listen(button: Element) {
     button.on_pointerdown(event => if event.button == 0 {
@@ -96,7 +96,7 @@ view FillButton(offer: Offer, use: Use, ...button) {
   }
 
   fn begin(button: Element, holder: Holder) { filling.begin_press(offer, use, button, holder) }
-  fn click(button: Element) { filling.click(offer, use, button) }
+  fn click(button: Element) { filling.end_with_click(offer, use, button) }
 
   <button class="small" on.mount={listen(element)} ...>{use.label}</button>
 }

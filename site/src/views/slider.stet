@@ -1,5 +1,6 @@
 // A slider that a scroll leaves alone. The browser's own jumps to a finger as soon as that lands,
 // so here the jump is held until the finger turns out to tap or drag.
+// state/presses.stet says who else hears the press.
 import json { Json }
 import ../state/scrolling
 
@@ -19,7 +20,7 @@ pub view Slider<T: Json + Copy + Owned>(setting: T, on.set: T, ...input) {
     if @is_holding { @held = chosen } else { on.set(chosen) }
   }
 
-  fn let_go() {
+  fn apply_held() {
     if @press.take() is none { return }
     @is_holding = false
     if @held.take() is some(value) { on.set(value) }
@@ -30,7 +31,7 @@ pub view Slider<T: Json + Copy + Owned>(setting: T, on.set: T, ...input) {
     sideways = (event.client_x - start.client_x).abs()
     if event.id == start.id
         and sideways > max(drag_pixels, (event.client_y - start.client_y).abs()) {
-      let_go()
+      apply_held()
     }
   }
 
@@ -49,7 +50,7 @@ pub view Slider<T: Json + Copy + Owned>(setting: T, on.set: T, ...input) {
     on.touchcancel={end_touch()}
     on.pointerdown={@press = if scrolling.is_gliding() { none } else { event }}
     on.pointermove={follow(event)}
-    on.pointerup={let_go()}
+    on.pointerup={apply_held()}
     on.pointercancel={@press = none}
     ...
   />
