@@ -4,7 +4,7 @@ import widgets/toasts
 import widgets/tooltips
 import ./examples { Example }
 import ./rules/brush { Stroke }
-import ./rules/building_room
+import ./rules/building_headroom
 import ./rules/findings
 import ./rules/headroom
 import ./rules/menu { Menu }
@@ -35,7 +35,7 @@ claim never uses headroom.ceilings_for except [findings.headrooms_of, findings.p
 claim never uses Plan.raise except [
   Stroke.painted_on,
   findings.fill_headroom,
-  building_room.fill_building,
+  building_headroom.fill_building,
   Example.study,
 ]
 

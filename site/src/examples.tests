@@ -22,9 +22,9 @@ test "each site's target can be reached, by building where there's most headroom
   rays = study.rays()
   places = places_of(study.plan.ground, study.minimums)
   while floor_area(study.plan) < study.target {
-    room = headroom_map(study.plan, places, rays)
-    cell = all_cells.max_by(it => room[it]) else panic("the grid has cells")
-    expect room[cell] > 0
+    headrooms = headroom_map(study.plan, places, rays)
+    cell = all_cells.max_by(it => headrooms[it]) else panic("the grid has cells")
+    expect headrooms[cell] > 0
     study.plan.raise(cell, :homes, 1)
   }
 }

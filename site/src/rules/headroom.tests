@@ -65,9 +65,11 @@ test "headroom is what's found by adding a story at a time" (
 test "in a town, headroom harms no place, and one story more does" (seed: u32, anywhere: Cell) {
   set_time_limit(120s)
   study = town(seed)
-  room = headrooms_of(study)
-  expect model.is_headroom(study, anywhere, room[anywhere])
+  headrooms = headrooms_of(study)
+  expect model.is_headroom(study, anywhere, headrooms[anywhere])
   for pick in 0..4 {
-    if open_cell(study, pick) is some(cell) { expect model.is_headroom(study, cell, room[cell]) }
+    if open_cell(study, pick) is some(cell) {
+      expect model.is_headroom(study, cell, headrooms[cell])
+    }
   }
 }

@@ -1,7 +1,7 @@
 // Each edit that the page can make to the open study.
 import ../rules/areas { floor_area }
 import ../rules/brush { Stroke }
-import ../rules/building_room { BuildingRoom, fill_building }
+import ../rules/building_headroom { BuildingHeadroom, fill_building }
 import ../rules/findings { fill_headroom }
 import ../rules/grid { Cell, Stories }
 import ../rules/places { Minutes }
@@ -30,7 +30,7 @@ pub fn fill(cell: Cell, shown: Stories, use: Use) -> Bool {
   saving.study != before
 }
 
-pub fn fill_whole(cell: Cell, shown: BuildingRoom, use: Use) -> Bool {
+pub fn fill_whole(cell: Cell, shown: BuildingHeadroom, use: Use) -> Bool {
   before = change(it => fill_building(edit it, cell, shown, use))
   saving.study != before
 }

@@ -2,7 +2,7 @@
 // `FillButton` and presses.stet hand it the events.
 import browser
 import widgets/toasts
-import ../rules/building_room { BuildingRoom }
+import ../rules/building_headroom { BuildingHeadroom }
 import ../rules/grid { Cell, Stories }
 import ../rules/plan { Use }
 import ./editing
@@ -10,7 +10,7 @@ import ./painting
 import ./scrolling
 import ./selection
 
-pub type Offer = cell(Cell, Stories) | building(BuildingRoom)
+pub type Offer = cell(Cell, Stories) | building(BuildingHeadroom)
 
 pub type Holder = pointer(id: Int) | key
 
@@ -92,8 +92,8 @@ action fill(shown: Offer, use: Use, button: Element) {
     :cell(cell, stories) => if selection.cell != cell or not editing.fill(cell, stories, use) {
       toasts.show("The cell's headroom has just changed, so nothing was built.")
     }
-    :building(room) => if not (selection.cell is some(cell)
-        and editing.fill_whole(cell, room, use)) {
+    :building(headroom) => if not (selection.cell is some(cell)
+        and editing.fill_whole(cell, headroom, use)) {
       toasts.show("The building's headroom has just changed, so nothing was built.")
     }
   }

@@ -1,6 +1,6 @@
 import test_tabs { BrowserTab, css, open_blank_tab, open_tab, wait }
 import ../examples { Example }
-import ../rules/building_room { building_room_at }
+import ../rules/building_headroom { building_headroom_at }
 import ../rules/findings { headrooms_of }
 import ../rules/grid { Cell, Stories }
 import ../rules/samples { at, build }
@@ -276,7 +276,8 @@ test "a cell's fill drops the stroke that another finger has under way, and neve
   tab = open_in_plan()
   inspect(tab, "H12")
 
-  // H12 has room for two stories, and would seem to have more with this stroke's two taken off it.
+  // H12 has a headroom of two stories, and would seem to have more with this stroke's two taken off
+  // it.
   tab.click("Lower homes")
   put_finger(tab, plan_dot("H12"))
   expect stories_added(tab) == -2.0
@@ -330,8 +331,8 @@ fn upset(take study: Study, cells: [Cell], by: Upset) -> Study {
 
 fn figure_of(study: Study, cell: Cell, is_whole: Bool) -> (List<Cell>, Stories) {
   if not is_whole { return ([cell], headrooms_of(study)[cell]) }
-  room = building_room_at(study, cell) else panic("it's a building of several cells")
-  (room.cells, room.stories)
+  headroom = building_headroom_at(study, cell) else panic("it's a building of several cells")
+  (headroom.cells, headroom.stories)
 }
 
 fn refusals(tab: BrowserTab) -> Int {
@@ -357,7 +358,7 @@ test "whatever upsets a press, a fill builds just what was shown as it began, or
   button = if is_whole { "Fill the building with homes" } else { "Fill it with homes" }
   (before, cell) = (three_buildings(), at(address))
   (cells, stories) = figure_of(before, cell, is_whole)
-  renamed = building_room_at(before, cell)?.cells else [cell]
+  renamed = building_headroom_at(before, cell)?.cells else [cell]
   tab = open_tab("/")
   tab.resize(1440, 1000)
   show_plan(tab)
@@ -419,7 +420,7 @@ test "a press that's taken or scrolled off a fill's button builds nothing, and l
     and saved_study(tab).plan.height(at("K10")) == 2
 }
 
-test "a fill builds nothing if a finger picks another cell in mid-press, even one with the same room" {
+test "a fill builds nothing if a finger picks another cell in mid-press, even one with the same headroom" {
   set_time_limit(120s)
   var study = Example.blank.study()
   build(edit study.plan, "J10", "J11", 4)

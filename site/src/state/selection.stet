@@ -1,6 +1,6 @@
 // The cell that's being inspected, and what it's a part of. It follows the study as that changes.
 import ../rules/blame { Blame, blames_in }
-import ../rules/building_room { BuildingRoom, building_room_at }
+import ../rules/building_headroom { BuildingHeadroom, building_headroom_at }
 import ../rules/findings { places_limiting }
 import ../rules/grid { Cell }
 import ../rules/landmarks { buildings_of }
@@ -23,8 +23,8 @@ pub live blames: List<Blame> = if @report is some(found) {
 
 pub live limits: List<Text> = @cell.map(chosen => places_limiting(survey.study, chosen)) else []
 
-pub live building_room: BuildingRoom? = if @cell is some(chosen) and @building is not none {
-  building_room_at(survey.study, chosen)
+pub live building_headroom: BuildingHeadroom? = if @cell is some(chosen) and @building is not none {
+  building_headroom_at(survey.study, chosen)
 } else {
   none
 }

@@ -2,7 +2,7 @@ import test_tabs { BrowserTab, css }
 import ../drawing/camera { Camera, Dot, plan_angle }
 import ../drawing/space { middle_of }
 import ../rules/blame { blames_in }
-import ../rules/building_room { building_room_at }
+import ../rules/building_headroom { building_headroom_at }
 import ../rules/findings { reports_of }
 import ../rules/grid { Cell, address_of, all_cells }
 import ../rules/landmarks { buildings_of }
@@ -69,8 +69,8 @@ test "a town's floor area, sun and headroom are shown for the day and latitude t
 
     open =
       all_cells.filter(cell => model.is_on_site(shown, cell) and shown.plan.ground[cell] == :open)
-    room = headrooms_of(shown)
-    expect tab.texts(css(".numbers text")) == open.map(cell => "{room[cell]}")
+    headroom = headrooms_of(shown)
+    expect tab.texts(css(".numbers text")) == open.map(cell => "{headroom[cell]}")
   }
 }
 
@@ -80,8 +80,8 @@ test "in a town, a fill takes all of a cell's headroom, and the places that limi
   var limited = 0
   for seed in 8..20 {
     before = visit_town(tab, seed)
-    room = headrooms_of(before)
-    cell = all_cells.first_where(it => 0 < room[it] < 30 - before.plan.height(it)) else continue
+    headroom = headrooms_of(before)
+    cell = all_cells.first_where(it => 0 < headroom[it] < 30 - before.plan.height(it)) else continue
     click(tab, dot_of(before, cell))
     tab.click("Fill it with shops")
 
@@ -148,8 +148,8 @@ test "in a town, a building's headroom and its reason are shown, and a fill adds
     before = visit_town(tab, seed)
 
     // Most buildings are full or free to rise to 30, so one that's neither comes first.
-    rooms = buildings_of(before).filter_map(it => building_room_at(before, it.cells[0]))
-    picked = rooms.max_by(it => it.stories > 0 and not it.limits.is_empty()) else continue
+    of_buildings = buildings_of(before).filter_map(it => building_headroom_at(before, it.cells[0]))
+    picked = of_buildings.max_by(it => it.stories > 0 and not it.limits.is_empty()) else continue
     cell = picked.cells[picked.cells.size - 1]
     cells = model.my_building(before, cell)
     stories = model.headroom_of_all(before, cells)

@@ -1,6 +1,6 @@
 // One cell, the building that it's a part of, and how much more each could take.
 import browser
-import ../rules/building_room { BuildingRoom }
+import ../rules/building_headroom { BuildingHeadroom }
 import ../rules/grid { Cell, address_of, cell_area, max_stories, story_meters }
 import ../rules/landmarks { Building }
 import ../rules/plan { Use }
@@ -29,40 +29,40 @@ pub view GroundFacts(cell: Cell) {
   </p>
 }
 
-pub view BuildingHeadroom(room: BuildingRoom) {
+pub view HeadroomOfBuilding(headroom: BuildingHeadroom) {
   <h3>"Headroom of the building"</h3>
   <p id="building-headroom">
-    if room.stories == 0 {
+    if headroom.stories == 0 {
       "This building is full. "
     } else {
-      "This building could take " <b>"{stories_text(room.stories)} more"</b>
-      ", or {room.area().with_commas()} m². "
+      "This building could take " <b>"{stories_text(headroom.stories)} more"</b>
+      ", or {headroom.area().with_commas()} m². "
     }
-    {reason_text(room.limits)}
+    {reason_text(headroom.limits)}
   </p>
-  if room.stories > 0 {
+  if headroom.stories > 0 {
     <Fill
       words="Fill the building with"
       aria-label="Fill the building's headroom"
-      offer={:building(room)}
+      offer={:building(headroom)}
     />
   }
 }
 
-pub view CellHeadroom(cell: Cell) {
-  room = survey.headrooms[cell]
+pub view HeadroomOfCell(cell: Cell) {
+  headroom = survey.headrooms[cell]
 
   <h3>"Headroom at {address_of(cell)}"</h3>
   <p id="cell-headroom">
-    if room == 0 {
+    if headroom == 0 {
       "This cell is full. "
     } else {
-      "By itself, this cell could take " <b>"{stories_text(room)} more"</b> ". "
+      "By itself, this cell could take " <b>"{stories_text(headroom)} more"</b> ". "
     }
     {reason_text(selection.limits)}
   </p>
-  if room > 0 {
-    <Fill words="Fill it with" aria-label="Fill the headroom" offer={:cell(cell, room)}/>
+  if headroom > 0 {
+    <Fill words="Fill it with" aria-label="Fill the headroom" offer={:cell(cell, headroom)}/>
   }
 }
 

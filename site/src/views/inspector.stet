@@ -4,7 +4,7 @@ import ../rules/grid { Cell, address_of }
 import ../state/editing
 import ../state/selection
 import ../state/survey
-import ./cell_details { BuildingFacts, BuildingHeadroom, CellHeadroom, GroundFacts }
+import ./cell_details { BuildingFacts, GroundFacts, HeadroomOfBuilding, HeadroomOfCell }
 import ./place_details { PlaceDetails }
 import ./place_list { PlaceList }
 
@@ -19,12 +19,14 @@ pub view Inspector() {
       if selection.building is some(building) {
         <Title><Name name={building.name} cells={building.cells}/></Title>
         <BuildingFacts building={building}/>
-        if selection.building_room is some(room) { <BuildingHeadroom room={room}/> }
+        if selection.building_headroom is some(headroom) {
+          <HeadroomOfBuilding headroom={headroom}/>
+        }
       } else {
         <Title><p class="name">"{survey.plan.ground[cell].label} at {address_of(cell)}"</p></Title>
         <GroundFacts cell={cell}/>
       }
-      if survey.plan.can_build_on(cell) { <CellHeadroom cell={cell}/> }
+      if survey.plan.can_build_on(cell) { <HeadroomOfCell cell={cell}/> }
     </section>
   } else {
     <PlaceList/>

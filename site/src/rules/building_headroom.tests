@@ -15,8 +15,8 @@ fn park_and_row(minimum: Minutes) -> Study {
 }
 
 fn answer(study: Study, address: Str) -> (Int, List<Text>) {
-  room = building_room_at(study, at(address)) else panic("no building of mine is there")
-  (room.stories, room.limits)
+  headroom = building_headroom_at(study, at(address)) else panic("no building of mine is there")
+  (headroom.stories, headroom.limits)
 }
 
 test "a building may take nothing from a park that's already short" {
@@ -25,11 +25,11 @@ test "a building may take nothing from a park that's already short" {
   expect answer(Study { ..park_and_row(1440), latitude: 80.0, day: december_21 }, "I8") == (27, [])
 }
 
-test "cells that each have room by themselves may have less together" {
+test "cells that each have headroom by themselves may have less together" {
   study = park_and_row(600)
-  room = building_room_at(study, at("I10")) else panic("it's a building")
-  expect room.cells.all(cell => headrooms_of(study)[cell] == 27)
-  expect room.stories < 27 and room.stories == model.headroom_of_all(study, room.cells)
+  headroom = building_headroom_at(study, at("I10")) else panic("it's a building")
+  expect headroom.cells.all(cell => headrooms_of(study)[cell] == 27)
+  expect headroom.stories < 27 and headroom.stories == model.headroom_of_all(study, headroom.cells)
 }
 
 test "the height limit is the reason where a place would stop the same story" {
@@ -59,16 +59,18 @@ test "in a town, a building's headroom is what's found by adding a floor at a ti
   cell = picked_cell(study, pick)
   cells = model.my_building(study, cell)
   if cells.size < 2 {
-    expect building_room_at(study, cell) is none
+    expect building_headroom_at(study, cell) is none
     return
   }
 
   stories = model.headroom_of_all(study, cells)
   harmed = model.limits_of_all(study, cells, stories)
   limits = reports_of(study).filter(it => harmed.has(it.place.cells)).map(it => it.name)
-  room = BuildingRoom { cells, stories, limits }
-  expect [cell, cells[0], cells[cells.size - 1]].all(it => building_room_at(study, it) == room)
-  expect room.area() == 36 * stories * cells.size
+  headroom = BuildingHeadroom { cells, stories, limits }
+  expect [cell, cells[0], cells[cells.size - 1]].all(
+    it => building_headroom_at(study, it) == headroom
+  )
+  expect headroom.area() == 36 * stories * cells.size
 }
 
 test "in a town, a fill adds what's shown to each of the building's cells, and harms no place" (
@@ -79,7 +81,7 @@ test "in a town, a fill adds what's shown to each of the building's cells, and h
   set_time_limit(120s)
   before = town(seed)
   cell = picked_cell(before, pick)
-  shown = building_room_at(before, cell) else return
+  shown = building_headroom_at(before, cell) else return
   var after = copy before
   fill_building(edit after, cell, shown, use)
 
@@ -92,5 +94,5 @@ test "in a town, a fill adds what's shown to each of the building's cells, and h
 
   expect 36 * (model.heights(after).sum() - model.heights(before).sum()) == shown.area()
   expect model.harmed_by_all(before, cells, shown.stories).is_empty()
-  expect building_room_at(after, cell) == BuildingRoom { ..shown, stories: 0 }
+  expect building_headroom_at(after, cell) == BuildingHeadroom { ..shown, stories: 0 }
 }

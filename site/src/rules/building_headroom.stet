@@ -11,21 +11,21 @@ import ./study { Study, keeps_line_and_side }
 
 // Each of the cells could take `stories` more. `limits` names the places that set that number, and
 // is empty if the height limit does.
-pub data BuildingRoom { cells: List<Cell>, stories: Stories, limits: List<Text> }
+pub data BuildingHeadroom { cells: List<Cell>, stories: Stories, limits: List<Text> }
 
 // The square meters of floor that a fill would add.
-pub fn BuildingRoom.area(self) -> Int { @stories * @cells.size * cell_area }
+pub fn BuildingHeadroom.area(self) -> Int { @stories * @cells.size * cell_area }
 
 // There's none for bare ground, a neighbor's building or a building of one cell.
-pub fn building_room_at(study: Study, cell: Cell) -> BuildingRoom? {
+pub fn building_headroom_at(study: Study, cell: Cell) -> BuildingHeadroom? {
   claim (result is not none) == any it in buildings_of(study) {
     it.cells.has(cell) and not it.is_neighbor and it.cells.size > 1
   }
 
-  claim if result is some(room) {
-    room.cells.has(cell)
-      and (any it in buildings_of(study) { it.cells == room.cells })
-      and fit(study.plan, room.cells, room.stories)
+  claim if result is some(headroom) {
+    headroom.cells.has(cell)
+      and (any it in buildings_of(study) { it.cells == headroom.cells })
+      and fit(study.plan, headroom.cells, headroom.stories)
   }
 
   building = try building_at(study, cell)
@@ -34,7 +34,7 @@ pub fn building_room_at(study: Study, cell: Cell) -> BuildingRoom? {
   lift = Lift(study.plan.heights(), building.cells)
   (stories, limits) =
     lowest_of(lift, max_stories - building.stories, named_places_of(study), study.rays())
-  BuildingRoom { cells: building.cells, stories, limits }
+  BuildingHeadroom { cells: building.cells, stories, limits }
 }
 
 fn building_at(study: Study, cell: Cell) -> Building? {
@@ -97,8 +97,8 @@ fn lowest_of(
 }
 
 // What "Fill the building with" does. It builds nothing unless what was shown is still true.
-pub fn fill_building(edit study: Study, cell: Cell, shown: BuildingRoom, use: Use) {
-  spec is_true = building_room_at(old study, cell) is some(it)
+pub fn fill_building(edit study: Study, cell: Cell, shown: BuildingHeadroom, use: Use) {
+  spec is_true = building_headroom_at(old study, cell) is some(it)
     and it.cells == shown.cells
     and it.stories == shown.stories
   claim is_true or identical(study, old study)
@@ -120,10 +120,10 @@ pub fn fill_building(edit study: Study, cell: Cell, shown: BuildingRoom, use: Us
   claim if is_true { spares_every_place(old study, study.plan) }
   claim keeps_line_and_side(old study, study, false)
 
-  room = building_room_at(study, cell) else return
-  if room.cells != shown.cells or room.stories != shown.stories { return }
-  proof building_room_is_safe(study, cell, room, use, room.stories)
-  study.replan(all_raised(study.plan, room.cells, use, room.stories))
+  headroom = building_headroom_at(study, cell) else return
+  if headroom.cells != shown.cells or headroom.stories != shown.stories { return }
+  proof building_headroom_is_safe(study, cell, headroom, use, headroom.stories)
+  study.replan(all_raised(study.plan, headroom.cells, use, headroom.stories))
 }
 
 // The cells are the designer's own, are listed once, and are that far below the height limit.
@@ -165,18 +165,18 @@ fn all_raised(take plan: Plan, cells: [Cell], use: Use, stories: Stories) -> Pla
 
 // Adding up to the stories shown to all of a building's cells never drops a protected place below
 // its minimum.
-pub proof fn building_room_is_safe(
+pub proof fn building_headroom_is_safe(
   study: Study,
   cell: Cell,
-  room: BuildingRoom,
+  headroom: BuildingHeadroom,
   use: Use,
   stories: Stories,
 ) {
-  require building_room_at(study, cell) == room and stories <= room.stories
-  claim spares_every_place(study, all_raised(study.plan, room.cells, use, stories))
+  require building_headroom_at(study, cell) == headroom and stories <= headroom.stories
+  claim spares_every_place(study, all_raised(study.plan, headroom.cells, use, stories))
 
-  after = all_raised(study.plan, room.cells, use, stories)
-  lift = Lift(study.plan.heights(), room.cells)
+  after = all_raised(study.plan, headroom.cells, use, stories)
+  lift = Lift(study.plan.heights(), headroom.cells)
   prove every it in named_places_of(study) {
     is_spared(it.place, study.plan, after, study.rays())
   } by {
@@ -190,32 +190,37 @@ spec fn names_harmed(study: Study, places: [NamedPlace], after: Plan, rays: [Ray
 
 // One story more than is shown passes the height limit, or else harms each place that's named, and
 // no other. There's at least one of those.
-pub proof fn building_room_is_the_most(study: Study, cell: Cell, room: BuildingRoom, use: Use) {
-  require building_room_at(study, cell) == room
-  claim room.limits.is_empty()
-    == any it in room.cells { study.plan.height(it) + room.stories == 30 }
-  claim room.limits.is_empty()
-    or room.limits == names_harmed(
+pub proof fn building_headroom_is_the_most(
+  study: Study,
+  cell: Cell,
+  headroom: BuildingHeadroom,
+  use: Use,
+) {
+  require building_headroom_at(study, cell) == headroom
+  claim headroom.limits.is_empty()
+    == any it in headroom.cells { study.plan.height(it) + headroom.stories == 30 }
+  claim headroom.limits.is_empty()
+    or headroom.limits == names_harmed(
       study,
       named_places_of(study),
-      all_raised(study.plan, room.cells, use, room.stories + 1),
+      all_raised(study.plan, headroom.cells, use, headroom.stories + 1),
       study.rays(),
     )
 
-  if not room.limits.is_empty() {
-    after = all_raised(study.plan, room.cells, use, room.stories + 1)
-    lift = Lift(study.plan.heights(), room.cells)
+  if not headroom.limits.is_empty() {
+    after = all_raised(study.plan, headroom.cells, use, headroom.stories + 1)
+    lift = Lift(study.plan.heights(), headroom.cells)
     prove every it in named_places_of(study) {
       is_spared(it.place, study.plan, after, study.rays())
-        == lift.spares(room.stories + 1, it.place, study.rays())
+        == lift.spares(headroom.stories + 1, it.place, study.rays())
     } by {
-      lift_decides(lift, study.plan, after, room.stories + 1, it.place, study.rays())
+      lift_decides(lift, study.plan, after, headroom.stories + 1, it.place, study.rays())
     }
   }
 }
 
 // It's the same whichever of the building's cells was picked.
-pub proof fn any_cell_will_do(study: Study, cell: Cell, room: BuildingRoom, other: Cell) {
-  require building_room_at(study, cell) == room and room.cells.has(other)
-  claim building_room_at(study, other) == room
+pub proof fn any_cell_will_do(study: Study, cell: Cell, headroom: BuildingHeadroom, other: Cell) {
+  require building_headroom_at(study, cell) == headroom and headroom.cells.has(other)
+  claim building_headroom_at(study, other) == headroom
 }
