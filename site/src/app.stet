@@ -4,7 +4,7 @@ import widgets/toasts
 import widgets/tooltips
 import ./examples { Example }
 import ./rules/brush { Stroke }
-import ./rules/building_headroom
+import ./rules/fills
 import ./rules/findings
 import ./rules/headroom
 import ./rules/menu { Menu }
@@ -34,8 +34,8 @@ claim never uses headroom.ceilings_for except [findings.headrooms_of, findings.p
 // line or what's beyond it.
 claim never uses Plan.raise except [
   Stroke.painted_on,
-  findings.fill_headroom,
-  building_headroom.fill_building,
+  fills.fill_cell,
+  fills.fill_building,
   Example.study,
 ]
 

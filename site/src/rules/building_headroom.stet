@@ -7,7 +7,7 @@ import ./landmarks { Building, NamedPlace, buildings_of, named_places_of }
 import ./lift { Lift, lift_decides }
 import ./plan { Plan, Use }
 import ./shade { Ray }
-import ./study { Study, keeps_line_and_side }
+import ./study { Study }
 
 // Each of the cells could take `stories` more. `limits` names the places that set that number, and
 // is empty if the height limit does.
@@ -96,36 +96,6 @@ fn lowest_of(
   (lowest, names)
 }
 
-// What "Fill the building with" does. It builds nothing unless what was shown is still true.
-pub fn fill_building(edit study: Study, cell: Cell, shown: BuildingHeadroom, use: Use) {
-  spec is_true = building_headroom_at(old study, cell) is some(it)
-    and it.cells == shown.cells
-    and it.stories == shown.stories
-  claim is_true or identical(study, old study)
-
-  // Each of the building's cells gets just the stories shown, and no other cell changes.
-  claim if is_true {
-    is_raised((old study).plan, study.plan, shown.cells, use, shown.stories)
-  }
-
-  claim identical(study, Study { ..old study, plan: study.plan, names: study.names })
-  claim every other: Cell { study.names.get(other) == (old study).names.get(other) }
-
-  // The floor area grows by exactly the area shown.
-  claim if is_true {
-    floor_area(study.plan) == floor_area((old study).plan) + shown.area()
-  }
-
-  // No place is harmed, and nothing changes beyond the line.
-  claim if is_true { spares_every_place(old study, study.plan) }
-  claim keeps_line_and_side(old study, study, false)
-
-  headroom = building_headroom_at(study, cell) else return
-  if headroom.cells != shown.cells or headroom.stories != shown.stories { return }
-  proof building_headroom_is_safe(study, cell, headroom, use, headroom.stories)
-  study.replan(all_raised(study.plan, headroom.cells, use, headroom.stories))
-}
-
 // The cells are the designer's own, are listed once, and are that far below the height limit.
 spec fn fit(plan: Plan, cells: [Cell], stories: Int) -> Bool {
   every cell in cells {
@@ -135,7 +105,13 @@ spec fn fit(plan: Plan, cells: [Cell], stories: Int) -> Bool {
   }
 }
 
-spec fn is_raised(before: Plan, after: Plan, cells: [Cell], use: Use, stories: Stories) -> Bool {
+pub spec fn is_raised(
+  before: Plan,
+  after: Plan,
+  cells: [Cell],
+  use: Use,
+  stories: Stories,
+) -> Bool {
   after.site == before.site
     and after.ground == before.ground
     and after.existing == before.existing
@@ -148,7 +124,7 @@ spec fn is_raised(before: Plan, after: Plan, cells: [Cell], use: Use, stories: S
     }
 }
 
-fn all_raised(take plan: Plan, cells: [Cell], use: Use, stories: Stories) -> Plan {
+pub fn all_raised(take plan: Plan, cells: [Cell], use: Use, stories: Stories) -> Plan {
   proved require fit(plan, cells, stories)
   claim is_raised(old plan, result, cells, use, stories)
   claim floor_area(result) == floor_area(old plan) + 36 * stories * cells.size

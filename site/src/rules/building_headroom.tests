@@ -1,10 +1,9 @@
-import random
 import ./findings { headrooms_of, reports_of }
-import ./grid { all_cells, whole_grid }
+import ./grid { whole_grid }
 import ./model
 import ./places { Minimums, Minutes }
 import ./samples { at, build, december_21, lay }
-import ./towns { town }
+import ./towns { picked_cell, town }
 
 // At 45° in March, the sun clears eight stories on row I on its way to the park at D10.
 fn park_and_row(minimum: Minutes) -> Study {
@@ -43,13 +42,6 @@ test "the height limit is the reason where a place would stop the same story" {
   expect answer(study, "I8") == (5, [])
 }
 
-// Most picks fall on one of the designer's buildings, and the rest anywhere.
-fn picked_cell(study: Study, pick: Int) -> Cell {
-  var dice = random.new(pick)
-  mine = all_cells.filter(cell => study.plan.stacks[cell].stories() > 0)
-  dice.choice(if dice.chance(0.8) { mine } else { all_cells }) else 0
-}
-
 test "in a town, a building's headroom is what's found by adding a floor at a time" (
   seed: u32,
   pick: u8,
@@ -71,28 +63,4 @@ test "in a town, a building's headroom is what's found by adding a floor at a ti
     it => building_headroom_at(study, it) == headroom
   )
   expect headroom.area() == 36 * stories * cells.size
-}
-
-test "in a town, a fill adds what's shown to each of the building's cells, and harms no place" (
-  seed: u32,
-  pick: u8,
-  use: Use,
-) {
-  set_time_limit(120s)
-  before = town(seed)
-  cell = picked_cell(before, pick)
-  shown = building_headroom_at(before, cell) else return
-  var after = copy before
-  fill_building(edit after, cell, shown, use)
-
-  cells = model.my_building(before, cell)
-  for other in all_cells {
-    var expected = model.plot(before, other)
-    if cells.has(other) { expected.mine[Int(use)] += shown.stories }
-    expect model.plot(after, other) == expected
-  }
-
-  expect 36 * (model.heights(after).sum() - model.heights(before).sum()) == shown.area()
-  expect model.harmed_by_all(before, cells, shown.stories).is_empty()
-  expect building_headroom_at(after, cell) == BuildingHeadroom { ..shown, stories: 0 }
 }

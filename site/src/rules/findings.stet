@@ -6,7 +6,7 @@ import ./landmarks { named_places_of }
 import ./places { Place, is_place, places_of }
 import ./plan { Plan, Use }
 import ./shade { exact_total_sun, sun_on }
-import ./study { Study, keeps_line_and_side, names_follow }
+import ./study { Study }
 import ./sun { minutes_per_ray }
 
 pub data Report { name: Text, place: Place, minutes: Int }
@@ -95,32 +95,4 @@ pub proof fn shown_headroom_is_the_most(study: Study, cell: Cell, use: Use, stor
   }
 
   headroom_is_the_most(study.plan, places, rays, cell, use, stories)
-}
-
-// What "Fill it with" does. It builds nothing unless the stories shown are still the cell's
-// headroom.
-pub fn fill_headroom(edit study: Study, cell: Cell, shown: Stories, use: Use) {
-  spec is_true = shown == headrooms_of(old study)[cell]
-  claim is_true or identical(study, old study)
-  claim if is_true { spares_every_place(old study, study.plan) }
-
-  // The cell gets just the stories shown, and no other cell or setting changes.
-  claim if is_true {
-    study.plan.stacks[cell].stories_of(use) == (old study).plan.stacks[cell].stories_of(use) + shown
-  }
-
-  claim if is_true {
-    identical(study, Study {
-      ..old study,
-      plan: (old study).plan.raised(cell, use, shown),
-      names: study.names,
-    })
-  }
-
-  claim names_follow(old study, study)
-  claim keeps_line_and_side(old study, study, false)
-
-  if shown != headrooms_of(study)[cell] { return }
-  proof shown_headroom_is_safe(study, cell, use, shown)
-  study.replan(study.plan.raised(cell, use, shown))
 }

@@ -90,6 +90,13 @@ pub fn open_cell(study: Study, pick: Int) -> Cell? {
   dice.choice(all_cells.filter(cell => study.plan.can_build_on(cell)))
 }
 
+// Most picks fall on one of the designer's buildings, and the rest anywhere.
+pub fn picked_cell(study: Study, pick: Int) -> Cell {
+  var dice = random.new(pick)
+  mine = all_cells.filter(cell => study.plan.stacks[cell].stories() > 0)
+  dice.choice(if dice.chance(0.8) { mine } else { all_cells }) else 0
+}
+
 test "the towns have what simpler plans lack" {
   set_time_limit(120s)
   towns = List.filled_by(12, seed => town(seed))

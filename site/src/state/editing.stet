@@ -1,8 +1,8 @@
 // Each edit that the page can make to the open study.
 import ../rules/areas { floor_area }
 import ../rules/brush { Stroke }
-import ../rules/building_headroom { BuildingHeadroom, fill_building }
-import ../rules/findings { fill_headroom }
+import ../rules/building_headroom { BuildingHeadroom }
+import ../rules/fills
 import ../rules/grid { Cell, Stories }
 import ../rules/places { Minutes }
 import ../rules/plan { Ground, Use }
@@ -25,13 +25,13 @@ pub fn paint(stroke: Stroke) -> Int {
 }
 
 // Each fill returns false if nothing was built.
-pub fn fill(cell: Cell, shown: Stories, use: Use) -> Bool {
-  before = change(it => fill_headroom(edit it, cell, shown, use))
+pub fn fill_cell(cell: Cell, shown: Stories, use: Use) -> Bool {
+  before = change(it => fills.fill_cell(edit it, cell, shown, use))
   saving.study != before
 }
 
-pub fn fill_whole(cell: Cell, shown: BuildingHeadroom, use: Use) -> Bool {
-  before = change(it => fill_building(edit it, cell, shown, use))
+pub fn fill_building(cell: Cell, shown: BuildingHeadroom, use: Use) -> Bool {
+  before = change(it => fills.fill_building(edit it, cell, shown, use))
   saving.study != before
 }
 

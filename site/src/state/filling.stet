@@ -10,6 +10,7 @@ import ./painting
 import ./scrolling
 import ./selection
 
+// What a fill's button would build: the headroom of a cell, or of a whole building.
 pub type Offer = cell(Cell, Stories) | building(BuildingHeadroom)
 
 pub type Holder = pointer(id: Int) | key
@@ -61,8 +62,8 @@ fn press_held_by(holder: Holder) -> Press? {
 // A screen reader's click has no press before it, and a tap's goes to whatever has come under it.
 pub fn end_with_click(drawn: Offer, use: Use, button: Element) {
   fill_unless_clicked.stop()
-  begun = @current.take() else return fill(drawn, use, button)
-  if begun.button == button { fill(begun.shown, use, button) }
+  begun = @current.take() else return take_offer(drawn, use, button)
+  if begun.button == button { take_offer(begun.shown, use, button) }
 }
 
 // A press that another pointer or a key is holding goes on.
@@ -76,10 +77,10 @@ action fill_unless_clicked() {
   restart if running
 
   await sleep(0s)
-  if @current is some(begun) { fill(begun.shown, begun.use, begun.button) }
+  if @current is some(begun) { take_offer(begun.shown, begun.use, begun.button) }
 }
 
-action fill(shown: Offer, use: Use, button: Element) {
+action take_offer(shown: Offer, use: Use, button: Element) {
   queue if running
 
   // Leaving a field saves what's typed there.
@@ -88,13 +89,19 @@ action fill(shown: Offer, use: Use, button: Element) {
 
   // Another finger may be in the middle of a stroke, which would land on top of this.
   painting.cancel_stroke()
+  if not try_to_build(shown, use) { toasts.show(refusal_of(shown)) }
+}
+
+// Returns false if the offer is no longer the selected cell's, or its building's.
+fn try_to_build(shown: Offer, use: Use) -> Bool {
+  selected = selection.cell else return false
   match shown {
-    :cell(cell, stories) => if selection.cell != cell or not editing.fill(cell, stories, use) {
-      toasts.show("The cell's headroom has just changed, so nothing was built.")
-    }
-    :building(headroom) => if not (selection.cell is some(cell)
-        and editing.fill_whole(cell, headroom, use)) {
-      toasts.show("The building's headroom has just changed, so nothing was built.")
-    }
+    :cell(cell, stories) => cell == selected and editing.fill_cell(cell, stories, use)
+    :building(headroom) => editing.fill_building(selected, headroom, use)
   }
+}
+
+fn refusal_of(shown: Offer) -> Text {
+  subject = if shown is :cell(_, _) { "cell" } else { "building" }
+  "The {subject}'s headroom has just changed, so nothing was built."
 }
