@@ -11,6 +11,9 @@ const digit_ems = 0.56
 const letter_ems = 0.9
 const gap_ems = 0.3
 
+const loose_digit_ems = 0.8
+const loose_height_ems = 1.4
+
 // A rectangle of the picture.
 pub data Bounds { left: F64, right: F64, top: F64, bottom: F64 }
 
@@ -28,17 +31,33 @@ pub fn Mark.fitted_width(self) -> F64? {
   if has_digit(@text) { F64(@text.size) * digit_ems * @font_size } else { none }
 }
 
-// Its ink, with half of the gap on each side. Digits are 0.7 em high, so that's an em in all.
-pub fn Mark.room(self) -> Bounds {
-  across = ((@fitted_width() else (letter_ems * @font_size)) + gap_ems * @font_size) / 2.0
-  down = @font_size / 2.0
+// A mark has two boxes, which are both around its middle.
+fn Mark.box(self, across: F64, down: F64) -> Bounds {
   Bounds { left: @at.x - across, right: @at.x + across, top: @at.y - down, bottom: @at.y + down }
+}
+
+// The tight one keeps off other marks, the site's dashes and a tag's digits. It's the ink, with
+// half of the gap on each side. Digits are 0.7 em high, so that's an em in all.
+pub fn Mark.tight_bounds(self) -> Bounds {
+  width = (@fitted_width() else (letter_ems * @font_size)) + gap_ems * @font_size
+  @box(width / 2.0, @font_size / 2.0)
+}
+
+// The loose one keeps a whole tag off a headroom number. It has space for the digits of a wide
+// font, and doesn't shrink with the type of a plan that's turned.
+pub fn Mark.loose_bounds(self) -> Bounds {
+  @box(
+    F64(@text.size) * loose_digit_ems / 2.0 * number_font_size,
+    loose_height_ems / 2.0 * number_font_size,
+  )
 }
 
 // Where marks are in each other's way, the first is kept.
 pub fn thin_out(marks: [Mark]) -> List<Mark> {
   claim every later in 0..result.size {
-    every earlier in 0..later { not result[earlier].room().overlaps(result[later].room()) }
+    every earlier in 0..later {
+      not result[earlier].tight_bounds().overlaps(result[later].tight_bounds())
+    }
   }
 
   // None is moved, and one is only left out for one that's shown.
@@ -47,15 +66,17 @@ pub fn thin_out(marks: [Mark]) -> List<Mark> {
   }
 
   claim every mark in marks {
-    any shown in result { identical(shown, mark) or shown.room().overlaps(mark.room()) }
+    any shown in result {
+      identical(shown, mark) or shown.tight_bounds().overlaps(mark.tight_bounds())
+    }
   }
 
   var shown = List<Mark>(), taken = List<Bounds>()
   for mark in marks {
-    room = mark.room()
-    if taken.any(it => it.overlaps(room)) { continue }
+    bounds = mark.tight_bounds()
+    if taken.any(it => it.overlaps(bounds)) { continue }
     shown.push(mark)
-    taken.push(room)
+    taken.push(bounds)
   }
 
   shown

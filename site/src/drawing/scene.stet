@@ -28,7 +28,7 @@ pub data Shape {
 }
 
 // A cell's tint takes the place of its ground's or its roof's own color. With no sun, the model
-// is plain plaster and casts no shadows, so that the tints stand out. `numbers` are the rooms of
+// is plain plaster and casts no shadows, so that the tints stand out. `numbers` are the bounds of
 // those that will be written over it.
 pub data Scene {
   plan: Plan,
@@ -103,7 +103,7 @@ fn Painter.meets_a_number(self, dash: Wall) -> Bool {
     bottom: max(a.y, b.y),
   }
 
-  @scene.numbers.any(room => room.overlaps(span))
+  @scene.numbers.any(bounds => bounds.overlaps(span))
 }
 
 // The lines around the protected places, which tell two of one color apart.

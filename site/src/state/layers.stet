@@ -33,7 +33,7 @@ pub live shapes = shapes_of(Scene {
   tints: @tints,
   camera: viewing.lens,
   sun: @lighting,
-  numbers: @numbers.map(mark => mark.room()),
+  numbers: @numbers.map(mark => mark.tight_bounds()),
 })
 
 fn tint_of(cell: Cell) -> Color? {

@@ -1,9 +1,11 @@
 // The names that are written on the model.
 import browser
 import ../drawing/camera { Dot }
-import ../drawing/marks { Bounds, has_digit }
+import ../drawing/marks { Bounds }
 import ../drawing/space { middle_of }
-import ../drawing/tags { Tag, bounds_of_number, spread_out }
+import ../drawing/tags {
+  Line, Tag, note_baseline_in_own_ems, plate_height_ems, spread_out, top_ems,
+}
 import ../rules/grid { Cell, column_of, row_of }
 import ../state/layers
 import ../state/selection
@@ -26,7 +28,7 @@ pub view Labels() {
   }
 
   live reserved: List<Bounds> = if layers.layer == :headroom {
-    layers.numbers.map(number => bounds_of_number(number.at, number.text))
+    layers.numbers.map(number => number.loose_bounds())
   } else {
     []
   }
@@ -34,15 +36,8 @@ pub view Labels() {
   live tags = spread_out(place_tags() + culprit_tags(), @font_size, @reserved)
     .map(tag => tag.clear_of(layers.marks, @font_size))
 
-  // On a plate or among headroom numbers, a line is fitted to the width that was guessed for it, so
-  // that no font or choice of letters can carry it off the one or over the other.
-  fn fitted(tag: Tag, ems: F64) -> F64? {
-    if @reserved.is_empty() and tag.tone != :culprit { none } else { ems * @font_size }
-  }
-
-  // So is a name with a digit, which has to keep off the numbers on any layer.
-  fn fitted_name(tag: Tag) -> F64? {
-    if has_digit(tag.name) { tag.name_ems() * @font_size } else { fitted(tag, tag.name_ems()) }
+  fn fitted_width(tag: Tag, line: Line) -> F64? {
+    tag.fitted_width(line, @font_size, not @reserved.is_empty())
   }
 
   <g font-size={@font_size} aria-hidden="true" on.mount={follow_size()}>
@@ -51,20 +46,22 @@ pub view Labels() {
         if tag.tone == :culprit {
           <rect
             x="{-tag.ems_wide() / 2.0}em"
-            y="-1.1em"
+            y="{-top_ems}em"
             width="{tag.ems_wide()}em"
-            height="1.5em"
+            height="{plate_height_ems}em"
             rx="5"
           />
         }
         if not tag.name.is_empty() {
-          <text textLength={fitted_name(tag)} lengthAdjust="spacingAndGlyphs">{tag.name}</text>
+          <text textLength={fitted_width(tag, :name_line)} lengthAdjust="spacingAndGlyphs">
+            {tag.name}
+          </text>
         }
         if not tag.note.is_empty() {
           <text
             class="note"
-            y="1.2em"
-            textLength={fitted(tag, tag.note_ems())}
+            y="{note_baseline_in_own_ems}em"
+            textLength={fitted_width(tag, :note_line)}
             lengthAdjust="spacingAndGlyphs"
           >
             {tag.note}

@@ -17,7 +17,7 @@ with test_tabs
 
 // The browser's box is a whole line high. This is the part that digits fill, with an eighth of an
 // em more on each side, so two that are side by side need a space between them.
-fn room_of(line: BoundingBox) -> BoundingBox {
+fn space_around(line: BoundingBox) -> BoundingBox {
   em = line.height / 1.2
   BoundingBox {
     x: line.x - em / 8.0,
@@ -29,14 +29,16 @@ fn room_of(line: BoundingBox) -> BoundingBox {
 
 // The pairs with digits that overlap or read as one, going by where the browser has drawn them.
 fn run_together(tab: BrowserTab, target: Str) -> List<Text> {
-  (texts, rooms) = (tab.texts(target), tab.bounding_boxes(target).map(room_of))
+  (texts, spaces) = (tab.texts(target), tab.bounding_boxes(target).map(space_around))
   numbers = List
     .filled_by(texts.size, index => index)
     .filter(index => texts[index].bytes.any(it => it.is_digit()))
   var pairs = List<Text>()
   for count, later in numbers {
     for earlier in numbers[..count] {
-      if rooms[later].overlaps(rooms[earlier]) { pairs.push("{texts[earlier]} and {texts[later]}") }
+      if spaces[later].overlaps(spaces[earlier]) {
+        pairs.push("{texts[earlier]} and {texts[later]}")
+      }
     }
   }
 
