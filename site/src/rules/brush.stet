@@ -28,11 +28,14 @@ pub fn Paint.reversed(self) -> Paint {
   }
 }
 
+// The site's own paints work inside the line, and are the only ones outside set-up.
+pub fn Paint.is_sites_own(self) -> Bool { self is :raise(_) | :lower(_) | :lay(_) }
+
 pub fn Paint.moves_line(self) -> Bool { self is :add_to_site | :take_from_site }
 
 // Whether the cell is on the side of the line that this paint works on.
 pub fn Paint.is_for(self, plan: Plan, cell: Cell) -> Bool {
-  plan.site.has(cell) == (self is :raise(_) | :lower(_) | :lay(_) | :take_from_site)
+  plan.site.has(cell) == (@is_sites_own() or self is :take_from_site)
 }
 
 pub table Tip | label: Str {

@@ -8,7 +8,8 @@ pub type Toolkit { pub readonly is_setting_up: Bool, pub readonly paint: Paint?,
   claim belongs(@paint, @is_setting_up) and belongs(@put_aside, not @is_setting_up)
 
 fn belongs(paint: Paint?, is_setting_up: Bool) -> Bool {
-  paint is none or (paint is some(:raise(_) | :lower(_) | :lay(_))) != is_setting_up
+  chosen = paint else return true
+  chosen.is_sites_own() != is_setting_up
 }
 
 pub fn Toolkit.new() -> Toolkit {

@@ -66,12 +66,13 @@ fn is_click_on_place(finished: Stroke) -> Bool {
 }
 
 fn why_nothing_changed(finished: Stroke, plan: Plan) -> Text? {
-  cells = finished.cells().filter(cell => finished.brush.paint.is_for(plan, cell))
-  match finished.brush.paint {
+  loaded = finished.brush.paint
+  cells = finished.cells().filter(cell => loaded.is_for(plan, cell))
+  match loaded {
     :add_to_site => "That's already in the site."
     :take_from_site => "That's already outside the site."
-    :raise(_) | :lower(_) | :lay(_) if plan.site.cells().is_empty() => empty_site_text
-    :raise(_) | :lower(_) | :lay(_) if cells.is_empty() =>
+    _ if loaded.is_sites_own() and plan.site.cells().is_empty() => empty_site_text
+    _ if loaded.is_sites_own() and cells.is_empty() =>
       "That's outside the site. Paint inside the brown line."
     _ if cells.is_empty() => "That's inside the site. This tool works outside the brown line."
     :raise(_) | :raise_neighbors if cells.any(cell => plan.ground[cell] == :open) =>
