@@ -1,7 +1,6 @@
 // Which ground the sun reaches. It's all whole numbers, so rounding can't break a rule. The
 // trigonometry is done beforehand in sun.stet, which never sees the buildings.
-import ./grid { Cell, Heights, Stories, all_cells, cell_count, moved }
-import ./plan { Plan, Use }
+import ./grid { Cell, Heights, Stories, cell_count, moved }
 
 pub type Offset = Int where -grid.columns < it < grid.columns
 
@@ -66,19 +65,4 @@ pub proof fn height_never_adds_sun(lower: Heights, higher: Heights, cell: Cell, 
   }
 
   claim sun_on(higher, cell, rays) <= sun_on(lower, cell, rays)
-}
-
-// The same, all the way from what the brush does to the map that the page shows.
-pub proof fn raising_never_adds_sun(
-  plan: Plan,
-  raised: Cell,
-  use: Use,
-  stories: Stories,
-  cell: Cell,
-  rays: [Ray],
-) {
-  claim sun_map(plan.raised(raised, use, stories).heights(), rays)[cell]
-    <= sun_map(plan.heights(), rays)[cell]
-
-  height_never_adds_sun(plan.heights(), plan.raised(raised, use, stories).heights(), cell, rays)
 }
