@@ -17,7 +17,7 @@ pub data Study {
   bearing: Bearing = 0,
   day: Day = 79,
   minimums: Minimums = Minimums {},
-  target: Target = 0,
+  target: BriefArea = 0,
   least_areas: LeastAreas = LeastAreas {},
   names: Map<Cell, Text> = Map(),
 }
@@ -27,12 +27,14 @@ pub Study is Json { is_saved = true }
 pub fn Study.rays(self) -> List<Ray> { rays_of(@latitude, @day, @bearing) }
 
 pub const most_area = 1_000_000
-pub type Target = Int where 0 <= it <= most_area, "Enter an area from 0 to 1,000,000."
+
+// The square meters that a brief asks for, of floor or of a kind of place.
+pub type BriefArea = Int where 0 <= it <= most_area
 
 // The square meters of each kind of place that the site has to have, or 0 if none are asked for.
-pub data LeastAreas is Json { park: Target = 0, playground: Target = 0, yard: Target = 0 }
+pub data LeastAreas is Json { park: BriefArea = 0, playground: BriefArea = 0, yard: BriefArea = 0 }
 
-pub fn LeastAreas.get(self, ground: Ground) -> Target {
+pub fn LeastAreas.get(self, ground: Ground) -> BriefArea {
   match ground {
     :park => @park
     :playground => @playground
@@ -41,7 +43,7 @@ pub fn LeastAreas.get(self, ground: Ground) -> Target {
   }
 }
 
-pub fn LeastAreas.set(edit self, ground: Ground, area: Target) {
+pub fn LeastAreas.set(edit self, ground: Ground, area: BriefArea) {
   claim every kind: Ground {
     @get(kind) == if kind == ground and kind.is_protected { area } else { old @get(kind) }
   }

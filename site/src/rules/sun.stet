@@ -16,7 +16,7 @@ pub type Day = Int where 1 <= it <= 365
 pub const most_bearing = 359
 
 // The direction that row A's side of the grid faces, in degrees clockwise from north.
-pub type Bearing = Int where 0 <= it <= most_bearing, "Enter whole degrees from 0 to 359."
+pub type Bearing = Int where 0 <= it <= most_bearing
 
 // A unit vector toward the sun.
 pub data Sun { east: F64, south: F64, up: F64 }

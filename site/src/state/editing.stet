@@ -6,7 +6,7 @@ import ../rules/fills
 import ../rules/grid { Cell, Stories }
 import ../rules/places { Minutes }
 import ../rules/plan { Ground, Use }
-import ../rules/study { Study, Target }
+import ../rules/study { BriefArea, Study }
 import ../rules/sun { Bearing, Day, Latitude }
 import ./history { Slider }
 import ./saving
@@ -38,10 +38,10 @@ pub fn fill_building(cell: Cell, shown: BuildingHeadroom, use: Use) -> Bool {
 pub fn set_latitude(latitude: Latitude) { change(it => it.latitude = latitude, slider: :latitude) }
 pub fn rename(cells: [Cell], name: Str) { change(it => it.rename(cells, name)) }
 pub fn retitle(title: Str) { change(it => it.retitle(title)) }
-pub fn set_target(target: Target) { change(it => it.target = target) }
+pub fn set_target(target: BriefArea) { change(it => it.target = target) }
 pub fn set_bearing(bearing: Bearing) { change(it => it.bearing = bearing) }
 
-pub fn set_least_area(ground: Ground, area: Target) {
+pub fn set_least_area(ground: Ground, area: BriefArea) {
   change(it => it.least_areas.set(ground, area))
 }
 

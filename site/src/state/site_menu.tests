@@ -2,7 +2,7 @@ import json
 import random
 import test_tabs { css, open_blank_tab, open_tab, role, wait }
 import ../examples { Example }
-import ../rules/study { Study, Target }
+import ../rules/study { BriefArea, Study }
 import ../rules/towns { town }
 import ../steps {
   click, dot_at, enter, floor_area, go_back_to, lines_of_schemes, make_scheme, menu_text,
@@ -145,7 +145,7 @@ fn Desk.step_to(edit self, to: Int) {
   match copy @visits[later].arrival {
     :edit_of(target) => {
       @visits[later].arrival = :edit_of(@latest[title].target)
-      @latest[title].target = Target(target)
+      @latest[title].target = BriefArea(target)
     }
     :from_menu => @pass_to(title, true)
     :from_elsewhere => @pass_to(title, to > @now)
